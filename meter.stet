@@ -1,0 +1,24 @@
+// Arithmetic for a meter that moves at a steady rate.
+
+import ./species { Age, Level }
+
+// Points per second. Several causes can add to one meter, so this is wider than a table's Rate.
+pub type Speed = Int where 0 <= it < 1 << 16
+
+// Returns the level after some seconds of rising. A meter stops at its limit. One that's already
+// past it, as after a change to the table, stays where it is.
+pub fn risen(level: Level, speed: Speed, seconds: Age, limit: Level) -> Level {
+  max(level, min(level + speed * seconds, limit))
+}
+
+// Returns the level after some seconds of falling. A meter stops at 0.
+pub fn fallen(level: Level, speed: Speed, seconds: Age) -> Level { max(level - speed * seconds, 0) }
+
+// Returns the first second at whose end a meter has covered `distance`, or `most` if that's sooner.
+// Most meters don't get there in time, and those cost no division.
+pub fn seconds_to_cover(distance: Int, speed: Speed, most: Age) -> Age {
+  require most >= 1
+
+  if distance <= 0 { return 1 }
+  if speed * most < distance { most } else { distance.ceil_div(speed) }
+}

@@ -1,0 +1,29 @@
+// The table that describes a species.
+//
+// A pet is a handful of meters. Each moves by some points every second, at a rate that depends on
+// the others, and something happens when it reaches a threshold. This table has those numbers.
+
+pub module
+
+// A number of points on a meter. A saved pet has 24 bits for each meter.
+pub type Level = Int where 0 <= it < 1 << 24
+
+// Points per second. A meter whose rate is 0 stands still.
+pub type Rate = Int where 0 <= it <= 255
+
+// Seconds since the egg was laid. A saved pet has 32 bits for them, which is 136 years.
+pub type Age = Int where 0 <= it < 1 << 32
+
+pub data Species { lifespan: Age, appetite: Appetite, sleep: Sleep }
+
+// Hunger rises until the pet is starving.
+pub data Appetite { awake_rate: Rate, asleep_rate: Rate, hungry_at: Level, starving_at: Level }
+  where hungry_at <= starving_at
+
+// Fatigue rises until the pet falls asleep exhausted, and then falls until it wakes at 0.
+pub data Sleep {
+  tiring_rate: Rate,
+  resting_rate: Rate,
+  starving_resting_rate: Rate,
+  exhausted_at: Level,
+}
