@@ -9,7 +9,25 @@
 import ./meter { Speed, fallen, risen, seconds_to_cover }
 import ./species { Age, Level, Species }
 
-pub data Life { age: Age = 0, hunger: Level = 0, fatigue: Level = 0, is_asleep: Bool = false }
+pub const max_messes = 3
+
+pub type Messes = Int where 0 <= it <= max_messes
+pub type Stage = egg | baby | child | adult
+
+// The defaults are those of a new egg.
+pub data Life {
+  age: Age = 0,
+  hunger: Level = 0,
+  fatigue: Level = 0,
+  digestion: Level = 0,
+  germs: Level = 0,
+  growth: Level = 0,
+  stage: Stage = :egg,
+  messes: Messes = 0,
+  is_asleep: Bool = false,
+  is_digesting: Bool = false,
+  is_ill: Bool = false,
+}
 
 pub fn Life.has_departed(self, species: Species) -> Bool { @age >= species.lifespan }
 pub fn Life.is_hungry(self, species: Species) -> Bool { @hunger >= species.appetite.hungry_at }
@@ -27,16 +45,43 @@ pub fn Life.pass(edit self, species: Species, seconds: Int) {
   }
 }
 
-// How fast each meter moves. Fatigue falls while the pet is asleep.
-data Speeds { hunger: Speed, fatigue: Speed }
+// How fast each meter moves. Fatigue falls while the pet is asleep, and rises while it's awake.
+data Speeds {
+  hunger: Speed = 0,
+  fatigue: Speed = 0,
+  digestion: Speed = 0,
+  infection: Speed = 0,  // Germs rise at this speed.
+  recovery: Speed = 0,   // Germs fall at this speed, which is 0 unless the infection's is.
+  growth: Speed = 0,
+}
 
 // This is where the meters interlock.
 fn Life.speeds(self, species: Species) -> Speeds {
-  Species { appetite, sleep, .. } = species
-  resting = if @is_starving(species) { sleep.starving_resting_rate } else { sleep.resting_rate }
+  Species { appetite, sleep, health, growth, .. } = species
+  if @stage == :egg { return Speeds { growth: growth.thriving_rate } }
+
+  is_starving = @is_starving(species)
+  tiring = if @is_ill { sleep.ill_tiring_rate } else { sleep.tiring_rate }
+  resting = if is_starving { sleep.starving_resting_rate } else { sleep.resting_rate }
+  infection = @messes * health.rate_per_mess + if is_starving { health.starving_rate } else { 0 }
+  is_recovering = @is_asleep and @messes == 0 and not is_starving and not @is_ill
+  growing = if is_starving or @is_ill { growth.ailing_rate } else { growth.thriving_rate }
   Speeds {
     hunger: if @is_asleep { appetite.asleep_rate } else { appetite.awake_rate },
-    fatigue: if @is_asleep { resting } else { sleep.tiring_rate },
+    fatigue: if @is_asleep { resting } else { tiring },
+    digestion: Int(@is_digesting),
+    infection: if @is_ill { 0 } else { infection },
+    recovery: if is_recovering { health.recovery_rate } else { 0 },
+    growth: if @stage == :adult { 0 } else { growing },
+  }
+}
+
+// Returns the growth at which the pet leaves its stage.
+fn Life.full_size(self, species: Species) -> Level {
+  match @stage {
+    :egg => species.growth.egg_size
+    :baby => species.growth.baby_size
+    :child | :adult => species.growth.child_size
   }
 }
 
@@ -44,13 +89,28 @@ fn Life.speeds(self, species: Species) -> Speeds {
 fn Life.seconds_to_threshold(self, species: Species, speeds: Speeds, most: Age) -> Age {
   require most >= 1
 
-  Species { appetite, sleep, .. } = species
+  Species { appetite, sleep, health, .. } = species
+  var span = most
+  if @stage != :adult {
+    span = seconds_to_cover(@full_size(species) - @growth, speeds.growth, span)
+  }
+
+  if @stage == :egg { return span }
+
   to_sleep_change = if @is_asleep { @fatigue } else { sleep.exhausted_at - @fatigue }
-  var span = seconds_to_cover(to_sleep_change, speeds.fatigue, most)
+  span = seconds_to_cover(to_sleep_change, speeds.fatigue, span)
 
   if not @is_starving(species) {
     threshold = if @is_hungry(species) { appetite.starving_at } else { appetite.hungry_at }
     span = seconds_to_cover(threshold - @hunger, speeds.hunger, span)
+  }
+
+  if @is_digesting {
+    span = seconds_to_cover(appetite.digestion_seconds - @digestion, speeds.digestion, span)
+  }
+
+  if not @is_ill {
+    span = seconds_to_cover(health.ill_at - @germs, speeds.infection, span)
   }
 
   span
@@ -60,21 +120,50 @@ fn Life.seconds_to_threshold(self, species: Species, speeds: Speeds, most: Age) 
 fn Life.drifted(self, species: Species, speeds: Speeds, seconds: Age) -> Life {
   require @age + seconds <= species.lifespan
 
+  Species { appetite, sleep, health, .. } = species
   Life {
     ..self,
     age: @age + seconds,
-    hunger: risen(@hunger, speeds.hunger, seconds, species.appetite.starving_at),
+    hunger: risen(@hunger, speeds.hunger, seconds, appetite.starving_at),
     fatigue: if @is_asleep {
       fallen(@fatigue, speeds.fatigue, seconds)
     } else {
-      risen(@fatigue, speeds.fatigue, seconds, species.sleep.exhausted_at)
+      risen(@fatigue, speeds.fatigue, seconds, sleep.exhausted_at)
     },
+    digestion: risen(@digestion, speeds.digestion, seconds, appetite.digestion_seconds),
+    germs: if speeds.recovery > 0 {
+      fallen(@germs, speeds.recovery, seconds)
+    } else {
+      risen(@germs, speeds.infection, seconds, health.ill_at)
+    },
+    growth: risen(@growth, speeds.growth, seconds, @full_size(species)),
   }
 }
 
-// Reacts to every threshold that has been reached.
+// Reacts to every threshold that has been reached. The reactions are all decided from the meters as
+// they stand, so it doesn't matter which of two comes first when they fall in the same second.
 fn Life.reacted(self, species: Species) -> Life {
   var life = self
+  if @stage != :adult and @growth >= @full_size(species) {
+    life.stage = next_stage(@stage)
+    life.growth = 0
+  }
+
+  if @stage == :egg { return life }
+
   life.is_asleep = if @is_asleep { @fatigue > 0 } else { @fatigue >= species.sleep.exhausted_at }
+  if @germs >= species.health.ill_at { life.is_ill = true }
+  if @is_digesting and @digestion >= species.appetite.digestion_seconds {
+    life.is_digesting = false
+    life.digestion = 0
+    if @messes < max_messes { life.messes += 1 }
+  }
+
   life
+}
+
+table next_stage(stage: Stage) -> Stage {
+  :egg             => :baby
+  :baby            => :child
+  :child or :adult => :adult
 }

@@ -3,6 +3,9 @@ import ./stock { pufflet }
 import ./tests/samples { any_life, day, hasty_species, hour }
 import ./tests/ticking
 
+const baby: Life = Life { stage: :baby }
+const starving: Life = Life { stage: :baby, hunger: pufflet.appetite.starving_at }
+
 fn later(start: Life, seconds: Int) -> Life {
   var life = start
   life.pass(pufflet, seconds)
@@ -25,20 +28,51 @@ test "a jump lands where ticking does, for any species and starting point" (seed
 }
 
 test "a pufflet is hungry after five hours awake" {
-  expect not later(Life {}, 5 * hour - 1).is_hungry(pufflet)
-  expect later(Life {}, 5 * hour).is_hungry(pufflet)
+  expect not later(baby, 5 * hour - 1).is_hungry(pufflet)
+  expect later(baby, 5 * hour).is_hungry(pufflet)
 }
 
 test "a pufflet is awake for 16 hours, and sleeps for 8 unless it's starving" {
-  expect not later(Life {}, 16 * hour - 1).is_asleep and later(Life {}, 16 * hour).is_asleep
+  expect not later(baby, 16 * hour - 1).is_asleep and later(baby, 16 * hour).is_asleep
 
-  sleeper = Life { ..later(Life {}, 16 * hour), hunger: 0 }
+  sleeper = Life { ..later(baby, 16 * hour), hunger: 0 }
   expect later(sleeper, 8 * hour - 1).is_asleep and not later(sleeper, 8 * hour).is_asleep
   expect later(Life { ..sleeper, hunger: pufflet.appetite.starving_at }, 10 * hour).is_asleep
 }
 
 test "nothing changes after the end of the lifespan" {
-  departed = later(Life {}, Int.max_value())
+  departed = later(baby, Int.max_value())
   expect departed.age == 3650 * day and departed.has_departed(pufflet)
   expect later(departed, day) == departed
+}
+
+test "an egg only grows, and hatches after five minutes" {
+  expect later(Life {}, 299) == Life { age: 299, growth: 4 * 299 }
+  expect later(Life {}, 300) == Life { age: 300, stage: :baby }
+}
+
+test "a meal becomes a mess, and there's only room for three" {
+  fed = Life { ..baby, is_digesting: true }
+  expect later(fed, 4 * hour - 1).messes == 0 and later(fed, 4 * hour).messes == 1
+  expect later(fed, 9 * day).messes == 1
+  expect later(Life { ..fed, messes: 3 }, 4 * hour).messes == 3
+}
+
+test "messes and starvation add up to illness" {
+  expect not later(starving, 36 * hour - 1).is_ill and later(starving, 36 * hour).is_ill
+
+  filthy = Life { ..starving, messes: 3 }
+  expect not later(filthy, 9 * hour - 1).is_ill and later(filthy, 9 * hour).is_ill
+}
+
+test "clean sleep fights germs, but doesn't cure an illness" {
+  sleeper = Life { ..baby, is_asleep: true, fatigue: 100_000, germs: 1000 }
+  expect later(sleeper, 100).germs == 800
+  expect later(Life { ..sleeper, messes: 1 }, 100).germs == 1100
+  expect later(Life { ..sleeper, is_ill: true }, 100).germs == 1000
+}
+
+test "a starving baby takes four times as long to grow" {
+  expect later(baby, hour).growth == 4 * hour
+  expect later(starving, 8 * day - 1).stage == :baby and later(starving, 8 * day).stage == :child
 }

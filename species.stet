@@ -14,16 +14,36 @@ pub type Rate = Int where 0 <= it <= 255
 // Seconds since the egg was laid. A saved pet has 32 bits for them, which is 136 years.
 pub type Age = Int where 0 <= it < 1 << 32
 
-pub data Species { lifespan: Age, appetite: Appetite, sleep: Sleep }
+pub data Species { lifespan: Age, appetite: Appetite, sleep: Sleep, health: Health, growth: Growth }
 
 // Hunger rises until the pet is starving.
-pub data Appetite { awake_rate: Rate, asleep_rate: Rate, hungry_at: Level, starving_at: Level }
-  where hungry_at <= starving_at
+pub data Appetite {
+  awake_rate: Rate,
+  asleep_rate: Rate,
+  hungry_at: Level,
+  starving_at: Level,
+  digestion_seconds: Level,  // How long after a meal the pet leaves a mess.
+} where hungry_at <= starving_at
 
 // Fatigue rises until the pet falls asleep exhausted, and then falls until it wakes at 0.
 pub data Sleep {
   tiring_rate: Rate,
+  ill_tiring_rate: Rate,
   resting_rate: Rate,
   starving_resting_rate: Rate,
   exhausted_at: Level,
+}
+
+// Germs rise with each mess and with starvation, until the pet falls ill. With neither of those,
+// they fall while it sleeps. Once it's ill, only medicine helps.
+pub data Health { rate_per_mess: Rate, starving_rate: Rate, recovery_rate: Rate, ill_at: Level }
+
+// Growth starts from 0 in each stage, and the pet moves on when it reaches that stage's size. It
+// grows at the ailing rate while it's starving or ill.
+pub data Growth {
+  thriving_rate: Rate,
+  ailing_rate: Rate,
+  egg_size: Level,
+  baby_size: Level,
+  child_size: Level,
 }

@@ -2,9 +2,10 @@
 
 pub module
 
-import ./species { Appetite, Sleep, Species }
+import ./species { Appetite, Growth, Health, Sleep, Species }
 
-const hour = 3600
+const minute = 60
+const hour = 60 * minute
 const day = 24 * hour
 
 // Each threshold is written as a usual rate, times how long it takes to get there at that rate.
@@ -15,11 +16,21 @@ pub const pufflet: Species = Species {
     asleep_rate: 1,
     hungry_at: 4 * 5 * hour,
     starving_at: 4 * 18 * hour,
+    digestion_seconds: 4 * hour,
   },
   sleep: Sleep {
     tiring_rate: 2,
+    ill_tiring_rate: 3,
     resting_rate: 4,
     starving_resting_rate: 3,
     exhausted_at: 2 * 16 * hour,
+  },
+  health: Health { rate_per_mess: 1, starving_rate: 1, recovery_rate: 2, ill_at: 36 * hour },
+  growth: Growth {
+    thriving_rate: 4,
+    ailing_rate: 1,
+    egg_size: 4 * 5 * minute,
+    baby_size: 4 * 2 * day,
+    child_size: 4 * 5 * day,
   },
 }

@@ -1,8 +1,8 @@
 // Inputs that several tests share.
 
 import random
-import ../life { Life }
-import ../species { Appetite, Sleep, Species }
+import ../life { Life, Stage }
+import ../species { Appetite, Growth, Health, Sleep, Species }
 
 pub const hour = 3600
 pub const day = 24 * hour
@@ -18,12 +18,27 @@ pub fn hasty_species(edit rng: random.Rng) -> Species {
       asleep_rate: rng.below(4),
       hungry_at,
       starving_at: hungry_at + rng.below(60),
+      digestion_seconds: rng.below(30),
     },
     sleep: Sleep {
       tiring_rate: rng.below(6),
+      ill_tiring_rate: rng.below(8),
       resting_rate: rng.below(8),
       starving_resting_rate: rng.below(6),
       exhausted_at: rng.below(100),
+    },
+    health: Health {
+      rate_per_mess: rng.below(4),
+      starving_rate: rng.below(4),
+      recovery_rate: rng.below(4),
+      ill_at: rng.below(200),
+    },
+    growth: Growth {
+      thriving_rate: rng.below(6),
+      ailing_rate: rng.below(3),
+      egg_size: rng.below(20),
+      baby_size: rng.below(150),
+      child_size: rng.below(250),
     },
   }
 }
@@ -34,6 +49,13 @@ pub fn any_life(edit rng: random.Rng) -> Life {
     age: rng.below(100),
     hunger: rng.below(100),
     fatigue: rng.below(100),
+    digestion: rng.below(30),
+    germs: rng.below(100),
+    growth: rng.below(100),
+    stage: Stage.all[rng.below(4)],
+    messes: rng.below(4),
     is_asleep: rng.below(2) == 1,
+    is_digesting: rng.below(2) == 1,
+    is_ill: rng.below(4) == 0,
   }
 }
