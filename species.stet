@@ -20,10 +20,12 @@ pub data Species { lifespan: Age, appetite: Appetite, sleep: Sleep, health: Heal
 pub data Appetite {
   awake_rate: Rate,
   asleep_rate: Rate,
+  peckish_at: Level,  // Below this, the pet refuses food.
   hungry_at: Level,
   starving_at: Level,
+  meal: Level,               // The hunger that a meal takes off.
   digestion_seconds: Level,  // How long after a meal the pet leaves a mess.
-} where hungry_at <= starving_at
+} where peckish_at <= hungry_at <= starving_at
 
 // Fatigue rises until the pet falls asleep exhausted, and then falls until it wakes at 0.
 pub data Sleep {
@@ -31,8 +33,10 @@ pub data Sleep {
   ill_tiring_rate: Rate,
   resting_rate: Rate,
   starving_resting_rate: Rate,
+  drowsy_at: Level,  // From here on, the pet won't play and can be tucked in.
   exhausted_at: Level,
-}
+  game: Level,  // The fatigue that a game adds.
+} where drowsy_at <= exhausted_at
 
 // Germs rise with each mess and with starvation, until the pet falls ill. With neither of those,
 // they fall while it sleeps. Once it's ill, only medicine helps.

@@ -14,8 +14,10 @@ pub const pufflet: Species = Species {
   appetite: Appetite {
     awake_rate: 4,
     asleep_rate: 1,
+    peckish_at: 4 * 2 * hour,
     hungry_at: 4 * 5 * hour,
     starving_at: 4 * 18 * hour,
+    meal: 4 * 8 * hour,
     digestion_seconds: 4 * hour,
   },
   sleep: Sleep {
@@ -23,7 +25,9 @@ pub const pufflet: Species = Species {
     ill_tiring_rate: 3,
     resting_rate: 4,
     starving_resting_rate: 3,
+    drowsy_at: 2 * 12 * hour,
     exhausted_at: 2 * 16 * hour,
+    game: 2 * 15 * minute,
   },
   health: Health { rate_per_mess: 1, starving_rate: 1, recovery_rate: 2, ill_at: 36 * hour },
   growth: Growth {

@@ -11,13 +11,16 @@ pub const day = 24 * hour
 // Any of its rates and thresholds may be 0.
 pub fn hasty_species(edit rng: random.Rng) -> Species {
   hungry_at = rng.below(60)
+  exhausted_at = rng.below(100)
   Species {
     lifespan: rng.below(1500),
     appetite: Appetite {
       awake_rate: rng.below(6),
       asleep_rate: rng.below(4),
+      peckish_at: rng.below(hungry_at + 1),
       hungry_at,
       starving_at: hungry_at + rng.below(60),
+      meal: rng.below(80),
       digestion_seconds: rng.below(30),
     },
     sleep: Sleep {
@@ -25,7 +28,9 @@ pub fn hasty_species(edit rng: random.Rng) -> Species {
       ill_tiring_rate: rng.below(8),
       resting_rate: rng.below(8),
       starving_resting_rate: rng.below(6),
-      exhausted_at: rng.below(100),
+      drowsy_at: rng.below(exhausted_at + 1),
+      exhausted_at,
+      game: rng.below(20),
     },
     health: Health {
       rate_per_mess: rng.below(4),

@@ -1,0 +1,51 @@
+import ./stock { pufflet }
+import ./tests/samples { hour }
+
+const baby: Life = Life { stage: :baby }
+const sleeper: Life = Life { stage: :baby, is_asleep: true, hunger: 90_000, fatigue: 100_000 }
+
+fn accepted(start: Life, care: Care) -> Life {
+  var life = start
+  expect give(edit life, pufflet, care) is none
+  life
+}
+
+fn refused(start: Life, care: Care) -> Refusal? {
+  var life = copy start
+  reason = give(edit life, pufflet, care)
+  expect life == start
+  reason
+}
+
+test "a meal takes off hunger, and doesn't put off the mess from the last one" {
+  hungry = Life { ..baby, hunger: 4 * 10 * hour }
+  expect accepted(hungry, :feed) == Life { ..baby, hunger: 4 * 2 * hour, is_digesting: true }
+  expect accepted(Life { ..baby, hunger: 4 * 2 * hour }, :feed).hunger == 0
+  expect accepted(Life { ..hungry, is_digesting: true, digestion: 70 }, :feed).digestion == 70
+}
+
+test "a game is tiring" { expect accepted(baby, :play).fatigue == pufflet.sleep.game }
+
+test "cleaning removes the messes but not the germs, and medicine the reverse" {
+  wretch = Life { ..sleeper, messes: 3, germs: 500, is_ill: true }
+  expect accepted(wretch, :clean) == Life { ..wretch, messes: 0 }
+  expect accepted(wretch, :medicine) == Life { ..sleeper, messes: 3 }
+}
+
+test "a drowsy pet can be woken and tucked in again" {
+  woken = accepted(sleeper, :wake)
+  expect not woken.is_asleep and accepted(woken, :tuck_in) == sleeper
+}
+
+test "a refusal gives its reason and changes nothing" {
+  expect refused(Life {}, each(Care.all)) == :unhatched
+  expect refused(Life { ..sleeper, age: pufflet.lifespan }, :wake) == :departed
+  for care in [Care.feed, :play, :tuck_in] { expect refused(sleeper, care) == :asleep }
+  expect refused(Life { ..baby, hunger: pufflet.appetite.peckish_at - 1 }, :feed) == :full
+  expect refused(Life { ..baby, is_ill: true }, :play) == :ill
+  expect refused(Life { ..baby, fatigue: pufflet.sleep.drowsy_at }, :play) == :tired
+  expect refused(Life { ..baby, fatigue: pufflet.sleep.drowsy_at - 1 }, :tuck_in) == :not_tired
+  expect refused(baby, :clean) == :already_clean
+  expect refused(baby, :medicine) == :not_ill
+  expect refused(baby, :wake) == :awake
+}
