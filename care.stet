@@ -26,7 +26,10 @@ pub fn give(edit life: Life, species: Species, care: Care) -> Refusal? {
       life.hunger = max(life.hunger - species.appetite.meal, 0)
       life.is_digesting = true
     }
-    :play => life.fatigue = min(life.fatigue + species.sleep.game, species.sleep.exhausted_at)
+    :play => {
+      life.fatigue = min(life.fatigue + species.sleep.game, species.sleep.exhausted_at)
+      life.upbringing.games = life.counted(life.upbringing.games)
+    }
     :clean => life.messes = 0
     :medicine => {
       life.is_ill = false
@@ -36,6 +39,7 @@ pub fn give(edit life: Life, species: Species, care: Care) -> Refusal? {
     :wake => life.is_asleep = false
   }
 
+  if not life.has_needs(species) { life.waiting = 0 }
   none
 }
 

@@ -49,3 +49,14 @@ test "a refusal gives its reason and changes nothing" {
   expect refused(baby, :medicine) == :not_ill
   expect refused(baby, :wake) == :awake
 }
+
+test "only the games before adulthood are counted" {
+  expect accepted(baby, :play).upbringing.games == 1
+  expect accepted(Life { stage: :adult }, :play).upbringing.games == 0
+}
+
+test "a call is only answered when every need is met" {
+  needy = Life { ..baby, hunger: pufflet.appetite.hungry_at, messes: 1, waiting: 50 }
+  expect accepted(needy, :feed).waiting == 50 and accepted(needy, :clean).waiting == 50
+  expect accepted(accepted(needy, :feed), :clean).waiting == 0
+}

@@ -7,7 +7,7 @@
 // Nothing here knows the date. A life is measured from the moment that its egg was laid.
 
 import ./meter { Speed, fallen, risen, seconds_to_cover }
-import ./species { Age, Level, Species }
+import ./species { Age, Level, Species, Tally, Upbringing }
 
 pub const max_messes = 3
 
@@ -22,6 +22,8 @@ pub data Life {
   digestion: Level = 0,
   germs: Level = 0,
   growth: Level = 0,
+  waiting: Level = 0,  // Seconds of calling, since its needs were last met or its patience ran out.
+  upbringing: Upbringing = Upbringing {},
   stage: Stage = :egg,
   messes: Messes = 0,
   is_asleep: Bool = false,
@@ -32,6 +34,18 @@ pub data Life {
 pub fn Life.has_departed(self, species: Species) -> Bool { @age >= species.lifespan }
 pub fn Life.is_hungry(self, species: Species) -> Bool { @hunger >= species.appetite.hungry_at }
 pub fn Life.is_starving(self, species: Species) -> Bool { @hunger >= species.appetite.starving_at }
+
+pub fn Life.has_needs(self, species: Species) -> Bool {
+  @stage != :egg and (@is_hungry(species) or @is_ill or @messes > 0)
+}
+
+pub fn Life.is_calling(self, species: Species) -> Bool { @has_needs(species) and not @is_asleep }
+
+// Returns a tally with one more game or mistake. An adult's upbringing is over, and so its form is
+// settled.
+pub fn Life.counted(self, tally: Tally) -> Tally {
+  if @stage == :adult { tally } else { min(tally + 1, 255) }
+}
 
 // Lives through some seconds, or through as many as are left of the lifespan.
 pub fn Life.pass(edit self, species: Species, seconds: Int) {
@@ -53,6 +67,7 @@ data Speeds {
   infection: Speed = 0,  // Germs rise at this speed.
   recovery: Speed = 0,   // Germs fall at this speed, which is 0 unless the infection's is.
   growth: Speed = 0,
+  waiting: Speed = 0,
 }
 
 // This is where the meters interlock.
@@ -73,6 +88,7 @@ fn Life.speeds(self, species: Species) -> Speeds {
     infection: if @is_ill { 0 } else { infection },
     recovery: if is_recovering { health.recovery_rate } else { 0 },
     growth: if @stage == :adult { 0 } else { growing },
+    waiting: Int(@is_calling(species)),
   }
 }
 
@@ -113,7 +129,7 @@ fn Life.seconds_to_threshold(self, species: Species, speeds: Speeds, most: Age) 
     span = seconds_to_cover(health.ill_at - @germs, speeds.infection, span)
   }
 
-  span
+  seconds_to_cover(species.patience_seconds - @waiting, speeds.waiting, span)
 }
 
 // Moves every meter through some seconds in which its speed doesn't change.
@@ -137,6 +153,7 @@ fn Life.drifted(self, species: Species, speeds: Speeds, seconds: Age) -> Life {
       risen(@germs, speeds.infection, seconds, health.ill_at)
     },
     growth: risen(@growth, speeds.growth, seconds, @full_size(species)),
+    waiting: risen(@waiting, speeds.waiting, seconds, species.patience_seconds),
   }
 }
 
@@ -153,6 +170,11 @@ fn Life.reacted(self, species: Species) -> Life {
 
   life.is_asleep = if @is_asleep { @fatigue > 0 } else { @fatigue >= species.sleep.exhausted_at }
   if @germs >= species.health.ill_at { life.is_ill = true }
+  if @waiting >= species.patience_seconds {
+    life.waiting = 0
+    life.upbringing.mistakes = @counted(@upbringing.mistakes)
+  }
+
   if @is_digesting and @digestion >= species.appetite.digestion_seconds {
     life.is_digesting = false
     life.digestion = 0

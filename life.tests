@@ -76,3 +76,14 @@ test "a starving baby takes four times as long to grow" {
   expect later(baby, hour).growth == 4 * hour
   expect later(starving, 8 * day - 1).stage == :baby and later(starving, 8 * day).stage == :child
 }
+
+test "every four hours of calling is a mistake, and sleep doesn't count" {
+  expect later(baby, 9 * hour - 1).upbringing.mistakes == 0
+  expect later(baby, 9 * hour).upbringing.mistakes == 1
+  expect later(baby, 20 * hour).upbringing.mistakes == 2
+  expect later(baby, 20 * hour).waiting == 3 * hour
+}
+
+test "an adult's mistakes aren't counted" {
+  expect later(Life { stage: :adult }, 30 * day).upbringing == Upbringing {}
+}

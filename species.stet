@@ -14,7 +14,19 @@ pub type Rate = Int where 0 <= it <= 255
 // Seconds since the egg was laid. A saved pet has 32 bits for them, which is 136 years.
 pub type Age = Int where 0 <= it < 1 << 32
 
-pub data Species { lifespan: Age, appetite: Appetite, sleep: Sleep, health: Health, growth: Growth }
+// A count of games or of care mistakes. It stops at 255.
+pub type Tally = Int where 0 <= it <= 255
+
+pub data Species {
+  lifespan: Age,
+  patience_seconds: Level,  // A call that goes unanswered for this long is a care mistake.
+  appetite: Appetite,
+  sleep: Sleep,
+  health: Health,
+  growth: Growth,
+  earned_forms: List<EarnedForm>,  // The pet grows into the first of these that it has earned.
+  default_form: Form,              // If it has earned none, it grows into this.
+} where patience_seconds >= 1
 
 // Hunger rises until the pet is starving.
 pub data Appetite {
@@ -50,4 +62,22 @@ pub data Growth {
   egg_size: Level,
   baby_size: Level,
   child_size: Level,
+}
+
+pub data Form { name: Text }
+
+// An adult form, and the care that earns it. With `most_mistakes` at 255, any number is allowed.
+pub data EarnedForm { most_mistakes: Tally, least_games: Tally, form: Form }
+
+// The care that a pet received before it grew up.
+pub data Upbringing { mistakes: Tally = 0, games: Tally = 0 }
+
+pub fn Species.adult_form(self, upbringing: Upbringing) -> read Form {
+  for earned in @earned_forms {
+    if upbringing.mistakes <= earned.most_mistakes and upbringing.games >= earned.least_games {
+      return earned.form
+    }
+  }
+
+  @default_form
 }

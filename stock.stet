@@ -2,7 +2,7 @@
 
 pub module
 
-import ./species { Appetite, Growth, Health, Sleep, Species }
+import ./species { Appetite, EarnedForm, Form, Growth, Health, Sleep, Species }
 
 const minute = 60
 const hour = 60 * minute
@@ -11,6 +11,7 @@ const day = 24 * hour
 // Each threshold is written as a usual rate, times how long it takes to get there at that rate.
 pub const pufflet: Species = Species {
   lifespan: 3650 * day,
+  patience_seconds: 4 * hour,
   appetite: Appetite {
     awake_rate: 4,
     asleep_rate: 1,
@@ -37,4 +38,10 @@ pub const pufflet: Species = Species {
     baby_size: 4 * 2 * day,
     child_size: 4 * 5 * day,
   },
+  earned_forms: [
+    EarnedForm { most_mistakes: 1, least_games: 15, form: Form { name: "Starpuff" } },
+    EarnedForm { most_mistakes: 1, least_games: 0, form: Form { name: "Dozer" } },
+    EarnedForm { most_mistakes: 20, least_games: 0, form: Form { name: "Scamp" } },
+  ],
+  default_form: Form { name: "Grumble" },
 }

@@ -2,7 +2,8 @@
 
 import random
 import ../life { Life, Stage }
-import ../species { Appetite, Growth, Health, Sleep, Species }
+import ../species { Appetite, Growth, Health, Sleep, Species, Upbringing }
+import ../stock { pufflet }
 
 pub const hour = 3600
 pub const day = 24 * hour
@@ -13,7 +14,9 @@ pub fn hasty_species(edit rng: random.Rng) -> Species {
   hungry_at = rng.below(60)
   exhausted_at = rng.below(100)
   Species {
+    ..pufflet,
     lifespan: rng.below(1500),
+    patience_seconds: 1 + rng.below(40),
     appetite: Appetite {
       awake_rate: rng.below(6),
       asleep_rate: rng.below(4),
@@ -57,6 +60,8 @@ pub fn any_life(edit rng: random.Rng) -> Life {
     digestion: rng.below(30),
     germs: rng.below(100),
     growth: rng.below(100),
+    waiting: rng.below(30),
+    upbringing: Upbringing { mistakes: rng.below(256), games: rng.below(256) },
     stage: Stage.all[rng.below(4)],
     messes: rng.below(4),
     is_asleep: rng.below(2) == 1,

@@ -48,6 +48,15 @@ pub fn tick(edit life: Life, species: Species) {
     if life.germs >= health.ill_at { life.is_ill = true }
   }
 
+  if not was.is_asleep and (was.hunger >= appetite.hungry_at or was.is_ill or was.messes > 0) {
+    raise(edit life.waiting, 1, species.patience_seconds)
+  }
+
+  if life.waiting >= species.patience_seconds {
+    life.waiting = 0
+    if was.stage != :adult and was.upbringing.mistakes < 255 { life.upbringing.mistakes += 1 }
+  }
+
   grow(
     edit life,
     species,
