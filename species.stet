@@ -18,6 +18,7 @@ pub type Age = Int where 0 <= it < 1 << 32
 pub type Tally = Int where 0 <= it <= 255
 
 pub data Species {
+  id: u16,  // This is saved with each pet, so that it can't be run by another species' table.
   lifespan: Age,
   patience_seconds: Level,  // A call that goes unanswered for this long is a care mistake.
   appetite: Appetite,

@@ -10,6 +10,7 @@ const day = 24 * hour
 
 // Each threshold is written as a usual rate, times how long it takes to get there at that rate.
 pub const pufflet: Species = Species {
+  id: 1,
   lifespan: 3650 * day,
   patience_seconds: 4 * hour,
   appetite: Appetite {

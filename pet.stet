@@ -1,0 +1,114 @@
+// A pet, its clock, and the 40 bytes that hold them. Numbers are stored lowest byte first.
+//
+//   offset  size
+//    0      1     the format, which is 1
+//    1      1     from the lowest bit: stage (2), messes (2), asleep, digesting, ill, and a 0
+//    2      1     care mistakes
+//    3      1     games
+//    4      4     age
+//    8      8     the latest time that the pet has seen
+//   16      6 x 3 hunger, fatigue, digestion, germs, growth and waiting
+//   34      2     the species' id
+//   36      4     the CRC-32 of all of the above
+
+must not panic
+
+import crc
+import ./life { Life, Stage }
+import ./species { Level, Species, Upbringing }
+
+const format = 1
+const checksum_offset = 36
+
+pub const packed_size = 40
+
+pub type Packed = [u8; packed_size]
+
+// A reading of the app's clock, in seconds. It may count from any moment, such as 1970 or power-on.
+pub type Time = Int where it >= 0
+
+pub data Pet { species_id: u16, clock: Time, life: Life = Life {} }
+
+pub type Unreadable = wrong_size(Size) | unknown_format(u8) | damaged | other_species(u16)
+
+Unreadable is Shown {
+  fn text(self) -> Text {
+    match self {
+      :wrong_size(size) => "a saved pet has {packed_size} bytes, and this has {size}"
+      :unknown_format(number) => "the saved pet is in format {number}, and only {format} is known"
+      :damaged => "the saved pet is damaged"
+      :other_species(id) => "the saved pet belongs to another species, whose id is {id}"
+    }
+  }
+}
+
+pub fn Pet.pack(self) -> Packed {
+  life = @life
+  var bytes = [u8(0); packed_size]
+  bytes[0] = format
+  bytes[1] = u8(
+    Int(life.stage)
+      + life.messes * 4
+      + Int(life.is_asleep) * 16
+      + Int(life.is_digesting) * 32
+      + Int(life.is_ill) * 64
+  )
+  bytes[2] = u8(life.upbringing.mistakes)
+  bytes[3] = u8(life.upbringing.games)
+  bytes.store_le32(4, u32(life.age))
+  bytes.store_le64(8, u64(@clock))
+  store_level(edit bytes, 16, life.hunger)
+  store_level(edit bytes, 19, life.fatigue)
+  store_level(edit bytes, 22, life.digestion)
+  store_level(edit bytes, 25, life.germs)
+  store_level(edit bytes, 28, life.growth)
+  store_level(edit bytes, 31, life.waiting)
+  bytes.store_le16(34, @species_id)
+  bytes.store_le32(checksum_offset, crc.crc32(0, bytes[..checksum_offset]))
+  bytes
+}
+
+// Meters aren't checked against the table, so that a pet survives a change to its species' numbers.
+pub fn unpack(species: Species, bytes: [u8]) -> Pet fails Unreadable {
+  if bytes.size != packed_size { fail :wrong_size(bytes.size) }
+  if bytes.load_le32(checksum_offset) != crc.crc32(0, bytes[..checksum_offset]) { fail :damaged }
+  if bytes[0] != format { fail :unknown_format(bytes[0]) }
+
+  flags = Int(bytes[1])
+  clock = bytes.load_le64(8)
+  if flags >= 128 or clock >= 1 << 63 { fail :damaged }
+
+  species_id = bytes.load_le16(34)
+  if species_id != species.id { fail :other_species(species_id) }
+
+  life = Life {
+    age: bytes.load_le32(4),
+    hunger: load_level(bytes, 16),
+    fatigue: load_level(bytes, 19),
+    digestion: load_level(bytes, 22),
+    germs: load_level(bytes, 25),
+    growth: load_level(bytes, 28),
+    waiting: load_level(bytes, 31),
+    upbringing: Upbringing { mistakes: bytes[2], games: bytes[3] },
+    stage: Stage.all[flags % 4],
+    messes: flags / 4 % 4,
+    is_asleep: flags / 16 % 2 == 1,
+    is_digesting: flags / 32 % 2 == 1,
+    is_ill: flags / 64 == 1,
+  }
+
+  Pet { species_id, clock: Int(clock), life }
+}
+
+inline fn store_level(edit bytes: Packed, offset: Size, level: Level) {
+  require offset + 3 <= packed_size
+
+  bytes.store_le16(offset, u16(level % 65_536))
+  bytes[offset + 2] = u8(level / 65_536)
+}
+
+inline fn load_level(bytes: [u8], offset: Size) -> Level {
+  require offset + 3 <= bytes.size
+
+  Int(bytes.load_le16(offset)) + Int(bytes[offset + 2]) * 65_536
+}
