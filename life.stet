@@ -47,15 +47,18 @@ pub fn Life.counted(self, tally: Tally) -> Tally {
   if @stage == :adult { tally } else { min(tally + 1, 255) }
 }
 
-// Lives through some seconds, or through as many as are left of the lifespan.
-pub fn Life.pass(edit self, species: Species, seconds: Int) {
+// Lives through some seconds, or through as many as are left of the lifespan. `observe` is
+// called with the life before and after each jump.
+pub fn Life.pass(edit self, species: Species, seconds: Int, observe: fn(Life, Life)) {
   require seconds >= 0
 
   end = @age + min(seconds, species.lifespan - @age)
   while @age < end {
     speeds = @speeds(species)
     span = @seconds_to_threshold(species, speeds, end - @age)
-    self = @drifted(species, speeds, span).reacted(species)
+    next = @drifted(species, speeds, span).reacted(species)
+    observe(self, next)
+    self = next
   }
 }
 

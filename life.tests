@@ -8,7 +8,7 @@ const starving: Life = Life { stage: :baby, hunger: pufflet.appetite.starving_at
 
 fn later(start: Life, seconds: Int) -> Life {
   var life = start
-  life.pass(pufflet, seconds)
+  life.pass(pufflet, seconds, (_, _) => {})
   life
 }
 
@@ -20,9 +20,9 @@ test "a jump lands where ticking does, for any species and starting point" (seed
     var ticked = copy start
     for seconds in 0..200 {
       var jumped = copy start
-      jumped.pass(species, seconds)
+      jumped.pass(species, seconds, (_, _) => {})
       expect jumped == ticked
-      ticking.tick(edit ticked, species)
+      _ = ticking.tick(edit ticked, species)
     }
   }
 }

@@ -1,83 +1,123 @@
 // The plain version: a pet that lives one second at a time. It calls none of the package's code.
 
+import ../diary { Entry, Event }
 import ../life { Life, Stage }
+import ../pet { Pet, Time }
 import ../species { Level, Species }
 
-pub fn tick(edit life: Life, species: Species) {
-  if life.age >= species.lifespan { return }
-  life.age += 1
+pub fn tick_until(edit pet: Pet, species: Species, now: Time, edit diary: List<Entry>) {
+  while pet.clock < now {
+    pet.clock += 1
+    for event in tick(edit pet.life, species) {
+      diary.push(Entry { at: pet.clock, age: pet.life.age, event })
+    }
+  }
+}
+
+// Returns the second's events, in the diary's order.
+pub fn tick(edit life: Life, species: Species) -> List<Event> {
+  var events = List<Event>()
+  if life.age >= species.lifespan { return events }
 
   // The whole second goes by the condition that it began in.
   was = copy life
-  was_starving = was.hunger >= species.appetite.starving_at
-  if was.stage == :egg {
-    grow(edit life, species, species.growth.thriving_rate)
-    return
+  life.age += 1
+  grow(edit life, was, species, edit events)
+  if was.stage != :egg {
+    digest(edit life, was, species, edit events)
+    sicken(edit life, was, species, edit events)
+    call(edit life, was, species, edit events)
+    tire(edit life, was, species, edit events)
   }
 
-  Species { appetite, sleep, health, growth, .. } = species
-  if was.is_asleep {
-    raise(edit life.hunger, appetite.asleep_rate, appetite.starving_at)
-    resting = if was_starving { sleep.starving_resting_rate } else { sleep.resting_rate }
-    lower(edit life.fatigue, resting)
-    if life.fatigue == 0 { life.is_asleep = false }
-  } else {
-    raise(edit life.hunger, appetite.awake_rate, appetite.starving_at)
-    tiring = if was.is_ill { sleep.ill_tiring_rate } else { sleep.tiring_rate }
-    raise(edit life.fatigue, tiring, sleep.exhausted_at)
-    if life.fatigue >= sleep.exhausted_at { life.is_asleep = true }
-  }
-
-  if was.is_digesting {
-    raise(edit life.digestion, 1, appetite.digestion_seconds)
-    if life.digestion >= appetite.digestion_seconds {
-      life.is_digesting = false
-      life.digestion = 0
-      life.messes = min(life.messes + 1, 3)
-    }
-  }
-
-  if not was.is_ill {
-    for _ in 0..was.messes { raise(edit life.germs, health.rate_per_mess, health.ill_at) }
-    if was_starving {
-      raise(edit life.germs, health.starving_rate, health.ill_at)
-    } else if was.is_asleep and was.messes == 0 {
-      lower(edit life.germs, health.recovery_rate)
-    }
-
-    if life.germs >= health.ill_at { life.is_ill = true }
-  }
-
-  if not was.is_asleep and (was.hunger >= appetite.hungry_at or was.is_ill or was.messes > 0) {
-    raise(edit life.waiting, 1, species.patience_seconds)
-  }
-
-  if life.waiting >= species.patience_seconds {
-    life.waiting = 0
-    if was.stage != :adult and was.upbringing.mistakes < 255 { life.upbringing.mistakes += 1 }
-  }
-
-  grow(
-    edit life,
-    species,
-    if was_starving or was.is_ill { growth.ailing_rate } else { growth.thriving_rate },
-  )
+  if life.age == species.lifespan { events.push(:departed) }
+  events
 }
 
-fn grow(edit life: Life, species: Species, points: Int) {
-  (size, next) = match life.stage {
-    :egg => (species.growth.egg_size, Stage.baby)
-    :baby => (species.growth.baby_size, Stage.child)
-    :child => (species.growth.child_size, Stage.adult)
+fn grow(edit life: Life, was: Life, species: Species, edit events: List<Event>) {
+  growth = species.growth
+  (size, next) = match was.stage {
+    :egg => (growth.egg_size, Stage.baby)
+    :baby => (growth.baby_size, Stage.child)
+    :child => (growth.child_size, Stage.adult)
     :adult => return
   }
 
-  raise(edit life.growth, points, size)
+  is_ailing = was.stage != :egg and (starves(was, species) or was.is_ill)
+  raise(edit life.growth, if is_ailing { growth.ailing_rate } else { growth.thriving_rate }, size)
   if life.growth >= size {
     life.stage = next
     life.growth = 0
+    events.push(:grew(next))
   }
 }
+
+fn digest(edit life: Life, was: Life, species: Species, edit events: List<Event>) {
+  appetite = species.appetite
+  rate = if was.is_asleep { appetite.asleep_rate } else { appetite.awake_rate }
+  raise(edit life.hunger, rate, appetite.starving_at)
+  if was.hunger < appetite.hungry_at <= life.hunger { events.push(:got_hungry) }
+  if was.hunger < appetite.starving_at <= life.hunger { events.push(:began_starving) }
+
+  if not was.is_digesting { return }
+  raise(edit life.digestion, 1, appetite.digestion_seconds)
+  if life.digestion < appetite.digestion_seconds { return }
+
+  life.is_digesting = false
+  life.digestion = 0
+  if life.messes < 3 {
+    life.messes += 1
+    events.push(:made_mess)
+  }
+}
+
+fn sicken(edit life: Life, was: Life, species: Species, edit events: List<Event>) {
+  if was.is_ill { return }
+
+  health = species.health
+  for _ in 0..was.messes { raise(edit life.germs, health.rate_per_mess, health.ill_at) }
+  if starves(was, species) {
+    raise(edit life.germs, health.starving_rate, health.ill_at)
+  } else if was.is_asleep and was.messes == 0 {
+    lower(edit life.germs, health.recovery_rate)
+  }
+
+  if life.germs >= health.ill_at {
+    life.is_ill = true
+    events.push(:fell_ill)
+  }
+}
+
+fn call(edit life: Life, was: Life, species: Species, edit events: List<Event>) {
+  is_needy = was.hunger >= species.appetite.hungry_at or was.is_ill or was.messes > 0
+  if is_needy and not was.is_asleep { raise(edit life.waiting, 1, species.patience_seconds) }
+  if life.waiting < species.patience_seconds { return }
+
+  life.waiting = 0
+  if was.stage != :adult and was.upbringing.mistakes < 255 { life.upbringing.mistakes += 1 }
+  events.push(:called_in_vain)
+}
+
+fn tire(edit life: Life, was: Life, species: Species, edit events: List<Event>) {
+  sleep = species.sleep
+  if was.is_asleep {
+    rate = if starves(was, species) { sleep.starving_resting_rate } else { sleep.resting_rate }
+    lower(edit life.fatigue, rate)
+    if life.fatigue == 0 {
+      life.is_asleep = false
+      events.push(:woke)
+    }
+  } else {
+    rate = if was.is_ill { sleep.ill_tiring_rate } else { sleep.tiring_rate }
+    raise(edit life.fatigue, rate, sleep.exhausted_at)
+    if life.fatigue >= sleep.exhausted_at {
+      life.is_asleep = true
+      events.push(:fell_asleep)
+    }
+  }
+}
+
+fn starves(life: Life, species: Species) -> Bool { life.hunger >= species.appetite.starving_at }
 
 fn raise(edit level: Level, points: Int, limit: Level) {
   if level < limit { level = min(level + points, limit) }

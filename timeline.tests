@@ -1,0 +1,81 @@
+import random
+import ./life { Life }
+import ./stock { pufflet }
+import ./tests/samples { any_life, day, hasty_species, hour }
+import ./tests/ticking
+
+fn hatchling(clock: Time) -> Pet {
+  Pet { species_id: pufflet.id, clock, life: Life { stage: :baby } }
+}
+
+test "a jump leaves the same bytes and diary as ticking" (seed: u64) {
+  var rng = random.new(seed)
+  for _ in 0..50 {
+    species = hasty_species(edit rng)
+    var jumped = Pet { species_id: species.id, clock: rng.below(1000), life: any_life(edit rng) }
+    var ticked = copy jumped, diary = List<Entry>(), expected = List<Entry>()
+    for _ in 0..8 {
+      now = jumped.clock + rng.below(200)
+      catch_up(edit jumped, species, now, edit diary)
+      ticking.tick_until(edit ticked, species, now, edit expected)
+      expect jumped.pack() == ticked.pack()
+      expect diary == expected
+
+      act = Care.all[rng.below(Care.all.size)]
+      _ = care.give(edit jumped.life, species, act)
+      _ = care.give(edit ticked.life, species, act)
+    }
+  }
+}
+
+test "the diary of a first day alone" {
+  var pet = hatchling(1000), diary = List<Entry>()
+  catch_up(edit pet, pufflet, 1000 + day, edit diary)
+  expect diary.all(entry => entry.at == 1000 + entry.age)
+  expect diary.map(entry => (entry.age, entry.event)) == [
+    (5 * hour, :got_hungry),
+    (9 * hour, :called_in_vain),
+    (13 * hour, :called_in_vain),
+    (16 * hour, :fell_asleep),
+    (24 * hour, :began_starving),
+    (24 * hour, :woke),
+  ]
+}
+
+test "a clock that's set back changes nothing, and no second is lived twice" {
+  var pet = hatchling(0), diary = List<Entry>()
+  catch_up(edit pet, pufflet, 5 * day, edit diary)
+  expect pet.life.is_ill and pet.life.is_starving(pufflet)
+
+  var fooled = copy pet
+  diary.clear()
+  catch_up(edit fooled, pufflet, day, edit diary)
+  expect fooled == pet
+  expect diary == [Entry { at: 5 * day, age: 5 * day, event: :clock_behind(4 * day) }]
+
+  catch_up(edit fooled, pufflet, 6 * day, edit diary)
+  catch_up(edit pet, pufflet, 6 * day, edit diary)
+  expect fooled == pet
+}
+
+test "a backdated meal is eaten now, and doesn't erase a mistake" {
+  var pet = hatchling(0), diary = List<Entry>()
+  catch_up(edit pet, pufflet, 10 * hour, edit diary)
+  perform(edit pet, pufflet, Act { at: 3 * hour, care: :feed }, edit diary)
+  expect diary.last() == Entry { at: 10 * hour, age: 10 * hour, event: :accepted(:feed) }
+  expect pet.life.upbringing.mistakes == 1 and pet.life.hunger == 4 * 2 * hour
+}
+
+test "an act comes after whatever else happens in its second" {
+  var pet = hatchling(0), diary = List<Entry>()
+  perform(edit pet, pufflet, Act { at: 16 * hour, care: :feed }, edit diary)
+  expect diary.last_items(2).map(entry => entry.event) == [:fell_asleep, :refused(:feed, :asleep)]
+}
+
+test "a pet departs once, however late the clock is" {
+  var pet = hatchling(7), diary = List<Entry>()
+  catch_up(edit pet, pufflet, Int.max_value() - 1, edit diary)
+  catch_up(edit pet, pufflet, Int.max_value(), edit diary)
+  expect diary.last() == Entry { at: 7 + 3650 * day, age: 3650 * day, event: :departed }
+  expect diary.count(entry => entry.event == :departed) == 1
+}
