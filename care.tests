@@ -2,7 +2,7 @@ import ./stock { pufflet }
 import ./tests/samples { hour }
 
 const baby: Life = Life { stage: :baby }
-const sleeper: Life = Life { stage: :baby, is_asleep: true, hunger: 90_000, fatigue: 100_000 }
+const sleeper: Life = Life { stage: :baby, is_asleep: true, hunger: 90_000, fatigue: 120_000 }
 
 fn accepted(start: Life, care: Care) -> Life {
   var life = start

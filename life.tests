@@ -32,11 +32,11 @@ test "a pufflet is hungry after five hours awake" {
   expect later(baby, 5 * hour).is_hungry(pufflet)
 }
 
-test "a pufflet is awake for 16 hours, and sleeps for 8 unless it's starving" {
-  expect not later(baby, 16 * hour - 1).is_asleep and later(baby, 16 * hour).is_asleep
+test "a pufflet is awake for 18 hours, and sleeps for 9 unless it's starving" {
+  expect not later(baby, 18 * hour - 1).is_asleep and later(baby, 18 * hour).is_asleep
 
-  sleeper = Life { ..later(baby, 16 * hour), hunger: 0 }
-  expect later(sleeper, 8 * hour - 1).is_asleep and not later(sleeper, 8 * hour).is_asleep
+  sleeper = Life { ..later(baby, 18 * hour), hunger: 0 }
+  expect later(sleeper, 9 * hour - 1).is_asleep and not later(sleeper, 9 * hour).is_asleep
   expect later(Life { ..sleeper, hunger: pufflet.appetite.starving_at }, 10 * hour).is_asleep
 }
 
@@ -80,8 +80,8 @@ test "a starving baby takes four times as long to grow" {
 test "every four hours of calling is a mistake, and sleep doesn't count" {
   expect later(baby, 9 * hour - 1).upbringing.mistakes == 0
   expect later(baby, 9 * hour).upbringing.mistakes == 1
-  expect later(baby, 20 * hour).upbringing.mistakes == 2
-  expect later(baby, 20 * hour).waiting == 3 * hour
+  expect later(baby, 24 * hour).upbringing.mistakes == 3
+  expect later(baby, 24 * hour).waiting == hour
 }
 
 test "an adult's mistakes aren't counted" {

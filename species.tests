@@ -8,6 +8,6 @@ test pufflet_form {
   1, 15   => "Starpuff"
   1, 14   => "Dozer"
   2, 255  => "Scamp"
-  20, 0   => "Scamp"
-  21, 255 => "Grumble"
+  35, 0   => "Scamp"
+  36, 255 => "Grumble"
 }

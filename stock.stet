@@ -27,8 +27,10 @@ pub const pufflet: Species = Species {
     ill_tiring_rate: 3,
     resting_rate: 4,
     starving_resting_rate: 3,
-    drowsy_at: 2 * 12 * hour,
-    exhausted_at: 2 * 16 * hour,
+    drowsy_at: 2 * 15 * hour,
+    // Left alone, its day is 27 hours, so waking it each morning keeps it in step with its owner.
+    // With a day of 24, games would make it wake earlier and earlier, and call in the night.
+    exhausted_at: 2 * 18 * hour,
     game: 2 * 15 * minute,
   },
   health: Health { rate_per_mess: 1, starving_rate: 1, recovery_rate: 2, ill_at: 36 * hour },
@@ -42,7 +44,7 @@ pub const pufflet: Species = Species {
   earned_forms: [
     EarnedForm { most_mistakes: 1, least_games: 15, form: Form { name: "Starpuff" } },
     EarnedForm { most_mistakes: 1, least_games: 0, form: Form { name: "Dozer" } },
-    EarnedForm { most_mistakes: 20, least_games: 0, form: Form { name: "Scamp" } },
+    EarnedForm { most_mistakes: 35, least_games: 0, form: Form { name: "Scamp" } },
   ],
   default_form: Form { name: "Grumble" },
 }

@@ -30,15 +30,16 @@ test "a jump leaves the same bytes and diary as ticking" (seed: u64) {
 
 test "the diary of a first day alone" {
   var pet = hatchling(1000), diary = List<Entry>()
-  catch_up(edit pet, pufflet, 1000 + day, edit diary)
+  catch_up(edit pet, pufflet, 1000 + 30 * hour, edit diary)
   expect diary.all(entry => entry.at == 1000 + entry.age)
   expect diary.map(entry => (entry.age, entry.event)) == [
     (5 * hour, :got_hungry),
     (9 * hour, :called_in_vain),
     (13 * hour, :called_in_vain),
-    (16 * hour, :fell_asleep),
-    (24 * hour, :began_starving),
-    (24 * hour, :woke),
+    (17 * hour, :called_in_vain),
+    (18 * hour, :began_starving),
+    (18 * hour, :fell_asleep),
+    (30 * hour, :woke),
   ]
 }
 
@@ -68,7 +69,7 @@ test "a backdated meal is eaten now, and doesn't erase a mistake" {
 
 test "an act comes after whatever else happens in its second" {
   var pet = hatchling(0), diary = List<Entry>()
-  perform(edit pet, pufflet, Act { at: 16 * hour, care: :feed }, edit diary)
+  perform(edit pet, pufflet, Act { at: 18 * hour, care: :feed }, edit diary)
   expect diary.last_items(2).map(entry => entry.event) == [:fell_asleep, :refused(:feed, :asleep)]
 }
 

@@ -1,0 +1,117 @@
+// The package as its users see it.
+
+import random
+import ../keypet { Act, Care, Entry, Time, lay_egg, reset_clock, visit }
+import ../stock { pufflet }
+import ./samples { day, hasty_species, hour }
+
+// Returns three weeks of looking after a pet at these hours of each day.
+fn routine(hours: [Int], games_each_time: Int) -> List<Act> {
+  var acts = List<Act>()
+  for days in 0..21 {
+    for hours_in in hours {
+      at = days * day + hours_in * hour
+      for care in [Care.wake, :medicine, :clean, :feed] { acts.push(Act { at, care }) }
+      for _ in 0..games_each_time { acts.push(Act { at, care: :play }) }
+    }
+  }
+
+  acts
+}
+
+fn form_after(acts: [Act]) -> Text? {
+  visit(pufflet, lay_egg(pufflet, 0), acts, 60 * day).status.form
+}
+
+fn any_acts(edit rng: random.Rng, from: Time) -> List<Act> {
+  var acts = List<Act>(), at = from
+  for _ in 0..rng.below(60) {
+    at += rng.below(20)
+    acts.push(Act { at, care: Care.all[rng.below(Care.all.size)] })
+  }
+
+  acts
+}
+
+test "each of the pufflet's forms can be raised" {
+  expect form_after(routine([1, 6, 12], 1)) == "Starpuff"
+  expect form_after(routine([1, 6, 12], 0)) == "Dozer"
+  expect form_after(routine([1, 12], 1)) == "Scamp"
+  expect form_after([]) == "Grumble"
+}
+
+test "a pet has no form until it's grown" {
+  expect visit(pufflet, lay_egg(pufflet, 0), [], 3 * day).status.form is none
+}
+
+test "the same care raises the same pet, whatever the date and however often it's looked at" (
+  seed: u64,
+  laid_at: u32,
+) {
+  var rng = random.new(seed)
+  species = hasty_species(edit rng)
+  acts = any_acts(edit rng, 0)
+  at_once = visit(species, lay_egg(species, 0), acts, 1200)
+
+  // Before each act, this owner also looks at the pet with the clock set to any earlier time.
+  var saved = lay_egg(species, laid_at), entries = List<Entry>()
+  for act in acts {
+    at = laid_at + act.at
+    glance = visit(species, saved, [], max(at - rng.below(40), 0))
+    cared = visit(species, glance.pet, [Act { at, care: act.care }], at)
+    entries.extend(glance.diary + cared.diary)
+    saved = cared.pet
+  }
+
+  last = visit(species, saved, [], laid_at + 1200)
+  entries.extend(last.diary)
+  entries.retain(entry => entry.event is not :clock_behind(_))
+  expect last.status == at_once.status
+  expect reset_clock(species, last.pet, 1200) == at_once.pet
+  expect entries.map(entry => Entry { ..entry, at: entry.at - laid_at }) == at_once.diary
+}
+
+test "no fiddling with the clock undoes hunger or illness" (changes: List<(Time, Bool)>) {
+  var saved = visit(pufflet, lay_egg(pufflet, 0), [], 5 * day).pet
+  for (now, is_reset) in changes.first_items(8) {
+    if is_reset { saved = reset_clock(pufflet, saved, now) }
+    seen = visit(pufflet, saved, [], now)
+    expect seen.status.is_starving and seen.status.is_ill
+    saved = seen.pet
+  }
+}
+
+test "after its clock is reset, a pet goes on from where it was" {
+  before = visit(pufflet, lay_egg(pufflet, 90 * day), [], 91 * day)
+  expect visit(pufflet, before.pet, [], hour).pet == before.pet
+
+  after = visit(pufflet, reset_clock(pufflet, before.pet, 0), [], hour)
+  expect after.status == visit(pufflet, before.pet, [], 91 * day + hour).status
+  expect after.status.age == day + hour
+}
+
+test "acts that are out of order, or later than now, all happen" {
+  acts = [Act { at: 6 * hour, care: :feed }, Act { at: 2 * hour, care: :play }]
+  seen = visit(pufflet, lay_egg(pufflet, 0), acts, 5 * hour)
+  expect seen.diary.last_items(4).map(entry => (entry.at, entry.event)) == [
+    (6 * hour, :accepted(:feed)),
+    (6 * hour, :clock_behind(4 * hour)),
+    (6 * hour, :accepted(:play)),
+    (6 * hour, :clock_behind(hour)),
+  ]
+}
+
+test "a pet that was left for a year can be nursed back" {
+  now = 365 * day
+  left = visit(pufflet, lay_egg(pufflet, 0), [], now)
+  expect left.status.is_ill and left.status.is_starving and not left.status.has_departed
+
+  acts = [Care.wake, :medicine, :feed, :feed].map(care => Act { at: now, care })
+  nursed = visit(pufflet, left.pet, acts, now).status
+  expect not nursed.is_ill and not nursed.is_hungry and nursed.form == "Grumble"
+}
+
+test "unreadable bytes are refused" {
+  expect visit(pufflet, "", [], 0) fails :wrong_size(0)
+  expect reset_clock(pufflet, [u8(0); 40], 0) fails :damaged
+}
