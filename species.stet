@@ -5,6 +5,8 @@
 
 pub module
 
+import ./sprite { Sprite }
+
 // A number of points on a meter. A saved pet has 24 bits for each meter.
 pub type Level = Int where 0 <= it < 1 << 24
 
@@ -25,6 +27,9 @@ pub data Species {
   sleep: Sleep,
   health: Health,
   growth: Growth,
+  egg: Sprite,
+  baby: Sprite,
+  child: Sprite,
   earned_forms: List<EarnedForm>,  // The pet grows into the first of these that it has earned.
   default_form: Form,              // If it has earned none, it grows into this.
 } where patience_seconds >= 1
@@ -65,7 +70,7 @@ pub data Growth {
   child_size: Level,
 }
 
-pub data Form { name: Text }
+pub data Form { name: Text, sprite: Sprite }
 
 // An adult form, and the care that earns it. With `most_mistakes` at 255, any number is allowed.
 pub data EarnedForm { most_mistakes: Tally, least_games: Tally, form: Form }

@@ -3,6 +3,7 @@
 pub module
 
 import ./species { Appetite, EarnedForm, Form, Growth, Health, Sleep, Species }
+import ./sprite { Sprite }
 
 const minute = 60
 const hour = 60 * minute
@@ -41,10 +42,125 @@ pub const pufflet: Species = Species {
     baby_size: 4 * 2 * day,
     child_size: 4 * 5 * day,
   },
+  egg,
+  baby,
+  child,
   earned_forms: [
-    EarnedForm { most_mistakes: 1, least_games: 15, form: Form { name: "Starpuff" } },
-    EarnedForm { most_mistakes: 1, least_games: 0, form: Form { name: "Dozer" } },
-    EarnedForm { most_mistakes: 35, least_games: 0, form: Form { name: "Scamp" } },
+    EarnedForm {
+      most_mistakes: 1,
+      least_games: 15,
+      form: Form { name: "Starpuff", sprite: starpuff },
+    },
+    EarnedForm { most_mistakes: 1, least_games: 0, form: Form { name: "Dozer", sprite: dozer } },
+    EarnedForm { most_mistakes: 35, least_games: 0, form: Form { name: "Scamp", sprite: scamp } },
   ],
-  default_form: Form { name: "Grumble" },
+  default_form: Form { name: "Grumble", sprite: grumble },
 }
+
+const egg: Sprite = Sprite("""
+  ......####......
+  .....#....#.....
+  ....#..##..#....
+  ...#...##...#...
+  ...#........#...
+  ..#.##.......#..
+  ..#.##....##.#..
+  ..#.......##.#..
+  ..#...##.....#..
+  ...#..##....#...
+  ....##....##....
+  ......####......
+  """)
+
+const baby: Sprite = Sprite("""
+  .......##.......
+  ......####......
+  ....##....##....
+  ...#..o..o..#...
+  ...#.-#..#-.#...
+  ...#........#...
+  ...#...##...#...
+  ....#......#....
+  .....######.....
+  """)
+
+const child: Sprite = Sprite("""
+  ....##....##....
+  ...#..####..#...
+  ...#........#...
+  ..#..o....o..#..
+  ..#.-#....#-.#..
+  ..#....##....#..
+  .##..........##.
+  ..#..........#..
+  ...#........#...
+  ....##.##.##....
+  .....#....#.....
+  """)
+
+const starpuff: Sprite = Sprite("""
+  .......##.......
+  ......#..#......
+  ......#..#......
+  .....#....#.....
+  #####......#####
+  #..............#
+  .#...o....o...#.
+  ..#..#-..-#..#..
+  ...#........#...
+  ...#..#..#..#...
+  ..#....##....#..
+  ..#..........#..
+  .#.....##.....#.
+  .#...##..##...#.
+  .####......####.
+  """)
+
+const dozer: Sprite = Sprite("""
+  ..##........##..
+  .#..########..#.
+  .#............#.
+  .#............#.
+  #..ooo....ooo..#
+  #..-#-....-#-..#
+  #......##......#
+  #.....#..#.....#
+  #..............#
+  #..#........#..#
+  .##..........##.
+  .#..########..#.
+  ..##........##..
+  """)
+
+const scamp: Sprite = Sprite("""
+  ..#..........#..
+  ..##........##..
+  ..#.#......#.#..
+  ..#..######..#..
+  ..#..........#..
+  .#..oo....oo..#.
+  .#..-#....#-..#.
+  .#............#.
+  .#...######...#.
+  ..#...#..#...#.#
+  ...#........#..#
+  ...#.#....#.###.
+  ...#........#...
+  ....##.##.##....
+  ....##....##....
+  """)
+
+const grumble: Sprite = Sprite("""
+  ...#..#..#..#...
+  ..#.##.##.##.#..
+  .#............#.
+  #..oo......oo..#
+  .#...o....o...#.
+  #...-#....#-...#
+  .#............#.
+  #.....####.....#
+  .#...#....#...#.
+  #..............#
+  .##.##.##.##.##.
+  ...#..#..#..#...
+  """)
