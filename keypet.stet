@@ -9,6 +9,7 @@ import ./care
 import ./diary
 import ./life { Life }
 import ./pet { Pet, unpack }
+import ./screen
 import ./species { Age, Species, Upbringing }
 import ./timeline { catch_up, perform }
 
@@ -19,11 +20,12 @@ pub type Event = diary.Event
 pub type Messes = life.Messes
 pub type Packed = pet.Packed
 pub type Refusal = care.Refusal
+pub type Screen = screen.Screen
 pub type Stage = life.Stage
 pub type Time = pet.Time
 pub type Unreadable = pet.Unreadable
 
-pub data Visit { pet: Packed, status: Status, diary: List<Entry> }
+pub data Visit { pet: Packed, status: Status, screen: Screen, diary: List<Entry> }
 
 // How a pet is doing. One that has departed stays as it was in its last second.
 pub data Status {
@@ -49,7 +51,12 @@ pub fn visit(species: Species, saved: [u8], acts: [Act], now: Time) -> Visit fai
   var visited = unpack(species, saved), entries = List<Entry>()
   for act in acts { perform(edit visited, species, act, edit entries) }
   catch_up(edit visited, species, now, edit entries)
-  Visit { pet: visited.pack(), status: status_of(visited.life, species), diary: entries }
+  Visit {
+    pet: visited.pack(),
+    status: status_of(visited.life, species),
+    screen: screen.draw(visited.life, species),
+    diary: entries,
+  }
 }
 
 // Tells the pet that its latest moment is now called `now`, and lets no time pass. Use it when the

@@ -66,7 +66,7 @@ test "the same care raises the same pet, whatever the date and however often it'
   last = visit(species, saved, [], laid_at + 1200)
   entries.extend(last.diary)
   entries.retain(entry => entry.event is not :clock_behind(_))
-  expect last.status == at_once.status
+  expect last.status == at_once.status and last.screen == at_once.screen
   expect reset_clock(species, last.pet, 1200) == at_once.pet
   expect entries.map(entry => Entry { ..entry, at: entry.at - laid_at }) == at_once.diary
 }

@@ -1,0 +1,51 @@
+import ./life { Stage }
+import ./species { Upbringing }
+import ./stock { pufflet }
+
+fn lit_icons(life: Life) -> List<Int> {
+  screen = draw(life, pufflet)
+  [0, 1, 2, 3].filter(slot => screen.rows[..8].any(row => (row >> (24 - 8 * slot)) & 0xff != 0))
+}
+
+test "each icon shows its own need" {
+  baby = Life { stage: :baby }
+  hungry = Life { ..baby, hunger: pufflet.appetite.hungry_at }
+  expect lit_icons(baby) == []
+  expect lit_icons(hungry) == [0, 2]
+  expect lit_icons(Life { ..baby, is_ill: true }) == [1, 2]
+  expect lit_icons(Life { ..baby, messes: 1 }) == [2]
+  expect lit_icons(Life { ..hungry, is_asleep: true }) == [0, 3]
+}
+
+test "a pet is drawn whole, and never steps in a mess" {
+  life = Life { stage: :adult, age: each(0..8), messes: 3, upbringing: Upbringing { games: 99 } }
+  lit = draw(life, pufflet).rows[8..].sum(row => row.count_ones())
+  pet = pufflet.earned_forms[0].form.sprite.awake.sum(row => row.count_ones())
+  expect lit == pet + 3 * mess.awake.sum(row => row.count_ones())
+}
+
+test "each stage has its own sprite, and a sleeper shuts its eyes" {
+  for (stage, sprite) in [(Stage.baby, pufflet.baby), (Stage.child, pufflet.child)] {
+    expect middle_of(Life { stage }) == sprite.awake
+    expect middle_of(Life { stage, is_asleep: true }) == sprite.asleep
+  }
+
+  expect middle_of(Life {}) == pufflet.egg.awake
+}
+
+fn middle_of(life: Life) -> List<u16> { draw(life, pufflet).rows[8..].map(row => u16(row >> 8)) }
+
+test "a pet that has departed shows only its ghost" (life: Life) {
+  departed = Life { age: pufflet.lifespan }
+  expect draw(Life { ..life, age: pufflet.lifespan }, pufflet) == draw(departed, pufflet)
+  expect draw(departed, pufflet) != draw(Life {}, pufflet)
+}
+
+test "text has two rows of pixels in each line" {
+  var screen = Screen { rows: [0; height] }
+  screen.rows[0] = 0xa000_0000
+  screen.rows[1] = 0x6000_0001
+  text = screen.text()
+  lines = text.lines()
+  expect lines.size == 12 and lines[0] == "▀▄█" + " ".repeat(28) + "▄" and lines[11].is_blank()
+}
