@@ -11,6 +11,7 @@ import ./life { Life }
 import ./pet { Pet, unpack }
 import ./screen
 import ./species { Age, Species, Upbringing }
+import ./story
 import ./timeline { catch_up, perform }
 
 pub type Act = timeline.Act
@@ -64,6 +65,9 @@ pub fn visit(species: Species, saved: [u8], acts: [Act], now: Time) -> Visit fai
 pub fn reset_clock(species: Species, saved: [u8], now: Time) -> Packed fails Unreadable {
   Pet { ..unpack(species, saved), clock: now }.pack()
 }
+
+// Tells a diary in English, a line to an entry, with long runs of naps and calls summed up.
+pub fn diary_text(entries: [Entry]) -> Text { story.tell(entries) }
 
 fn status_of(state: Life, species: Species) -> Status {
   Status {
