@@ -82,14 +82,15 @@ fn Life.speeds(self, species: Species) -> Speeds {
   tiring = if @is_ill { sleep.ill_tiring_rate } else { sleep.tiring_rate }
   resting = if is_starving { sleep.starving_resting_rate } else { sleep.resting_rate }
   infection = @messes * health.rate_per_mess + if is_starving { health.starving_rate } else { 0 }
-  is_recovering = @is_asleep and @messes == 0 and not is_starving and not @is_ill
+  recovery = if @is_asleep { health.asleep_recovery_rate } else { health.awake_recovery_rate }
+  is_recovering = @messes == 0 and not is_starving and not @is_ill
   growing = if is_starving or @is_ill { growth.ailing_rate } else { growth.thriving_rate }
   Speeds {
     hunger: if @is_asleep { appetite.asleep_rate } else { appetite.awake_rate },
     fatigue: if @is_asleep { resting } else { tiring },
     digestion: Int(@is_digesting),
     infection: if @is_ill { 0 } else { infection },
-    recovery: if is_recovering { health.recovery_rate } else { 0 },
+    recovery: if is_recovering { recovery } else { 0 },
     growth: if @stage == :adult { 0 } else { growing },
     waiting: Int(@is_calling(species)),
   }

@@ -65,9 +65,10 @@ test "messes and starvation add up to illness" {
   expect not later(filthy, 9 * hour - 1).is_ill and later(filthy, 9 * hour).is_ill
 }
 
-test "clean sleep fights germs, but doesn't cure an illness" {
+test "a clean pet fights germs, faster in its sleep, but can't cure an illness" {
   sleeper = Life { ..baby, is_asleep: true, fatigue: 100_000, germs: 1000 }
-  expect later(sleeper, 100).germs == 800
+  expect later(sleeper, 100).germs == 600
+  expect later(Life { ..sleeper, is_asleep: false }, 100).germs == 800
   expect later(Life { ..sleeper, messes: 1 }, 100).germs == 1100
   expect later(Life { ..sleeper, is_ill: true }, 100).germs == 1000
 }

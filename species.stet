@@ -57,8 +57,14 @@ pub data Sleep {
 } where drowsy_at <= exhausted_at
 
 // Germs rise with each mess and with starvation, until the pet falls ill. With neither of those,
-// they fall while it sleeps. Once it's ill, only medicine helps.
-pub data Health { rate_per_mess: Rate, starving_rate: Rate, recovery_rate: Rate, ill_at: Level }
+// they fall. Once it's ill, only medicine helps.
+pub data Health {
+  rate_per_mess: Rate,
+  starving_rate: Rate,
+  awake_recovery_rate: Rate,
+  asleep_recovery_rate: Rate,
+  ill_at: Level,
+}
 
 // Growth starts from 0 in each stage, and the pet moves on when it reaches that stage's size. It
 // grows at the ailing rate while it's starving or ill.

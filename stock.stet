@@ -34,7 +34,13 @@ pub const pufflet: Species = Species {
     exhausted_at: 2 * 18 * hour,
     game: 2 * 15 * minute,
   },
-  health: Health { rate_per_mess: 1, starving_rate: 1, recovery_rate: 2, ill_at: 36 * hour },
+  health: Health {
+    rate_per_mess: 1,
+    starving_rate: 1,
+    awake_recovery_rate: 2,
+    asleep_recovery_rate: 4,
+    ill_at: 36 * hour,
+  },
   growth: Growth {
     thriving_rate: 4,
     ailing_rate: 1,

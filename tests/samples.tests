@@ -38,7 +38,8 @@ pub fn hasty_species(edit rng: random.Rng) -> Species {
     health: Health {
       rate_per_mess: rng.below(4),
       starving_rate: rng.below(4),
-      recovery_rate: rng.below(4),
+      awake_recovery_rate: rng.below(3),
+      asleep_recovery_rate: rng.below(4),
       ill_at: rng.below(200),
     },
     growth: Growth {

@@ -78,8 +78,9 @@ fn sicken(edit life: Life, was: Life, species: Species, edit events: List<Event>
   for _ in 0..was.messes { raise(edit life.germs, health.rate_per_mess, health.ill_at) }
   if starves(was, species) {
     raise(edit life.germs, health.starving_rate, health.ill_at)
-  } else if was.is_asleep and was.messes == 0 {
-    lower(edit life.germs, health.recovery_rate)
+  } else if was.messes == 0 {
+    rate = if was.is_asleep { health.asleep_recovery_rate } else { health.awake_recovery_rate }
+    lower(edit life.germs, rate)
   }
 
   if life.germs >= health.ill_at {

@@ -40,6 +40,11 @@ test "each of the pufflet's forms can be raised" {
   expect form_after([]) == "Grumble"
 }
 
+test "three visits a day keep a pufflet well" {
+  seen = visit(pufflet, lay_egg(pufflet, 0), routine([1, 6, 12], 1), 21 * day)
+  expect not seen.diary.any(entry => entry.event is :fell_ill | :began_starving)
+}
+
 test "a pet has no form until it's grown" {
   expect visit(pufflet, lay_egg(pufflet, 0), [], 3 * day).status.form is none
 }
