@@ -39,10 +39,8 @@ fn times(count: Int) -> Text {
 }
 
 fn age_text(age: Age) -> Text {
-  minutes = age / 60
-  "{minutes / (24 * 60)}d {(minutes / 60 % 24).zero_pad(2)}h{(minutes % 60).zero_pad(2)}".pad_start(
-    11
-  )
+  (days, hours, minutes) = (age / 86_400, age / 3600 % 24, age / 60 % 60)
+  "{days}d {hours.zero_pad(2)}h{minutes.zero_pad(2)}".pad_start(11)
 }
 
 table sentence(event: Event) -> Text {
