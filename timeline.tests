@@ -80,3 +80,20 @@ test "a pet departs once, however late the clock is" {
   expect diary.last() == Entry { at: 7 + 3650 * day, age: 3650 * day, event: :departed }
   expect diary.count(entry => entry.event == :departed) == 1
 }
+
+test "a pufflet's year, with a visit each month, is the same jumped or ticked" {
+  set_time_limit(120s)
+  var jumped = Pet { species_id: pufflet.id, clock: 0 }, ticked = copy jumped
+  var diary = List<Entry>(), expected = List<Entry>()
+  for month in 1..=12 {
+    now = month * 365 * day / 12
+    catch_up(edit jumped, pufflet, now, edit diary)
+    ticking.tick_until(edit ticked, pufflet, now, edit expected)
+    expect jumped.pack() == ticked.pack() and diary == expected
+
+    for act in [Care.wake, :medicine, :clean, :feed, :feed, :play] {
+      _ = care.give(edit jumped.life, pufflet, act)
+      _ = care.give(edit ticked.life, pufflet, act)
+    }
+  }
+}
