@@ -5,6 +5,8 @@
 
 pub module
 
+must not panic
+
 import ./care
 import ./diary
 import ./life { Life }

@@ -47,19 +47,15 @@ pub fn Life.counted(self, tally: Tally) -> Tally {
   if @stage == :adult { tally } else { min(tally + 1, 255) }
 }
 
-// Lives through some seconds, or through as many as are left of the lifespan. `observe` is
-// called with the life before and after each jump.
-pub fn Life.pass(edit self, species: Species, seconds: Int, observe: fn(Life, Life)) {
-  require seconds >= 0
+// Jumps to the next threshold or the end of the lifespan, or by `most` seconds if that's sooner.
+pub fn Life.jumped(self, species: Species, most: Int) -> Life {
+  require most >= 1, not @has_departed(species)
 
-  end = @age + min(seconds, species.lifespan - @age)
-  while @age < end {
-    speeds = @speeds(species)
-    span = @seconds_to_threshold(species, speeds, end - @age)
-    next = @drifted(species, speeds, span).reacted(species)
-    observe(self, next)
-    self = next
-  }
+  claim @age < result.age <= min(@age + most, species.lifespan)
+
+  speeds = @speeds(species)
+  span = @seconds_to_threshold(species, speeds, min(most, species.lifespan - @age))
+  @drifted(species, speeds, span).reacted(species)
 }
 
 // How fast each meter moves. Fatigue falls while the pet is asleep, and rises while it's awake.

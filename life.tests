@@ -1,15 +1,18 @@
 import random
+import ./diary { Entry }
+import ./pet { Pet }
 import ./stock { pufflet }
 import ./tests/samples { any_life, day, hasty_species, hour }
 import ./tests/ticking
+import ./timeline
 
 const baby: Life = Life { stage: :baby }
 const starving: Life = Life { stage: :baby, hunger: pufflet.appetite.starving_at }
 
-fn later(start: Life, seconds: Int) -> Life {
-  var life = start
-  life.pass(pufflet, seconds, (_, _) => {})
-  life
+fn later(start: Life, seconds: Int, species: Species = pufflet) -> Life {
+  var alone = Pet { species_id: species.id, clock: 0, life: start }, entries = List<Entry>()
+  timeline.catch_up(edit alone, species, seconds, edit entries)
+  alone.life
 }
 
 test "a jump lands where ticking does, for any species and starting point" (seed: u64) {
@@ -19,9 +22,7 @@ test "a jump lands where ticking does, for any species and starting point" (seed
     start = any_life(edit rng)
     var ticked = copy start
     for seconds in 0..200 {
-      var jumped = copy start
-      jumped.pass(species, seconds, (_, _) => {})
-      expect jumped == ticked
+      expect later(start, seconds, species) == ticked
       _ = ticking.tick(edit ticked, species)
     }
   }

@@ -19,6 +19,8 @@ pub fn fallen(level: Level, speed: Speed, seconds: Age) -> Level { max(level - s
 pub fn seconds_to_cover(distance: Int, speed: Speed, most: Age) -> Age {
   require most >= 1
 
+  claim 1 <= result <= most
+
   if distance <= 0 { return 1 }
   if speed * most < distance { most } else { distance.ceil_div(speed) }
 }

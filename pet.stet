@@ -11,8 +11,6 @@
 //   34      2     the species' id
 //   36      4     the CRC-32 of all of the above
 
-must not panic
-
 import crc
 import ./life { Life, Stage }
 import ./species { Level, Species, Upbringing }

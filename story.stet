@@ -35,7 +35,11 @@ fn summary(run: [Entry]) -> Text {
 }
 
 fn times(count: Int) -> Text {
-  if count == 1 { "once" } else { "{count.with_commas()} times" }
+  match count {
+    1 => "once"
+    2 => "twice"
+    else => "{count.with_commas()} times"
+  }
 }
 
 fn age_text(age: Age) -> Text {

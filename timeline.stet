@@ -14,12 +14,12 @@ pub fn catch_up(edit pet: Pet, species: Species, now: Time, edit diary: List<Ent
     return
   }
 
-  laid_at = pet.clock - pet.life.age
-  pet.life.pass(species, now - pet.clock, (before, after) => {
-    each_event(species, before, after, event => {
-      diary.push(Entry { at: laid_at + after.age, age: after.age, event })
-    })
-  })
+  while pet.clock < now and not pet.life.has_departed(species) {
+    before = copy pet.life
+    pet.life = before.jumped(species, now - pet.clock)
+    pet.clock += pet.life.age - before.age
+    each_event(species, before, pet.life, event => diary.push(entry_now(pet, event)))
+  }
 
   pet.clock = now
 }
