@@ -6,6 +6,8 @@
 //
 // Nothing here knows the date. A life is measured from the moment that its egg was laid.
 
+part proofs/jumps
+
 import ./meter { Speed, fallen, risen, seconds_to_cover }
 import ./species { Age, Level, Species, Tally, Upbringing }
 
@@ -52,10 +54,20 @@ pub fn Life.jumped(self, species: Species, most: Int) -> Life {
   require most >= 1, not @has_departed(species)
 
   claim @age < result.age <= min(@age + most, species.lifespan)
+  claim result.ticked(species, most - (result.age - @age)) == @ticked(species, most)
 
   speeds = @speeds(species)
   span = @seconds_to_threshold(species, speeds, min(most, species.lifespan - @age))
+  proof quiet_span_is_ticks(self, species, span, most)
   @drifted(species, speeds, span).reacted(species)
+}
+
+// The life after some seconds, taken one at a time with no search for thresholds.
+pub spec fn Life.ticked(self, species: Species, seconds: Int) -> Life {
+  decreases max(seconds, 0)
+
+  if seconds <= 0 or @has_departed(species) { return self }
+  @drifted(species, @speeds(species), 1).reacted(species).ticked(species, seconds - 1)
 }
 
 // How fast each meter moves. Fatigue falls while the pet is asleep, and rises while it's awake.
@@ -104,6 +116,9 @@ fn Life.full_size(self, species: Species) -> Level {
 // Returns the seconds until any meter reaches a threshold, or `most` if that's sooner.
 fn Life.seconds_to_threshold(self, species: Species, speeds: Speeds, most: Age) -> Age {
   require most >= 1
+
+  claim 1 <= result <= most
+  claim if speeds == @speeds(species) { is_quiet(self, species, result) }
 
   Species { appetite, sleep, health, .. } = species
   var span = most

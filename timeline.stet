@@ -9,12 +9,18 @@ pub data Act { at: Time, care: Care }
 
 // Moves the pet forward to `now`. If it has already seen a later time, it stays as it is.
 pub fn catch_up(edit pet: Pet, species: Species, now: Time, edit diary: List<Entry>) {
+  claim pet == ticked_until(old pet, species, now)
+
   if now < pet.clock {
     diary.push(entry_now(pet, :clock_behind(pet.clock - now)))
     return
   }
 
   while pet.clock < now and not pet.life.has_departed(species) {
+    invariant pet.clock <= now and pet.species_id == old pet.species_id
+    invariant pet.life.ticked(species, now - pet.clock)
+      == (old pet.life).ticked(species, now - old pet.clock)
+
     before = copy pet.life
     pet.life = before.jumped(species, now - pet.clock)
     pet.clock += pet.life.age - before.age
@@ -22,6 +28,11 @@ pub fn catch_up(edit pet: Pet, species: Species, now: Time, edit diary: List<Ent
   }
 
   pet.clock = now
+}
+
+// The pet after ticking through each second until `now`, if there are any.
+pub spec fn ticked_until(pet: Pet, species: Species, now: Time) -> Pet {
+  Pet { ..pet, clock: max(pet.clock, now), life: pet.life.ticked(species, now - pet.clock) }
 }
 
 // An act that's dated before the pet's clock happens at the pet's clock, so it can't rewrite the

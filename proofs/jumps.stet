@@ -1,0 +1,64 @@
+// Why a jump lands where ticking does.
+//
+// A span is quiet if no meter reaches a threshold before its last second. Ticking once into a quiet
+// span changes no speed and sets off no reaction, and what's left of the span is quiet too.
+
+part of life
+
+spec fn is_quiet(life: Life, species: Species, span: Int) -> Bool {
+  if span <= 1 { return true }
+
+  speeds = life.speeds(species)
+  early = span - 1
+  if life.stage != :adult and life.growth + speeds.growth * early >= life.full_size(species) {
+    return false
+  }
+
+  if life.stage == :egg { return true }
+
+  appetite = species.appetite
+  hunger = life.hunger + speeds.hunger * early
+  to_sleep_change = if life.is_asleep {
+    life.fatigue
+  } else {
+    species.sleep.exhausted_at - life.fatigue
+  }
+
+  speeds.fatigue * early < to_sleep_change
+    and (life.is_hungry(species) or hunger < appetite.hungry_at)
+    and (life.is_starving(species) or hunger < appetite.starving_at)
+    and (not life.is_digesting or life.digestion + early < appetite.digestion_seconds)
+    and (life.is_ill or life.germs + speeds.infection * early < species.health.ill_at)
+    and life.waiting + speeds.waiting * early < species.patience_seconds
+}
+
+spec fn leaped(life: Life, species: Species, span: Age) -> Life {
+  if life.age + span > species.lifespan { return life }
+  life.drifted(species, life.speeds(species), span).reacted(species)
+}
+
+proof fn first_tick_is_quiet(life: Life, species: Species, span: Age) {
+  require span >= 2, life.age + span <= species.lifespan, is_quiet(life, species, span)
+
+  spec next = leaped(life, species, 1)
+  claim next.age == life.age + 1
+  claim is_quiet(next, species, span - 1)
+  claim leaped(next, species, span - 1) == leaped(life, species, span)
+
+  spec speeds = life.speeds(species)
+  prove next == life.drifted(species, speeds, 1)
+  prove next.speeds(species) == speeds
+  prove next.drifted(species, speeds, span - 1) == life.drifted(species, speeds, span)
+}
+
+proof fn quiet_span_is_ticks(life: Life, species: Species, span: Age, seconds: Int) {
+  require 1 <= span <= seconds, life.age + span <= species.lifespan, is_quiet(life, species, span)
+  decreases span
+
+  claim life.ticked(species, seconds) == leaped(life, species, span).ticked(species, seconds - span)
+
+  if span >= 2 {
+    first_tick_is_quiet(life, species, span)
+    quiet_span_is_ticks(leaped(life, species, 1), species, span - 1, seconds - 1)
+  }
+}
