@@ -68,6 +68,8 @@ pub fn Pet.pack(self) -> Packed {
 
 // Meters aren't checked against the table, so that a pet survives a change to its species' numbers.
 pub fn unpack(species: Species, bytes: [u8]) -> Pet fails Unreadable {
+  claim if succeeds { result.species_id == species.id }
+
   if bytes.size != packed_size { fail :wrong_size(bytes.size) }
   if bytes.load_le32(checksum_offset) != crc.crc32(0, bytes[..checksum_offset]) { fail :damaged }
   if bytes[0] != format { fail :unknown_format(bytes[0]) }
@@ -109,4 +111,14 @@ inline fn load_level(bytes: [u8], offset: Size) -> Level {
   require offset + 3 <= bytes.size
 
   Int(bytes.load_le16(offset)) + Int(bytes[offset + 2]) * 65_536
+}
+
+pub proof fn unpacking_undoes_packing(pet: Pet, species: Species) {
+  require pet.species_id == species.id
+
+  claim unpack(species, pet.pack()) == pet
+}
+
+pub proof fn packing_undoes_unpacking(species: Species, bytes: [u8]) {
+  claim if unpack(species, bytes) returns found { found.pack() == bytes }
 }
