@@ -43,6 +43,13 @@ pub fn give(edit life: Life, species: Species, care: Care) -> Refusal? {
   none
 }
 
+// The life after an act of care, for claims to use.
+pub fn given(life: Life, species: Species, care: Care) -> Life {
+  var after = life
+  _ = give(edit after, species, care)
+  after
+}
+
 fn refusal(life: Life, species: Species, care: Care) -> Refusal? {
   if life.has_departed(species) { return :departed }
   if life.stage == :egg { return :unhatched }

@@ -14,7 +14,7 @@ import ./pet { Pet, unpack }
 import ./screen
 import ./species { Age, Species, Upbringing }
 import ./story
-import ./timeline { catch_up, perform }
+import ./timeline { after_acts, catch_up, perform, ticked_until }
 
 pub type Act = timeline.Act
 pub type Care = care.Care
@@ -51,8 +51,19 @@ pub fn lay_egg(species: Species, now: Time) -> Packed {
 // Gives the acts in the order that they're listed, each at its time, and then catches up to `now`.
 // A time that's earlier than one that the pet has seen counts as that later time.
 pub fn visit(species: Species, saved: [u8], acts: [Act], now: Time) -> Visit fails Unreadable {
+  // Any pet that can be read is accepted, and gets exactly the bytes that ticking would give it.
+  claim if unpack(species, saved) returns start {
+    succeeds and result.pet == ticked_until(after_acts(start, species, acts), species, now).pack()
+  }
+
   var visited = unpack(species, saved), entries = List<Entry>()
-  for act in acts { perform(edit visited, species, act, edit entries) }
+  spec start = visited
+  for index, act in acts {
+    invariant visited == after_acts(start, species, acts[..index])
+
+    perform(edit visited, species, act, edit entries)
+  }
+
   catch_up(edit visited, species, now, edit entries)
   Visit {
     pet: visited.pack(),

@@ -38,6 +38,8 @@ pub spec fn ticked_until(pet: Pet, species: Species, now: Time) -> Pet {
 // An act that's dated before the pet's clock happens at the pet's clock, so it can't rewrite the
 // past.
 pub fn perform(edit pet: Pet, species: Species, act: Act, edit diary: List<Entry>) {
+  claim pet == after_act(old pet, species, act)
+
   catch_up(edit pet, species, act.at, edit diary)
   event: Event = match care.give(edit pet.life, species, act.care) {
     some(reason) => :refused(act.care, reason)
@@ -45,6 +47,17 @@ pub fn perform(edit pet: Pet, species: Species, act: Act, edit diary: List<Entry
   }
 
   diary.push(entry_now(pet, event))
+}
+
+spec fn after_act(pet: Pet, species: Species, act: Act) -> Pet {
+  ready = ticked_until(pet, species, act.at)
+  Pet { ..ready, life: care.given(ready.life, species, act.care) }
+}
+
+// The pet after ticking up to each act in turn, and being given it.
+pub spec fn after_acts(pet: Pet, species: Species, acts: [Act]) -> Pet {
+  last = acts.last() else return pet
+  after_act(after_acts(pet, species, acts[..acts.size - 1]), species, last)
 }
 
 fn entry_now(pet: Pet, event: Event) -> Entry { Entry { at: pet.clock, age: pet.life.age, event } }
