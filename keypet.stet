@@ -53,7 +53,8 @@ pub fn lay_egg(species: Species, now: Time) -> Packed {
 pub fn visit(species: Species, saved: [u8], acts: [Act], now: Time) -> Visit fails Unreadable {
   // Any pet that can be read is accepted, and gets exactly the bytes that ticking would give it.
   claim if unpack(species, saved) returns start {
-    succeeds and result.pet == ticked_until(after_acts(start, species, acts), species, now).pack()
+    spec ticked = ticked_until(after_acts(start, species, acts), species, now)
+    succeeds and result.pet == ticked.pack() and result.status == status_of(ticked.life, species)
   }
 
   var visited = unpack(species, saved), entries = List<Entry>()

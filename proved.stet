@@ -69,3 +69,109 @@ pub proof fn a_reset_changes_only_the_clock(species: Species, start: Pet, now: T
 
   pet.unpacking_undoes_packing(start, species)
 }
+
+proof fn ticks_add_up(life: Life, species: Species, first: Int, second: Int) {
+  require first >= 0, second >= 0
+  decreases first
+
+  claim life.ticked(species, first).ticked(species, second) == life.ticked(species, first + second)
+}
+
+proof fn a_look_is_absorbed(start: Pet, species: Species, look: Time, later: Time) {
+  require look <= later
+
+  claim ticked_until(ticked_until(start, species, look), species, later)
+    == ticked_until(start, species, later)
+
+  if look > start.clock {
+    ticks_add_up(start.life, species, look - start.clock, later - look)
+  }
+}
+
+proof fn acts_resume(start: Pet, species: Species, acts: [Act], done: Size, look: Time) {
+  require done < acts.size, look <= acts[done].at
+  decreases acts.size
+
+  spec cared = after_acts(start, species, acts[..done])
+  claim after_acts(ticked_until(cared, species, look), species, acts[done..])
+    == after_acts(start, species, acts)
+
+  earlier = acts[..acts.size - 1]
+  if done == earlier.size {
+    a_look_is_absorbed(cared, species, look, acts[done].at)
+  } else {
+    acts_resume(start, species, earlier, done, look)
+  }
+}
+
+// Splitting a visit in two changes nothing, wherever the acts are cut and whenever the first half
+// ends, unless that's after the next act's time.
+pub proof fn looking_changes_nothing(
+  species: Species,
+  start: Pet,
+  acts: [Act],
+  done: Size,
+  look: Time,
+  now: Time,
+) {
+  require start.species_id == species.id, done <= acts.size
+  require look <= if done < acts.size { acts[done].at } else { now }
+
+  spec halfway = visit(species, start.pack(), acts[..done], look).pet
+  claim visit(species, halfway, acts[done..], now).pet
+    == visit(species, start.pack(), acts, now).pet
+
+  cared = after_acts(start, species, acts[..done])
+  only_care_helps(start, species, acts[..done])
+  pet.unpacking_undoes_packing(start, species)
+  pet.unpacking_undoes_packing(ticked_until(cared, species, look), species)
+  if done < acts.size {
+    acts_resume(start, species, acts, done, look)
+  } else {
+    a_look_is_absorbed(cared, species, look, now)
+  }
+}
+
+// Whether two lists have the same acts, with each one `delay` seconds later in the second.
+pub spec fn is_delayed(acts: [Act], delayed: [Act], delay: Int) -> Bool {
+  acts.size == delayed.size and every i in 0..acts.size {
+    delayed[i].care == acts[i].care and delayed[i].at == acts[i].at + delay
+  }
+}
+
+proof fn delay_is_kept(species: Species, one: Pet, other: Pet, acts: [Act], delayed: [Act]) {
+  require one.life == other.life, is_delayed(acts, delayed, other.clock - one.clock)
+  decreases acts.size
+
+  spec one_after = after_acts(one, species, acts)
+  spec other_after = after_acts(other, species, delayed)
+  claim one_after.life == other_after.life
+  claim other_after.clock - one_after.clock == other.clock - one.clock
+
+  if acts.size > 0 {
+    delay_is_kept(species, one, other, acts[..acts.size - 1], delayed[..acts.size - 1])
+  }
+}
+
+// Two pets that start alike and get the same care, on any two dates, end with the same status,
+// which includes the adult form.
+pub proof fn the_date_changes_nothing(
+  species: Species,
+  one: Pet,
+  other: Pet,
+  acts: [Act],
+  delayed: [Act],
+  now: Time,
+  delayed_now: Time,
+) {
+  require one.species_id == species.id, other.species_id == species.id, one.life == other.life
+  require is_delayed(acts, delayed, other.clock - one.clock)
+  require delayed_now - now == other.clock - one.clock
+
+  claim visit(species, one.pack(), acts, now).status
+    == visit(species, other.pack(), delayed, delayed_now).status
+
+  pet.unpacking_undoes_packing(one, species)
+  pet.unpacking_undoes_packing(other, species)
+  delay_is_kept(species, one, other, acts, delayed)
+}
