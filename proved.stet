@@ -50,7 +50,6 @@ pub proof fn no_clock_undoes_anything(species: Species, start: Pet, acts: [Act],
   cared = after_acts(start, species, acts)
   only_care_helps(start, species, acts)
   time_only_moves_on(cared.life, species, now - cared.clock)
-  pet.unpacking_undoes_packing(start, species)
   pet.unpacking_undoes_packing(ticked_until(cared, species, now), species)
 }
 
@@ -172,6 +171,5 @@ pub proof fn the_date_changes_nothing(
     == visit(species, other.pack(), delayed, delayed_now).status
 
   pet.unpacking_undoes_packing(one, species)
-  pet.unpacking_undoes_packing(other, species)
   delay_is_kept(species, one, other, acts, delayed)
 }

@@ -17,7 +17,6 @@ pub fn catch_up(edit pet: Pet, species: Species, now: Time, edit diary: List<Ent
   }
 
   while pet.clock < now and not pet.life.has_departed(species) {
-    invariant pet.clock <= now and pet.species_id == old pet.species_id
     invariant pet.life.ticked(species, now - pet.clock)
       == (old pet.life).ticked(species, now - old pet.clock)
 
