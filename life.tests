@@ -89,3 +89,17 @@ test "every four hours of calling is a mistake, and sleep doesn't count" {
 test "an adult's mistakes aren't counted" {
   expect later(Life { stage: :adult }, 30 * day).upbringing == Upbringing {}
 }
+
+// Jumps of one second would give the right bytes too, so only this test notices a slow search.
+test "a year takes one jump for each second in which something happens" {
+  var life = Life {}, jumps = 0
+  while life.age < 365 * day {
+    life = life.jumped(pufflet, 365 * day - life.age)
+    jumps += 1
+  }
+
+  var alone = Pet { species_id: pufflet.id, clock: 0 }, entries = List<Entry>()
+  timeline.catch_up(edit alone, pufflet, 365 * day, edit entries)
+  eventful = Set.of(entries.map(entry => entry.age) + [365 * day])
+  expect jumps == eventful.size and jumps < 2000
+}

@@ -1,7 +1,7 @@
 // The package as its users see it.
 
 import random
-import ../keypet { Act, Care, Entry, Time, lay_egg, reset_clock, visit }
+import ../keypet { Act, Care, Entry, Time, diary_text, lay_egg, reset_clock, visit }
 import ../stock { pufflet }
 import ./samples { day, hasty_species, hour }
 
@@ -119,4 +119,29 @@ test "a pet that was left for a year can be nursed back" {
 test "unreadable bytes are refused" {
   expect visit(pufflet, "", [], 0) fails :wrong_size(0)
   expect reset_clock(pufflet, [u8(0); 40], 0) fails :damaged
+}
+
+test "the story of a year alone" {
+  seen = visit(pufflet, lay_egg(pufflet, 0), [Act { at: 6 * hour, care: :feed }], 365 * day)
+  expect diary_text(seen.diary) == """
+       0d 00h05  I hatched!
+       0d 05h05  My tummy is rumbling.
+       0d 06h00  You fed me. Yum!
+       0d 10h00  I made a mess. Sorry.
+       0d 11h00  My tummy is rumbling.
+       0d 14h00  I called and called, but nobody came.
+       0d 18h00  I called and called, but nobody came.
+       0d 18h05  I fell asleep.
+       1d 03h05  I woke up.
+       1d 06h45  I'm starving.
+       1d 07h00  I called and called, but nobody came.
+       1d 11h00  I called and called, but nobody came.
+       1d 14h22  I feel ill.
+       1d 15h00  From then until 3d 18h50, I slept 3 times and called for you 7 times.
+       4d 04h05  I'm not a baby any more.
+       4d 06h50  From then until 23d 18h50, I slept 20 times and called for you 60 times.
+      24d 04h05  I'm all grown up!
+      24d 06h50  From then until 364d 18h50, I slept 341 times and called for you 1,023 times.
+
+    """
 }
