@@ -10,6 +10,7 @@ pub data Act { at: Time, care: Care }
 // Moves the pet forward to `now`. If it has already seen a later time, it stays as it is.
 pub fn catch_up(edit pet: Pet, species: Species, now: Time, edit diary: List<Entry>) {
   claim pet == ticked_until(old pet, species, now)
+  claim terminates
 
   if now < pet.clock {
     diary.push(entry_now(pet, :clock_behind(pet.clock - now)))
@@ -17,6 +18,7 @@ pub fn catch_up(edit pet: Pet, species: Species, now: Time, edit diary: List<Ent
   }
 
   while pet.clock < now and not pet.life.has_departed(species) {
+    decreases now - pet.clock
     invariant pet.life.ticked(species, now - pet.clock)
       == (old pet.life).ticked(species, now - old pet.clock)
 
