@@ -13,3 +13,13 @@ SPEC.md is a brief, so these were decided here.
 4. A saved pet comes back exactly as it was, and damaged bytes are refused.
 5. The diary tells everything that happened, at the second that it happened.
 6. Catching up on a year takes milliseconds at most.
+
+## Other rules
+- A second goes by the pet's condition when it began. An act comes after whatever else happens in its second.
+- Acts happen in the order that they're listed, even if their times are out of order or later than `now`.
+- An egg only grows. It has no needs, and refuses all care, as does a pet that has departed.
+- There's room for three messes. A meal that's eaten during digestion adds no second mess.
+- A pet's patience pauses while it sleeps, and is only restored when all of its needs are met.
+- Mistakes and games are counted up to 255.
+- Setting the clock forward is the same as time passing, and can't be taken back, even if the pet departs.
+- A saved pet still loads after its species' numbers are changed, as long as the id is the same. Its form is chosen by the new table.
