@@ -1,50 +1,170 @@
 // Tells a diary in the pet's own words.
+//
+// A processor can't predict what a line will say, so its pieces are written out when the package is
+// built, and are looked up instead of being chosen by branches.
 
+import hint
 import ./care { Care, Refusal }
 import ./diary { Entry, Event }
-import ./species { Age }
+import ./life { Stage }
+import ./numbers { add_age, add_aligned_age, add_times }
+import ./phrase { Phrase }
 
 // A longer run of naps and unanswered calls is summed up in one line.
 const longest_routine_told = 4
 
 // Returns a line for each entry, beginning with the pet's age in days, hours and minutes.
 pub fn tell(entries: [Entry]) -> Text {
-  var text = ""
-  for run in entries.chunks_by(entry => is_routine(entry.event)) {
-    if run.size > longest_routine_told and is_routine(run[0].event) {
-      text.add("{age_text(run[0].age)}  {summary(run)}\n")
+  hint.no_inline()
+  if entries.is_empty() { return "" }
+
+  // A long diary is mostly routine, so this is nearly always enough.
+  var text = List<Ascii>(), at: Size = 0
+  text.reserve((min(entries.size, 24) + 1) * 64)
+  while at < entries.size {
+    decreases entries.size - at
+
+    add_aligned_age(edit text, entries[at].age)
+    if starts_with_long_routine(entries[at..]) {
+      at += add_summary(edit text, entries[at..])
     } else {
-      for entry in run { text.add("{age_text(entry.age)}  {sentence(entry.event)}\n") }
+      endings[ending_number(entries[at].event)].add_to(edit text)
+      at += 1
     }
   }
 
-  text
+  Text.of(text)
 }
 
-fn is_routine(event: Event) -> Bool { event is :fell_asleep | :woke | :called_in_vain }
+// The weights of a few entries add up to three counts, with a byte for each.
+const a_sleep = 1
+const a_call = 1 << 8
+const a_break = 1 << 16
 
-fn summary(run: [Entry]) -> Text {
-  require run.size > 0
-
-  sleeps = run.count(entry => entry.event == :fell_asleep)
-  calls = run.count(entry => entry.event == :called_in_vain)
-  var deeds = List<Text>()
-  if sleeps > 0 { deeds.push("slept {times(sleeps)}") }
-  if calls > 0 { deeds.push("called for you {times(calls)}") }
-  "From then until {age_text(run[run.size - 1].age).trim()}, I {deeds.join(" and ")}."
+table weight(event: Event) -> Int {
+  :fell_asleep    => a_sleep
+  :called_in_vain => a_call
+  :woke           => 0
+  else            => a_break
 }
 
-fn times(count: Int) -> Text {
-  match count {
-    1 => "once"
-    2 => "twice"
-    else => "{count.with_commas()} times"
+inline fn starts_with_long_routine(entries: [Entry]) -> Bool {
+  if entries.size <= longest_routine_told { return false }
+
+  var total = 0
+  for index in 0..longest_routine_told + 1 { total += weight(entries[index].event) }
+  total < a_break
+}
+
+// Sums up the routine that the entries begin with, and returns how many of them it covers.
+inline fn add_summary(edit text: List<Ascii>, entries: [Entry]) -> Size {
+  require entries.size > 0
+
+  claim 1 <= result <= entries.size
+
+  first = weight(entries[0].event)
+  var size: Size = 1, sleeps = Int(first == a_sleep), calls = Int(first == a_call)
+  while size + 8 <= entries.size {
+    var total = 0
+    for index in 0..8 { total += weight(entries[size + index].event) }
+    if total >= a_break { break }
+
+    sleeps += total % a_call
+    calls += total / a_call
+    size += 8
   }
+
+  while size < entries.size {
+    total = weight(entries[size].event)
+    if total >= a_break { break }
+
+    sleeps += total % a_call
+    calls += total / a_call
+    size += 1
+  }
+
+  until.add_to(edit text)
+  add_age(edit text, entries[size - 1].age)
+  comma_i.add_to(edit text)
+  if sleeps > 0 {
+    slept.add_to(edit text)
+    add_times(edit text, sleeps)
+    if calls > 0 { and_also.add_to(edit text) }
+  }
+
+  if calls > 0 {
+    called.add_to(edit text)
+    add_times(edit text, calls)
+  }
+
+  full_stop.add_to(edit text)
+  size
 }
 
-fn age_text(age: Age) -> Text {
-  (days, hours, minutes) = (age / 86_400, age / 3600 % 24, age / 60 % 60)
-  "{days}d {hours.zero_pad(2)}h{minutes.zero_pad(2)}".pad_start(11)
+const until: Phrase<32> = Phrase<32>("  From then until ")
+const comma_i: Phrase<4> = Phrase<4>(", I ")
+const slept: Phrase<8> = Phrase<8>("slept ")
+const and_also: Phrase<8> = Phrase<8>(" and ")
+const called: Phrase<16> = Phrase<16>("called for you ")
+const full_stop: Phrase<2> = Phrase<2>(".\n")
+
+const first_grew = 9
+const first_accepted = first_grew + Stage.all.size
+const first_refused = first_accepted + Care.all.size
+const ending_count = first_refused + Care.all.size * Refusal.all.size
+
+// Returns the place of an event's sentence in `endings`.
+inline fn ending_number(event: Event) -> Int {
+  claim 0 <= result < ending_count
+
+  first = match event {
+    :got_hungry => 0
+    :began_starving => 1
+    :made_mess => 2
+    :fell_ill => 3
+    :called_in_vain => 4
+    :fell_asleep => 5
+    :woke => 6
+    :departed => 7
+    :clock_behind(_) => 8
+    :grew(_) => first_grew
+    :accepted(_) => first_accepted
+    :refused(_, _) => first_refused
+  }
+
+  if event is :grew(stage) { return first + Int(stage) }
+  accepted = if event is :accepted(act) { Int(act) } else { 0 }
+  refused = if event is :refused(act, reason) {
+    Int(act) * Refusal.all.size + Int(reason)
+  } else {
+    0
+  }
+
+  first + accepted + refused
+}
+
+// What follows the age on each event's line.
+const endings: [Phrase<63>; ending_count] = all_endings()
+
+fn all_endings() -> [Phrase<63>; ending_count] {
+  var all = [Phrase<63>(""); ending_count]
+  for event in every_event() {
+    all[ending_number(event)] = Phrase<63>("  {sentence(event)}\n")
+  }
+
+  all
+}
+
+fn every_event() -> List<Event> {
+  var events: List<Event> = [:got_hungry, :began_starving, :made_mess, :fell_ill, :called_in_vain]
+  events.extend([:fell_asleep, :woke, :departed, :clock_behind(1)])
+  for stage in Stage.all { events.push(:grew(stage)) }
+  for act in Care.all {
+    events.push(:accepted(act))
+    for reason in Refusal.all { events.push(:refused(act, reason)) }
+  }
+
+  events
 }
 
 table sentence(event: Event) -> Text {

@@ -1,3 +1,6 @@
+import random
+import ./tests/plain_story
+
 fn hourly(events: [Event]) -> List<Entry> {
   List.filled_by(events.size, hours => Entry {
     at: 0,
@@ -30,4 +33,30 @@ test "a long routine is summed up, and what interrupts it is still told" {
 test "care is never summed up" {
   text = tell(hourly(List.filled(9, Event.accepted(:play))))
   expect text.count("We played") == 9
+}
+
+test "every event has the plain version's sentence" {
+  entries = hourly(every_event())
+  expect entries.size == ending_count
+  for entry in entries { expect tell([entry]) == plain_story.tell([entry]) }
+}
+
+test "any entries are told as the plain version tells them" (entries: List<Entry>) {
+  expect tell(entries) == plain_story.tell(entries)
+}
+
+test "routines of any length and mix are told as the plain version tells them" (seed: u64) {
+  var rng = random.new(seed), entries = List<Entry>()
+  events = every_event()
+  routine: [Event; 3] = [:woke, :fell_asleep, :called_in_vain]
+  for _ in 0..8 {
+    (first, kinds) = (rng.below(3), rng.between(1, 3))
+    for _ in 0..rng.below(if rng.below(8) == 0 { 3000 } else { 20 }) {
+      event = routine[(first + rng.below(kinds)) % 3]
+      entries.push(Entry { at: 0, age: rng.below(1 << 32), event })
+    }
+
+    expect tell(entries) == plain_story.tell(entries)
+    entries.push(Entry { at: 0, age: rng.below(1 << 32), event: events[rng.below(events.size)] })
+  }
 }
