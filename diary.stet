@@ -22,7 +22,7 @@ pub type Event =
 
 pub data Entry { at: Time, age: Age, event: Event }
 
-// Calls `note` with each event at the end of one jump.
+// Calls `note` with each event at the end of one jump, apart from departing.
 pub inline fn each_event(species: Species, before: Life, after: Life, note: fn(Event)) {
   if after.stage != before.stage { note(:grew(after.stage)) }
   if after.is_hungry(species) and not before.is_hungry(species) { note(:got_hungry) }
@@ -37,6 +37,4 @@ pub inline fn each_event(species: Species, before: Life, after: Life, note: fn(E
   if after.is_asleep != before.is_asleep {
     note(if after.is_asleep { :fell_asleep } else { :woke })
   }
-
-  if after.has_departed(species) { note(:departed) }
 }

@@ -58,6 +58,7 @@ pub fn visit(species: Species, saved: [u8], acts: [Act], now: Time) -> Visit fai
   }
 
   var visited = unpack(species, saved), entries = List<Entry>()
+  entries.reserve(likely_entries(visited, species, acts.size, now))
   spec start = visited
   for index, act in acts {
     invariant visited == after_acts(start, species, acts[..index])
@@ -82,6 +83,12 @@ pub fn reset_clock(species: Species, saved: [u8], now: Time) -> Packed fails Unr
 
 // Tells a diary in English, a line to an entry, with long runs of naps and calls summed up.
 pub fn diary_text(entries: [Entry]) -> Text { story.tell(entries) }
+
+// Guesses a diary's size, so that it seldom has to grow. Pets have an event every few hours.
+fn likely_entries(start: Pet, species: Species, act_count: Size, now: Time) -> Int {
+  seconds = max(min(now - start.clock, species.lifespan - start.life.age), 0)
+  seconds / (4 * 3600) + act_count + 8
+}
 
 fn status_of(state: Life, species: Species) -> Status {
   Status {

@@ -6,10 +6,11 @@
 //
 // Nothing here knows the date. A life is measured from the moment that its egg was laid.
 
-part proofs/jumps
+part leap, routine, proofs/jumps
 
-import ./meter { Speed, fallen, risen, seconds_to_cover }
-import ./species { Age, Level, Species, Tally, Upbringing }
+import ./diary { Event }
+import ./meter { Speed, fallen, pick, risen, seconds_to_cover, seconds_to_go, too_long }
+import ./species { Age, Level, Rate, Species, Tally, Upbringing }
 
 pub const max_messes = 3
 

@@ -103,3 +103,14 @@ test "a year takes one jump for each second in which something happens" {
   eventful = Set.of(entries.map(entry => entry.age) + [365 * day])
   expect jumps == eventful.size and jumps < 2000
 }
+
+test "a neglected pufflet's year takes one leap for each of its turns" {
+  var life = copy baby, leaps = 0
+  while life.age < 365 * day {
+    _ = life.leap(pufflet, 365 * day - life.age, (_, _) => {})
+    leaps += 1
+  }
+
+  // It gets hungry, starves, falls ill and grows twice, and the last leap goes to the end.
+  expect leaps == 6
+}

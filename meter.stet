@@ -25,3 +25,23 @@ pub fn seconds_to_cover(distance: Int, speed: Speed, most: Age) -> Age {
   if distance <= 0 { return 1 }
   if speed * most < distance { most } else { distance.ceil_div(speed) }
 }
+
+// More seconds than any life has.
+pub const too_long = 1 << 32
+
+// Returns the first second at whose end a meter has covered `distance`, or `too_long` if none is.
+pub inline fn seconds_to_go(distance: Int, speed: Speed) -> Int {
+  require distance < 1 << 24
+
+  claim 1 <= result <= too_long
+  claim result == 1 or speed * (result - 1) < distance
+  claim if speed == 0 and distance > 0 { result == too_long } else { speed * result >= distance }
+
+  if speed == 0 { return pick(distance > 0, too_long, 1) }
+  Int(u32(max(distance, 1) - 1) / u32(speed)) + 1
+}
+
+// Both numbers are worked out first, so this needs no branch. A pet's condition is hard to predict.
+pub inline fn pick(condition: Bool, if_true: Int, if_false: Int) -> Int {
+  if condition { if_true } else { if_false }
+}

@@ -1,15 +1,17 @@
 // Takes a pet through the times that its app reports, and writes its diary.
 
+import hint
 import ./care { Care }
 import ./diary { Entry, Event, each_event }
+import ./life { turn_events }
 import ./pet { Pet, Time }
-import ./species { Species }
+import ./species { Age, Species }
 
 pub data Act { at: Time, care: Care }
 
 // Moves the pet forward to `now`. If it has already seen a later time, it stays as it is.
 pub fn catch_up(edit pet: Pet, species: Species, now: Time, edit diary: List<Entry>) {
-  claim pet == ticked_until(old pet, species, now)
+  tested claim pet == ticked_until(old pet, species, now)
   claim terminates
 
   if now < pet.clock {
@@ -19,16 +21,55 @@ pub fn catch_up(edit pet: Pet, species: Species, now: Time, edit diary: List<Ent
 
   while pet.clock < now and not pet.life.has_departed(species) {
     decreases now - pet.clock
-    invariant pet.life.ticked(species, now - pet.clock)
-      == (old pet.life).ticked(species, now - old pet.clock)
 
-    before = copy pet.life
-    pet.life = before.jumped(species, now - pet.clock)
-    pet.clock += pet.life.age - before.age
-    each_event(species, before, pet.life, event => diary.push(entry_now(pet, event)))
+    most = min(now - pet.clock, species.lifespan - pet.life.age)
+    if pet.life.can_leap(species) {
+      leap(edit pet, species, most, edit diary)
+    } else {
+      jump(edit pet, species, most, edit diary)
+    }
+
+    if pet.life.has_departed(species) { diary.push(entry_now(pet, :departed)) }
   }
 
   pet.clock = now
+}
+
+fn leap(edit pet: Pet, species: Species, most: Age, edit diary: List<Entry>) {
+  require most >= 1, pet.life.age + most <= species.lifespan, pet.clock <= Int.max_value() - most
+  require pet.life.can_leap(species)
+
+  claim old pet.clock < pet.clock <= old pet.clock + most
+
+  hint.no_inline()
+  laid_at = pet.clock - pet.life.age  // This is negative if the clock was reset to a small time.
+  turns = pet.life.leap(species, most, (age, event) => {
+    diary.push(Entry { at: laid_at + age, age, event })
+  })
+
+  pet.clock = laid_at + pet.life.age
+  if turns == 0 { return }
+
+  // A second's turns are listed before its call or nap, which the diary already has.
+  var place: Size = diary.size, left = turns
+  while place > 0 and diary[place - 1].age == pet.life.age { place -= 1 }
+  while left != 0 {
+    diary.insert(place, entry_now(pet, turn_events[left.trailing_zeros()]))
+    place += 1
+    left &= left - 1
+  }
+}
+
+fn jump(edit pet: Pet, species: Species, most: Age, edit diary: List<Entry>) {
+  require most >= 1, pet.life.age + most <= species.lifespan, pet.clock <= Int.max_value() - most
+
+  claim old pet.clock < pet.clock <= old pet.clock + most
+
+  hint.no_inline()
+  before = copy pet.life
+  pet.life = before.jumped(species, most)
+  pet.clock += pet.life.age - before.age
+  each_event(species, before, pet.life, event => diary.push(entry_now(pet, event)))
 }
 
 // The pet after ticking through each second until `now`, if there are any.

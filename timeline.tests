@@ -1,7 +1,8 @@
 import random
 import ./life { Life }
 import ./stock { pufflet }
-import ./tests/samples { any_life, day, hasty_species, hour }
+import ./tests/jumping
+import ./tests/samples { any_life, day, extreme_level, extreme_species, hasty_species, hour }
 import ./tests/ticking
 
 fn hatchling(clock: Time) -> Pet {
@@ -94,6 +95,50 @@ test "a pufflet's year, with a visit each month, is the same jumped or ticked" {
     for act in [Care.wake, :medicine, :clean, :feed, :feed, :play] {
       _ = care.give(edit jumped.life, pufflet, act)
       _ = care.give(edit ticked.life, pufflet, act)
+    }
+  }
+}
+
+// Takes a pet to `now` both ways, and then gives it some act of care.
+fn expect_leaps_match_jumps(edit pet: Pet, species: Species, now: Time, act: Care) {
+  var jumped = copy pet, diary = List<Entry>(), expected = List<Entry>()
+  catch_up(edit pet, species, now, edit diary)
+  jumping.jump_until(edit jumped, species, now, edit expected)
+  expect pet == jumped and diary == expected
+
+  _ = care.give(edit pet.life, species, act)
+}
+
+test "leaping matches jumping through a pufflet's whole life" (seed: u64) {
+  var rng = random.new(seed), pet = Pet { species_id: pufflet.id, clock: rng.below(1 << 40) }
+  while not pet.life.has_departed(pufflet) {
+    // Whole hours make thresholds fall in the same second.
+    absence = [rng.below(12) * hour, rng.below(12 * hour), rng.below(14 * day)][rng.below(3)]
+    now = pet.clock + if rng.below(30) == 0 { rng.below(365 * day) } else { absence }
+    expect_leaps_match_jumps(edit pet, pufflet, now, Care.all[rng.below(Care.all.size)])
+  }
+}
+
+test "leaping matches jumping at the limits of the table, the meters and the clock" (seed: u64) {
+  var rng = random.new(seed)
+  for _ in 0..10 {
+    species = extreme_species(edit rng)
+    life = Life {
+      ..any_life(edit rng),
+      age: [0, rng.below(1 << 32), (1 << 32) - 1 - rng.below(1 << 24)][rng.below(3)],
+      hunger: extreme_level(edit rng),
+      digestion: extreme_level(edit rng),
+      germs: extreme_level(edit rng),
+      growth: extreme_level(edit rng),
+    }
+
+    // An absence is at most some hundreds of naps or calls long, so that its diary stays small.
+    shortest = min(species.patience_seconds, max(species.sleep.exhausted_at / 100, 1))
+    clock = [0, Int.max_value() - rng.below(800 * shortest)][rng.below(2)]
+    var pet = Pet { species_id: species.id, clock, life }
+    for _ in 0..6 {
+      now = pet.clock + min(rng.below(300 * shortest), Int.max_value() - pet.clock)
+      expect_leaps_match_jumps(edit pet, species, now, Care.all[rng.below(Care.all.size)])
     }
   }
 }

@@ -2,7 +2,7 @@
 
 import random
 import ../life { Life, Stage }
-import ../species { Appetite, Growth, Health, Sleep, Species, Upbringing }
+import ../species { Appetite, Growth, Health, Level, Sleep, Species, Upbringing }
 import ../stock { pufflet }
 
 pub const hour = 3600
@@ -69,4 +69,51 @@ pub fn any_life(edit rng: random.Rng) -> Life {
     is_digesting: rng.below(2) == 1,
     is_ill: rng.below(4) == 0,
   }
+}
+
+// Returns a species whose numbers are often at the ends of their ranges.
+pub fn extreme_species(edit rng: random.Rng) -> Species {
+  (hungry_at, exhausted_at) = (extreme_level(edit rng), extreme_level(edit rng))
+  rates = List.filled_by(12, _ => [0, 1, 255, rng.below(256)][rng.below(4)])
+  Species {
+    ..pufflet,
+    lifespan: (1 << 32) - 1,
+    patience_seconds: max(extreme_level(edit rng), 1),
+    appetite: Appetite {
+      awake_rate: rates[0],
+      asleep_rate: rates[1],
+      peckish_at: rng.below(hungry_at + 1),
+      hungry_at,
+      starving_at: max(hungry_at, extreme_level(edit rng)),
+      meal: extreme_level(edit rng),
+      digestion_seconds: extreme_level(edit rng),
+    },
+    sleep: Sleep {
+      tiring_rate: rates[2],
+      ill_tiring_rate: rates[3],
+      resting_rate: rates[4],
+      starving_resting_rate: rates[5],
+      drowsy_at: rng.below(exhausted_at + 1),
+      exhausted_at,
+      game: extreme_level(edit rng),
+    },
+    health: Health {
+      rate_per_mess: rates[6],
+      starving_rate: rates[7],
+      awake_recovery_rate: rates[8],
+      asleep_recovery_rate: rates[9],
+      ill_at: extreme_level(edit rng),
+    },
+    growth: Growth {
+      thriving_rate: rates[10],
+      ailing_rate: rates[11],
+      egg_size: extreme_level(edit rng),
+      baby_size: extreme_level(edit rng),
+      child_size: extreme_level(edit rng),
+    },
+  }
+}
+
+pub fn extreme_level(edit rng: random.Rng) -> Level {
+  [0, 1, (1 << 24) - 1, (1 << 24) - 1, rng.below(1 << 24), rng.below(1 << 24)][rng.below(6)]
 }

@@ -1,0 +1,142 @@
+// A leap is a jump that doesn't stop for calls, or for naps while the pet is starving, since
+// nothing but its routine depends on those. It stops at a turn, which is any other threshold.
+
+part of life
+
+// A set of turns, with a bit for each of `turn_events`.
+pub type Turns = u8 where it < 64
+
+pub const turn_events: [Event; 6] = [
+  :grew(:child),
+  :grew(:adult),
+  :got_hungry,
+  :began_starving,
+  :made_mess,
+  :fell_ill,
+]
+
+// An egg has no routine, and a meter is only past its limit after a change to the table.
+pub fn Life.can_leap(self, species: Species) -> Bool {
+  @stage != :egg and @waiting < species.patience_seconds and @fatigue <= species.sleep.exhausted_at
+}
+
+// Leaps to the next turn, or by `most` seconds if that's sooner. It passes each nap and call on the
+// way to `note`, with its age, and returns the turns of its last second.
+pub inline fn Life.leap(edit self, species: Species, most: Age, note: fn(Age, Event)) -> Turns {
+  require most >= 1, @age + most <= species.lifespan, @can_leap(species)
+
+  claim old @age < @age <= old @age + most
+
+  routine = @routine(species)
+  was_adult = @stage == :adult
+  var span: Age = most, turns: Turns = 0
+
+  // This is how a neglected pet ends up, and then it has no turn left.
+  is_settled = Int(@is_starving(species)) + Int(@is_ill) - Int(@is_digesting) == 2 and was_adult
+  if not is_settled {
+    span = @seconds_to_turn(species, routine, span)
+    turns = @drift_to_turn(species, span)
+  }
+
+  start = Rhythm { is_asleep: @is_asleep, fatigue: @fatigue, waiting: @waiting }
+  (rhythm, calls) = routine.follow(start, @age, @age + span, note)
+  (@is_asleep, @fatigue, @waiting) = (rhythm.is_asleep, rhythm.fatigue, rhythm.waiting)
+  @age += span
+  if not was_adult {
+    @upbringing.mistakes = min(@upbringing.mistakes + calls, 255)
+  }
+
+  turns
+}
+
+inline fn Life.routine(self, species: Species) -> Routine {
+  sleep = species.sleep
+  Routine {
+    tiring: pick(@is_ill, sleep.ill_tiring_rate, sleep.tiring_rate),
+    resting: pick(@is_starving(species), sleep.starving_resting_rate, sleep.resting_rate),
+    exhausted_at: sleep.exhausted_at,
+    patience: species.patience_seconds,
+    has_needs: Int(@is_hungry(species)) + Int(@is_ill) + @messes > 0,
+  }
+}
+
+// Returns the seconds until the next turn, or `most` if that's sooner.
+inline fn Life.seconds_to_turn(self, species: Species, routine: Routine, most: Age) -> Age {
+  require most >= 1
+
+  claim 1 <= result <= most
+
+  appetite = species.appetite
+  var span = min(most, pick(@is_digesting, max(appetite.digestion_seconds - @digestion, 1), most))
+  if @stage != :adult {
+    span = min(span, seconds_to_go(@full_size(species) - @growth, @growth_rate(species)))
+  }
+
+  if not @is_starving(species) {
+    to_change = pick(@is_asleep, @fatigue, routine.exhausted_at - @fatigue)
+    span = min(span, seconds_to_go(to_change, pick(@is_asleep, routine.resting, routine.tiring)))
+    threshold = pick(@is_hungry(species), appetite.starving_at, appetite.hungry_at)
+    span = min(span, seconds_to_go(threshold - @hunger, @hunger_rate(species)))
+  }
+
+  if not @is_ill {
+    span = min(span, seconds_to_go(species.health.ill_at - @germs, @infection_rate(species)))
+  }
+
+  span
+}
+
+// Moves the meters that aren't part of the routine, through seconds that have no turn before the
+// last one. Returns that second's turns.
+inline fn Life.drift_to_turn(edit self, species: Species, seconds: Age) -> Turns {
+  Species { appetite, health, .. } = species
+  was_hungry = @is_hungry(species)
+  was_starving = @is_starving(species)
+  var turns = 0
+  if @stage != :adult {
+    @growth = risen(@growth, @growth_rate(species), seconds, @full_size(species))
+    if @growth >= @full_size(species) {
+      turns = pick(@stage == :child, 2, 1)
+      @stage = next_stage(@stage)
+      @growth = 0
+    }
+  }
+
+  if not @is_ill {
+    recovery = pick(@is_asleep, health.asleep_recovery_rate, health.awake_recovery_rate)
+    infected = risen(@germs, @infection_rate(species), seconds, health.ill_at)
+    @germs = pick(@messes + Int(was_starving) == 0, fallen(@germs, recovery, seconds), infected)
+    @is_ill = @germs >= health.ill_at
+    turns += 32 * Int(@is_ill)
+  }
+
+  @hunger = risen(@hunger, @hunger_rate(species), seconds, appetite.starving_at)
+  turns += 4 * (Int(@is_hungry(species)) - Int(was_hungry))
+  turns += 8 * (Int(@is_starving(species)) - Int(was_starving))
+
+  digestion = @digestion + pick(@is_digesting, seconds, 0)
+  if pick(@is_digesting, digestion, -1) < appetite.digestion_seconds {
+    @digestion = digestion
+  } else {
+    turns += 16 * Int(@messes < max_messes)
+    @messes = min(@messes + 1, max_messes)
+    @is_digesting = false
+    @digestion = 0
+  }
+
+  Turns(turns)
+}
+
+inline fn Life.hunger_rate(self, species: Species) -> Rate {
+  pick(@is_asleep, species.appetite.asleep_rate, species.appetite.awake_rate)
+}
+
+inline fn Life.infection_rate(self, species: Species) -> Speed {
+  health = species.health
+  @messes * health.rate_per_mess + pick(@is_starving(species), health.starving_rate, 0)
+}
+
+inline fn Life.growth_rate(self, species: Species) -> Rate {
+  growth = species.growth
+  pick(@is_starving(species) | @is_ill, growth.ailing_rate, growth.thriving_rate)
+}
