@@ -1,6 +1,8 @@
 // What an owner can do for a pet, and when the pet says no.
 
+import ./diary { Event }
 import ./life { Life }
+import ./meter { pick }
 import ./species { Species }
 
 pub type Care = feed | play | clean | medicine | tuck_in | wake
@@ -17,30 +19,40 @@ pub type Refusal =
   | not_ill
   | already_clean
 
-// Gives an act of care, which takes no time. Returns why the pet refused it, if it did.
-pub fn give(edit life: Life, species: Species, care: Care) -> Refusal? {
-  if refusal(life, species, care) is some(reason) { return reason }
+// Gives an act of care, which takes no time. Returns the event that says how the pet took it.
+//
+// Neither the act nor the answer can be predicted, so the answer is looked up, and every act's
+// effect is worked out and then kept or dropped.
+pub inline fn give(edit life: Life, species: Species, care: Care) -> Event {
+  if life.has_departed(species) { return :refused(care, :departed) }
+  if life.stage == :egg { return :refused(care, :unhatched) }
 
-  match care {
-    :feed => {
-      life.hunger = max(life.hunger - species.appetite.meal, 0)
-      life.is_digesting = true
-    }
-    :play => {
-      life.fatigue = min(life.fatigue + species.sleep.game, species.sleep.exhausted_at)
-      life.upbringing.games = life.counted(life.upbringing.games)
-    }
-    :clean => life.messes = 0
-    :medicine => {
-      life.is_ill = false
-      life.germs = 0
-    }
-    :tuck_in => life.is_asleep = true
-    :wake => life.is_asleep = false
+  mood = Mood {
+    is_asleep: life.is_asleep,
+    is_peckish: life.hunger >= species.appetite.peckish_at,
+    is_ill: life.is_ill,
+    is_drowsy: life.fatigue >= species.sleep.drowsy_at,
+    is_dirty: life.messes > 0,
   }
 
-  if not life.has_needs(species) { life.waiting = 0 }
-  none
+  answer = answers[Int(care) * 32 + mood.number()]
+
+  life.hunger = max(life.hunger - pick(answer.eats, species.appetite.meal, 0), 0)
+  life.is_digesting = life.is_digesting | answer.eats
+  tired = min(life.fatigue + species.sleep.game, species.sleep.exhausted_at)
+  life.fatigue = pick(answer.plays, tired, life.fatigue)
+  if life.stage != :adult {
+    life.upbringing.games = min(life.upbringing.games + Int(answer.plays), 255)
+  }
+
+  life.messes = pick(answer.is_cleaned, 0, life.messes)
+  life.germs = pick(answer.is_cured, 0, life.germs)
+  life.is_ill = life.is_ill & (not answer.is_cured)
+  life.is_asleep = answer.is_asleep
+
+  needs = Int(life.is_hungry(species)) + Int(life.is_ill) + life.messes
+  life.waiting = pick(needs + Int(answer.refuses) == 0, 0, life.waiting)
+  answer.event
 }
 
 // The life after an act of care, for claims to use.
@@ -50,20 +62,68 @@ pub fn given(life: Life, species: Species, care: Care) -> Life {
   after
 }
 
-fn refusal(life: Life, species: Species, care: Care) -> Refusal? {
-  if life.has_departed(species) { return :departed }
-  if life.stage == :egg { return :unhatched }
+// All that a hatched pet's answer depends on.
+data Mood { is_asleep: Bool, is_peckish: Bool, is_ill: Bool, is_drowsy: Bool, is_dirty: Bool }
 
-  is_drowsy = life.fatigue >= species.sleep.drowsy_at
+inline fn Mood.number(self) -> Int {
+  Int(@is_asleep)
+    + 2 * Int(@is_peckish)
+    + 4 * Int(@is_ill)
+    + 8 * Int(@is_drowsy)
+    + 16 * Int(@is_dirty)
+}
+
+fn Mood.numbered(number: Int) -> Mood {
+  Mood {
+    is_asleep: (number & 1) != 0,
+    is_peckish: (number & 2) != 0,
+    is_ill: (number & 4) != 0,
+    is_drowsy: (number & 8) != 0,
+    is_dirty: (number & 16) != 0,
+  }
+}
+
+fn Mood.refusal(self, care: Care) -> Refusal? {
   match care {
-    :feed | :play | :tuck_in if life.is_asleep => :asleep
-    :feed if life.hunger < species.appetite.peckish_at => :full
-    :play if life.is_ill => :ill
-    :play if is_drowsy => :tired
-    :tuck_in if not is_drowsy => :not_tired
-    :clean if life.messes == 0 => :already_clean
-    :medicine if not life.is_ill => :not_ill
-    :wake if not life.is_asleep => :awake
+    :feed | :play | :tuck_in if @is_asleep => :asleep
+    :feed if not @is_peckish => :full
+    :play if @is_ill => :ill
+    :play if @is_drowsy => :tired
+    :tuck_in if not @is_drowsy => :not_tired
+    :clean if not @is_dirty => :already_clean
+    :medicine if not @is_ill => :not_ill
+    :wake if not @is_asleep => :awake
     else => none
   }
 }
+
+data Answer {
+  event: Event,
+  is_asleep: Bool,  // Whether the pet is asleep afterward.
+  refuses: Bool = false,
+  eats: Bool = false,
+  plays: Bool = false,
+  is_cleaned: Bool = false,
+  is_cured: Bool = false,
+}
+
+fn Mood.answer(self, care: Care) -> Answer {
+  if @refusal(care) is some(reason) {
+    return Answer { event: :refused(care, reason), is_asleep: @is_asleep, refuses: true }
+  }
+
+  accepted = Answer { event: :accepted(care), is_asleep: @is_asleep }
+  match care {
+    :feed => Answer { ..accepted, eats: true }
+    :play => Answer { ..accepted, plays: true }
+    :clean => Answer { ..accepted, is_cleaned: true }
+    :medicine => Answer { ..accepted, is_cured: true }
+    :tuck_in => Answer { ..accepted, is_asleep: true }
+    :wake => Answer { ..accepted, is_asleep: false }
+  }
+}
+
+// The answer to each act in each of the 32 moods.
+const answers: List<Answer> = List.filled_by(Care.all.size * 32, index => {
+  Mood.numbered(index % 32).answer(Care.all[index / 32])
+})

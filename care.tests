@@ -1,19 +1,21 @@
+import random
 import ./stock { pufflet }
-import ./tests/samples { hour }
+import ./tests/plain_care
+import ./tests/samples { any_life, hasty_species, hour }
 
 const baby: Life = Life { stage: :baby }
 const sleeper: Life = Life { stage: :baby, is_asleep: true, hunger: 90_000, fatigue: 120_000 }
 
 fn accepted(start: Life, care: Care) -> Life {
   var life = start
-  expect give(edit life, pufflet, care) is none
+  expect give(edit life, pufflet, care) == :accepted(care)
   life
 }
 
 fn refused(start: Life, care: Care) -> Refusal? {
   var life = copy start
-  reason = give(edit life, pufflet, care)
-  expect life == start
+  :refused(act, reason) = give(edit life, pufflet, care) else return none
+  expect act == care and life == start
   reason
 }
 
@@ -59,4 +61,21 @@ test "a call is only answered when every need is met" {
   needy = Life { ..baby, hunger: pufflet.appetite.hungry_at, messes: 1, waiting: 50 }
   expect accepted(needy, :feed).waiting == 50 and accepted(needy, :clean).waiting == 50
   expect accepted(accepted(needy, :feed), :clean).waiting == 0
+}
+
+test "every act does what the plain version does" (seed: u64) {
+  var rng = random.new(seed)
+  for _ in 0..50 {
+    species = hasty_species(edit rng)
+    start = any_life(edit rng)
+    for care in Care.all {
+      var life = copy start, expected = copy start
+      event: Event = match plain_care.give(edit expected, species, care) {
+        some(reason) => :refused(care, reason)
+        none => :accepted(care)
+      }
+
+      expect give(edit life, species, care) == event and life == expected
+    }
+  }
 }

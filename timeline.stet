@@ -83,11 +83,7 @@ pub fn perform(edit pet: Pet, species: Species, act: Act, edit diary: List<Entry
   claim pet == after_act(old pet, species, act)
 
   catch_up(edit pet, species, act.at, edit diary)
-  event: Event = match care.give(edit pet.life, species, act.care) {
-    some(reason) => :refused(act.care, reason)
-    none => :accepted(act.care)
-  }
-
+  event = care.give(edit pet.life, species, act.care)
   diary.push(entry_now(pet, event))
 }
 

@@ -1,0 +1,49 @@
+// The plain version of care.stet, which branches on the act and the pet's condition.
+
+import ../care { Care, Refusal }
+import ../life { Life }
+import ../species { Species }
+
+// Gives an act of care, which takes no time. Returns why the pet refused it, if it did.
+pub fn give(edit life: Life, species: Species, care: Care) -> Refusal? {
+  if refusal(life, species, care) is some(reason) { return reason }
+
+  match care {
+    :feed => {
+      life.hunger = max(life.hunger - species.appetite.meal, 0)
+      life.is_digesting = true
+    }
+    :play => {
+      life.fatigue = min(life.fatigue + species.sleep.game, species.sleep.exhausted_at)
+      life.upbringing.games = life.counted(life.upbringing.games)
+    }
+    :clean => life.messes = 0
+    :medicine => {
+      life.is_ill = false
+      life.germs = 0
+    }
+    :tuck_in => life.is_asleep = true
+    :wake => life.is_asleep = false
+  }
+
+  if not life.has_needs(species) { life.waiting = 0 }
+  none
+}
+
+fn refusal(life: Life, species: Species, care: Care) -> Refusal? {
+  if life.has_departed(species) { return :departed }
+  if life.stage == :egg { return :unhatched }
+
+  is_drowsy = life.fatigue >= species.sleep.drowsy_at
+  match care {
+    :feed | :play | :tuck_in if life.is_asleep => :asleep
+    :feed if life.hunger < species.appetite.peckish_at => :full
+    :play if life.is_ill => :ill
+    :play if is_drowsy => :tired
+    :tuck_in if not is_drowsy => :not_tired
+    :clean if life.messes == 0 => :already_clean
+    :medicine if not life.is_ill => :not_ill
+    :wake if not life.is_asleep => :awake
+    else => none
+  }
+}
