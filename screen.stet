@@ -3,7 +3,8 @@
 // The top eight rows have four icons: hungry, ill, calling and asleep. The pet wanders below them,
 // and its messes pile up on the right.
 
-import ./life { Life }
+import ./life { Life, max_messes }
+import ./meter { pick }
 import ./species { Species }
 import ./sprite { Sprite }
 
@@ -37,25 +38,57 @@ table block(is_top_lit: Bool, is_bottom_lit: Bool) -> Str {
   true  | true  => "█"
 }
 
+// The icons and the messes are drawn when the package is built, so only the pet is left to add.
 pub fn draw(life: Life, species: Species) -> Screen {
-  var screen = Screen { rows: [0; height] }
-  if life.has_departed(species) {
-    screen.stamp(ghost.awake, 8, height - 5)
-    return screen
-  }
+  if life.has_departed(species) { return farewell }
 
-  if life.is_hungry(species) { screen.stamp(apple.awake, 0, icon_floor) }
-  if life.is_ill { screen.stamp(skull.awake, 8, icon_floor) }
-  if life.is_calling(species) { screen.stamp(bell.awake, 16, icon_floor) }
-  if life.is_asleep { screen.stamp(snore.awake, 24, icon_floor) }
-  for index in 0..life.messes { screen.stamp(mess.awake, 25, height - 5 * index) }
+  needs = Int(life.is_hungry(species)) + 2 * Int(life.is_ill)
+  is_calling = Int(needs + life.messes > 0) & Int(life.stage != :egg) & Int(not life.is_asleep)
+  var screen = Screen { rows: [0; height] }
+  screen.rows[..8].copy_from(icon_rows[needs + 4 * is_calling + 8 * Int(life.is_asleep)])
 
   sprite = sprite_of(life, species)
-  screen.stamp(if life.is_asleep { sprite.asleep } else { sprite.awake }, position(life), height)
+  picture = if life.is_asleep { sprite.asleep } else { sprite.awake }
+  floor = mess_rows[life.messes]
+  shift = 16 - position(life)
+  for y in 0..16 { screen.rows[8 + y] = floor[y] | (u32(picture[y]) << shift) }
   screen
 }
 
-fn sprite_of(life: Life, species: Species) -> Sprite {
+const blank: Screen = Screen { rows: [0; height] }
+const farewell: Screen = blank.stamped(ghost.awake, 8, height - 5)
+
+// The top eight rows, for each set of icons. The lowest bit of the index is the leftmost icon.
+const icon_rows: [[u32; 8]; 16] = draw_icons()
+
+fn draw_icons() -> [[u32; 8]; 16] {
+  var all = [[u32(0); 8]; 16]
+  for lit in 0..16 {
+    var screen = blank
+    for slot, icon in [apple, skull, bell, snore] {
+      if (lit >> slot) & 1 == 1 { screen = screen.stamped(icon.awake, 8 * slot, icon_floor) }
+    }
+
+    all[lit].copy_from(screen.rows[..8])
+  }
+
+  all
+}
+
+// The other rows, for each number of messes.
+const mess_rows: [[u32; 16]; max_messes + 1] = draw_messes()
+
+fn draw_messes() -> [[u32; 16]; max_messes + 1] {
+  var all = [[u32(0); 16]; max_messes + 1], screen = blank
+  for index in 0..max_messes {
+    screen = screen.stamped(mess.awake, 25, height - 5 * index)
+    all[index + 1].copy_from(screen.rows[8..])
+  }
+
+  all
+}
+
+fn sprite_of(life: Life, species: Species) -> read Sprite {
   match life.stage {
     :egg => species.egg
     :baby => species.baby
@@ -66,16 +99,19 @@ fn sprite_of(life: Life, species: Species) -> Sprite {
 
 // Returns the column of the pet's left edge. An egg rocks, and a well pet paces while it's awake.
 fn position(life: Life) -> Column {
+  claim result <= 9
+
   if life.stage == :egg { return 8 + life.age % 2 }
-  if life.is_asleep or life.is_ill { return 8 }
-  2 * (life.age % 8 - 4).abs()
+  pick(life.is_asleep | life.is_ill, 8, 2 * (life.age % 8 - 4).abs())
 }
 
-// Lights a picture's pixels, with its last row just above row `floor`.
-fn Screen.stamp(edit self, picture: [u16; 16], left: Column, floor: Int) {
+// Returns the screen with a picture's pixels lit, and its last row just above row `floor`.
+fn Screen.stamped(self, picture: [u16; 16], left: Column, floor: Int) -> Screen {
   require 0 <= floor <= height
 
-  for y in max(floor - 16, 0)..floor { @rows[y] |= (u32(picture[y + 16 - floor]) << 16) >> left }
+  var rows = @rows
+  for y in max(floor - 16, 0)..floor { rows[y] |= (u32(picture[y + 16 - floor]) << 16) >> left }
+  Screen { rows }
 }
 
 const apple: Sprite = Sprite("""
