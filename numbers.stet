@@ -1,14 +1,29 @@
-// Writes the diary's numbers from tables. Each is split into its hundreds and the rest.
+// Writes the diary's numbers from tables.
 
 import ./phrase { Phrase }
 import ./species { Age }
 
-// Appends an age, as in "3d 04h05".
-pub inline fn add_age(edit text: List<Ascii>, age: Age) { add_age_in(edit text, age, plain) }
+const minutes_in_a_day = 24 * 60
+const most_days = 49_710  // This is the greatest Age.
 
-// The same, with the days padded to four places.
-pub inline fn add_aligned_age(edit text: List<Ascii>, age: Age) {
-  add_age_in(edit text, age, aligned)
+// The diary's first column has room for ages of up to "9999d 23h59".
+pub const column_width = 12
+pub const first_wide_age = 10_000 * 86_400
+
+// Appends an age, as in "3d 04h05".
+pub inline fn add_age(edit text: List<Ascii>, age: Age) {
+  days = age / 86_400
+  hundreds[days / 100].add_to(edit text)
+  last_digits[rest_index(days)].add_to(edit text)
+  Phrase { padded: times_of_day[age / 60 % minutes_in_a_day], size: 7 }.add_to(edit text)
+}
+
+// Writes an age, aligned to the right, and a space.
+pub inline fn fill_column(edit column: [Ascii], age: Age) {
+  require column.size == column_width, age < first_wide_age
+
+  column[..4].copy_from(aligned_days[age / 86_400])
+  column[4..].copy_from(times_of_day[age / 60 % minutes_in_a_day])
 }
 
 // Appends a count, as in "twice" or "1,023 times".
@@ -16,7 +31,7 @@ pub inline fn add_times(edit text: List<Ascii>, count: Int) {
   require count >= 0
 
   if count < 1000 {
-    plain.hundreds[count / 100].add_to(edit text)
+    hundreds[count / 100].add_to(edit text)
   } else {
     large_hundreds(count / 100).add_to(edit text)
   }
@@ -24,37 +39,24 @@ pub inline fn add_times(edit text: List<Ascii>, count: Int) {
   times[rest_index(count)].add_to(edit text)
 }
 
-inline fn add_age_in(edit text: List<Ascii>, age: Age, style: Numerals) {
-  minutes = u32(age) / 60
-  hours = minutes / 60
-  days = hours / 24
-  style.hundreds[days / 100].add_to(edit text)
-  style.rest[rest_index(days)].add_to(edit text)
-  hours_of_day[hours - days * 24].add_to(edit text)
-  text.extend(style.rest[100 + minutes - hours * 60].padded)
-}
-
-// The last two digits keep a leading zero if there are hundreds before them.
+// A number is split into its hundreds and its last two digits, which keep a leading zero if there
+// are hundreds before them.
 inline fn rest_index(number: Int) -> Int { number % 100 + 100 * Int(number >= 100) }
 
-// The greatest Age is 49,710 days.
-data Numerals { hundreds: [Phrase<4>; 498], rest: [Phrase<2>; 200] }
+const hundreds: List<Phrase<4>> = List.filled_by(most_days / 100 + 1, count => {
+  Phrase<4>(if count == 0 { "" } else { "{count}" })
+})
 
-const plain: Numerals = numerals(0)
-const aligned: Numerals = numerals(2)
+const last_digits: List<Phrase<2>> = List.filled_by(200, index => {
+  Phrase<2>(if index < 100 { "{index}" } else { (index - 100).zero_pad(2) })
+})
 
-fn numerals(width: Int) -> Numerals {
-  var hundreds = [Phrase<4>("".pad_start(width)); 498], rest = [Phrase<2>(""); 200]
-  for n in 1..hundreds.size { hundreds[n] = Phrase<4>("{n}".pad_start(width)) }
-  for n in 0..100 {
-    rest[n] = Phrase<2>("{n}".pad_start(width))
-    rest[100 + n] = Phrase<2>(n.zero_pad(2))
-  }
+const aligned_days: List<[Ascii; 4]> =
+  List.filled_by(10_000, days => { Phrase<4>("{days}".pad_start(4)).padded })
 
-  Numerals { hundreds, rest }
-}
-
-const hours_of_day: List<Phrase<8>> = List.filled_by(24, hour => Phrase<8>("d {hour.zero_pad(2)}h"))
+const times_of_day: List<[Ascii; 8]> = List.filled_by(minutes_in_a_day, minutes => {
+  Phrase<8>("d {(minutes / 60).zero_pad(2)}h{(minutes % 60).zero_pad(2)} ").padded
+})
 
 const times: List<Phrase<8>> = List.filled_by(200, index => Phrase<8>(match index {
   1 => "once"
@@ -64,10 +66,10 @@ const times: List<Phrase<8>> = List.filled_by(200, index => Phrase<8>(match inde
 }))
 
 // Returns all but the last two digits of a number, with its commas, given how many hundreds it has.
-fn large_hundreds(hundreds: Int) -> Phrase<24> {
-  require hundreds >= 0
+fn large_hundreds(count: Int) -> Phrase<24> {
+  require count >= 0
 
-  var padded = [Ascii(0); 24], size: u8 = 0, rest = hundreds
+  var padded = [Ascii(0); 24], size: u8 = 0, rest = count
   for place in 2..24 + 2 {
     invariant size == place - 2
 

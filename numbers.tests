@@ -8,7 +8,6 @@ test "every day that an age can have" {
   for days in 0..=49_710 {
     age = days * 86_400 + 6 * 3600 + 28 * 60 + 15
     expect written((edit text) => add_age(edit text, age)) == "{days}d 06h28"
-    expect written((edit text) => add_aligned_age(edit text, age)) == "{days}d 06h28".pad_start(11)
   }
 }
 

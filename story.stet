@@ -1,13 +1,13 @@
 // Tells a diary in the pet's own words.
 //
-// A processor can't predict what a line will say, so its pieces are written out when the package is
-// built, and are looked up instead of being chosen by branches.
+// Each event's line is written out when the package is built, so only its age is left to fill in.
 
 import hint
 import ./care { Care, Refusal }
 import ./diary { Entry, Event }
 import ./life { Stage }
-import ./numbers { add_age, add_aligned_age, add_times }
+import ./line { Line }
+import ./numbers { add_age, add_times }
 import ./phrase { Phrase }
 
 // A longer run of naps and unanswered calls is summed up in one line.
@@ -24,11 +24,13 @@ pub fn tell(entries: [Entry]) -> Text {
   while at < entries.size {
     decreases entries.size - at
 
-    add_aligned_age(edit text, entries[at].age)
-    if starts_with_long_routine(entries[at..]) {
+    // Half of all lines are about care, and those needn't look ahead for a routine.
+    Entry { age, event, .. } = entries[at]
+    if event is not :accepted(_) | :refused(_, _) and starts_with_long_routine(entries[at..]) {
+      until.add_to(edit text, age)
       at += add_summary(edit text, entries[at..])
     } else {
-      endings[ending_number(entries[at].event)].add_to(edit text)
+      lines[line_number(event)].add_to(edit text, age)
       at += 1
     }
   }
@@ -83,7 +85,6 @@ inline fn add_summary(edit text: List<Ascii>, entries: [Entry]) -> Size {
     size += 1
   }
 
-  until.add_to(edit text)
   add_age(edit text, entries[size - 1].age)
   comma_i.add_to(edit text)
   if sleeps > 0 {
@@ -101,7 +102,7 @@ inline fn add_summary(edit text: List<Ascii>, entries: [Entry]) -> Size {
   size
 }
 
-const until: Phrase<32> = Phrase<32>("  From then until ")
+const until: Line<32> = Line<32>("From then until ")
 const comma_i: Phrase<4> = Phrase<4>(", I ")
 const slept: Phrase<8> = Phrase<8>("slept ")
 const and_also: Phrase<8> = Phrase<8>(" and ")
@@ -111,56 +112,39 @@ const full_stop: Phrase<2> = Phrase<2>(".\n")
 const first_grew = 9
 const first_accepted = first_grew + Stage.all.size
 const first_refused = first_accepted + Care.all.size
-const ending_count = first_refused + Care.all.size * Refusal.all.size
 
-// Returns the place of an event's sentence in `endings`.
-inline fn ending_number(event: Event) -> Int {
-  claim 0 <= result < ending_count
-
-  first = match event {
-    :got_hungry => 0
-    :began_starving => 1
-    :made_mess => 2
-    :fell_ill => 3
-    :called_in_vain => 4
-    :fell_asleep => 5
-    :woke => 6
-    :departed => 7
-    :clock_behind(_) => 8
-    :grew(_) => first_grew
-    :accepted(_) => first_accepted
-    :refused(_, _) => first_refused
+// Returns the place of an event in `every_event`. A `match` would become an indirect jump, which is
+// mispredicted more often than these branches.
+inline fn line_number(event: Event) -> Int {
+  if event is :refused(act, reason) {
+    return first_refused + Int(act) * Refusal.all.size + Int(reason)
   }
 
-  if event is :grew(stage) { return first + Int(stage) }
-  accepted = if event is :accepted(act) { Int(act) } else { 0 }
-  refused = if event is :refused(act, reason) {
-    Int(act) * Refusal.all.size + Int(reason)
-  } else {
-    0
-  }
-
-  first + accepted + refused
+  if event is :accepted(act) { return first_accepted + Int(act) }
+  if event is :grew(stage) { return first_grew + Int(stage) }
+  simple_line_number(event)
 }
 
-// What follows the age on each event's line.
-const endings: [Phrase<63>; ending_count] = all_endings()
-
-fn all_endings() -> [Phrase<63>; ending_count] {
-  var all = [Phrase<63>(""); ending_count]
-  for event in every_event() {
-    all[ending_number(event)] = Phrase<63>("  {sentence(event)}\n")
-  }
-
-  all
+table simple_line_number(event: Event) -> Int {
+  :got_hungry     => 0
+  :began_starving => 1
+  :made_mess      => 2
+  :fell_ill       => 3
+  :called_in_vain => 4
+  :fell_asleep    => 5
+  :woke           => 6
+  :departed       => 7
+  else            => 8
 }
+
+const lines: List<Line<80>> = every_event().map(event => Line<80>("{sentence(event)}\n"))
 
 fn every_event() -> List<Event> {
   var events: List<Event> = [:got_hungry, :began_starving, :made_mess, :fell_ill, :called_in_vain]
   events.extend([:fell_asleep, :woke, :departed, :clock_behind(1)])
   for stage in Stage.all { events.push(:grew(stage)) }
+  for act in Care.all { events.push(:accepted(act)) }
   for act in Care.all {
-    events.push(:accepted(act))
     for reason in Refusal.all { events.push(:refused(act, reason)) }
   }
 

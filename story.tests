@@ -37,7 +37,7 @@ test "care is never summed up" {
 
 test "every event has the plain version's sentence" {
   entries = hourly(every_event())
-  expect entries.size == ending_count
+  for index, entry in entries { expect line_number(entry.event) == index }
   for entry in entries { expect tell([entry]) == plain_story.tell([entry]) }
 }
 
