@@ -29,14 +29,8 @@ pub inline fn Life.leap(edit self, species: Species, most: Age, note: fn(Age, Ev
 
   routine = @routine(species)
   was_adult = @stage == :adult
-  var span: Age = most, turns: Turns = 0
-
-  // This is how a neglected pet ends up, and then it has no turn left.
-  is_settled = Int(@is_starving(species)) + Int(@is_ill) - Int(@is_digesting) == 2 and was_adult
-  if not is_settled {
-    span = @seconds_to_turn(species, routine, span)
-    turns = @drift_to_turn(species, span)
-  }
+  span = @seconds_to_turn(species, routine, most)
+  turns = @drift_to_turn(species, span)
 
   start = Rhythm { is_asleep: @is_asleep, fatigue: @fatigue, waiting: @waiting }
   (rhythm, calls) = routine.follow(start, @age, @age + span, note)
@@ -69,18 +63,18 @@ inline fn Life.seconds_to_turn(self, species: Species, routine: Routine, most: A
   appetite = species.appetite
   var span = min(most, pick(@is_digesting, max(appetite.digestion_seconds - @digestion, 1), most))
   if @stage != :adult {
-    span = min(span, seconds_to_go(@full_size(species) - @growth, @growth_rate(species)))
+    span = seconds_to_cover(@full_size(species) - @growth, @growth_rate(species), span)
   }
 
   if not @is_starving(species) {
     to_change = pick(@is_asleep, @fatigue, routine.exhausted_at - @fatigue)
-    span = min(span, seconds_to_go(to_change, pick(@is_asleep, routine.resting, routine.tiring)))
+    span = seconds_to_cover(to_change, pick(@is_asleep, routine.resting, routine.tiring), span)
     threshold = pick(@is_hungry(species), appetite.starving_at, appetite.hungry_at)
-    span = min(span, seconds_to_go(threshold - @hunger, @hunger_rate(species)))
+    span = seconds_to_cover(threshold - @hunger, @hunger_rate(species), span)
   }
 
   if not @is_ill {
-    span = min(span, seconds_to_go(species.health.ill_at - @germs, @infection_rate(species)))
+    span = seconds_to_cover(species.health.ill_at - @germs, @infection_rate(species), span)
   }
 
   span

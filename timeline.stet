@@ -54,7 +54,8 @@ fn leap(edit pet: Pet, species: Species, most: Age, edit diary: List<Entry>) {
   var place: Size = diary.size, left = turns
   while place > 0 and diary[place - 1].age == pet.life.age { place -= 1 }
   while left != 0 {
-    diary.insert(place, entry_now(pet, turn_events[left.trailing_zeros()]))
+    entry = entry_now(pet, turn_events[left.trailing_zeros()])
+    if place == diary.size { diary.push(entry) } else { diary.insert(place, entry) }
     place += 1
     left &= left - 1
   }
