@@ -58,7 +58,8 @@ pub fn visit(species: Species, saved: [u8], acts: [Act], now: Time) -> Visit fai
   }
 
   var visited = unpack(species, saved), entries = List<Entry>()
-  entries.reserve(likely_entries(visited, species, acts.size, now))
+  room = likely_entries(visited, species, acts.size, now)
+  entries.reserve(room)
   spec start = visited
   for index, act in acts {
     invariant visited == after_acts(start, species, acts[..index])
@@ -67,6 +68,9 @@ pub fn visit(species: Species, saved: [u8], acts: [Act], now: Time) -> Visit fai
   }
 
   catch_up(edit visited, species, now, edit entries)
+
+  // A quiet species leaves most of the room empty, and the app may keep its diaries.
+  if room > 4 * entries.size + 32 { entries.shrink_to_fit() }
   Visit {
     pet: visited.pack(),
     status: status_of(visited.life, species),
@@ -84,10 +88,11 @@ pub fn reset_clock(species: Species, saved: [u8], now: Time) -> Packed fails Unr
 // Tells a diary in English, a line to an entry, with long runs of naps and calls summed up.
 pub fn diary_text(entries: [Entry]) -> Text { story.tell(entries) }
 
-// Guesses a diary's size, so that it seldom has to grow. Pets have an event every few hours.
+// Guesses the size of a diary's first year, so that it seldom has to grow. Most pets have an event
+// every few hours.
 fn likely_entries(start: Pet, species: Species, act_count: Size, now: Time) -> Int {
   seconds = max(min(now - start.clock, species.lifespan - start.life.age), 0)
-  seconds / (4 * 3600) + act_count + 8
+  min(seconds, 366 * 86_400) / (4 * 3600) + act_count + 8
 }
 
 fn status_of(state: Life, species: Species) -> Status {

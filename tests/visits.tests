@@ -1,7 +1,9 @@
 // The package as its users see it.
 
 import random
+import sim
 import ../keypet { Act, Care, Entry, Time, diary_text, lay_egg, reset_clock, visit }
+import ../species { Growth, Species }
 import ../stock { pufflet }
 import ./samples { day, hasty_species, hour }
 
@@ -114,6 +116,20 @@ test "a pet that was left for a year can be nursed back" {
   acts = [Care.wake, :medicine, :feed, :feed].map(care => Act { at: now, care })
   nursed = visit(pufflet, left.pet, acts, now).status
   expect not nursed.is_ill and not nursed.is_hungry and nursed.form == "Grumble"
+}
+
+test "a century in which nothing happens takes little memory" {
+  stone = Species {
+    ..pufflet,
+    lifespan: (1 << 32) - 1,
+    growth: Growth { ..pufflet.growth, thriving_rate: 0 },
+  }
+
+  allocated = sim.bytes_allocated(() => {
+    expect visit(stone, lay_egg(stone, 0), [], 36_500 * day).diary.is_empty()
+  })
+
+  expect allocated < 100_000
 }
 
 test "unreadable bytes are refused" {
