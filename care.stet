@@ -127,3 +127,14 @@ fn Mood.answer(self, care: Care) -> Answer {
 const answers: List<Answer> = List.filled_by(Care.all.size * 32, index => {
   Mood.numbered(index % 32).answer(Care.all[index / 32])
 })
+
+pub proof fn each_need_has_one_remedy(life: Life, species: Species, care: Care) {
+  spec after = given(life, species, care)
+  claim if care != :feed { after.hunger == life.hunger }
+  claim if care != :medicine { after.is_ill == life.is_ill }
+
+  prove every index in 0..answers.size { not answers[index].eats or index / 32 == Int(Care.feed) }
+  prove every index in 0..answers.size {
+    not answers[index].is_cured or index / 32 == Int(Care.medicine)
+  }
+}

@@ -26,13 +26,15 @@ pub inline fn Life.leap(edit self, species: Species, most: Age, note: fn(Age, Ev
   require most >= 1, @age + most <= species.lifespan, @can_leap(species)
 
   claim old @age < @age <= old @age + most
+  claim self == (old self).ticked(species, @age - old @age)
 
   routine = @routine(species)
+  start = @rhythm()
   was_adult = @stage == :adult
   span = @seconds_to_turn(species, routine, most)
+  proof steady_span_is_ticks(self, species, span)
   turns = @drift_to_turn(species, span)
 
-  start = Rhythm { is_asleep: @is_asleep, fatigue: @fatigue, waiting: @waiting }
   (rhythm, calls) = routine.follow(start, @age, @age + span, note)
   (@is_asleep, @fatigue, @waiting) = (rhythm.is_asleep, rhythm.fatigue, rhythm.waiting)
   @age += span
@@ -54,11 +56,16 @@ inline fn Life.routine(self, species: Species) -> Routine {
   }
 }
 
+inline fn Life.rhythm(self) -> Rhythm {
+  Rhythm { is_asleep: @is_asleep, fatigue: @fatigue, waiting: @waiting }
+}
+
 // Returns the seconds until the next turn, or `most` if that's sooner.
 inline fn Life.seconds_to_turn(self, species: Species, routine: Routine, most: Age) -> Age {
   require most >= 1
 
   claim 1 <= result <= most
+  claim if routine == @routine(species) { is_steady(self, species, result) }
 
   appetite = species.appetite
   var span = min(most, pick(@is_digesting, max(appetite.digestion_seconds - @digestion, 1), most))

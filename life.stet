@@ -6,7 +6,7 @@
 //
 // Nothing here knows the date. A life is measured from the moment that its egg was laid.
 
-part leap, routine, proofs/jumps
+part leap, routine, proofs/jumps, proofs/leaps, proofs/routines
 
 import ./diary { Event }
 import ./meter { Speed, fallen, pick, risen, seconds_to_cover, seconds_to_go, too_long }
@@ -55,11 +55,11 @@ pub fn Life.jumped(self, species: Species, most: Int) -> Life {
   require most >= 1, not @has_departed(species)
 
   claim @age < result.age <= min(@age + most, species.lifespan)
-  claim result.ticked(species, most - (result.age - @age)) == @ticked(species, most)
+  claim result == @ticked(species, result.age - @age)
 
   speeds = @speeds(species)
   span = @seconds_to_threshold(species, speeds, min(most, species.lifespan - @age))
-  proof quiet_span_is_ticks(self, species, span, most)
+  proof quiet_span_is_ticks(self, species, span)
   @drifted(species, speeds, span).reacted(species)
 }
 

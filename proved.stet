@@ -1,7 +1,8 @@
 // The rules in NOTES.md, as laws about the package's public calls. Nothing imports this file.
 
+import ./care { each_need_has_one_remedy }
 import ./keypet { Act, Time, reset_clock, visit }
-import ./life { Life }
+import ./life { Life, ticks_add_up }
 import ./pet { Pet, unpack }
 import ./species { Species }
 import ./timeline { after_acts, ticked_until }
@@ -32,6 +33,7 @@ proof fn only_care_helps(start: Pet, species: Species, acts: [Act]) {
     only_care_helps(start, species, earlier)
     before = after_acts(start, species, earlier)
     time_only_moves_on(before.life, species, last.at - before.clock)
+    each_need_has_one_remedy(ticked_until(before, species, last.at).life, species, last.care)
   }
 }
 
@@ -67,13 +69,6 @@ pub proof fn a_reset_changes_only_the_clock(species: Species, start: Pet, now: T
   claim reset_clock(species, start.pack(), now) == Pet { ..start, clock: now }.pack()
 
   pet.unpacking_undoes_packing(start, species)
-}
-
-proof fn ticks_add_up(life: Life, species: Species, first: Int, second: Int) {
-  require first >= 0, second >= 0
-  decreases first
-
-  claim life.ticked(species, first).ticked(species, second) == life.ticked(species, first + second)
 }
 
 proof fn a_look_is_absorbed(start: Pet, species: Species, look: Time, later: Time) {

@@ -23,13 +23,19 @@ inline fn Routine.follow(
 ) -> (Rhythm, Int) {
   require from < until, start.fatigue <= @exhausted_at, start.waiting < @patience
 
+  claim beat_of(result.0, result.1) == @ticked(start, until - from)
+
   // The pet is awake from this age on, and has this fatigue then.
   var morning: Age = from, fatigue: Level = start.fatigue
   if start.is_asleep {
     rest = @resting * (until - from)
-    if rest < fatigue { return (Rhythm { ..start, fatigue: fatigue - rest }, 0) }
+    if rest < fatigue {
+      proof stretch_asleep(self, start, 0, until - from)
+      return (Rhythm { ..start, fatigue: fatigue - rest }, 0)
+    }
 
     morning = from + seconds_to_go(fatigue, @resting)
+    proof stretch_asleep(self, start, 0, morning - from)
     fatigue = 0
     note(morning, :woke)
   }
@@ -43,22 +49,44 @@ inline fn Routine.follow(
     while bedtime <= until {
       invariant from <= morning <= until, morning < bedtime <= until + too_long
       invariant morning < call <= morning + too_long, 0 <= calls <= morning
+      invariant @ticked(start, morning - from) == @awake(start, fatigue, call - morning, calls)
+      invariant @has_needs or call >= too_long
+      invariant bedtime == morning + 1
+        or fatigue + @tiring * (bedtime - morning - 1) < @exhausted_at
+      invariant bedtime >= too_long or fatigue + @tiring * (bedtime - morning) >= @exhausted_at
 
+      spec first_call = call
+      spec earlier_calls = calls
       while call <= bedtime {
         invariant morning < call <= bedtime + too_long, 0 <= calls < call, calls <= bedtime
+        invariant call == first_call + (calls - earlier_calls) * @patience
+        invariant if @has_needs { call <= bedtime + @patience } else { calls == earlier_calls }
 
         note(call, :called_in_vain)
         call += @patience
         calls += 1
       }
 
+      proof stretch_awake(
+        self,
+        start,
+        morning - from,
+        bedtime - morning,
+        calls - earlier_calls,
+        @waited(start, call - bedtime),
+      )
       note(bedtime, :fell_asleep)
       if bedtime + night > until {
+        if until > bedtime {
+          proof stretch_asleep(self, start, bedtime - from, until - bedtime)
+        }
+
         waiting = pick(@has_needs, @patience - (call - bedtime), start.waiting)
         fatigue = @exhausted_at - @resting * (until - bedtime)
         return (Rhythm { is_asleep: true, fatigue, waiting }, calls)
       }
 
+      proof stretch_asleep(self, start, bedtime - from, night)
       morning = bedtime + night
       fatigue = 0
       note(morning, :woke)
@@ -67,7 +95,13 @@ inline fn Routine.follow(
     }
   }
 
+  prove @ticked(start, morning - from) == @awake(start, fatigue, call - morning, calls)
+  prove until == morning or fatigue + @tiring * (until - morning) < @exhausted_at
+  spec first_call = call
+  spec earlier_calls = calls
   while call <= until {
+    invariant call == first_call + (calls - earlier_calls) * @patience
+    invariant if @has_needs { call <= until + @patience } else { calls == earlier_calls }
     invariant morning < call <= until + too_long, 0 <= calls < call
 
     note(call, :called_in_vain)
@@ -76,5 +110,6 @@ inline fn Routine.follow(
   }
 
   waiting = pick(@has_needs, @patience - (call - until), start.waiting)
+  proof stretch_awake(self, start, morning - from, until - morning, calls - earlier_calls, waiting)
   (Rhythm { is_asleep: false, fatigue: fatigue + @tiring * (until - morning), waiting }, calls)
 }

@@ -3,7 +3,7 @@
 import hint
 import ./care { Care }
 import ./diary { Entry, Event, each_event }
-import ./life { turn_events }
+import ./life { ticks_add_up, turn_events }
 import ./pet { Pet, Time }
 import ./species { Age, Species }
 
@@ -11,7 +11,7 @@ pub data Act { at: Time, care: Care }
 
 // Moves the pet forward to `now`. If it has already seen a later time, it stays as it is.
 pub fn catch_up(edit pet: Pet, species: Species, now: Time, edit diary: List<Entry>) {
-  tested claim pet == ticked_until(old pet, species, now)
+  claim pet == ticked_until(old pet, species, now)
   claim terminates
 
   if now < pet.clock {
@@ -21,14 +21,18 @@ pub fn catch_up(edit pet: Pet, species: Species, now: Time, edit diary: List<Ent
 
   while pet.clock < now and not pet.life.has_departed(species) {
     decreases now - pet.clock
+    invariant pet.clock <= now
+    invariant ticked_until(pet, species, now) == ticked_until(old pet, species, now)
 
     most = min(now - pet.clock, species.lifespan - pet.life.age)
+    spec before = pet
     if pet.life.can_leap(species) {
       leap(edit pet, species, most, edit diary)
     } else {
       jump(edit pet, species, most, edit diary)
     }
 
+    proof ticks_add_up(before.life, species, pet.clock - before.clock, now - pet.clock)
     if pet.life.has_departed(species) { diary.push(entry_now(pet, :departed)) }
   }
 
@@ -40,6 +44,7 @@ fn leap(edit pet: Pet, species: Species, most: Age, edit diary: List<Entry>) {
   require pet.life.can_leap(species)
 
   claim old pet.clock < pet.clock <= old pet.clock + most
+  claim pet == ticked_until(old pet, species, pet.clock)
 
   hint.no_inline()
   laid_at = pet.clock - pet.life.age  // This is negative if the clock was reset to a small time.
@@ -65,6 +70,7 @@ fn jump(edit pet: Pet, species: Species, most: Age, edit diary: List<Entry>) {
   require most >= 1, pet.life.age + most <= species.lifespan, pet.clock <= Int.max_value() - most
 
   claim old pet.clock < pet.clock <= old pet.clock + most
+  claim pet == ticked_until(old pet, species, pet.clock)
 
   hint.no_inline()
   before = copy pet.life

@@ -32,7 +32,7 @@ spec fn is_quiet(life: Life, species: Species, span: Int) -> Bool {
     and life.waiting + speeds.waiting * early < species.patience_seconds
 }
 
-spec fn leaped(life: Life, species: Species, span: Age) -> Life {
+spec fn jumped_by(life: Life, species: Species, span: Age) -> Life {
   if life.age + span > species.lifespan { return life }
   life.drifted(species, life.speeds(species), span).reacted(species)
 }
@@ -40,10 +40,10 @@ spec fn leaped(life: Life, species: Species, span: Age) -> Life {
 proof fn first_tick_is_quiet(life: Life, species: Species, span: Age) {
   require span >= 2, life.age + span <= species.lifespan, is_quiet(life, species, span)
 
-  spec next = leaped(life, species, 1)
+  spec next = jumped_by(life, species, 1)
   claim next.age == life.age + 1
   claim is_quiet(next, species, span - 1)
-  claim leaped(next, species, span - 1) == leaped(life, species, span)
+  claim jumped_by(next, species, span - 1) == jumped_by(life, species, span)
 
   spec speeds = life.speeds(species)
   prove next == life.drifted(species, speeds, 1)
@@ -51,14 +51,21 @@ proof fn first_tick_is_quiet(life: Life, species: Species, span: Age) {
   prove next.drifted(species, speeds, span - 1) == life.drifted(species, speeds, span)
 }
 
-proof fn quiet_span_is_ticks(life: Life, species: Species, span: Age, seconds: Int) {
-  require 1 <= span <= seconds, life.age + span <= species.lifespan, is_quiet(life, species, span)
+proof fn quiet_span_is_ticks(life: Life, species: Species, span: Age) {
+  require span >= 1, life.age + span <= species.lifespan, is_quiet(life, species, span)
   decreases span
 
-  claim life.ticked(species, seconds) == leaped(life, species, span).ticked(species, seconds - span)
+  claim life.ticked(species, span) == jumped_by(life, species, span)
 
   if span >= 2 {
     first_tick_is_quiet(life, species, span)
-    quiet_span_is_ticks(leaped(life, species, 1), species, span - 1, seconds - 1)
+    quiet_span_is_ticks(jumped_by(life, species, 1), species, span - 1)
   }
+}
+
+pub proof fn ticks_add_up(life: Life, species: Species, first: Int, second: Int) {
+  require first >= 0, second >= 0
+  decreases first
+
+  claim life.ticked(species, first).ticked(species, second) == life.ticked(species, first + second)
 }
