@@ -133,6 +133,7 @@ pub proof fn each_need_has_one_remedy(life: Life, species: Species, care: Care) 
   claim if care != :feed { after.hunger == life.hunger }
   claim if care != :medicine { after.is_ill == life.is_ill }
 
+  // The table has each remedy only among the answers to its own act.
   prove every index in 0..answers.size { not answers[index].eats or index / 32 == Int(Care.feed) }
   prove every index in 0..answers.size {
     not answers[index].is_cured or index / 32 == Int(Care.medicine)

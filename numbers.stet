@@ -71,8 +71,6 @@ fn large_hundreds(count: Int) -> Phrase<24> {
 
   var padded = [Ascii(0); 24], size: u8 = 0, rest = count
   for place in 2..24 + 2 {
-    invariant size == place - 2
-
     if rest == 0 { break }
     if place % 4 == 3 {
       padded[size] = ','

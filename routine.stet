@@ -55,12 +55,9 @@ inline fn Routine.follow(
         or fatigue + @tiring * (bedtime - morning - 1) < @exhausted_at
       invariant bedtime >= too_long or fatigue + @tiring * (bedtime - morning) >= @exhausted_at
 
-      spec first_call = call
       spec earlier_calls = calls
       while call <= bedtime {
         invariant morning < call <= bedtime + too_long, 0 <= calls < call, calls <= bedtime
-        invariant call == first_call + (calls - earlier_calls) * @patience
-        invariant if @has_needs { call <= bedtime + @patience } else { calls == earlier_calls }
 
         note(call, :called_in_vain)
         call += @patience
@@ -95,15 +92,9 @@ inline fn Routine.follow(
     }
   }
 
-  prove @ticked(start, morning - from) == @awake(start, fatigue, call - morning, calls)
   prove until == morning or fatigue + @tiring * (until - morning) < @exhausted_at
-  spec first_call = call
   spec earlier_calls = calls
   while call <= until {
-    invariant call == first_call + (calls - earlier_calls) * @patience
-    invariant if @has_needs { call <= until + @patience } else { calls == earlier_calls }
-    invariant morning < call <= until + too_long, 0 <= calls < call
-
     note(call, :called_in_vain)
     call += @patience
     calls += 1

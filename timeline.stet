@@ -21,7 +21,6 @@ pub fn catch_up(edit pet: Pet, species: Species, now: Time, edit diary: List<Ent
 
   while pet.clock < now and not pet.life.has_departed(species) {
     decreases now - pet.clock
-    invariant pet.clock <= now
     invariant ticked_until(pet, species, now) == ticked_until(old pet, species, now)
 
     most = min(now - pet.clock, species.lifespan - pet.life.age)

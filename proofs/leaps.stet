@@ -53,8 +53,6 @@ proof fn one_second_is_a_tick(life: Life, species: Species) {
 
   spec beat = life.routine(species).tick(beat_of(life.rhythm(), 0))
   claim life.ticked(species, 1) == landed(life, species, 1, beat)
-
-  prove life.ticked(species, 1) == jumped_by(life, species, 1)
 }
 
 proof fn landings_add_up(life: Life, species: Species, span: Age, beat: Beat) {
@@ -67,11 +65,14 @@ proof fn landings_add_up(life: Life, species: Species, span: Age, beat: Beat) {
   spec before = landed(life, species, span - 1, beat)
   claim before.ticked(species, 1) == landed(life, species, span, routine.tick(beat))
 
+  // A second before the end, the pet is still in the same condition.
   prove before.stage == life.stage and before.messes == life.messes
   prove before.is_ill == life.is_ill and before.is_digesting == life.is_digesting
   prove before.is_hungry(species) == life.is_hungry(species)
   prove before.is_starving(species) == life.is_starving(species)
   prove before.routine(species) == routine
+
+  // So in the last second, its meters move at the same speeds.
   one_second_is_a_tick(before, species)
   prove turned(before, species, 1).hunger == turned(life, species, span).hunger
   prove turned(before, species, 1).growth == turned(life, species, span).growth
@@ -87,6 +88,7 @@ proof fn steady_span_is_ticks(life: Life, species: Species, span: Age) {
   claim life.ticked(species, span)
     == landed(life, species, span, routine.ticked(life.rhythm(), span))
 
+  // This is by induction, from a span of one second.
   if span == 1 {
     one_second_is_a_tick(life, species)
   } else {

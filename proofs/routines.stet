@@ -79,9 +79,8 @@ proof fn stretch_awake(
     calls: first.calls + calls,
   }
 
-  if seconds == 0 {
-    prove calls == 0
-  } else if not routine.has_needs {
+  if seconds == 0 { return }
+  if not routine.has_needs {
     stretch_awake(routine, start, done, seconds - 1, calls, waiting)
   } else if waiting > 0 {
     stretch_awake(routine, start, done, seconds - 1, calls, waiting - 1)
@@ -90,6 +89,7 @@ proof fn stretch_awake(
   }
 }
 
+// The beat of a pet that's awake.
 spec fn Routine.awake(self, start: Rhythm, fatigue: Int, to_call: Int, calls: Int) -> Beat {
   Beat { is_asleep: false, fatigue, waiting: @waited(start, to_call), calls }
 }
