@@ -1,5 +1,5 @@
 # keypet
-A keychain pet that catches up on the time that its app wasn't running. The pet is 40 bytes. Pass them in with a species table, the acts of care and the time, and you get back new bytes, a 32 by 24 screen and a diary. It works out when the next meter will reach a threshold and jumps there, so a year takes about 40 microseconds, and it lands exactly where ticking through every second would.
+A keychain pet that catches up on the time that its app wasn't running. The pet is 40 bytes. Pass them in with a species table, the acts of care and the time, and you get back new bytes, a 32 by 24 screen and a diary. It works out when the next meter will reach a threshold and jumps there, so a year takes under 3 microseconds, and it lands exactly where ticking through every second would.
 
 ## Using it
 Add the package with `stet add PATH/TO/keypet toys/keypet`.
@@ -65,16 +65,18 @@ demo/main.stet raises a pet, abandons it and nurses it back. Build it with `stet
 The pufflet grows up in about a week. Three visits a day make a Starpuff if you play and a Dozer if you don't, two make a Scamp, and neglect makes a Grumble. To make your own species, copy its table from stock.stet. species.stet explains the numbers, and pet.stet has the layout of the bytes.
 
 ## Speed
+bench/load.stet is a toy app that makes a million visits to 10,000 pufflets, after absences of an hour to a year, and reads each status, screen and diary text. It takes about 0.65 s and 0.8 MB.
+
 These are whole visits to a pufflet, from bytes to bytes, as timed by bench/main.stet.
 
 | Visit | Time |
 |-|-|
 | One second | 0.07 µs |
-| A year alone | 36 µs |
+| A year alone | 2.3 µs |
 | A year with 4,380 acts | 120 µs |
-| Its whole life of ten years | 350 µs |
+| Its whole life of ten years | 21 µs |
 
-Time and memory go by the number of events, at about 20 ns and 24 bytes each. So a table in which something happens every second is no faster than ticking.
+Time and memory go by the number of events. Each takes 25 bytes and about 20 ns, so a table in which something happens every second may be no faster than ticking. But a neglected pet's naps and calls come at fixed intervals, and take about 1 ns each (leap.stet). The diary's text is copied from about 60 KB of constant tables.
 
 ## What's proved
 These hold for every species table, pet, list of acts and time.
@@ -86,6 +88,6 @@ These hold for every species table, pet, list of acts and time.
 
 ## What's only tested
 - What happens in one second, which the proofs share with the code, and the diary's entries. Both are compared with a separate model that ticks, on random species and on a full year of a pufflet.
-- What each act does, which form an upbringing earns, the screen and the diary's wording.
+- What each act does, which form an upbringing earns, the screen and the diary's wording. The acts, the screen and the wording come from tables, and are compared with plain versions.
 - That damaged bytes are refused. The checksum catches accidents, and doesn't stop an owner from editing a pet.
-- That jumps are long: a pufflet's year takes one for each second in which something happens.
+- That jumps are long: a neglected pufflet's year takes six, once it has hatched.
