@@ -1,6 +1,5 @@
 // A line of the diary, which is written out ahead of time with a blank for the pet's age.
 
-import hint
 import ./numbers { add_age, column_width, fill_column, first_wide_age }
 import ./phrase { BadPhrase, Phrase }
 import ./species { Age }
@@ -13,7 +12,6 @@ pub fn Line.new<n>(words: Str) -> Line<n> fails BadPhrase {
 
 pub inline fn Line.add_to<n>(self, edit text: List<Ascii>, age: Age) {
   if age >= first_wide_age {
-    hint.cold_path()
     add_wide_line(edit text, age, @phrase.padded[column_width - 1..@phrase.size])
     return
   }

@@ -2,7 +2,6 @@
 //
 // Each event's line is written out when the package is built, so only its age is left to fill in.
 
-import hint
 import ./care { Care, Refusal }
 import ./diary { Entry, Event }
 import ./life { Stage }
@@ -15,7 +14,6 @@ const longest_routine_told = 4
 
 // Returns a line for each entry, beginning with the pet's age in days, hours and minutes.
 pub fn tell(entries: [Entry]) -> Text {
-  hint.no_inline()
   if entries.is_empty() { return "" }
 
   // A long diary is mostly routine, so this is nearly always enough.

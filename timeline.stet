@@ -1,6 +1,5 @@
 // Takes a pet through the times that its app reports, and writes its diary.
 
-import hint
 import ./care { Care }
 import ./diary { Entry, Event, each_event }
 import ./life { ticks_add_up, turn_events }
@@ -45,7 +44,6 @@ fn leap(edit pet: Pet, species: Species, most: Age, edit diary: List<Entry>) {
   claim old pet.clock < pet.clock <= old pet.clock + most
   claim pet == ticked_until(old pet, species, pet.clock)
 
-  hint.no_inline()
   laid_at = pet.clock - pet.life.age  // This is negative if the clock was reset to a small time.
   turns = pet.life.leap(species, most, (age, event) => {
     diary.push(Entry { at: laid_at + age, age, event })
@@ -71,7 +69,6 @@ fn jump(edit pet: Pet, species: Species, most: Age, edit diary: List<Entry>) {
   claim old pet.clock < pet.clock <= old pet.clock + most
   claim pet == ticked_until(old pet, species, pet.clock)
 
-  hint.no_inline()
   before = copy pet.life
   pet.life = before.jumped(species, most)
   pet.clock += pet.life.age - before.age
