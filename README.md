@@ -71,9 +71,9 @@ These are whole visits to a pufflet, from bytes to bytes, as timed by bench/main
 
 | Visit | Time |
 |-|-|
-| One second | 0.07 µs |
-| A year alone | 2.3 µs |
-| A year with 4,380 acts | 120 µs |
+| One second | 0.08 µs |
+| A year alone | 2.4 µs |
+| A year with 4,380 acts | 130 µs |
 | Its whole life of ten years | 21 µs |
 
 Time and memory go by the number of events. Each takes 25 bytes and about 20 ns, so a table in which something happens every second may be no faster than ticking. But a neglected pet's naps and calls come at fixed intervals, and take about 1 ns each (leap.stet). The diary's text is copied from about 60 KB of constant tables.
