@@ -1,9 +1,11 @@
 // What an owner can do for a pet, and when the pet says no.
 
+part care_rules
+
 import ./diary { Event }
 import ./life { Life }
 import ./meter { pick }
-import ./species { Species }
+import ./species { Species, Upbringing }
 
 pub type Care = feed | play | clean | medicine | tuck_in | wake
 
@@ -24,6 +26,12 @@ pub type Refusal =
 // Neither the act nor the answer can be predicted, so the answer is looked up, and every act's
 // effect is worked out and then kept or dropped.
 pub inline fn give(edit life: Life, species: Species, care: Care) -> Event {
+  claim result == response(old life, species, care)
+  claim life == given(old life, species, care)
+
+  // An act that isn't accepted changes nothing.
+  claim result == :accepted(care) or life == old life
+
   if life.has_departed(species) { return :refused(care, :departed) }
   if life.stage == :egg { return :refused(care, :unhatched) }
 
@@ -53,13 +61,6 @@ pub inline fn give(edit life: Life, species: Species, care: Care) -> Event {
   needs = Int(life.is_hungry(species)) + Int(life.is_ill) + life.messes
   life.waiting = pick(needs + Int(answer.refuses) == 0, 0, life.waiting)
   answer.event
-}
-
-// The life after an act of care, for claims to use.
-pub fn given(life: Life, species: Species, care: Care) -> Life {
-  var after = life
-  _ = give(edit after, species, care)
-  after
 }
 
 // All that a hatched pet's answer depends on.
@@ -127,15 +128,3 @@ fn Mood.answer(self, care: Care) -> Answer {
 const answers: List<Answer> = List.filled_by(Care.all.size * 32, index => {
   Mood.numbered(index % 32).answer(Care.all[index / 32])
 })
-
-pub proof fn each_need_has_one_remedy(life: Life, species: Species, care: Care) {
-  spec after = given(life, species, care)
-  claim if care != :feed { after.hunger == life.hunger }
-  claim if care != :medicine { after.is_ill == life.is_ill }
-
-  // The table has each remedy only among the answers to its own act.
-  prove every index in 0..answers.size { not answers[index].eats or index / 32 == Int(Care.feed) }
-  prove every index in 0..answers.size {
-    not answers[index].is_cured or index / 32 == Int(Care.medicine)
-  }
-}

@@ -1,6 +1,5 @@
 // The rules in NOTES.md, as laws about the package's public calls. Nothing imports this file.
 
-import ./care { each_need_has_one_remedy }
 import ./keypet { Act, Time, reset_clock, visit }
 import ./life { Life, ticks_add_up }
 import ./pet { Pet, unpack }
@@ -33,7 +32,6 @@ proof fn only_care_helps(start: Pet, species: Species, acts: [Act]) {
     only_care_helps(start, species, earlier)
     before = after_acts(start, species, earlier)
     time_only_moves_on(before.life, species, last.at - before.clock)
-    each_need_has_one_remedy(ticked_until(before, species, last.at).life, species, last.care)
   }
 }
 
