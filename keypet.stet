@@ -44,6 +44,25 @@ pub data Status {
   has_departed: Bool,
 }
 
+// Whether every field is true of a life. This mustn't use the helpers that `status_of` does.
+internal spec fn Status.describes(self, state: Life, species: Species) -> Bool {
+  is_form_right = match @form {
+    some(name) => state.stage == :adult and name == species.form_for(state.upbringing).name
+    none => state.stage != :adult
+  }
+
+  is_form_right
+    and @age == state.age
+    and @stage == state.stage
+    and @upbringing == state.upbringing
+    and @messes == state.messes
+    and @is_hungry == (state.hunger >= species.appetite.hungry_at)
+    and @is_starving == (state.hunger >= species.appetite.starving_at)
+    and @is_asleep == state.is_asleep
+    and @is_ill == state.is_ill
+    and @has_departed == (state.age >= species.lifespan)
+}
+
 pub fn lay_egg(species: Species, now: Time) -> Packed {
   Pet { species_id: species.id, clock: now }.pack()
 }
@@ -54,7 +73,7 @@ pub fn visit(species: Species, saved: [u8], acts: [Act], now: Time) -> Visit fai
   // Any pet that can be read is accepted, and gets exactly the bytes that ticking would give it.
   claim if unpack(species, saved) returns start {
     spec ticked = ticked_until(after_acts(start, species, acts), species, now)
-    succeeds and result.pet == ticked.pack() and result.status == status_of(ticked.life, species)
+    succeeds and result.pet == ticked.pack() and result.status.describes(ticked.life, species)
   }
 
   var visited = unpack(species, saved), entries = List<Entry>()

@@ -85,6 +85,8 @@ pub data EarnedForm { most_mistakes: Tally, least_games: Tally, form: Form }
 pub data Upbringing { mistakes: Tally = 0, games: Tally = 0 }
 
 pub fn Species.adult_form(self, upbringing: Upbringing) -> read Form {
+  claim result == @form_for(upbringing)
+
   for earned in @earned_forms {
     if upbringing.mistakes <= earned.most_mistakes and upbringing.games >= earned.least_games {
       return earned.form
@@ -92,4 +94,30 @@ pub fn Species.adult_form(self, upbringing: Upbringing) -> read Form {
   }
 
   @default_form
+}
+
+// The first form in the table that an upbringing earns, or else the default.
+pub spec fn Species.form_for(self, upbringing: Upbringing) -> Form {
+  first = @earned_forms.find_where(earned => {
+    earned.most_mistakes >= upbringing.mistakes and earned.least_games <= upbringing.games
+  })
+
+  if first is some(index) { @earned_forms[index].form } else { @default_form }
+}
+
+// Fewer mistakes or more games never leave a pet with a form from further down the table.
+pub proof fn better_care_never_loses_a_form(
+  species: Species,
+  worse: Upbringing,
+  better: Upbringing,
+  rank: Size,
+) {
+  require better.mistakes <= worse.mistakes, better.games >= worse.games
+  require rank < species.earned_forms.size
+  require worse.mistakes <= species.earned_forms[rank].most_mistakes
+  require worse.games >= species.earned_forms[rank].least_games
+
+  claim any index in 0..=rank {
+    species.adult_form(better) == species.earned_forms[index].form
+  }
 }

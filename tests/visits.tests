@@ -51,6 +51,31 @@ test "a pet has no form until it's grown" {
   expect visit(pufflet, lay_egg(pufflet, 0), [], 3 * day).status.form is none
 }
 
+test "the status changes in the very second that the diary gives" {
+  egg = lay_egg(pufflet, 0)
+  fed = visit(pufflet, egg, [Act { at: 3 * hour, care: :feed }], 3 * hour).pet
+  diary = visit(pufflet, fed, [], 4000 * day).diary
+  for entry in diary.first_items(150) + diary.last_items(1) {
+    before = visit(pufflet, fed, [], entry.at - 1).status
+    after = visit(pufflet, fed, [], entry.at).status
+    expect after.age == entry.age
+    match entry.event {
+      :grew(stage) => expect before.stage != stage and after.stage == stage
+      :got_hungry => expect not before.is_hungry and after.is_hungry
+      :began_starving => expect not before.is_starving and after.is_starving
+      :made_mess => expect before.messes == 0 and after.messes == 1
+      :fell_ill => expect not before.is_ill and after.is_ill
+      :fell_asleep => expect not before.is_asleep and after.is_asleep
+      :woke => expect before.is_asleep and not after.is_asleep
+      :departed => expect not before.has_departed and after.has_departed
+      else => {
+        expect entry.event == :called_in_vain
+        expect after.upbringing.mistakes == before.upbringing.mistakes + Int(before.form is none)
+      }
+    }
+  }
+}
+
 test "the same care raises the same pet, whatever the date and however often it's looked at" (
   seed: u64,
   laid_at: u32,
