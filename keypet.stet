@@ -64,6 +64,9 @@ internal spec fn Status.describes(self, state: Life, species: Species) -> Bool {
 }
 
 pub fn lay_egg(species: Species, now: Time) -> Packed {
+  // Every egg starts the same life, whatever the date.
+  claim unpack(species, result) == Pet { species_id: species.id, clock: now, life: Life {} }
+
   Pet { species_id: species.id, clock: now }.pack()
 }
 

@@ -1,6 +1,6 @@
 // The rules in NOTES.md, as laws about the package's public calls. Nothing imports this file.
 
-import ./keypet { Act, Time, reset_clock, visit }
+import ./keypet { Act, Time, lay_egg, reset_clock, visit }
 import ./life { Life, ticks_add_up }
 import ./pet { Pet, unpack }
 import ./species { Species }
@@ -110,8 +110,9 @@ pub proof fn looking_changes_nothing(
   require look <= if done < acts.size { acts[done].at } else { now }
 
   spec halfway = visit(species, start.pack(), acts[..done], look).pet
-  claim visit(species, halfway, acts[done..], now).pet
-    == visit(species, start.pack(), acts, now).pet
+  spec split = visit(species, halfway, acts[done..], now)
+  spec whole = visit(species, start.pack(), acts, now)
+  claim split.pet == whole.pet and split.status == whole.status
 
   cared = after_acts(start, species, acts[..done])
   only_care_helps(start, species, acts[..done])
@@ -165,4 +166,66 @@ pub proof fn the_date_changes_nothing(
 
   pet.unpacking_undoes_packing(one, species)
   delay_is_kept(species, one, other, acts, delayed)
+}
+
+// Two eggs that are laid on any two dates, and get the same care, grow into the same pet.
+pub proof fn birthdays_change_nothing(
+  species: Species,
+  laid_at: Time,
+  delayed_laid_at: Time,
+  acts: [Act],
+  delayed: [Act],
+  now: Time,
+  delayed_now: Time,
+) {
+  require is_delayed(acts, delayed, delayed_laid_at - laid_at)
+  require delayed_now - now == delayed_laid_at - laid_at
+
+  claim visit(species, lay_egg(species, laid_at), acts, now).status
+    == visit(species, lay_egg(species, delayed_laid_at), delayed, delayed_now).status
+
+  one = Pet { species_id: species.id, clock: laid_at }
+  other = Pet { species_id: species.id, clock: delayed_laid_at }
+  the_date_changes_nothing(species, one, other, acts, delayed, now, delayed_now)
+}
+
+// Once a visit has shown a form, the next shows it too, whether or not the clock is reset between.
+pub proof fn a_form_is_for_life(
+  species: Species,
+  start: Pet,
+  acts: [Act],
+  now: Time,
+  reset_to: Time,
+  later_acts: [Act],
+  later: Time,
+) {
+  require start.species_id == species.id
+
+  spec first = visit(species, start.pack(), acts, now)
+  spec reset = reset_clock(species, first.pet, reset_to)
+  claim if first.status.form is not none {
+    visit(species, first.pet, later_acts, later).status.form == first.status.form
+      and visit(species, reset, later_acts, later).status.form == first.status.form
+  }
+
+  grown = ticked_until(after_acts(start, species, acts), species, now)
+  only_care_helps(start, species, acts)
+  pet.unpacking_undoes_packing(start, species)
+  a_reset_changes_only_the_clock(species, grown, reset_to)
+  if grown.life.stage == :adult {
+    an_adult_shows_its_form(species, grown, later_acts, later)
+    an_adult_shows_its_form(species, Pet { ..grown, clock: reset_to }, later_acts, later)
+  }
+}
+
+proof fn an_adult_shows_its_form(species: Species, adult: Pet, acts: [Act], now: Time) {
+  require adult.species_id == species.id, adult.life.stage == :adult
+
+  claim visit(species, adult.pack(), acts, now).status.form
+    == species.form_for(adult.life.upbringing).name
+
+  cared = after_acts(adult, species, acts)
+  only_care_helps(adult, species, acts)
+  time_only_moves_on(cared.life, species, now - cared.clock)
+  pet.unpacking_undoes_packing(adult, species)
 }
