@@ -38,3 +38,13 @@ pub inline fn each_event(species: Species, before: Life, after: Life, note: fn(E
     note(if after.is_asleep { :fell_asleep } else { :woke })
   }
 }
+
+// The entries for some events that happen at one age. No pet gets outside these ranges.
+pub spec fn stamped(events: [Event], laid_at: Int, age: Int) -> [Entry] {
+  if not (0 <= age < 1 << 32 and 0 <= laid_at + age <= Int.max_value()) { return [] }
+  events.map(event => Entry { at: laid_at + age, age, event })
+}
+
+pub spec fn only_if(happens: Bool, event: Event) -> [Event] {
+  if happens { [event] } else { [] }
+}

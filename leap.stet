@@ -20,10 +20,17 @@ pub fn Life.can_leap(self, species: Species) -> Bool {
   @stage != :egg and @waiting < species.patience_seconds and @fatigue <= species.sleep.exhausted_at
 }
 
-// Leaps to the next turn, or by `most` seconds if that's sooner. It passes each nap and call on the
-// way to `note`, with its age, and returns the turns of its last second.
-pub inline fn Life.leap(edit self, species: Species, most: Age, note: fn(Age, Event)) -> Turns {
+// Leaps to the next turn, or by `most` seconds if that's sooner. It adds each nap and call on the
+// way to the diary, and returns the turns of its last second.
+pub inline fn Life.leap(
+  edit self,
+  species: Species,
+  most: Age,
+  laid_at: Int,
+  edit diary: List<Entry>,
+) -> Turns {
   require most >= 1, @age + most <= species.lifespan, @can_leap(species)
+  require -@age <= laid_at <= Int.max_value() - (@age + most)
 
   claim old @age < @age <= old @age + most
   claim self == (old self).ticked(species, @age - old @age)
@@ -35,7 +42,7 @@ pub inline fn Life.leap(edit self, species: Species, most: Age, note: fn(Age, Ev
   proof steady_span_is_ticks(self, species, span)
   turns = @drift_to_turn(species, span)
 
-  (rhythm, calls) = routine.follow(start, @age, @age + span, note)
+  (rhythm, calls) = routine.follow(start, @age, @age + span, laid_at, edit diary)
   (@is_asleep, @fatigue, @waiting) = (rhythm.is_asleep, rhythm.fatigue, rhythm.waiting)
   @age += span
   if not was_adult {

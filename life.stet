@@ -8,7 +8,7 @@
 
 part leap, routine, proofs/jumps, proofs/leaps, proofs/routines
 
-import ./diary { Event }
+import ./diary { Entry, Event, only_if, stamped }
 import ./meter { Speed, fallen, pick, risen, seconds_to_cover, seconds_to_go, too_long }
 import ./species { Age, Level, Rate, Species, Tally, Upbringing }
 

@@ -105,9 +105,9 @@ test "a year takes one jump for each second in which something happens" {
 }
 
 test "a neglected pufflet's year takes one leap for each of its turns" {
-  var life = copy baby, leaps = 0
+  var life = copy baby, leaps = 0, entries = List<Entry>()
   while life.age < 365 * day {
-    _ = life.leap(pufflet, 365 * day - life.age, (_, _) => {})
+    _ = life.leap(pufflet, 365 * day - life.age, 0, edit entries)
     leaps += 1
   }
 

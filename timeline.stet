@@ -45,10 +45,7 @@ fn leap(edit pet: Pet, species: Species, most: Age, edit diary: List<Entry>) {
   claim pet == ticked_until(old pet, species, pet.clock)
 
   laid_at = pet.clock - pet.life.age  // This is negative if the clock was reset to a small time.
-  turns = pet.life.leap(species, most, (age, event) => {
-    diary.push(Entry { at: laid_at + age, age, event })
-  })
-
+  turns = pet.life.leap(species, most, laid_at, edit diary)
   pet.clock = laid_at + pet.life.age
   if turns == 0 { return }
 
