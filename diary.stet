@@ -39,6 +39,43 @@ pub inline fn each_event(species: Species, before: Life, after: Life, note: fn(E
   }
 }
 
+// The diary of some seconds with no care, written one second at a time. The egg was laid when the
+// clock read `laid_at`.
+pub spec fn told(life: Life, species: Species, laid_at: Int, seconds: Int) -> [Entry] {
+  decreases max(seconds, 0)
+
+  if seconds <= 0 { return [] }
+  last = life.ticked(species, seconds - 1)
+  told(life, species, laid_at, seconds - 1)
+    + stamped(next_events(last, species), laid_at, last.age + 1)
+}
+
+// Everything that happens in a life's next second.
+pub spec fn next_events(life: Life, species: Species) -> [Event] {
+  if life.age >= species.lifespan { return [] }
+
+  after = life.ticked(species, 1)
+  turns_between(species, life, after)
+    + routine_between(species, life, after)
+    + only_if(life.age + 1 == species.lifespan, :departed)
+}
+
+pub spec fn turns_between(species: Species, before: Life, after: Life) -> [Event] {
+  only_if(after.stage != before.stage, :grew(after.stage))
+    + only_if(before.hunger < species.appetite.hungry_at <= after.hunger, :got_hungry)
+    + only_if(before.hunger < species.appetite.starving_at <= after.hunger, :began_starving)
+    + only_if(after.messes > before.messes, :made_mess)
+    + only_if(after.is_ill and not before.is_ill, :fell_ill)
+}
+
+// The call and the nap between two moments that are one second apart.
+pub spec fn routine_between(species: Species, before: Life, after: Life) -> [Event] {
+  waited = before.waiting + Int(before.is_calling(species))
+  only_if(before.stage != :egg and waited >= species.patience_seconds, :called_in_vain)
+    + only_if(after.is_asleep and not before.is_asleep, :fell_asleep)
+    + only_if(before.is_asleep and not after.is_asleep, :woke)
+}
+
 // The entries for some events that happen at one age. No pet gets outside these ranges.
 pub spec fn stamped(events: [Event], laid_at: Int, age: Int) -> [Entry] {
   if not (0 <= age < 1 << 32 and 0 <= laid_at + age <= Int.max_value()) { return [] }

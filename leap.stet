@@ -15,6 +15,16 @@ pub const turn_events: [Event; 6] = [
   :fell_ill,
 ]
 
+// The events in a set of turns, from its lowest bit.
+pub spec fn listed(turns: Turns) -> [Event] {
+  only_if(turns % 2 == 1, turn_events[0])
+    + only_if(turns / 2 % 2 == 1, turn_events[1])
+    + only_if(turns / 4 % 2 == 1, turn_events[2])
+    + only_if(turns / 8 % 2 == 1, turn_events[3])
+    + only_if(turns / 16 % 2 == 1, turn_events[4])
+    + only_if(turns / 32 == 1, turn_events[5])
+}
+
 // An egg has no routine, and a meter is only past its limit after a change to the table.
 pub fn Life.can_leap(self, species: Species) -> Bool {
   @stage != :egg and @waiting < species.patience_seconds and @fatigue <= species.sleep.exhausted_at
@@ -35,11 +45,22 @@ pub inline fn Life.leap(
   claim old @age < @age <= old @age + most
   claim self == (old self).ticked(species, @age - old @age)
 
+  // The diary gets all of ticking's entries, apart from the last second's turns and departure.
+  claim {
+    early = @age - old @age - 1
+    last = (old self).ticked(species, early)
+    ending = stamped(routine_between(species, last, self), laid_at, @age)
+    diary == old diary + told(old self, species, laid_at, early) + ending
+      and listed(result) == turns_between(species, last, self)
+  }
+
   routine = @routine(species)
   start = @rhythm()
   was_adult = @stage == :adult
   span = @seconds_to_turn(species, routine, most)
   proof steady_span_is_ticks(self, species, span)
+  proof steady_span_tells_its_routine(self, species, laid_at, span)
+  proof steady_second_has_its_routines_events(self, species, span)
   turns = @drift_to_turn(species, span)
 
   (rhythm, calls) = routine.follow(start, @age, @age + span, laid_at, edit diary)
@@ -97,6 +118,8 @@ inline fn Life.seconds_to_turn(self, species: Species, routine: Routine, most: A
 // Moves the meters that aren't part of the routine, through seconds that have no turn before the
 // last one. Returns that second's turns.
 inline fn Life.drift_to_turn(edit self, species: Species, seconds: Age) -> Turns {
+  claim if old @stage != :egg { listed(result) == turns_between(species, old self, self) }
+
   Species { appetite, health, .. } = species
   was_hungry = @is_hungry(species)
   was_starving = @is_starving(species)

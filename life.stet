@@ -6,9 +6,9 @@
 //
 // Nothing here knows the date. A life is measured from the moment that its egg was laid.
 
-part leap, routine, proofs/jumps, proofs/leaps, proofs/routines
+part leap, routine, proofs/diaries, proofs/jumps, proofs/leaps, proofs/routines
 
-import ./diary { Entry, Event, only_if, stamped }
+import ./diary { Entry, Event, only_if, routine_between, stamped, told, turns_between }
 import ./meter { Speed, fallen, pick, risen, seconds_to_cover, seconds_to_go, too_long }
 import ./species { Age, Level, Rate, Species, Tally, Upbringing }
 
