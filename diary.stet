@@ -44,6 +44,14 @@ pub inline fn each_event(species: Species, before: Life, after: Life, note: fn(E
 pub spec fn told(life: Life, species: Species, laid_at: Int, seconds: Int) -> [Entry] {
   decreases max(seconds, 0)
 
+  claim every entry in result {
+    life.age < entry.age <= life.age + seconds
+      and entry.age <= species.lifespan
+      and entry.at == laid_at + entry.age
+  }
+
+  claim if life.age >= species.lifespan { result.is_empty() }
+
   if seconds <= 0 { return [] }
   last = life.ticked(species, seconds - 1)
   told(life, species, laid_at, seconds - 1)
@@ -78,6 +86,8 @@ pub spec fn routine_between(species: Species, before: Life, after: Life) -> [Eve
 
 // The entries for some events that happen at one age. No pet gets outside these ranges.
 pub spec fn stamped(events: [Event], laid_at: Int, age: Int) -> [Entry] {
+  claim every entry in result { entry.age == age }
+
   if not (0 <= age < 1 << 32 and 0 <= laid_at + age <= Int.max_value()) { return [] }
   events.map(event => Entry { at: laid_at + age, age, event })
 }

@@ -14,7 +14,7 @@ import ./pet { Pet, unpack }
 import ./screen
 import ./species { Age, Species, Upbringing }
 import ./story
-import ./timeline { after_acts, catch_up, perform, ticked_until }
+import ./timeline { after_acts, catch_up, is_past, perform, ticked_until, told_acts, told_until }
 
 pub type Act = timeline.Act
 pub type Care = care.Care
@@ -79,12 +79,22 @@ pub fn visit(species: Species, saved: [u8], acts: [Act], now: Time) -> Visit fai
     succeeds and result.pet == ticked.pack() and result.status.describes(ticked.life, species)
   }
 
+  // Its diary has exactly the entries that ticking would write.
+  claim if unpack(species, saved) returns start {
+    spec cared = after_acts(start, species, acts)
+    succeeds and result.diary == told_acts(start, species, acts) + told_until(cared, species, now)
+  }
+
+  claim never panics
+  claim terminates
+
   var visited = unpack(species, saved), entries = List<Entry>()
   room = likely_entries(visited, species, acts.size, now)
   entries.reserve(room)
   spec start = visited
   for index, act in acts {
     invariant visited == after_acts(start, species, acts[..index])
+    invariant entries == told_acts(start, species, acts[..index]), is_past(entries, visited)
 
     perform(edit visited, species, act, edit entries)
   }

@@ -8,7 +8,7 @@
 
 part leap, routine, proofs/diaries, proofs/jumps, proofs/leaps, proofs/routines
 
-import ./diary { Entry, Event, only_if, routine_between, stamped, told, turns_between }
+import ./diary { Entry, Event, next_events, only_if, routine_between, stamped, told, turns_between }
 import ./meter { Speed, fallen, pick, risen, seconds_to_cover, seconds_to_go, too_long }
 import ./species { Age, Level, Rate, Species, Tally, Upbringing }
 
@@ -57,15 +57,23 @@ pub fn Life.jumped(self, species: Species, most: Int) -> Life {
   claim @age < result.age <= min(@age + most, species.lifespan)
   claim result == @ticked(species, result.age - @age)
 
+  // Nothing happens before its last second, whose events can be seen by comparing its two ends.
+  claim is_uneventful(self, species, result.age - @age - 1)
+  claim next_events(@ticked(species, result.age - @age - 1), species)
+    == changes(species, self, result) + only_if(result.has_departed(species), :departed)
+
   speeds = @speeds(species)
   span = @seconds_to_threshold(species, speeds, min(most, species.lifespan - @age))
   proof quiet_span_is_ticks(self, species, span)
+  proof quiet_span_tells_its_end(self, species, span)
   @drifted(species, speeds, span).reacted(species)
 }
 
 // The life after some seconds, taken one at a time with no search for thresholds.
 pub spec fn Life.ticked(self, species: Species, seconds: Int) -> Life {
   decreases max(seconds, 0)
+
+  claim result.age == max(@age, min(@age + seconds, species.lifespan))
 
   if seconds <= 0 or @has_departed(species) { return self }
   @drifted(species, @speeds(species), 1).reacted(species).ticked(species, seconds - 1)

@@ -25,6 +25,7 @@ inline fn Routine.follow(
   require from < until, start.fatigue <= @exhausted_at, start.waiting < @patience
   require -from <= laid_at <= Int.max_value() - until
 
+  claim 0 <= result.1 <= until
   claim beat_of(result.0, result.1) == @ticked(start, until - from)
   claim diary == old diary + @told(start, laid_at, from, until - from)
 
@@ -104,6 +105,7 @@ inline fn Routine.follow(
   spec earlier_calls = calls
   spec by_morning = diary
   while call <= until {
+    invariant 0 <= calls < call, calls <= until
     invariant diary == by_morning + @calls_before(call, calls - earlier_calls, laid_at)
 
     note(edit diary, laid_at, call, :called_in_vain)

@@ -1,8 +1,11 @@
 // Takes a pet through the times that its app reports, and writes its diary.
 
 import ./care { Care }
-import ./diary { Entry, Event, each_event }
-import ./life { ticks_add_up, turn_events }
+import ./diary { Entry, Event, each_event, only_if, routine_between, stamped, told, turns_between }
+import ./life {
+  Life, Turns, changes, listed, lowest_turn_is_first, nothing_is_told, ticks_add_up, told_adds_up,
+  turn_events,
+}
 import ./pet { Pet, Time }
 import ./species { Age, Species }
 
@@ -11,6 +14,10 @@ pub data Act { at: Time, care: Care }
 // Moves the pet forward to `now`. If it has already seen a later time, it stays as it is.
 pub fn catch_up(edit pet: Pet, species: Species, now: Time, edit diary: List<Entry>) {
   claim pet == ticked_until(old pet, species, now)
+  claim if is_past(old diary, old pet) {
+    diary == old diary + told_until(old pet, species, now) and is_past(diary, pet)
+  }
+
   claim terminates
 
   if now < pet.clock {
@@ -18,9 +25,15 @@ pub fn catch_up(edit pet: Pet, species: Species, now: Time, edit diary: List<Ent
     return
   }
 
+  spec laid_at = old pet.clock - old pet.life.age
   while pet.clock < now and not pet.life.has_departed(species) {
     decreases now - pet.clock
     invariant ticked_until(pet, species, now) == ticked_until(old pet, species, now)
+    invariant pet.clock - pet.life.age == laid_at, pet.clock <= now
+    invariant if is_past(old diary, old pet) {
+      diary + told_until(pet, species, now) == old diary + told_until(old pet, species, now)
+        and is_past(diary, pet)
+    }
 
     most = min(now - pet.clock, species.lifespan - pet.life.age)
     spec before = pet
@@ -31,6 +44,7 @@ pub fn catch_up(edit pet: Pet, species: Species, now: Time, edit diary: List<Ent
     }
 
     proof ticks_add_up(before.life, species, pet.clock - before.clock, now - pet.clock)
+    proof told_adds_up(before.life, species, laid_at, pet.clock - before.clock, now - pet.clock)
     if pet.life.has_departed(species) { diary.push(entry_now(pet, :departed)) }
   }
 
@@ -43,16 +57,42 @@ fn leap(edit pet: Pet, species: Species, most: Age, edit diary: List<Entry>) {
 
   claim old pet.clock < pet.clock <= old pet.clock + most
   claim pet == ticked_until(old pet, species, pet.clock)
+  claim if is_past(old diary, old pet) {
+    diary + farewell(pet, species) == old diary + told_until(old pet, species, pet.clock)
+      and is_past(diary, pet)
+  }
 
   laid_at = pet.clock - pet.life.age  // This is negative if the clock was reset to a small time.
   turns = pet.life.leap(species, most, laid_at, edit diary)
   pet.clock = laid_at + pet.life.age
-  if turns == 0 { return }
 
-  // A second's turns are listed before its call or nap, which the diary already has.
+  spec early = pet.life.age - old pet.life.age - 1
+  spec earlier = old diary + told(old pet.life, species, laid_at, early)
+  proof ticks_add_up(old pet.life, species, early, 1)
+  spec last = (old pet.life).ticked(species, early)
+  spec ending = entries_now(pet, routine_between(species, last, pet.life))
+  proof if is_past(old diary, old pet) { second_is_found(earlier, ending, pet.life.age) }
+  if turns != 0 { insert_turns(edit diary, pet, turns) }
+}
+
+// A second's turns are listed before its call or nap, which the diary already has.
+inline fn insert_turns(edit diary: List<Entry>, pet: Pet, turns: Turns) {
+  spec first = start_of_second(old diary, pet.life.age)
+  spec ahead = (old diary)[..first] + entries_now(pet, listed(turns))
+  claim diary == ahead + (old diary)[first..]
+
   var place: Size = diary.size, left = turns
-  while place > 0 and diary[place - 1].age == pet.life.age { place -= 1 }
+  while place > 0 and diary[place - 1].age == pet.life.age {
+    invariant place <= diary.size and start_of_second(diary[..place], pet.life.age) == first
+
+    place -= 1
+  }
+
   while left != 0 {
+    invariant place <= diary.size, diary[place..] == (old diary)[first..]
+    invariant diary[..place] + entries_now(pet, listed(left)) == ahead
+
+    proof lowest_turn_is_first(left)
     entry = entry_now(pet, turn_events[left.trailing_zeros()])
     if place == diary.size { diary.push(entry) } else { diary.insert(place, entry) }
     place += 1
@@ -65,10 +105,23 @@ fn jump(edit pet: Pet, species: Species, most: Age, edit diary: List<Entry>) {
 
   claim old pet.clock < pet.clock <= old pet.clock + most
   claim pet == ticked_until(old pet, species, pet.clock)
+  claim if is_past(old diary, old pet) {
+    diary + farewell(pet, species) == old diary + told_until(old pet, species, pet.clock)
+      and is_past(diary, pet)
+  }
 
   before = copy pet.life
   pet.life = before.jumped(species, most)
   pet.clock += pet.life.age - before.age
+  proof ticks_add_up(before, species, pet.life.age - before.age - 1, 1)
+  proof nothing_is_told(before, species, old pet.clock - before.age, pet.life.age - before.age - 1)
+  note_changes(edit diary, species, before, pet)
+}
+
+inline fn note_changes(edit diary: List<Entry>, species: Species, before: Life, pet: Pet) {
+  claim diary == old diary + entries_now(pet, changes(species, before, pet.life))
+  claim if is_past(old diary, pet) { is_past(diary, pet) }
+
   each_event(species, before, pet.life, event => diary.push(entry_now(pet, event)))
 }
 
@@ -77,10 +130,19 @@ pub spec fn ticked_until(pet: Pet, species: Species, now: Time) -> Pet {
   Pet { ..pet, clock: max(pet.clock, now), life: pet.life.ticked(species, now - pet.clock) }
 }
 
+// The entries that ticking writes until `now`.
+pub spec fn told_until(pet: Pet, species: Species, now: Time) -> [Entry] {
+  if now < pet.clock { return [entry_now(pet, :clock_behind(pet.clock - now))] }
+  told(pet.life, species, pet.clock - pet.life.age, now - pet.clock)
+}
+
 // An act that's dated before the pet's clock happens at the pet's clock, so it can't rewrite the
 // past.
 pub fn perform(edit pet: Pet, species: Species, act: Act, edit diary: List<Entry>) {
   claim pet == after_act(old pet, species, act)
+  claim if is_past(old diary, old pet) {
+    diary == old diary + told_act(old pet, species, act) and is_past(diary, pet)
+  }
 
   catch_up(edit pet, species, act.at, edit diary)
   event = care.give(edit pet.life, species, act.care)
@@ -96,6 +158,50 @@ spec fn after_act(pet: Pet, species: Species, act: Act) -> Pet {
 pub spec fn after_acts(pet: Pet, species: Species, acts: [Act]) -> Pet {
   last = acts.last() else return pet
   after_act(after_acts(pet, species, acts[..acts.size - 1]), species, last)
+}
+
+pub spec fn told_act(pet: Pet, species: Species, act: Act) -> [Entry] {
+  ready = ticked_until(pet, species, act.at)
+  event = care.response(ready.life, species, act.care)
+  told_until(pet, species, act.at) + [Entry { at: ready.clock, age: ready.life.age, event }]
+}
+
+// The entries that ticking writes up to each act in turn, each followed by the pet's response.
+pub spec fn told_acts(pet: Pet, species: Species, acts: [Act]) -> [Entry] {
+  last = acts.last() else return []
+  earlier = acts[..acts.size - 1]
+  told_acts(pet, species, earlier) + told_act(after_acts(pet, species, earlier), species, last)
+}
+
+// Whether a diary ends no later than the pet's present.
+pub spec fn is_past(diary: [Entry], pet: Pet) -> Bool {
+  diary.size == 0 or diary[diary.size - 1].age <= pet.life.age
+}
+
+// Where the entries for one age begin, at the end of a diary.
+spec fn start_of_second(diary: [Entry], age: Int) -> Int {
+  claim 0 <= result <= diary.size
+
+  last = diary.last() else return 0
+  if last.age == age { start_of_second(diary[..diary.size - 1], age) } else { diary.size }
+}
+
+proof fn second_is_found(earlier: [Entry], ending: [Entry], age: Int) {
+  require earlier.size == 0 or earlier[earlier.size - 1].age < age
+  require every entry in ending { entry.age == age }
+  decreases ending.size
+
+  claim start_of_second(earlier + ending, age) == earlier.size
+
+  if ending.size > 0 { second_is_found(earlier, ending[..ending.size - 1], age) }
+}
+
+spec fn farewell(pet: Pet, species: Species) -> [Entry] {
+  entries_now(pet, only_if(pet.life.has_departed(species), :departed))
+}
+
+spec fn entries_now(pet: Pet, events: [Event]) -> [Entry] {
+  stamped(events, pet.clock - pet.life.age, pet.life.age)
 }
 
 fn entry_now(pet: Pet, event: Event) -> Entry { Entry { at: pet.clock, age: pet.life.age, event } }

@@ -1,6 +1,6 @@
-// Why a leap writes the entries that ticking does.
+// Why leaps and jumps write the entries that ticking does.
 //
-// Until the last second of a steady span, nothing happens but its routine.
+// Until its last second, nothing happens in a quiet span, and only its routine in a steady one.
 
 part of life
 
@@ -59,5 +59,93 @@ proof fn steady_span_tells_its_routine(life: Life, species: Species, laid_at: In
     steady_span_tells_its_routine(life, species, laid_at, span - 1)
     steady_second_has_its_routines_events(life, species, span - 1)
     no_turn_yet(life, species, span)
+  }
+}
+
+pub proof fn lowest_turn_is_first(turns: Turns) {
+  require turns != 0
+
+  claim listed(turns) == [turn_events[turns.trailing_zeros()]] + listed(turns & (turns - 1))
+}
+
+// The events that a jump finds by comparing its two ends.
+pub spec fn changes(species: Species, before: Life, after: Life) -> [Event] {
+  was_waiting = before.waiting > 0 or before.is_calling(species)
+  turns_between(species, before, after)
+    + only_if(was_waiting and after.waiting == 0, :called_in_vain)
+    + only_if(after.is_asleep and not before.is_asleep, :fell_asleep)
+    + only_if(before.is_asleep and not after.is_asleep, :woke)
+}
+
+spec fn is_uneventful(life: Life, species: Species, seconds: Int) -> Bool {
+  decreases max(seconds, 0)
+
+  seconds <= 0
+    or (next_events(life, species).is_empty()
+      and is_uneventful(life.ticked(species, 1), species, seconds - 1))
+}
+
+proof fn one_second_tells_its_changes(life: Life, species: Species) {
+  require not life.has_departed(species)
+
+  spec after = jumped_by(life, species, 1)
+  claim next_events(life, species)
+    == changes(species, life, after) + only_if(after.has_departed(species), :departed)
+
+  prove life.ticked(species, 1) == after
+}
+
+proof fn first_tick_changes_nothing(life: Life, species: Species, span: Age, after: Life) {
+  require span >= 2, life.age + span <= species.lifespan, is_quiet(life, species, span)
+
+  spec next = jumped_by(life, species, 1)
+  claim changes(species, life, next).is_empty()
+  claim changes(species, next, after) == changes(species, life, after)
+
+  prove next == life.drifted(species, life.speeds(species), 1)
+  prove next.is_hungry(species) == life.is_hungry(species)
+  prove next.is_starving(species) == life.is_starving(species)
+}
+
+proof fn quiet_span_tells_its_end(life: Life, species: Species, span: Age) {
+  require span >= 1, life.age + span <= species.lifespan, is_quiet(life, species, span)
+  decreases span
+
+  spec after = jumped_by(life, species, span)
+  claim is_uneventful(life, species, span - 1)
+  claim next_events(life.ticked(species, span - 1), species)
+    == changes(species, life, after) + only_if(after.has_departed(species), :departed)
+
+  one_second_tells_its_changes(life, species)
+  if span >= 2 {
+    first_tick_is_quiet(life, species, span)
+    first_tick_changes_nothing(life, species, span, after)
+    quiet_span_tells_its_end(jumped_by(life, species, 1), species, span - 1)
+  }
+}
+
+pub proof fn nothing_is_told(life: Life, species: Species, laid_at: Int, seconds: Int) {
+  require is_uneventful(life, species, seconds)
+  decreases max(seconds, 0)
+
+  claim told(life, species, laid_at, seconds).is_empty()
+
+  if seconds > 0 {
+    nothing_is_told(life.ticked(species, 1), species, laid_at, seconds - 1)
+    told_adds_up(life, species, laid_at, 1, seconds - 1)
+  }
+}
+
+pub proof fn told_adds_up(life: Life, species: Species, laid_at: Int, first: Int, second: Int) {
+  require first >= 0, second >= 0
+  decreases second
+
+  claim told(life, species, laid_at, first + second)
+    == told(life, species, laid_at, first)
+      + told(life.ticked(species, first), species, laid_at, second)
+
+  if second > 0 {
+    told_adds_up(life, species, laid_at, first, second - 1)
+    ticks_add_up(life, species, first, second - 1)
   }
 }
