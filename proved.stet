@@ -1,10 +1,11 @@
 // The rules in NOTES.md, as laws about the package's public calls. Nothing imports this file.
 
-import ./keypet { Act, Time, lay_egg, reset_clock, visit }
+import ./care { response }
+import ./keypet { Act, Care, Entry, Time, lay_egg, reset_clock, visit }
 import ./life { Life, ticks_add_up }
 import ./pet { Pet, unpack }
 import ./species { Species }
-import ./timeline { after_acts, ticked_until }
+import ./timeline { after_acts, ticked_until, told_acts, told_until }
 
 // Time alone never undoes hunger or illness, or changes an adult's upbringing.
 proof fn time_only_moves_on(life: Life, species: Species, seconds: Int) {
@@ -18,11 +19,19 @@ proof fn time_only_moves_on(life: Life, species: Species, seconds: Int) {
   }
 }
 
+// Whether a diary says that the pet accepted an act.
+pub spec fn took(diary: [Entry], care: Care) -> Bool {
+  diary.any(entry => entry.event == :accepted(care))
+}
+
 proof fn only_care_helps(start: Pet, species: Species, acts: [Act]) {
   spec later = after_acts(start, species, acts).life
+  spec diary = told_acts(start, species, acts)
   claim after_acts(start, species, acts).species_id == start.species_id
   claim if acts.all(act => act.care != :feed) { later.hunger >= start.life.hunger }
   claim if acts.all(act => act.care != :medicine) and start.life.is_ill { later.is_ill }
+  claim if later.hunger < start.life.hunger { took(diary, :feed) }
+  claim if start.life.is_ill and not later.is_ill { took(diary, :medicine) }
   claim if start.life.stage == :adult {
     later.stage == :adult and later.upbringing == start.life.upbringing
   }
@@ -51,6 +60,37 @@ pub proof fn no_clock_undoes_anything(species: Species, start: Pet, acts: [Act],
   only_care_helps(start, species, acts)
   time_only_moves_on(cared.life, species, now - cared.clock)
   pet.unpacking_undoes_packing(ticked_until(cared, species, now), species)
+}
+
+// Offering a remedy isn't enough. It only helps if the diary says that the pet took it.
+pub proof fn refused_remedies_undo_nothing(species: Species, start: Pet, acts: [Act], now: Time) {
+  require start.species_id == species.id
+
+  spec seen = visit(species, start.pack(), acts, now)
+  spec after = unpack(species, seen.pet).life
+  claim if after.hunger < start.life.hunger { took(seen.diary, :feed) }
+  claim if start.life.is_ill and not after.is_ill { took(seen.diary, :medicine) }
+
+  cared = after_acts(start, species, acts)
+  only_care_helps(start, species, acts)
+  time_only_moves_on(cared.life, species, now - cared.clock)
+  pet.unpacking_undoes_packing(start, species)
+  pet.unpacking_undoes_packing(ticked_until(cared, species, now), species)
+}
+
+// An act that the pet doesn't take leaves the same bytes as a look at that time.
+pub proof fn a_refused_act_is_only_a_look(species: Species, start: Pet, act: Act) {
+  require start.species_id == species.id
+
+  spec seen = visit(species, start.pack(), [act], act.at)
+  claim took(seen.diary, act.care) or seen.pet == visit(species, start.pack(), [], act.at).pet
+
+  pet.unpacking_undoes_packing(start, species)
+  ready = ticked_until(start, species, act.at)
+  place = told_until(start, species, act.at).size
+  prove seen.diary[place].event == response(ready.life, species, act.care)
+  prove if not took(seen.diary, act.care) { after_acts(start, species, [act]) == ready }
+  prove ticked_until(ready, species, act.at) == ready
 }
 
 pub proof fn an_earlier_time_changes_no_byte(species: Species, start: Pet, now: Time) {

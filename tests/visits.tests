@@ -113,6 +113,13 @@ test "no fiddling with the clock undoes hunger or illness" (changes: List<(Time,
   }
 }
 
+test "a meal that's slept through feeds nobody, even if it's backdated to before bedtime" {
+  asleep = visit(pufflet, lay_egg(pufflet, 0), [], 20 * hour)
+  offered = visit(pufflet, asleep.pet, [Act { at: each(6, 20) * hour, care: :feed }], 20 * hour)
+  expect offered.diary.last()?.event == :refused(:feed, :asleep)
+  expect offered.pet == asleep.pet and offered.status.is_starving
+}
+
 test "after its clock is reset, a pet goes on from where it was" {
   before = visit(pufflet, lay_egg(pufflet, 90 * day), [], 91 * day)
   expect visit(pufflet, before.pet, [], hour).pet == before.pet
