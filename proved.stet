@@ -1,10 +1,13 @@
 // The rules in NOTES.md, as laws about the package's public calls. Nothing imports this file.
 
-import ./care { response }
-import ./keypet { Act, Care, Entry, Time, lay_egg, reset_clock, visit }
-import ./life { Life, ticks_add_up }
+part proved_diary, proofs/readings
+
+import ./care { given, response }
+import ./diary { next_events, only_if, routine_between, stamped, told, turns_between }
+import ./keypet { Act, Care, Entry, Event, Time, lay_egg, reset_clock, visit }
+import ./life { Life, Stage, ticks_add_up }
 import ./pet { Pet, unpack }
-import ./species { Species }
+import ./species { Age, Species }
 import ./timeline { after_acts, ticked_until, told_acts, told_until }
 
 // Time alone never undoes hunger or illness, or changes an adult's upbringing.

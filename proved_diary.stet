@@ -1,0 +1,74 @@
+// Laws about what a diary's reader learns. They don't say how a second's events are found, so they
+// would catch a mistake in `told` too.
+
+part of proved
+
+// What somebody knows of a pet, from how it began and from its diary alone.
+pub spec data Reading {
+  stage: Stage,
+  messes: Int,
+  is_asleep: Bool,
+  is_ill: Bool,
+  has_departed: Bool,
+  mistakes: Int,
+  games: Int,
+  grew_up_at: Int = -1,  // A call in the second that it grew up still counts as a mistake.
+}
+
+pub spec fn Reading.of(life: Life, species: Species) -> Reading {
+  Reading {
+    stage: life.stage,
+    messes: life.messes,
+    is_asleep: life.is_asleep,
+    is_ill: life.is_ill,
+    has_departed: life.age >= species.lifespan,
+    mistakes: life.upbringing.mistakes,
+    games: life.upbringing.games,
+  }
+}
+
+pub spec fn Reading.after(self, diary: [Entry]) -> Reading {
+  last = diary.last() else return self
+  @after(diary[..diary.size - 1]).learn(last.event, last.age)
+}
+
+spec fn Reading.learn(self, event: Event, age: Int) -> Reading {
+  match event {
+    :grew(stage) => Reading { ..self, stage, grew_up_at: age }
+    :made_mess => Reading { ..self, messes: @messes + 1 }
+    :accepted(:clean) => Reading { ..self, messes: 0 }
+    :fell_ill => Reading { ..self, is_ill: true }
+    :accepted(:medicine) => Reading { ..self, is_ill: false }
+    :fell_asleep | :accepted(:tuck_in) => Reading { ..self, is_asleep: true }
+    :woke | :accepted(:wake) => Reading { ..self, is_asleep: false }
+    :departed => Reading { ..self, has_departed: true }
+    :called_in_vain if @stage != :adult or age == @grew_up_at => {
+      Reading { ..self, mistakes: min(@mistakes + 1, 255) }
+    }
+    :accepted(:play) if @stage != :adult => Reading { ..self, games: min(@games + 1, 255) }
+    else => self
+  }
+}
+
+pub spec fn Reading.is_true_of(self, life: Life, species: Species) -> Bool {
+  self == Reading { ..Reading.of(life, species), grew_up_at: @grew_up_at }
+    and @grew_up_at <= life.age
+}
+
+// The diary accounts for a pet's stage, messes, sleep, illness and departure, and for each mistake
+// and game that its form is chosen by.
+pub proof fn the_diary_explains_the_pet(species: Species, start: Pet, acts: [Act], now: Time) {
+  require start.species_id == species.id
+
+  spec seen = visit(species, start.pack(), acts, now)
+  spec reading = Reading.of(start.life, species).after(seen.diary)
+  claim reading.is_true_of(unpack(species, seen.pet).life, species)
+
+  first = Reading.of(start.life, species)
+  cared = after_acts(start, species, acts)
+  acts_are_read(start, species, acts)
+  a_wait_is_read(first, told_acts(start, species, acts), cared, species, now)
+  only_care_helps(start, species, acts)
+  pet.unpacking_undoes_packing(start, species)
+  pet.unpacking_undoes_packing(ticked_until(cared, species, now), species)
+}
