@@ -1,14 +1,14 @@
 // The rules in NOTES.md, as laws about the package's public calls. Nothing imports this file.
 
-part proved_diary, proofs/readings
+part proved_diary, proofs/orders, proofs/readings
 
 import ./care { given, response }
 import ./diary { next_events, only_if, routine_between, stamped, told, turns_between }
 import ./keypet { Act, Care, Entry, Event, Time, lay_egg, reset_clock, visit }
-import ./life { Life, Stage, ticks_add_up }
+import ./life { Life, Stage, ticks_add_up, told_adds_up }
 import ./pet { Pet, unpack }
 import ./species { Age, Species }
-import ./timeline { after_acts, ticked_until, told_acts, told_until }
+import ./timeline { after_acts, ticked_until, told_act, told_acts, told_until }
 
 // Time alone never undoes hunger or illness, or changes an adult's upbringing.
 proof fn time_only_moves_on(life: Life, species: Species, seconds: Int) {

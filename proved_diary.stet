@@ -72,3 +72,44 @@ pub proof fn the_diary_explains_the_pet(species: Species, start: Pet, acts: [Act
   pet.unpacking_undoes_packing(start, species)
   pet.unpacking_undoes_packing(ticked_until(cared, species, now), species)
 }
+
+// Whether no entry is earlier than one above it, and all lie between two moments of a pet's life.
+pub spec fn is_in_order(diary: [Entry], from: Pet, until: Pet) -> Bool {
+  is_rising = every j in 0..diary.size {
+    every i in 0..j { diary[i].at <= diary[j].at and diary[i].age <= diary[j].age }
+  }
+
+  is_rising and every entry in diary {
+    from.clock <= entry.at <= until.clock and from.life.age <= entry.age <= until.life.age
+  }
+}
+
+// This holds even if the acts are out of order, or the clock has been set back.
+pub proof fn the_diary_is_in_order(species: Species, start: Pet, acts: [Act], now: Time) {
+  require start.species_id == species.id
+
+  spec seen = visit(species, start.pack(), acts, now)
+  claim is_in_order(seen.diary, start, unpack(species, seen.pet))
+
+  cared = after_acts(start, species, acts)
+  end = ticked_until(cared, species, now)
+  acts_are_in_order(start, species, acts)
+  a_wait_is_in_order(cared, species, now)
+  orders_add_up(told_acts(start, species, acts), told_until(cared, species, now), start, cared, end)
+  only_care_helps(start, species, acts)
+  pet.unpacking_undoes_packing(start, species)
+  pet.unpacking_undoes_packing(end, species)
+}
+
+// Looking at a pet partway through an absence doesn't lose, repeat or move an entry.
+pub proof fn a_look_only_splits_the_diary(species: Species, start: Pet, look: Time, now: Time) {
+  require start.species_id == species.id, start.clock <= look <= now
+
+  spec first = visit(species, start.pack(), [], look)
+  claim first.diary + visit(species, first.pet, [], now).diary
+    == visit(species, start.pack(), [], now).diary
+
+  told_adds_up(start.life, species, start.clock - start.life.age, look - start.clock, now - look)
+  pet.unpacking_undoes_packing(start, species)
+  pet.unpacking_undoes_packing(ticked_until(start, species, look), species)
+}
