@@ -85,6 +85,13 @@ pub fn visit(species: Species, saved: [u8], acts: [Act], now: Time) -> Visit fai
     succeeds and result.diary == told_acts(start, species, acts) + told_until(cared, species, now)
   }
 
+  // It takes the slower jumps only for an egg, or for a meter that a new table left past its limit.
+  claim before Life.jumped(state, _, _) {
+    state.stage == :egg
+      or state.waiting >= species.patience_seconds
+      or state.fatigue > species.sleep.exhausted_at
+  }
+
   claim never panics
   claim terminates
 

@@ -45,6 +45,9 @@ pub inline fn Life.leap(
   claim old @age < @age <= old @age + most
   claim self == (old self).ticked(species, @age - old @age)
 
+  // It only stops short for a reason.
+  claim @age == old @age + most or must_stop(species, old self, self)
+
   // The diary gets all of ticking's entries, apart from the last second's turns and departure.
   claim {
     early = @age - old @age - 1
@@ -61,6 +64,7 @@ pub inline fn Life.leap(
   proof steady_span_is_ticks(self, species, span)
   proof steady_span_tells_its_routine(self, species, laid_at, span)
   proof steady_second_has_its_routines_events(self, species, span)
+  proof if span < most { longest_steady_span_must_stop(self, species, span) }
   turns = @drift_to_turn(species, span)
 
   (rhythm, calls) = routine.follow(start, @age, @age + span, laid_at, edit diary)
@@ -71,6 +75,17 @@ pub inline fn Life.leap(
   }
 
   turns
+}
+
+// Whether a meter's speed may have changed between two moments, so that a leap has to end. Germs
+// are only at the limit of a pet that's well if the limit is 0, or after a change to the table.
+spec fn must_stop(species: Species, before: Life, after: Life) -> Bool {
+  after.stage != before.stage
+    or after.is_hungry(species) != before.is_hungry(species)
+    or after.is_starving(species) != before.is_starving(species)
+    or after.is_digesting != before.is_digesting
+    or (not before.is_ill and max(before.germs, after.germs) >= species.health.ill_at)
+    or (not before.is_starving(species) and after.is_asleep != before.is_asleep)
 }
 
 inline fn Life.routine(self, species: Species) -> Routine {
@@ -94,6 +109,9 @@ inline fn Life.seconds_to_turn(self, species: Species, routine: Routine, most: A
 
   claim 1 <= result <= most
   claim if routine == @routine(species) { is_steady(self, species, result) }
+  claim if routine == @routine(species) and result < most {
+    not is_steady(self, species, result + 1)
+  }
 
   appetite = species.appetite
   var span = min(most, pick(@is_digesting, max(appetite.digestion_seconds - @digestion, 1), most))

@@ -21,6 +21,7 @@ pub fn seconds_to_cover(distance: Int, speed: Speed, most: Age) -> Age {
 
   claim 1 <= result <= most
   claim result == 1 or speed * (result - 1) < distance
+  claim result == most or speed * result >= distance
 
   if distance <= 0 { return 1 }
   if speed * most < distance { most } else { distance.ceil_div(speed) }

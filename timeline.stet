@@ -18,6 +18,9 @@ pub fn catch_up(edit pet: Pet, species: Species, now: Time, edit diary: List<Ent
     diary == old diary + told_until(old pet, species, now) and is_past(diary, pet)
   }
 
+  // Each leap or jump is offered all the time that's left.
+  claim before leap(from, _, most, _) { most == seconds_left(from, species, now) }
+  claim before jump(from, _, most, _) { most == seconds_left(from, species, now) }
   claim terminates
 
   if now < pet.clock {
@@ -61,6 +64,8 @@ fn leap(edit pet: Pet, species: Species, most: Age, edit diary: List<Entry>) {
     diary + farewell(pet, species) == old diary + told_until(old pet, species, pet.clock)
       and is_past(diary, pet)
   }
+
+  claim before Life.leap(_, _, offered, _, _) { offered == most }
 
   laid_at = pet.clock - pet.life.age  // This is negative if the clock was reset to a small time.
   turns = pet.life.leap(species, most, laid_at, edit diary)
@@ -194,6 +199,10 @@ proof fn second_is_found(earlier: [Entry], ending: [Entry], age: Int) {
   claim start_of_second(earlier + ending, age) == earlier.size
 
   if ending.size > 0 { second_is_found(earlier, ending[..ending.size - 1], age) }
+}
+
+spec fn seconds_left(pet: Pet, species: Species, now: Time) -> Int {
+  min(now - pet.clock, species.lifespan - pet.life.age)
 }
 
 spec fn farewell(pet: Pet, species: Species) -> [Entry] {

@@ -114,3 +114,15 @@ proof fn no_nap_yet(routine: Routine, start: Rhythm, seconds: Int) {
 
   if seconds > 0 { no_nap_yet(routine, start, seconds - 1) }
 }
+
+proof fn longest_steady_span_must_stop(life: Life, species: Species, span: Age) {
+  require life.can_leap(species), span >= 1, life.age + span <= species.lifespan
+  require is_steady(life, species, span), not is_steady(life, species, span + 1)
+
+  claim must_stop(species, life, life.ticked(species, span))
+
+  steady_span_is_ticks(life, species, span)
+  if span > 1 and not life.is_starving(species) {
+    no_nap_yet(life.routine(species), life.rhythm(), span - 1)
+  }
+}
