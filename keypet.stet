@@ -79,6 +79,8 @@ pub fn visit(species: Species, saved: [u8], acts: [Act], now: Time) -> Visit fai
     succeeds and result.pet == ticked.pack() and result.status.describes(ticked.life, species)
   }
 
+  claim if unpack(species, saved) fails problem { fails problem }
+
   // Its diary has exactly the entries that ticking would write.
   claim if unpack(species, saved) returns start {
     spec cared = after_acts(start, species, acts)
@@ -121,6 +123,8 @@ pub fn visit(species: Species, saved: [u8], acts: [Act], now: Time) -> Visit fai
 // Tells the pet that its latest moment is now called `now`, and lets no time pass. Use it when the
 // app's clock has been corrected or restarted, or the pet would wait for it to catch up.
 pub fn reset_clock(species: Species, saved: [u8], now: Time) -> Packed fails Unreadable {
+  claim if unpack(species, saved) fails problem { fails problem }
+
   Pet { ..unpack(species, saved), clock: now }.pack()
 }
 

@@ -122,3 +122,22 @@ pub proof fn unpacking_undoes_packing(pet: Pet, species: Species) {
 pub proof fn packing_undoes_unpacking(species: Species, bytes: [u8]) {
   claim if unpack(species, bytes) returns found { found.pack() == bytes }
 }
+
+pub proof fn a_changed_byte_is_refused(pet: Pet, species: Species, offset: Size, byte: u8) {
+  require offset < packed_size, byte != pet.pack()[offset]
+
+  spec saved = pet.pack()
+  claim unpack(species, saved.with_item_at(offset, byte)) fails :damaged
+
+  changed = saved.with_item_at(offset, byte)
+  body = saved[..checksum_offset]
+  prove saved.load_le32(checksum_offset) == crc.crc32(0, body)
+  if offset < checksum_offset {
+    crc.crc32_shows_change(0, body, offset, byte)
+    prove changed[..checksum_offset] == body.with_item_at(offset, byte)
+    prove changed.load_le32(checksum_offset) == saved.load_le32(checksum_offset)
+  } else {
+    prove changed[..checksum_offset] == body
+    prove changed.load_le32(checksum_offset) != saved.load_le32(checksum_offset)
+  }
+}
