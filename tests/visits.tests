@@ -42,6 +42,17 @@ test "each of the pufflet's forms can be raised" {
   expect form_after([]) == "Grumble"
 }
 
+test "an adult is drawn as the form that its status names" {
+  forms = pufflet.earned_forms.map(earned => earned.form) + [pufflet.default_form]
+  for acts in [routine([1, 6, 12], 1), routine([1, 6, 12], 0), routine([1, 12], 1), []] {
+    // By now it's ill, so it stands in the middle.
+    seen = visit(pufflet, lay_egg(pufflet, 0), acts, 60 * day + each(0, 12) * hour)
+    named = forms.first_where(form => seen.status.form == form.name) else panic("it has a form")
+    picture = if seen.status.is_asleep { named.sprite.asleep } else { named.sprite.awake }
+    expect seen.screen.rows[8..].map(row => u16(row >> 8)) == picture
+  }
+}
+
 test "three visits a day keep a pufflet well" {
   seen = visit(pufflet, lay_egg(pufflet, 0), routine([1, 6, 12], 1), 21 * day)
   expect not seen.diary.any(entry => entry.event is :fell_ill | :began_starving)

@@ -1,0 +1,91 @@
+// Whole visits, compared with the plain pet that ticks. The proofs share the package's idea of one
+// second, and this doesn't.
+
+import random
+import ../keypet { Act, Care, Entry, Event, Status, Time, lay_egg, reset_clock, visit }
+import ../life { Life }
+import ../pet { Pet }
+import ../species { EarnedForm, Species }
+import ./plain_care
+import ./samples { hasty_species }
+import ./ticking
+
+fn wait_until(edit pet: Pet, species: Species, now: Time, edit diary: List<Entry>) {
+  if now < pet.clock {
+    diary.push(Entry { at: pet.clock, age: pet.life.age, event: :clock_behind(pet.clock - now) })
+  }
+
+  ticking.tick_until(edit pet, species, now, edit diary)
+}
+
+fn plain_visit(edit pet: Pet, species: Species, acts: [Act], now: Time) -> List<Entry> {
+  var diary = List<Entry>()
+  for act in acts {
+    wait_until(edit pet, species, act.at, edit diary)
+    event: Event = match plain_care.give(edit pet.life, species, act.care) {
+      some(reason) => :refused(act.care, reason)
+      none => :accepted(act.care)
+    }
+
+    diary.push(Entry { at: pet.clock, age: pet.life.age, event })
+  }
+
+  wait_until(edit pet, species, now, edit diary)
+  diary
+}
+
+fn plain_status(life: Life, species: Species) -> Status {
+  earned = species.earned_forms
+    .filter(row => life.upbringing.mistakes <= row.most_mistakes)
+    .filter(row => life.upbringing.games >= row.least_games)
+  form = if earned.is_empty() { species.default_form } else { earned[0].form }
+  Status {
+    age: life.age,
+    stage: life.stage,
+    form: if life.stage == :adult { form.name } else { none },
+    upbringing: life.upbringing,
+    messes: life.messes,
+    is_hungry: life.hunger >= species.appetite.hungry_at,
+    is_starving: life.hunger >= species.appetite.starving_at,
+    is_asleep: life.is_asleep,
+    is_ill: life.is_ill,
+    has_departed: life.age >= species.lifespan,
+  }
+}
+
+// Its forms are in no order, and a short life can earn any of them.
+fn species_with_any_forms(edit rng: random.Rng) -> Species {
+  var species = hasty_species(edit rng)
+  species.earned_forms = species.earned_forms.first_items(rng.below(4)).map(row => {
+    EarnedForm { ..row, most_mistakes: rng.below(8), least_games: rng.below(3) }
+  })
+
+  species
+}
+
+test "visits match the plain pet, with unsorted acts, resets and changes of table" (seed: u64) {
+  var rng = random.new(seed)
+  for _ in 0..10 {
+    var species = species_with_any_forms(edit rng)
+    var model = Pet { species_id: species.id, clock: rng.below(1000) }
+    var saved = lay_egg(species, model.clock)
+    for _ in 0..20 {
+      earliest = max(model.clock - 20, 0)
+      now = earliest + rng.below(120)
+      acts = List.filled_by(rng.below(6), _ => {
+        Act { at: earliest + rng.below(80), care: Care.all[rng.below(Care.all.size)] }
+      })
+
+      seen = visit(species, saved, acts, now)
+      expect seen.diary == plain_visit(edit model, species, acts, now)
+      expect seen.pet == model.pack() and seen.status == plain_status(model.life, species)
+
+      saved = seen.pet
+      if rng.below(8) == 0 { species = species_with_any_forms(edit rng) }
+      if rng.below(8) == 0 {
+        model.clock = rng.below(1000)
+        saved = reset_clock(species, saved, model.clock)
+      }
+    }
+  }
+}
