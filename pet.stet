@@ -129,15 +129,7 @@ pub proof fn a_changed_byte_is_refused(pet: Pet, species: Species, offset: Size,
   spec saved = pet.pack()
   claim unpack(species, saved.with_item_at(offset, byte)) fails :damaged
 
-  changed = saved.with_item_at(offset, byte)
   body = saved[..checksum_offset]
   prove saved.load_le32(checksum_offset) == crc.crc32(0, body)
-  if offset < checksum_offset {
-    crc.crc32_shows_change(0, body, offset, byte)
-    prove changed[..checksum_offset] == body.with_item_at(offset, byte)
-    prove changed.load_le32(checksum_offset) == saved.load_le32(checksum_offset)
-  } else {
-    prove changed[..checksum_offset] == body
-    prove changed.load_le32(checksum_offset) != saved.load_le32(checksum_offset)
-  }
+  if offset < checksum_offset { crc.crc32_shows_change(0, body, offset, byte) }
 }

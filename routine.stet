@@ -105,7 +105,6 @@ inline fn Routine.follow(
   spec earlier_calls = calls
   spec by_morning = diary
   while call <= until {
-    invariant 0 <= calls < call, calls <= until
     invariant diary == by_morning + @calls_before(call, calls - earlier_calls, laid_at)
 
     note(edit diary, laid_at, call, :called_in_vain)

@@ -118,7 +118,6 @@ fn jump(edit pet: Pet, species: Species, most: Age, edit diary: List<Entry>) {
   before = copy pet.life
   pet.life = before.jumped(species, most)
   pet.clock += pet.life.age - before.age
-  proof ticks_add_up(before, species, pet.life.age - before.age - 1, 1)
   proof nothing_is_told(before, species, old pet.clock - before.age, pet.life.age - before.age - 1)
   note_changes(edit diary, species, before, pet)
 }

@@ -21,18 +21,6 @@ proof fn steady_second_has_its_routines_events(life: Life, species: Species, spa
     steady_span_is_ticks(life, species, span - 1)
     no_turn_yet(life, species, span)
   }
-
-  prove last.routine(species) == routine
-  one_second_has_its_routines_events(last, species, routine.ticked(life.rhythm(), span - 1).calls)
-}
-
-proof fn one_second_has_its_routines_events(life: Life, species: Species, calls: Int) {
-  require life.can_leap(species), not life.has_departed(species)
-
-  claim routine_between(species, life, life.ticked(species, 1))
-    == life.routine(species).events(beat_of(life.rhythm(), calls))
-
-  one_second_is_a_tick(life, species)
 }
 
 proof fn no_turn_yet(life: Life, species: Species, span: Age) {
@@ -91,8 +79,6 @@ proof fn one_second_tells_its_changes(life: Life, species: Species) {
   spec after = jumped_by(life, species, 1)
   claim next_events(life, species)
     == changes(species, life, after) + only_if(after.has_departed(species), :departed)
-
-  prove life.ticked(species, 1) == after
 }
 
 proof fn first_tick_changes_nothing(life: Life, species: Species, span: Age, after: Life) {
@@ -103,8 +89,6 @@ proof fn first_tick_changes_nothing(life: Life, species: Species, span: Age, aft
   claim changes(species, next, after) == changes(species, life, after)
 
   prove next == life.drifted(species, life.speeds(species), 1)
-  prove next.is_hungry(species) == life.is_hungry(species)
-  prove next.is_starving(species) == life.is_starving(species)
 }
 
 proof fn quiet_span_tells_its_end(life: Life, species: Species, span: Age) {

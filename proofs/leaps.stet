@@ -70,7 +70,7 @@ proof fn landings_add_up(life: Life, species: Species, span: Age, beat: Beat) {
   prove before.is_ill == life.is_ill and before.is_digesting == life.is_digesting
   prove before.is_hungry(species) == life.is_hungry(species)
   prove before.is_starving(species) == life.is_starving(species)
-  prove before.routine(species) == routine
+  prove before.routine(species) == routine  // Its routine depends on nothing else.
 
   // So in the last second, its meters move at the same speeds.
   one_second_is_a_tick(before, species)

@@ -24,6 +24,7 @@ proof fn seconds_are_in_order(life: Life, species: Species, laid_at: Int, second
 proof fn a_wait_is_in_order(start: Pet, species: Species, now: Time) {
   claim is_in_order(told_until(start, species, now), start, ticked_until(start, species, now))
 
+  // While the pet lives, its clock and its age move together.
   seconds_are_in_order(start.life, species, start.clock - start.life.age, now - start.clock)
 }
 
@@ -45,6 +46,8 @@ proof fn acts_are_in_order(start: Pet, species: Species, acts: [Act]) {
     an_act_is_in_order(before, species, last)
     diary = told_acts(start, species, earlier)
     ready = ticked_until(before, species, last.at)
+
+    // The last act's entries begin where the earlier ones end.
     orders_add_up(diary, told_act(before, species, last), start, before, ready)
   }
 }

@@ -134,6 +134,8 @@ proof fn acts_are_read(start: Pet, species: Species, acts: [Act]) {
     diary = told_acts(start, species, earlier)
     a_wait_is_read(first, diary, before, species, last.at)
     ready = first.after(diary + told_until(before, species, last.at))
+
+    // The act's own entry comes last.
     a_response_is_read(ready, ticked_until(before, species, last.at).life, species, last.care)
   }
 }
