@@ -5,6 +5,8 @@ SPEC.md is a brief, so these were decided here.
 - **Can neglect kill a pet?** No. Owners are expected to be away for months, so a neglected pet starves, falls ill and grows up scruffy, but it only departs at the end of its species' lifespan.
 - **What does a pet do while the clock is behind?** It waits until the clock passes the latest time that it has seen, so no second is lived twice. An app whose clock is wrong for good has to reset the pet's clock.
 - **Does a pet sleep by the time of day?** No, it sleeps when it's tired. Otherwise the hour at which its egg was laid would affect its adult form.
+- **Does rule 6 hold for every table?** It can't while rule 5 does. A pufflet with one second of patience writes 16 million entries in a year, which takes 0.2 s and 400 MB. Such tables are accepted, and their diaries are kept whole. To keep both rules, they would have to be refused.
+- **Should a new table be able to change a pet's past?** Today it can, against rules 2 and 5, since the bytes hold neither the form nor the departure. New numbers may give an adult another form, a shorter lifespan ends a life with no `departed` entry, and a longer one brings a pet back. Preventing that needs a new saved format.
 
 ## Rules that must always hold
 1. Jumping over any stretch of time leaves exactly the same bytes as ticking through it.
@@ -18,7 +20,9 @@ SPEC.md is a brief, so these were decided here.
 - A second goes by the pet's condition when it began. An act comes after whatever else happens in its second.
 - Acts happen in the order that they're listed, even if their times are out of order or later than `now`.
 - An egg only grows. It has no needs, and refuses all care, as does a pet that has departed.
-- There's room for three messes. A meal that's eaten during digestion adds no second mess.
+- A species whose `hungry_at` or `starving_at` is 0 always shows as hungry or starving, even as an egg, and its diary has no entry for that.
+- There's room for three messes, and a fourth is neither made nor told. A meal that's eaten during digestion adds no second mess.
+- A refused act changes nothing.
 - A pet's patience pauses while it sleeps, and is only restored when all of its needs are met.
 - Mistakes and games are counted up to 255.
 - Setting the clock forward is the same as time passing, and can't be taken back, even if the pet departs.

@@ -79,15 +79,22 @@ These are whole visits to a pufflet, from bytes to bytes, as timed by bench/main
 Time and memory go by the number of events. Each takes 25 bytes and about 20 ns, so a table in which something happens every second may be no faster than ticking. But a neglected pet's naps and calls come at fixed intervals, and take about 1 ns each (leap.stet). The diary's text is copied from about 60 KB of constant tables.
 
 ## What's proved
-These hold for every species table, pet, list of acts and time.
-- A visit leaves exactly the bytes that ticking through each second would, and accepts every pet that can be unpacked.
-- Looking at the pet between two acts doesn't change the bytes that it ends with. The same care on another date gives the same status, including the adult form. Once it's an adult, the counts that choose its form never change.
-- Whatever the clock says, hunger never falls without a meal and an illness never ends without medicine. A visit at an earlier time with no acts changes no byte, and `reset_clock` changes only the clock.
-- Packing and unpacking undo each other.
-- No call panics, short of running out of memory, and catching up always ends.
+These hold for every species table, pet, list of acts and time. Where two visits are compared, both use the same table. The claims are on the calls in keypet.stet, and in proved.stet and proved_diary.stet.
+- **Ticking.** A visit accepts every pet that can be unpacked, and leaves exactly the bytes that ticking through each second would. Each field of the status is true of those bytes.
+- **The diary** has exactly the entries that ticking would write, each at its second. They're in order, even if the acts aren't. From the pet as it was and the diary alone, you can tell its stage, messes, mistakes and games, and whether it's asleep, ill or gone. A look partway through an absence only splits the diary in two.
+- **Care.** Each act is accepted or refused as care_rules.stet says, and has just the effect that's given there. A refused act changes nothing.
+- **The adult form** is the first in the table that the upbringing earns, or else the default. Fewer mistakes or more games never give one from further down. Once a status has shown a form, no visit or `reset_clock` changes it. Eggs that are laid on different dates, and get the same care at the same ages, have the same status. Looking at the pet between two acts doesn't change the bytes or the status that it ends with.
+- **The clock.** Whatever it says, hunger only falls if the diary has an accepted meal, and an illness only ends if it has accepted medicine. A visit at an earlier time with no acts changes no byte, and `reset_clock` changes only the clock.
+- **Saving.** Packing and unpacking undo each other. A saved pet with any one byte changed is refused as damaged, by `visit` and by `reset_clock`.
+- **Leaping.** A visit crosses time by leaps, except for an egg, or while a new table leaves fatigue or waiting past its limit. A leap only stops short where the pet grows, gets hungry, starves, finishes digesting or has enough germs to be ill, or for a nap if it isn't starving.
+- No call panics, short of running out of memory, and a visit always ends.
+
+The proofs stop at what one second does to the meters. Their ticking is the package's own step in life.stet, so they would share a mistake in it.
 
 ## What's only tested
-- What happens in one second, which the proofs share with the code, and the diary's entries. Both are compared with a separate model that ticks, on random species and on a full year of a pufflet.
-- What each act does, which form an upbringing earns, the screen and the diary's wording. The acts, the screen and the wording come from tables, and are compared with plain versions.
-- That damaged bytes are refused. The checksum catches accidents, and doesn't stop an owner from editing a pet.
-- That jumps are long: a neglected pufflet's year takes six, once it has hatched.
+- That step. Whole visits are compared with a separate model that ticks, on random species, and so is a full year of a pufflet.
+- The screen and the diary's wording. They come from tables, and are compared with plain versions.
+- Where each number sits in the 40 bytes.
+- That a year is quick. test/work.sh limits the counted work of six different years, from bytes to bytes. No limit on time is proved.
+
+Damage to more than one byte is left to the CRC-32, which is checked on every load and misses about one accident in four billion. It doesn't stop an owner from editing a pet.
