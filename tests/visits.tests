@@ -3,7 +3,7 @@
 import random
 import sim
 import ../keypet { Act, Care, Entry, Time, diary_text, lay_egg, reset_clock, visit }
-import ../species { Growth, Species }
+import ../species { Appetite, Growth, Species }
 import ../stock { pufflet }
 import ./samples { day, hasty_species, hour }
 
@@ -60,6 +60,18 @@ test "three visits a day keep a pufflet well" {
 
 test "a pet has no form until it's grown" {
   expect visit(pufflet, lay_egg(pufflet, 0), [], 3 * day).status.form is none
+}
+
+test "a species that's always starving has a contented egg, and tells of its hunger as it hatches" {
+  appetite = Appetite { ..pufflet.appetite, peckish_at: 0, hungry_at: 0, starving_at: 0 }
+  glutton = Species { ..pufflet, appetite }
+  egg = visit(glutton, lay_egg(glutton, 0), [], 299)
+  expect not egg.status.is_hungry and not egg.status.is_starving
+  expect egg.screen.rows[..8].all(row => row == 0)
+
+  baby = visit(glutton, egg.pet, [], 300)
+  expect baby.status.is_hungry and baby.status.is_starving
+  expect baby.diary.map(entry => entry.event) == [:grew(:baby), :got_hungry, :began_starving]
 }
 
 test "the status changes in the very second that the diary gives" {
