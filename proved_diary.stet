@@ -73,6 +73,35 @@ pub proof fn the_diary_explains_the_pet(species: Species, start: Pet, acts: [Act
   pet.unpacking_undoes_packing(ticked_until(cared, species, now), species)
 }
 
+pub spec fn tells(diary: [Entry], event: Event) -> Bool { diary.any(entry => entry.event == event) }
+
+// An egg refuses all care, so it mustn't ask for any.
+pub proof fn an_egg_needs_nothing(species: Species, laid_at: Time, acts: [Act], now: Time) {
+  spec status = visit(species, lay_egg(species, laid_at), acts, now).status
+  claim if status.stage == :egg {
+    not (status.is_hungry or status.is_starving or status.is_ill) and status.messes == 0
+  }
+
+  egg = Pet { species_id: species.id, clock: laid_at }
+  cared = after_acts(egg, species, acts)
+  care_leaves_an_egg_alone(egg, species, acts)
+  an_egg_only_grows(cared.life, species, now - cared.clock)
+}
+
+// A pet that has become hungry or starving since it was last seen says so in its diary.
+pub proof fn hunger_is_never_a_surprise(species: Species, start: Pet, acts: [Act], now: Time) {
+  require start.species_id == species.id
+
+  spec was = visit(species, start.pack(), [], start.clock).status
+  spec seen = visit(species, start.pack(), acts, now)
+  claim if seen.status.is_hungry and not was.is_hungry { tells(seen.diary, :got_hungry) }
+  claim if seen.status.is_starving and not was.is_starving { tells(seen.diary, :began_starving) }
+
+  pet.unpacking_undoes_packing(start, species)
+  acts_tell_of_hunger(start, species, acts)
+  a_wait_tells_of_hunger(after_acts(start, species, acts), species, now)
+}
+
 // Whether no entry is earlier than one above it, and all lie between two moments of a pet's life.
 pub spec fn is_in_order(diary: [Entry], from: Pet, until: Pet) -> Bool {
   is_rising = every j in 0..diary.size {
