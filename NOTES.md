@@ -20,7 +20,7 @@ SPEC.md is a brief, so these were decided here.
 - A second goes by the pet's condition when it began. An act comes after whatever else happens in its second.
 - Acts happen in the order that they're listed, even if their times are out of order or later than `now`.
 - An egg only grows. It has no needs, and refuses all care, as does a pet that has departed.
-- A species whose `hungry_at` or `starving_at` is 0 always shows as hungry or starving, even as an egg, and its diary has no entry for that.
+- A species whose `hungry_at` or `starving_at` is 0 gets hungry or starves in the second that it hatches, and no meal ends that.
 - There's room for three messes, and a fourth is neither made nor told. A meal that's eaten during digestion adds no second mess.
 - A refused act changes nothing.
 - A pet's patience pauses while it sleeps, and is only restored when all of its needs are met.

@@ -70,10 +70,17 @@ pub spec fn next_events(life: Life, species: Species) -> [Event] {
 
 pub spec fn turns_between(species: Species, before: Life, after: Life) -> [Event] {
   only_if(after.stage != before.stage, :grew(after.stage))
-    + only_if(before.hunger < species.appetite.hungry_at <= after.hunger, :got_hungry)
-    + only_if(before.hunger < species.appetite.starving_at <= after.hunger, :began_starving)
+    + only_if(hunger_reaches(species.appetite.hungry_at, before, after), :got_hungry)
+    + only_if(hunger_reaches(species.appetite.starving_at, before, after), :began_starving)
     + only_if(after.messes > before.messes, :made_mess)
     + only_if(after.is_ill and not before.is_ill, :fell_ill)
+}
+
+// A pet that hatches at a threshold reaches it then.
+spec fn hunger_reaches(threshold: Int, before: Life, after: Life) -> Bool {
+  (before.stage == :egg or before.hunger < threshold)
+    and after.stage != :egg
+    and threshold <= after.hunger
 }
 
 // The call and the nap between two moments that are one second apart.

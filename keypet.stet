@@ -56,8 +56,8 @@ internal spec fn Status.describes(self, state: Life, species: Species) -> Bool {
     and @stage == state.stage
     and @upbringing == state.upbringing
     and @messes == state.messes
-    and @is_hungry == (state.hunger >= species.appetite.hungry_at)
-    and @is_starving == (state.hunger >= species.appetite.starving_at)
+    and @is_hungry == (state.stage != :egg and state.hunger >= species.appetite.hungry_at)
+    and @is_starving == (state.stage != :egg and state.hunger >= species.appetite.starving_at)
     and @is_asleep == state.is_asleep
     and @is_ill == state.is_ill
     and @has_departed == (state.age >= species.lifespan)

@@ -35,8 +35,11 @@ pub data Life {
 }
 
 pub fn Life.has_departed(self, species: Species) -> Bool { @age >= species.lifespan }
-pub fn Life.is_hungry(self, species: Species) -> Bool { @hunger >= species.appetite.hungry_at }
-pub fn Life.is_starving(self, species: Species) -> Bool { @hunger >= species.appetite.starving_at }
+pub fn Life.is_hungry(self, species: Species) -> Bool { @feels(species.appetite.hungry_at) }
+pub fn Life.is_starving(self, species: Species) -> Bool { @feels(species.appetite.starving_at) }
+
+// An egg feels no hunger, even if the table's threshold is 0.
+inline fn Life.feels(self, hunger: Level) -> Bool { @stage != :egg and @hunger >= hunger }
 
 pub fn Life.has_needs(self, species: Species) -> Bool {
   @stage != :egg and (@is_hungry(species) or @is_ill or @messes > 0)

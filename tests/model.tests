@@ -45,8 +45,8 @@ fn plain_status(life: Life, species: Species) -> Status {
     form: if life.stage == :adult { form.name } else { none },
     upbringing: life.upbringing,
     messes: life.messes,
-    is_hungry: life.hunger >= species.appetite.hungry_at,
-    is_starving: life.hunger >= species.appetite.starving_at,
+    is_hungry: life.stage != :egg and life.hunger >= species.appetite.hungry_at,
+    is_starving: life.stage != :egg and life.hunger >= species.appetite.starving_at,
     is_asleep: life.is_asleep,
     is_ill: life.is_ill,
     has_departed: life.age >= species.lifespan,

@@ -28,6 +28,9 @@ pub fn tick(edit life: Life, species: Species) -> List<Event> {
     sicken(edit life, was, species, edit events)
     call(edit life, was, species, edit events)
     tire(edit life, was, species, edit events)
+  } else if life.stage != :egg {
+    if life.hunger >= species.appetite.hungry_at { events.push(:got_hungry) }
+    if starves(life, species) { events.push(:began_starving) }
   }
 
   if life.age == species.lifespan { events.push(:departed) }
