@@ -30,6 +30,12 @@ test "a long routine is summed up, and what interrupts it is still told" {
     """
 }
 
+// An app can pass any entries, such as those of one kind that it picked out of a diary.
+test "a run of wakings alone is summed up in a whole sentence" {
+  expect tell(hourly(List.filled(5, Event.woke)))
+    == "   0d 00h01  From then until 0d 04h01, I woke up 5 times.\n"
+}
+
 test "care is never summed up" {
   text = tell(hourly(List.filled(9, Event.accepted(:play))))
   expect text.count("We played") == 9
