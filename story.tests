@@ -36,6 +36,30 @@ test "a run of wakings alone is summed up in a whole sentence" {
     == "   0d 00h01  From then until 0d 04h01, I woke up 5 times.\n"
 }
 
+// This doesn't use the plain version, so it would catch a mistake that the two share.
+test "every summary says something true, and leaves out no nap or call" {
+  deeds = [
+    (Event.fell_asleep, "slept"),
+    (Event.called_in_vain, "called for you"),
+    (Event.woke, "woke up"),
+  ]
+  size = each(5..=10)
+  for mix in 0..Int(3).pow(size) {
+    run = List.filled_by(size, place => deeds[mix / Int(3).pow(place) % 3].0)
+    text = tell(hourly(run))
+    summary = text.cut_text(", I ").1?.strip_suffix(".\n") else panic("a long run is summed up")
+    var said = summary.split_text(" and ").map(words => Text(words))
+    for (event, verb) in deeds {
+      count = run.count(other => other == event)
+      truth = "{verb} {match count { 1 => "once"; 2 => "twice"; else => "{count} times" }}"
+      if event != :woke { expect said.has(truth) == (count > 0) }
+      said.retain(words => words != truth)
+    }
+
+    expect said == []
+  }
+}
+
 test "care is never summed up" {
   text = tell(hourly(List.filled(9, Event.accepted(:play))))
   expect text.count("We played") == 9
