@@ -24,6 +24,7 @@ SPEC.md is a brief, so these were decided here.
 - There's room for three messes, and a fourth is neither made nor told. A meal that's eaten during digestion adds no second mess.
 - A refused act changes nothing.
 - A pet's patience pauses while it sleeps, and is only restored when all of its needs are met.
+- In a diary's text, five or more naps, wakings and calls in a row are summed up in one line. It counts the wakings only if there's nothing else to count.
 - Mistakes and games are counted up to 255.
 - Setting the clock forward is the same as time passing, and can't be taken back, even if the pet departs.
 - A saved pet still loads after its species' numbers are changed, as long as the id is the same. Its form is chosen by the new table.

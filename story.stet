@@ -94,6 +94,10 @@ inline fn add_summary(edit text: List<Ascii>, entries: [Entry]) -> Size {
   if calls > 0 {
     called.add_to(edit text)
     add_times(edit text, calls)
+  } else if sleeps == 0 {
+    // Only entries that were picked out of a diary can be all wakings.
+    woke.add_to(edit text)
+    add_times(edit text, size)
   }
 
   full_stop.add_to(edit text)
@@ -105,6 +109,7 @@ const comma_i: Phrase<4> = Phrase<4>(", I ")
 const slept: Phrase<8> = Phrase<8>("slept ")
 const and_also: Phrase<8> = Phrase<8>(" and ")
 const called: Phrase<16> = Phrase<16>("called for you ")
+const woke: Phrase<8> = Phrase<8>("woke up ")
 const full_stop: Phrase<2> = Phrase<2>(".\n")
 
 const first_grew = 9

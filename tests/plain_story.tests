@@ -31,6 +31,7 @@ fn summary(run: [Entry]) -> Text {
   var deeds = List<Text>()
   if sleeps > 0 { deeds.push("slept {times(sleeps)}") }
   if calls > 0 { deeds.push("called for you {times(calls)}") }
+  if deeds.is_empty() { deeds.push("woke up {times(run.size)}") }
   "From then until {age_text(run[run.size - 1].age).trim()}, I {deeds.join(" and ")}."
 }
 
