@@ -80,7 +80,7 @@ Time and memory go by the number of events. Each takes 25 bytes and about 20 ns,
 
 ## What's proved
 These hold for every species table, pet, list of acts and time. Where two visits are compared, both use the same table. The claims are on the calls in keypet.stet, and in proved.stet and proved_diary.stet.
-- **Ticking.** A visit accepts every pet that can be unpacked, and leaves exactly the bytes that ticking through each second would. Each field of the status is true of those bytes.
+- **Ticking.** A visit accepts every pet that can be unpacked, and leaves exactly the bytes that ticking through each second would. Each field of the status is true of those bytes, and the screen is drawn from them.
 - **The diary** has exactly the entries that ticking would write, each at its second. They're in order, even if the acts aren't. From the pet as it was and the diary alone, you can tell its stage, messes, mistakes and games, and whether it's asleep, ill or gone. If it has become hungry or starving, the diary says so. A look partway through an absence only splits the diary in two.
 - **Care.** Each act is accepted or refused as care_rules.stet says, and has just the effect that's given there. A refused act changes nothing. An egg is never hungry, starving, ill or dirty.
 - **The adult form** is the first in the table that the upbringing earns, or else the default. Fewer mistakes or more games never give one from further down. Once a status has shown a form, no visit or `reset_clock` changes it. Eggs that are laid on different dates, and get the same care at the same ages, have the same status. Looking at the pet between two acts doesn't change the bytes or the status that it ends with.
@@ -93,7 +93,7 @@ The proofs stop at what one second does to the meters. Their ticking is the pack
 
 ## What's only tested
 - That step. Whole visits are compared with a separate model that ticks, on random species, and so is a full year of a pufflet.
-- The screen and the diary's wording. They come from tables, and are compared with plain versions.
+- What the screen draws, and the diary's wording. They come from tables, and are compared with plain versions.
 - Where each number sits in the 40 bytes.
 - That a year is quick. test/work.sh limits the counted work of six different years, from bytes to bytes. No limit on time is proved.
 

@@ -81,6 +81,12 @@ pub fn visit(species: Species, saved: [u8], acts: [Act], now: Time) -> Visit fai
 
   claim if unpack(species, saved) fails problem { fails problem }
 
+  // Its screen is drawn from the same pet.
+  claim if unpack(species, saved) returns start {
+    spec ticked = ticked_until(after_acts(start, species, acts), species, now)
+    succeeds and result.screen == screen.draw(ticked.life, species)
+  }
+
   // Its diary has exactly the entries that ticking would write.
   claim if unpack(species, saved) returns start {
     spec cared = after_acts(start, species, acts)
