@@ -93,6 +93,9 @@ pub fn visit(species: Species, saved: [u8], acts: [Act], now: Time) -> Visit fai
     succeeds and result.diary == told_acts(start, species, acts) + told_until(cared, species, now)
   }
 
+  // It doesn't cut an absence into pieces, except at its acts.
+  claim before catch_up(_, _, until, _) { until == now or acts.any(act => act.at == until) }
+
   // It takes the slower jumps only for an egg, or for a meter that a new table left past its limit.
   claim before Life.jumped(state, _, _) {
     state.stage == :egg
