@@ -62,7 +62,7 @@ demo/main.stet raises a pet, abandons it and nurses it back. Build it with `stet
 - **Care.** The acts are `feed`, `play`, `clean`, `medicine`, `tuck_in` and `wake`. The pet may refuse one, and the diary says why. While it's awake and hungry, ill or dirty, it calls, and each time its patience runs out is a care mistake. The mistakes and games of its youth choose its adult form.
 - **The clock.** A time that's earlier than one that the pet has seen counts as that later time. The pet waits for the clock, and a backdated act happens in its present.
 
-The pufflet grows up in about a week. Three visits a day make a Starpuff if you play and a Dozer if you don't, two make a Scamp, and neglect makes a Grumble. To make your own species, copy its table from stock.stet. species.stet explains the numbers, and pet.stet has the layout of the bytes.
+The pufflet grows up in about a week. Wake, clean and feed it 1, 6 and 12 hours into each day of its life, and it becomes a Starpuff if you play too and a Dozer if you don't. Two visits a day make a Scamp, and so do three that are eight hours apart or never wake it. Neglect makes a Grumble. To make your own species, copy its table from stock.stet. species.stet explains the numbers, and pet.stet has the layout of the bytes.
 
 ## Speed
 bench/load.stet is a toy app that makes a million visits to 10,000 pufflets, after absences of an hour to a year, and reads each status, screen and diary text. It takes about 0.65 s and 0.8 MB.

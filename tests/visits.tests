@@ -42,6 +42,11 @@ test "each of the pufflet's forms can be raised" {
   expect form_after([]) == "Grumble"
 }
 
+test "three visits a day aren't enough if they're evenly spaced, or never wake the pet" {
+  expect form_after(routine([1, 9, 17], each(0, 1))) == "Scamp"
+  expect form_after(routine([1, 6, 12], 1).filter(act => act.care != :wake)) == "Scamp"
+}
+
 test "an adult is drawn as the form that its status names" {
   forms = pufflet.earned_forms.map(earned => earned.form) + [pufflet.default_form]
   for acts in [routine([1, 6, 12], 1), routine([1, 6, 12], 0), routine([1, 12], 1), []] {
