@@ -5,8 +5,16 @@ SPEC.md is a brief, so these were decided here.
 - **Can neglect kill a pet?** No. Owners are expected to be away for months, so a neglected pet starves, falls ill and grows up scruffy, but it only departs at the end of its species' lifespan.
 - **What does a pet do while the clock is behind?** It waits until the clock passes the latest time that it has seen, so no second is lived twice. An app whose clock is wrong for good has to reset the pet's clock.
 - **Does a pet sleep by the time of day?** No, it sleeps when it's tired. Otherwise the hour at which its egg was laid would affect its adult form.
-- **Does rule 6 hold for every table?** It can't while rule 5 does. A pufflet with one second of patience writes 16 million entries in a year, which takes 0.2 s and 400 MB. Such tables are accepted, and their diaries are kept whole. To keep both rules, they would have to be refused.
-- **Should a new table be able to change a pet's past?** Today it can, against rules 2 and 5, since the bytes hold neither the form nor the departure. New numbers may give an adult another form, a shorter lifespan ends a life with no `departed` entry, and a longer one brings a pet back. Preventing that needs a new saved format.
+- **Does rule 6 hold for every table?** It can't while rule 5 does. A pufflet with one second of patience writes 16 million entries in a year, in 400 MB. One that also naps every other second writes 47 million, in 0.8 s and 1.2 GB, so ten years in one visit could run an app out of memory. Such tables are accepted, and their diaries are kept whole. The alternatives are to refuse them, or to have one entry stand for a run of naps and calls.
+- **Should a new table be able to change a pet's past?** Today it can, against rules 2, 3 and 5, since the saved meters are judged by whichever table is passed.
+  - An adult may get another form.
+  - A shorter lifespan ends a life with no `departed` entry, and a longer one brings a pet back.
+  - A new `hungry_at` or `starving_at` starts or ends hunger with no entry and no meal.
+  - Less patience makes an earlier wait a care mistake at once, even if the pet is now asleep or content.
+
+  The simplest alternative is to give each changed table a new `id`, and keep the old table for the old pets. Or the bytes could record the departure in their spare bit, and the form in an adult's unused growth meter, but older versions would refuse a departed pet as damaged.
+- **Should an act be allowed after `now`?** It is, since the clock may have been set back after the act. But one act that's dated in milliseconds by mistake ends a pet's life. The alternative is to fail the visit.
+- **Should a time before 1970 be accepted?** A `Time` starts at 0, so an app has to raise a negative reading to 0, or it panics. The alternative is a signed clock in the saved bytes.
 
 ## Rules that must always hold
 1. Jumping over any stretch of time leaves exactly the same bytes as ticking through it.
@@ -21,6 +29,7 @@ SPEC.md is a brief, so these were decided here.
 - Acts happen in the order that they're listed, even if their times are out of order or later than `now`.
 - An egg only grows. It has no needs, and refuses all care, as does a pet that has departed.
 - A species whose `hungry_at` or `starving_at` is 0 gets hungry or starves in the second that it hatches, and no meal ends that.
+- The egg of a species whose lifespan is 0 has departed when it's laid, with no entry.
 - There's room for three messes, and a fourth is neither made nor told. A meal that's eaten during digestion adds no second mess.
 - A refused act changes nothing.
 - A pet's patience pauses while it sleeps, and is only restored when all of its needs are met.

@@ -9,7 +9,7 @@ import toys/keypet { Act }
 import toys/keypet/stock { pufflet }
 
 fn main() {
-  start = 1_800_000_000  // Times are in seconds, such as Clock.now().seconds().
+  start = 1_800_000_000  // Times are in seconds, such as max(Clock.now().seconds(), 0).
   saved = keypet.lay_egg(pufflet, start)
 
   lunch = Act { at: start + 6 * 3600, care: :feed }
@@ -60,7 +60,7 @@ demo/main.stet raises a pet, abandons it and nurses it back. Build it with `stet
 - **Health.** Messes and starvation breed germs until it falls ill. Then only medicine helps.
 - **Growth.** It goes from egg to baby, child and adult, more slowly while it's starving or ill.
 - **Care.** The acts are `feed`, `play`, `clean`, `medicine`, `tuck_in` and `wake`. The pet may refuse one, and the diary says why. While it's awake and hungry, ill or dirty, it calls, and each time its patience runs out is a care mistake. The mistakes and games of its youth choose its adult form.
-- **The clock.** A time that's earlier than one that the pet has seen counts as that later time. The pet waits for the clock, and a backdated act happens in its present.
+- **The clock.** A time that's earlier than one that the pet has seen counts as that later time. The pet waits for the clock, and a backdated act happens in its present. An act that's dated after `now` takes the pet forward to that time, for good. A `Time` can't be negative, and an app that passes a negative one panics at the call.
 
 The pufflet grows up in about a week. Wake, clean and feed it 1, 6 and 12 hours into each day of its life, and it becomes a Starpuff if you play too and a Dozer if you don't. Two visits a day make a Scamp, and so do three that are eight hours apart or never wake it. Neglect makes a Grumble. To make your own species, copy its table from stock.stet. species.stet explains the numbers, and pet.stet has the layout of the bytes.
 
@@ -76,10 +76,10 @@ These are whole visits to a pufflet, from bytes to bytes, as timed by bench/main
 | A year with 4,380 acts | 130 µs |
 | Its whole life of ten years | 21 µs |
 
-Time and memory go by the number of events. Each takes 25 bytes and about 20 ns, so a table in which something happens every second may be no faster than ticking. But a neglected pet's naps and calls come at fixed intervals, and take about 1 ns each (leap.stet). The diary's text is copied from about 60 KB of constant tables.
+Time and memory go by the number of events. Each takes 25 bytes and about 20 ns, so a table in which something happens every second may be no faster than ticking, and can take over a gigabyte for a year. To bound the memory, cross such an absence in several visits. A neglected pet's naps and calls come at fixed intervals, and take about 1 ns each (leap.stet). The diary's text is copied from about 60 KB of constant tables.
 
 ## What's proved
-These hold for every species table, pet, list of acts and time. Where two visits are compared, both use the same table. The claims are on the calls in keypet.stet, and in proved.stet and proved_diary.stet.
+These hold for every species table, pet, list of acts and time from 0 up. Where two visits are compared, both use the same table. The claims are on the calls in keypet.stet, and in proved.stet and proved_diary.stet.
 - **Ticking.** A visit accepts every pet that can be unpacked, and leaves exactly the bytes that ticking through each second would. Each field of the status is true of those bytes, and the screen is drawn from them.
 - **The diary** has exactly the entries that ticking would write, each at its second. They're in order, even if the acts aren't. From the pet as it was and the diary alone, you can tell its stage, messes, mistakes and games, and whether it's asleep, ill or gone. If it has become hungry or starving, the diary says so. A look partway through an absence only splits the diary in two.
 - **Care.** Each act is accepted or refused as care_rules.stet says, and has just the effect that's given there. A refused act changes nothing. An egg is never hungry, starving, ill or dirty.
