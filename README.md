@@ -82,7 +82,7 @@ Time and memory go by the number of events. Each takes 25 bytes and about 20 ns,
 These hold for every species table, pet, list of acts and time from 0 up. Where two visits are compared, both use the same table. The claims are on the calls in keypet.stet, and in proved.stet and proved_diary.stet.
 - **Ticking.** A visit accepts every pet that can be unpacked, and leaves exactly the bytes that ticking through each second would. Each field of the status is true of those bytes, and the screen is drawn from them.
 - **The diary** has exactly the entries that ticking would write, each at its second. They're in order, even if the acts aren't. From the pet as it was and the diary alone, you can tell its stage, messes, mistakes and games, and whether it's asleep, ill or gone. If it has become hungry or starving, the diary says so. A look partway through an absence only splits the diary in two.
-- **Care.** Each act is accepted or refused as care_rules.stet says, and has just the effect that's given there. A refused act changes nothing. An egg is never hungry, starving, ill or dirty.
+- **Care.** Each act is accepted or refused as care_rules.stet says, and has just the effect that's given there. A refused act changes nothing. No visit makes an egg hungry, starving, ill or dirty.
 - **The adult form** is the first in the table that the upbringing earns, or else the default. Fewer mistakes or more games never give one from further down. Once a status has shown a form, no visit or `reset_clock` changes it. Eggs that are laid on different dates, and get the same care at the same ages, have the same status. Looking at the pet between two acts doesn't change the bytes or the status that it ends with.
 - **The clock.** Whatever it says, hunger only falls if the diary has an accepted meal, and an illness only ends if it has accepted medicine. A visit at an earlier time with no acts changes no byte, and `reset_clock` changes only the clock.
 - **Saving.** Packing and unpacking undo each other. A saved pet with any one byte changed is refused as damaged, by `visit` and by `reset_clock`.

@@ -75,16 +75,19 @@ pub proof fn the_diary_explains_the_pet(species: Species, start: Pet, acts: [Act
 
 pub spec fn tells(diary: [Entry], event: Event) -> Bool { diary.any(entry => entry.event == event) }
 
-// An egg refuses all care, so it mustn't ask for any.
-pub proof fn an_egg_needs_nothing(species: Species, laid_at: Time, acts: [Act], now: Time) {
-  spec status = visit(species, lay_egg(species, laid_at), acts, now).status
+// An egg refuses all care, so it mustn't ask for any. It's laid well and clean, and stays so
+// through any number of visits.
+pub proof fn an_egg_needs_nothing(species: Species, start: Pet, acts: [Act], now: Time) {
+  require start.species_id == species.id, not start.life.is_ill, start.life.messes == 0
+
+  spec status = visit(species, start.pack(), acts, now).status
   claim if status.stage == :egg {
     not (status.is_hungry or status.is_starving or status.is_ill) and status.messes == 0
   }
 
-  egg = Pet { species_id: species.id, clock: laid_at }
-  cared = after_acts(egg, species, acts)
-  care_leaves_an_egg_alone(egg, species, acts)
+  cared = after_acts(start, species, acts)
+  pet.unpacking_undoes_packing(start, species)
+  care_leaves_an_egg_alone(start, species, acts)
   an_egg_only_grows(cared.life, species, now - cared.clock)
 }
 
