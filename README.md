@@ -86,7 +86,7 @@ These hold for every species table, pet, list of acts and time from 0 up. Where 
 - **The adult form** is the first in the table that the upbringing earns, or else the default. Fewer mistakes or more games never give one from further down. Once a status has shown a form, no visit or `reset_clock` changes it. Eggs that are laid on different dates, and get the same care at the same ages, have the same status. Looking at the pet between two acts doesn't change the bytes or the status that it ends with.
 - **The clock.** Whatever it says, hunger only falls if the diary has an accepted meal, and an illness only ends if it has accepted medicine. A visit at an earlier time with no acts changes no byte, and `reset_clock` changes only the clock.
 - **Saving.** Packing and unpacking undo each other. A saved pet with any one byte changed is refused as damaged, by `visit` and by `reset_clock`.
-- **Leaping.** A visit crosses time by leaps, except for an egg, or while a new table leaves fatigue or waiting past its limit. A leap only stops short of `now` or an act's time where the pet grows, gets hungry, starves, finishes digesting or has enough germs to be ill, or for a nap if it isn't starving.
+- **Leaping.** A visit crosses time by leaps, except for an egg, or while a new table leaves fatigue or waiting past its limit. A leap only stops short of `now` or an act's time where the pet grows, gets hungry, starves, finishes digesting, has enough germs to be ill or departs, or for a nap if it isn't starving.
 - No call panics, short of running out of memory, and a visit always ends.
 
 The proofs stop at what one second does to the meters. Their ticking is the package's own step in life.stet, so they would share a mistake in it.

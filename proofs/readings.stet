@@ -79,6 +79,8 @@ proof fn a_second_is_read(reading: Reading, life: Life, species: Species) {
   turns_are_read(reading, species, life, after, age)
   a_routine_is_read(reading.learn_all(turns, age), species, life, after, age)
   events_add_up(reading, turns, routine, age)
+
+  // A departure is the last event of its second.
   events_add_up(reading, turns + routine, only_if(age == species.lifespan, :departed), age)
 }
 
