@@ -1,0 +1,83 @@
+// Pets that meet a new table for their species, as they do after an app's update.
+
+import codec
+import ../keypet { Act, Care, Packed, Time, lay_egg, reset_clock, visit }
+import ../species { EarnedForm, Form, Species }
+import ../stock { pufflet }
+import ./samples { day, hour }
+
+const starpuff: EarnedForm = pufflet.earned_forms[0]
+
+const comet: EarnedForm = EarnedForm {
+  most_mistakes: 1,
+  least_games: 10,
+  form: Form { name: "Comet", sprite: pufflet.baby },
+}
+
+const with_more_games: Species = with_first_forms([EarnedForm { ..starpuff, least_games: 40 }])
+const with_comet: Species = with_first_forms([comet, starpuff])
+const without_starpuff: Species = with_first_forms([])
+
+// The pufflet's table, with these forms in the Starpuff's place.
+fn with_first_forms(forms: [EarnedForm]) -> Species {
+  Species { ..pufflet, earned_forms: forms + pufflet.earned_forms[1..] }
+}
+
+// The care that raises a Starpuff, between two days of its life.
+fn star_care(first_day: Int, end_day: Int) -> List<Act> {
+  var acts = List<Act>()
+  for days in first_day..end_day {
+    for hours in [1, 6, 12] {
+      at = days * day + hours * hour
+      for care in [Care.wake, :clean, :feed, :play] { acts.push(Act { at, care }) }
+    }
+  }
+
+  acts
+}
+
+fn star(species: Species = pufflet) -> Packed {
+  visit(species, lay_egg(species, 0), star_care(0, 10), 10 * day).pet
+}
+
+fn old_save(hex: Str) -> List<u8> { codec.from_hex(hex) else panic("the test's save is in hex") }
+
+fn old_star() -> List<u8> {
+  old_save("01170014002f0d00002f0d0000000000347f013075000000008070000000003c0f0001001bf5e370")
+}
+
+fn expect_a_starpuff(species: Species, saved: [u8]) {
+  seen = visit(species, saved, [], 10 * day)
+  expect seen.status.form == "Starpuff" and seen.diary.is_empty()
+  expect seen.status.upbringing.mistakes == 0 and seen.status.upbringing.games == 20
+  expect seen.screen == visit(pufflet, saved, [], 10 * day).screen
+}
+
+test "a Starpuff stays one when it comes to take more games" {
+  expect_a_starpuff(with_more_games, star())
+}
+
+test "a new form at the top of the list only goes to pets that have yet to grow up" {
+  expect_a_starpuff(with_comet, star())
+
+  child = visit(pufflet, lay_egg(pufflet, 0), star_care(0, 5), 5 * day)
+  expect child.status.stage == :child
+  expect visit(with_comet, child.pet, star_care(5, 10), 10 * day).status.form == "Comet"
+}
+
+test "an adult whose form is dropped takes the one that it earns, and keeps that" {
+  dropped = visit(without_starpuff, star(), [], 10 * day)
+  expect dropped.status.form == "Dozer"
+  expect visit(pufflet, dropped.pet, [], 10 * day).status.form == "Dozer"
+}
+
+test "an old save takes its form from the table of its next visit" {
+  expect_a_starpuff(pufflet, old_star())
+  expect_a_starpuff(with_more_games, visit(pufflet, old_star(), [], 10 * day).pet)
+  expect visit(with_more_games, old_star(), [], 10 * day).status.form == "Dozer"
+}
+
+test "resetting the clock neither settles a form nor changes one" {
+  expect reset_clock(pufflet, old_star(), 10 * day) == old_star()
+  expect_a_starpuff(pufflet, reset_clock(without_starpuff, star(), 10 * day))
+}
