@@ -1,6 +1,6 @@
 // The rules in NOTES.md, as laws about the package's public calls. Nothing imports this file.
 
-part proved_diary, proofs/needs, proofs/orders, proofs/readings
+part proved_diary, proved_updates, proofs/needs, proofs/orders, proofs/readings
 
 import ./care { given, response }
 import ./diary { next_events, only_if, routine_between, stamped, told, turns_between }

@@ -5,7 +5,7 @@ import random
 import ../keypet { Act, Care, Entry, Event, Status, Time, lay_egg, reset_clock, visit }
 import ../life { Life }
 import ../pet { Pet }
-import ../species { EarnedForm, Species }
+import ../species { EarnedForm, Form, Species }
 import ./plain_care
 import ./samples { hasty_species }
 import ./ticking
@@ -34,15 +34,24 @@ fn plain_visit(edit pet: Pet, species: Species, acts: [Act], now: Time) -> List<
   diary
 }
 
-fn plain_status(life: Life, species: Species) -> Status {
-  earned = species.earned_forms
+// An adult keeps the name that it has, if the table has it too. Of the forms that are left to
+// choose from, it takes the first that it has earned, or else the first.
+fn plain_form(life: Life, species: Species, name: Text?) -> Form {
+  last = EarnedForm { most_mistakes: 255, least_games: 0, form: species.default_form }
+  rows = species.earned_forms + [last]
+  namesakes = rows.filter(row => name == row.form.name)
+  choices = if namesakes.is_empty() { rows } else { namesakes }
+  earned = choices
     .filter(row => life.upbringing.mistakes <= row.most_mistakes)
     .filter(row => life.upbringing.games >= row.least_games)
-  form = if earned.is_empty() { species.default_form } else { earned[0].form }
+  if earned.is_empty() { choices[0].form } else { earned[0].form }
+}
+
+fn plain_status(life: Life, species: Species, form_name: Text?) -> Status {
   Status {
     age: life.age,
     stage: life.stage,
-    form: if life.stage == :adult { form.name } else { none },
+    form: form_name,
     upbringing: life.upbringing,
     messes: life.messes,
     is_hungry: life.stage != :egg and life.hunger >= species.appetite.hungry_at,
@@ -53,11 +62,17 @@ fn plain_status(life: Life, species: Species) -> Status {
   }
 }
 
-// Its forms are in no order, and a short life can earn any of them.
+// Its forms are in no order and may share a name, and a short life can earn any of them.
 fn species_with_any_forms(edit rng: random.Rng) -> Species {
   var species = hasty_species(edit rng)
-  species.earned_forms = species.earned_forms.first_items(rng.below(4)).map(row => {
-    EarnedForm { ..row, most_mistakes: rng.below(8), least_games: rng.below(3) }
+  stock = species.earned_forms.map(row => row.form) + [species.default_form]
+  forms = List.filled_by(1 + rng.below(5), _ => {
+    Form { name: stock[rng.below(4)].name, sprite: stock[rng.below(4)].sprite }
+  })
+
+  species.default_form = forms[0]
+  species.earned_forms = forms[1..].map(form => {
+    EarnedForm { most_mistakes: rng.below(8), least_games: rng.below(3), form }
   })
 
   species
@@ -68,7 +83,7 @@ test "visits match the plain pet, with unsorted acts, resets and changes of tabl
   for _ in 0..10 {
     var species = species_with_any_forms(edit rng)
     var model = Pet { species_id: species.id, clock: rng.below(1000) }
-    var saved = lay_egg(species, model.clock)
+    var saved = lay_egg(species, model.clock), form_name: Text? = none
     for _ in 0..20 {
       earliest = max(model.clock - 20, 0)
       now = earliest + rng.below(120)
@@ -78,7 +93,11 @@ test "visits match the plain pet, with unsorted acts, resets and changes of tabl
 
       seen = visit(species, saved, acts, now)
       expect seen.diary == plain_visit(edit model, species, acts, now)
-      expect seen.pet == model.pack() and seen.status == plain_status(model.life, species)
+
+      form = plain_form(model.life, species, form_name)
+      if model.life.stage == :adult { form_name = form.name }
+      expect seen.pet == model.pack()
+      expect seen.status == plain_status(model.life, species, form_name)
 
       saved = seen.pet
       if rng.below(8) == 0 { species = species_with_any_forms(edit rng) }

@@ -1,0 +1,25 @@
+// Laws about a pet that's saved under one table, and then visited under an update of it.
+
+part of proved
+
+pub spec fn has_form(species: Species, name: Text) -> Bool {
+  species.default_form.name == name or any row in species.earned_forms { row.form.name == name }
+}
+
+// Once a visit has shown a form, so does the next, under any table that has a form of that name.
+pub proof fn no_update_changes_a_form(
+  species: Species,
+  start: Pet,
+  acts: [Act],
+  now: Time,
+  update: Species,
+  later_acts: [Act],
+  later: Time,
+) {
+  require start.species_id == species.id, update.id == species.id
+
+  spec first = visit(species, start.pack(), acts, now)
+  claim if first.status.form is some(name) and has_form(update, name) {
+    visit(update, first.pet, later_acts, later).status.form == name
+  }
+}
