@@ -7,7 +7,6 @@ SPEC.md is a brief, so these were decided here.
 - **Does a pet sleep by the time of day?** No, it sleeps when it's tired. Otherwise the hour at which its egg was laid would affect its adult form.
 - **Does rule 6 hold for every table?** It can't while rule 5 does. A pufflet with one second of patience writes 16 million entries in a year, in 400 MB. One that also naps every other second writes 47 million, in 0.8 s and 1.2 GB, so ten years in one visit could run an app out of memory. Such tables are accepted, and their diaries are kept whole. The alternatives are to refuse them, or to have one entry stand for a run of naps and calls.
 - **Should a new table be able to change a pet's past?** Today it can, against rules 2, 3 and 5, since the saved meters are judged by whichever table is passed.
-  - An adult may get another form.
   - A shorter lifespan ends a life with no `departed` entry, and a longer one brings a pet back.
   - A new `hungry_at` or `starving_at` starts or ends hunger with no entry and no meal.
   - Less patience makes an earlier wait a care mistake at once, even if the pet is now asleep or content.
@@ -23,6 +22,7 @@ SPEC.md is a brief, so these were decided here.
 4. A saved pet comes back exactly as it was, and damaged bytes are refused.
 5. The diary tells everything that happened, at the second that it happened.
 6. Catching up on a year takes milliseconds at most.
+7. No update changes my adult's form, so long as the table still has that form.
 
 ## Other rules
 - A second goes by the pet's condition when it began. An act comes after whatever else happens in its second.
@@ -36,4 +36,6 @@ SPEC.md is a brief, so these were decided here.
 - In a diary's text, five or more naps, wakings and calls in a row are summed up in one line. It counts the wakings only if there's nothing else to count.
 - Mistakes and games are counted up to 255.
 - Setting the clock forward is the same as time passing, and can't be taken back, even if the pet departs.
-- A saved pet still loads after its species' numbers are changed, as long as the id is the same. Its form is chosen by the new table.
+- A saved pet still loads after its species' numbers are changed, as long as the id is the same.
+- A form is settled when the pet grows up, and is kept by name. If a table has no form of that name, the adult takes the one that it earns there, and keeps that, even if it has departed.
+- If several forms have an adult's name, it's drawn as the first of them that it has earned, or else the first.

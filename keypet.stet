@@ -9,10 +9,11 @@ must not panic
 
 import ./care
 import ./diary
+import ./forms { kept_form }
 import ./life { Life }
 import ./pet { Pet, unpack }
 import ./screen
-import ./species { Age, Species, Upbringing }
+import ./species { Age, Form, Species, Upbringing }
 import ./story
 import ./timeline { after_acts, catch_up, is_past, perform, ticked_until, told_acts, told_until }
 
@@ -45,9 +46,9 @@ pub data Status {
 }
 
 // Whether every field is true of a life. This mustn't use the helpers that `status_of` does.
-internal spec fn Status.describes(self, state: Life, species: Species) -> Bool {
+internal spec fn Status.describes(self, state: Life, species: Species, form: Form) -> Bool {
   is_form_right = match @form {
-    some(name) => state.stage == :adult and name == species.form_for(state.upbringing).name
+    some(name) => state.stage == :adult and name == form.name
     none => state.stage != :adult
   }
 
@@ -76,7 +77,9 @@ pub fn visit(species: Species, saved: [u8], acts: [Act], now: Time) -> Visit fai
   // Any pet that can be read is accepted, and gets exactly the bytes that ticking would give it.
   claim if unpack(species, saved) returns start {
     spec ticked = ticked_until(after_acts(start, species, acts), species, now)
-    succeeds and result.pet == ticked.pack() and result.status.describes(ticked.life, species)
+    succeeds
+      and result.pet == ticked.settled_by(species).pack()
+      and result.status.describes(ticked.life, species, ticked.form_in(species))
   }
 
   claim if unpack(species, saved) fails problem { fails problem }
@@ -84,7 +87,7 @@ pub fn visit(species: Species, saved: [u8], acts: [Act], now: Time) -> Visit fai
   // Its screen is drawn from the same pet.
   claim if unpack(species, saved) returns start {
     spec ticked = ticked_until(after_acts(start, species, acts), species, now)
-    succeeds and result.screen == screen.draw(ticked.life, species)
+    succeeds and result.screen == screen.draw(ticked.life, species, ticked.form_in(species))
   }
 
   // Its diary has exactly the entries that ticking would write.
@@ -121,10 +124,12 @@ pub fn visit(species: Species, saved: [u8], acts: [Act], now: Time) -> Visit fai
 
   // A quiet species leaves most of the room empty, and the app may keep its diaries.
   if room > 4 * entries.size + 32 { entries.shrink_to_fit() }
+
+  form = kept_form(species, visited.form_tag, visited.life.upbringing)
   Visit {
-    pet: visited.pack(),
-    status: status_of(visited.life, species),
-    screen: screen.draw(visited.life, species),
+    pet: visited.settled(form).pack(),
+    status: status_of(visited.life, species, form),
+    screen: screen.draw(visited.life, species, form),
     diary: entries,
   }
 }
@@ -147,11 +152,11 @@ fn likely_entries(start: Pet, species: Species, act_count: Size, now: Time) -> I
   min(seconds, 366 * 86_400) / (4 * 3600) + act_count + 8
 }
 
-fn status_of(state: Life, species: Species) -> Status {
+fn status_of(state: Life, species: Species, form: Form) -> Status {
   Status {
     age: state.age,
     stage: state.stage,
-    form: if state.stage == :adult { species.adult_form(state.upbringing).name } else { none },
+    form: if state.stage == :adult { form.name } else { none },
     upbringing: state.upbringing,
     messes: state.messes,
     is_hungry: state.is_hungry(species),

@@ -7,13 +7,15 @@
 //    3      1     games
 //    4      4     age
 //    8      8     the latest time that the pet has seen
-//   16      6 x 3 hunger, fatigue, digestion, germs, growth and waiting
+//   16      6 x 3 hunger, fatigue, digestion, germs, growth and waiting. An adult has stopped
+//                 growing, and has its form's tag in place of growth.
 //   34      2     the species' id
 //   36      4     the CRC-32 of all of the above
 
 import crc
+import ./forms { Tag, kept_form, tag_of }
 import ./life { Life, Stage }
-import ./species { Level, Species, Upbringing }
+import ./species { Form, Level, Species, Upbringing }
 
 const format = 1
 const checksum_offset = 36
@@ -25,7 +27,25 @@ pub type Packed = [u8; packed_size]
 // A reading of the app's clock, in seconds. It may count from any moment, such as 1970 or power-on.
 pub type Time = Int where it >= 0
 
-pub data Pet { species_id: u16, clock: Time, life: Life = Life {} }
+pub data Pet { species_id: u16, clock: Time, life: Life = Life {}, form_tag: Tag? = none }
+
+// Whether a pet is one that `unpack` could return for a species.
+pub spec fn Pet.can_be_saved(self, species: Species) -> Bool {
+  @species_id == species.id
+    and if @life.stage == :adult { @life.growth == 0 } else { @form_tag is none }
+}
+
+// Returns the pet with its form on record, if it's an adult, so that no later table can change it.
+// An upbringing ends when the pet grows up, so it's enough to do this at the end of each visit.
+pub fn Pet.settled(self, form: Form) -> Pet {
+  Pet { ..self, form_tag: if @life.stage == :adult { tag_of(form.name) } else { none } }
+}
+
+pub spec fn Pet.form_in(self, species: Species) -> Form {
+  kept_form(species, @form_tag, @life.upbringing)
+}
+
+pub spec fn Pet.settled_by(self, species: Species) -> Pet { @settled(@form_in(species)) }
 
 pub type Unreadable = wrong_size(Size) | unknown_format(u8) | damaged | other_species(u16)
 
@@ -59,7 +79,7 @@ pub fn Pet.pack(self) -> Packed {
   store_level(edit bytes, 19, life.fatigue)
   store_level(edit bytes, 22, life.digestion)
   store_level(edit bytes, 25, life.germs)
-  store_level(edit bytes, 28, life.growth)
+  store_level(edit bytes, 28, @form_tag else life.growth)
   store_level(edit bytes, 31, life.waiting)
   bytes.store_le16(34, @species_id)
   bytes.store_le32(checksum_offset, crc.crc32(0, bytes[..checksum_offset]))
@@ -68,7 +88,7 @@ pub fn Pet.pack(self) -> Packed {
 
 // Meters aren't checked against the table, so that a pet survives a change to its species' numbers.
 pub fn unpack(species: Species, bytes: [u8]) -> Pet fails Unreadable {
-  claim if succeeds { result.species_id == species.id }
+  claim if succeeds { result.can_be_saved(species) }
 
   if bytes.size != packed_size { fail :wrong_size(bytes.size) }
   if bytes.load_le32(checksum_offset) != crc.crc32(0, bytes[..checksum_offset]) { fail :damaged }
@@ -81,23 +101,26 @@ pub fn unpack(species: Species, bytes: [u8]) -> Pet fails Unreadable {
   species_id = bytes.load_le16(34)
   if species_id != species.id { fail :other_species(species_id) }
 
+  stage = Stage.all[flags % 4]
+  growth_or_tag = load_level(bytes, 28)
   life = Life {
     age: bytes.load_le32(4),
     hunger: load_level(bytes, 16),
     fatigue: load_level(bytes, 19),
     digestion: load_level(bytes, 22),
     germs: load_level(bytes, 25),
-    growth: load_level(bytes, 28),
+    growth: if stage == :adult { 0 } else { growth_or_tag },
     waiting: load_level(bytes, 31),
     upbringing: Upbringing { mistakes: bytes[2], games: bytes[3] },
-    stage: Stage.all[flags % 4],
+    stage,
     messes: flags / 4 % 4,
     is_asleep: flags / 16 % 2 == 1,
     is_digesting: flags / 32 % 2 == 1,
     is_ill: flags / 64 == 1,
   }
 
-  Pet { species_id, clock: Int(clock), life }
+  form_tag = if stage == :adult { Tag.of(growth_or_tag) } else { none }
+  Pet { species_id, clock: Int(clock), life, form_tag }
 }
 
 inline fn store_level(edit bytes: Packed, offset: Size, level: Level) {
@@ -114,7 +137,7 @@ inline fn load_level(bytes: [u8], offset: Size) -> Level {
 }
 
 pub proof fn unpacking_undoes_packing(pet: Pet, species: Species) {
-  require pet.species_id == species.id
+  require pet.can_be_saved(species)
 
   claim unpack(species, pet.pack()) == pet
 }

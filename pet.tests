@@ -34,8 +34,14 @@ test "the format, byte by byte" {
     == "015e07090403020155443322110000000101a10202a20303a30404a40505a50606a601001cf26b55"
 }
 
-test "unpacking undoes packing" (life: Life, clock: Time) {
-  pet = Pet { species_id: pufflet.id, clock, life }
+test "an adult's tag takes the place of its growth" {
+  adult = Pet { ..sample, life: Life { stage: :adult }, form_tag: 0xb1_b2b3 }
+  expect codec.hex(adult.pack()[28..31]) == "b3b2b1"
+}
+
+test "unpacking undoes packing" (life: Life, clock: Time, form_tag: Tag?) {
+  var pet = Pet { species_id: pufflet.id, clock, life }
+  if life.stage == :adult { (pet.life.growth, pet.form_tag) = (0, form_tag) }
   expect unpack(pufflet, pet.pack()) == pet
 }
 

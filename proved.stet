@@ -4,6 +4,7 @@ part proved_diary, proved_updates, proofs/needs, proofs/orders, proofs/readings
 
 import ./care { given, response }
 import ./diary { next_events, only_if, routine_between, stamped, told, turns_between }
+import ./forms { tag_of }
 import ./keypet { Act, Care, Entry, Event, Time, lay_egg, reset_clock, visit }
 import ./life { Life, Stage, ticks_add_up, told_adds_up }
 import ./pet { Pet, unpack }

@@ -6,6 +6,14 @@ pub spec fn has_form(species: Species, name: Text) -> Bool {
   species.default_form.name == name or any row in species.earned_forms { row.form.name == name }
 }
 
+// Whether no form of another name has this name's tag.
+pub spec fn tells_apart(species: Species, name: Text) -> Bool {
+  is_confused = any row in species.earned_forms { clashes(row.form.name, name) }
+  not is_confused and not clashes(species.default_form.name, name)
+}
+
+spec fn clashes(one: Text, other: Text) -> Bool { one != other and tag_of(one) == tag_of(other) }
+
 // Once a visit has shown a form, so does the next, under any table that has a form of that name.
 pub proof fn no_update_changes_a_form(
   species: Species,
@@ -19,7 +27,9 @@ pub proof fn no_update_changes_a_form(
   require start.species_id == species.id, update.id == species.id
 
   spec first = visit(species, start.pack(), acts, now)
-  claim if first.status.form is some(name) and has_form(update, name) {
+  claim if first.status.form is some(name)
+      and has_form(update, name)
+      and tells_apart(update, name) {
     visit(update, first.pet, later_acts, later).status.form == name
   }
 }

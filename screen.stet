@@ -5,7 +5,7 @@
 
 import ./life { Life, max_messes }
 import ./meter { pick }
-import ./species { Species }
+import ./species { Form, Species }
 import ./sprite { Sprite }
 
 const width = 32
@@ -39,7 +39,8 @@ table block(is_top_lit: Bool, is_bottom_lit: Bool) -> Str {
 }
 
 // The icons and the messes are drawn when the package is built, so only the pet is left to add.
-pub fn draw(life: Life, species: Species) -> Screen {
+// The form is only shown if the pet is an adult.
+pub fn draw(life: Life, species: Species, form: Form) -> Screen {
   if life.has_departed(species) { return farewell }
 
   needs = Int(life.is_hungry(species)) + 2 * Int(life.is_ill)
@@ -47,7 +48,7 @@ pub fn draw(life: Life, species: Species) -> Screen {
   var screen = Screen { rows: [0; height] }
   screen.rows[..8].copy_from(icon_rows[needs + 4 * is_calling + 8 * Int(life.is_asleep)])
 
-  sprite = sprite_of(life, species)
+  sprite = sprite_of(life, species, form)
   picture = if life.is_asleep { sprite.asleep } else { sprite.awake }
   floor = mess_rows[life.messes]
   shift = 16 - position(life)
@@ -88,12 +89,12 @@ fn draw_messes() -> [[u32; 16]; max_messes + 1] {
   all
 }
 
-fn sprite_of(life: Life, species: Species) -> read Sprite {
+fn sprite_of(life: Life, species: Species, form: Form) -> read Sprite {
   match life.stage {
     :egg => species.egg
     :baby => species.baby
     :child => species.child
-    :adult => species.adult_form(life.upbringing).sprite
+    :adult => form.sprite
   }
 }
 

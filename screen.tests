@@ -1,11 +1,12 @@
 import random
 import ./life { Stage }
-import ./species { Upbringing }
 import ./stock { pufflet }
 import ./tests/samples { any_life, hasty_species }
 
+const starpuff: Form = pufflet.earned_forms[0].form
+
 fn lit_icons(life: Life) -> List<Int> {
-  screen = draw(life, pufflet)
+  screen = draw(life, pufflet, starpuff)
   [0, 1, 2, 3].filter(slot => screen.rows[..8].any(row => (row >> (24 - 8 * slot)) & 0xff != 0))
 }
 
@@ -20,9 +21,9 @@ test "each icon shows its own need" {
 }
 
 test "a pet is drawn whole, and never steps in a mess" {
-  life = Life { stage: :adult, age: each(0..8), messes: 3, upbringing: Upbringing { games: 99 } }
-  lit = draw(life, pufflet).rows[8..].sum(row => row.count_ones())
-  pet = pufflet.earned_forms[0].form.sprite.awake.sum(row => row.count_ones())
+  life = Life { stage: :adult, age: each(0..8), messes: 3 }
+  lit = draw(life, pufflet, starpuff).rows[8..].sum(row => row.count_ones())
+  pet = starpuff.sprite.awake.sum(row => row.count_ones())
   expect lit == pet + 3 * mess.awake.sum(row => row.count_ones())
 }
 
@@ -35,12 +36,15 @@ test "each stage has its own sprite, and a sleeper shuts its eyes" {
   expect middle_of(Life {}) == pufflet.egg.awake
 }
 
-fn middle_of(life: Life) -> List<u16> { draw(life, pufflet).rows[8..].map(row => u16(row >> 8)) }
+fn middle_of(life: Life) -> List<u16> {
+  draw(life, pufflet, starpuff).rows[8..].map(row => u16(row >> 8))
+}
 
 test "a pet that has departed shows only its ghost" (life: Life) {
   departed = Life { age: pufflet.lifespan }
-  expect draw(Life { ..life, age: pufflet.lifespan }, pufflet) == draw(departed, pufflet)
-  expect draw(departed, pufflet) != draw(Life {}, pufflet)
+  expect draw(Life { ..life, age: pufflet.lifespan }, pufflet, starpuff)
+    == draw(departed, pufflet, starpuff)
+  expect draw(departed, pufflet, starpuff) != draw(Life {}, pufflet, starpuff)
 }
 
 test "text has two rows of pixels in each line" {
@@ -53,7 +57,7 @@ test "text has two rows of pixels in each line" {
 }
 
 // The plain version, which stamps each picture in turn.
-fn plain_draw(life: Life, species: Species) -> Screen {
+fn plain_draw(life: Life, species: Species, form: Form) -> Screen {
   var screen = Screen { rows: [0; height] }
   if life.has_departed(species) {
     screen = screen.stamped(ghost.awake, 8, height - 5)
@@ -66,7 +70,7 @@ fn plain_draw(life: Life, species: Species) -> Screen {
   if life.is_asleep { screen = screen.stamped(snore.awake, 24, icon_floor) }
   for index in 0..life.messes { screen = screen.stamped(mess.awake, 25, height - 5 * index) }
 
-  sprite = sprite_of(life, species)
+  sprite = sprite_of(life, species, form)
   screen = screen.stamped(
     if life.is_asleep { sprite.asleep } else { sprite.awake },
     plain_position(life),
@@ -86,6 +90,7 @@ test "any pet is drawn as the plain version draws it" (seed: u64) {
   for _ in 0..50 {
     species = hasty_species(edit rng)
     life = any_life(edit rng)
-    expect draw(life, species) == plain_draw(life, species)
+    form = species.adult_form(life.upbringing)
+    expect draw(life, species, form) == plain_draw(life, species, form)
   }
 }

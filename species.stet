@@ -76,6 +76,7 @@ pub data Growth {
   child_size: Level,
 }
 
+// An adult keeps its form by name, so an update that renames a form drops it.
 pub data Form { name: Text, sprite: Sprite }
 
 // An adult form, and the care that earns it. With `most_mistakes` at 255, any number is allowed.
@@ -84,13 +85,15 @@ pub data EarnedForm { most_mistakes: Tally, least_games: Tally, form: Form }
 // The care that a pet received before it grew up.
 pub data Upbringing { mistakes: Tally = 0, games: Tally = 0 }
 
+internal fn EarnedForm.is_earned_by(self, upbringing: Upbringing) -> Bool {
+  upbringing.mistakes <= @most_mistakes and upbringing.games >= @least_games
+}
+
 pub fn Species.adult_form(self, upbringing: Upbringing) -> read Form {
   claim result == @form_for(upbringing)
 
   for earned in @earned_forms {
-    if upbringing.mistakes <= earned.most_mistakes and upbringing.games >= earned.least_games {
-      return earned.form
-    }
+    if earned.is_earned_by(upbringing) { return earned.form }
   }
 
   @default_form

@@ -2,9 +2,11 @@
 // second, and this doesn't.
 
 import random
+import ../forms { tag_of }
 import ../keypet { Act, Care, Entry, Event, Status, Time, lay_egg, reset_clock, visit }
 import ../life { Life }
 import ../pet { Pet }
+import ../screen
 import ../species { EarnedForm, Form, Species }
 import ./plain_care
 import ./samples { hasty_species }
@@ -95,9 +97,14 @@ test "visits match the plain pet, with unsorted acts, resets and changes of tabl
       expect seen.diary == plain_visit(edit model, species, acts, now)
 
       form = plain_form(model.life, species, form_name)
-      if model.life.stage == :adult { form_name = form.name }
+      if model.life.stage == :adult {
+        form_name = form.name
+        model.form_tag = tag_of(form.name)
+      }
+
       expect seen.pet == model.pack()
       expect seen.status == plain_status(model.life, species, form_name)
+      expect seen.screen == screen.draw(model.life, species, form)
 
       saved = seen.pet
       if rng.below(8) == 0 { species = species_with_any_forms(edit rng) }

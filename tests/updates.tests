@@ -1,7 +1,7 @@
 // Pets that meet a new table for their species, as they do after an app's update.
 
 import codec
-import ../keypet { Act, Care, Packed, Time, lay_egg, reset_clock, visit }
+import ../keypet { Act, Care, Packed, Screen, lay_egg, reset_clock, visit }
 import ../species { EarnedForm, Form, Species }
 import ../stock { pufflet }
 import ./samples { day, hour }
@@ -46,11 +46,13 @@ fn old_star() -> List<u8> {
   old_save("01170014002f0d00002f0d0000000000347f013075000000008070000000003c0f0001001bf5e370")
 }
 
+fn screen_of(species: Species, saved: [u8]) -> Screen { visit(species, saved, [], 10 * day).screen }
+
 fn expect_a_starpuff(species: Species, saved: [u8]) {
   seen = visit(species, saved, [], 10 * day)
   expect seen.status.form == "Starpuff" and seen.diary.is_empty()
   expect seen.status.upbringing.mistakes == 0 and seen.status.upbringing.games == 20
-  expect seen.screen == visit(pufflet, saved, [], 10 * day).screen
+  expect seen.screen == screen_of(pufflet, saved)
 }
 
 test "a Starpuff stays one when it comes to take more games" {
@@ -80,4 +82,25 @@ test "an old save takes its form from the table of its next visit" {
 test "resetting the clock neither settles a form nor changes one" {
   expect reset_clock(pufflet, old_star(), 10 * day) == old_star()
   expect_a_starpuff(pufflet, reset_clock(without_starpuff, star(), 10 * day))
+}
+
+test "an adult is drawn as the new table draws its form" {
+  redrawn = EarnedForm { ..starpuff, form: Form { name: "Starpuff", sprite: comet.form.sprite } }
+  update = with_first_forms([EarnedForm { ..redrawn, least_games: 40 }])
+  expect screen_of(update, star()) == screen_of(with_comet, star(with_comet))
+}
+
+test "of two forms that share a name, an adult is drawn as the one that it earned" {
+  rare = EarnedForm { ..comet, least_games: 40, form: Form { ..comet.form, name: "Starpuff" } }
+  twins = with_first_forms([rare, starpuff])
+  expect screen_of(twins, star(twins)) == screen_of(pufflet, star())
+  expect screen_of(with_first_forms([comet, rare, starpuff]), star()) == screen_of(pufflet, star())
+}
+
+test "two names with the same tag are only confused after an update" {
+  rare = EarnedForm { ..comet, least_games: 40, form: Form { ..comet.form, name: "Puff 18873" } }
+  common = EarnedForm { ..starpuff, form: Form { ..starpuff.form, name: "Puff 24030" } }
+  both = with_first_forms([rare, common])
+  expect visit(both, star(both), [], 11 * day).status.form == "Puff 24030"
+  expect visit(with_first_forms([rare]), star(both), [], 11 * day).status.form == "Puff 18873"
 }
