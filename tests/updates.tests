@@ -1,7 +1,7 @@
 // Pets that meet a new table for their species, as they do after an app's update.
 
 import codec
-import ../keypet { Act, Care, Packed, Screen, lay_egg, reset_clock, visit }
+import ../keypet { Act, Care, Entry, Packed, Screen, lay_egg, reset_clock, visit }
 import ../species { EarnedForm, Form, Species }
 import ../stock { pufflet }
 import ./samples { day, hour }
@@ -23,6 +23,8 @@ fn with_first_forms(forms: [EarnedForm]) -> Species {
   Species { ..pufflet, earned_forms: forms + pufflet.earned_forms[1..] }
 }
 
+fn with_lifespan(days: Int) -> Species { Species { ..pufflet, lifespan: days * day } }
+
 // The care that raises a Starpuff, between two days of its life.
 fn star_care(first_day: Int, end_day: Int) -> List<Act> {
   var acts = List<Act>()
@@ -40,10 +42,16 @@ fn star(species: Species = pufflet) -> Packed {
   visit(species, lay_egg(species, 0), star_care(0, 10), 10 * day).pet
 }
 
+fn left_alone(days: Int) -> Packed { visit(pufflet, lay_egg(pufflet, 0), [], days * day).pet }
+
 fn old_save(hex: Str) -> List<u8> { codec.from_hex(hex) else panic("the test's save is in hex") }
 
 fn old_star() -> List<u8> {
   old_save("01170014002f0d00002f0d0000000000347f013075000000008070000000003c0f0001001bf5e370")
+}
+
+fn old_departed() -> List<u8> {
+  old_save("01434e000003cc128054cd120000000080f403bcf60100000040fa01000000042900010082f36e12")
 }
 
 fn screen_of(species: Species, saved: [u8]) -> Screen { visit(species, saved, [], 10 * day).screen }
@@ -103,4 +111,32 @@ test "two names with the same tag are only confused after an update" {
   both = with_first_forms([rare, common])
   expect visit(both, star(both), [], 11 * day).status.form == "Puff 24030"
   expect visit(with_first_forms([rare]), star(both), [], 11 * day).status.form == "Puff 18873"
+}
+
+fn expect_no_return(saved: [u8]) {
+  meal = Act { at: 3700 * day, care: :feed }
+  seen = visit(with_lifespan(7300), saved, [meal], meal.at)
+  expect seen.status.has_departed and seen.status.age == 3650 * day
+  expect seen.diary == [Entry { at: meal.at, age: 3650 * day, event: :refused(:feed, :departed) }]
+  expect seen.screen == screen_of(pufflet, saved)
+}
+
+test "a longer lifespan brings no pet back" {
+  expect_no_return(left_alone(each(3650, 3651)))
+  expect_no_return(reset_clock(with_lifespan(7300), left_alone(3651), 0))
+}
+
+test "an old save takes its departure from the table of its next visit, with no entry" {
+  seen = visit(pufflet, old_departed(), [], 3652 * day)
+  expect seen.status.has_departed and seen.diary.is_empty()
+  expect_no_return(seen.pet)
+
+  reset = reset_clock(pufflet, old_departed(), 3651 * day)
+  expect reset == old_departed()
+  expect not visit(with_lifespan(7300), reset, [], 3652 * day).status.has_departed
+}
+
+test "the egg of a species with no lifespan has departed for good, with no entry" {
+  seen = visit(each(with_lifespan(0), pufflet), lay_egg(with_lifespan(0), 0), [], day)
+  expect seen.status.has_departed and seen.status.age == 0 and seen.diary.is_empty()
 }
