@@ -33,3 +33,27 @@ pub proof fn no_update_changes_a_form(
     visit(update, first.pet, later_acts, later).status.form == name
   }
 }
+
+// Once a visit has shown that a pet has departed, so does the next, at the same age and under any
+// table. It takes no care, and nothing more happens to it.
+pub proof fn no_update_brings_a_pet_back(
+  species: Species,
+  start: Pet,
+  acts: [Act],
+  now: Time,
+  update: Species,
+  later_acts: [Act],
+  later: Time,
+) {
+  require start.can_be_saved(species), update.id == species.id
+
+  spec first = visit(species, start.pack(), acts, now)
+  spec next = visit(update, first.pet, later_acts, later)
+  claim if first.status.has_departed {
+    next.status.has_departed and next.status.age == first.status.age and is_silent(next.diary)
+  }
+}
+
+pub spec fn is_silent(diary: [Entry]) -> Bool {
+  every entry in diary { entry.event is :refused(_, :departed) | :clock_behind(_) }
+}
