@@ -5,7 +5,7 @@ part of care
 
 // Why a pet would refuse an act, if it would.
 pub spec fn objection(life: Life, species: Species, care: Care) -> Refusal? {
-  if life.age >= species.lifespan { return :departed }
+  if life.is_departure_final or life.age >= species.lifespan { return :departed }
   if life.stage == :egg { return :unhatched }
 
   match care {

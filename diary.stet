@@ -50,7 +50,7 @@ pub spec fn told(life: Life, species: Species, laid_at: Int, seconds: Int) -> [E
       and entry.at == laid_at + entry.age
   }
 
-  claim if life.age >= species.lifespan { result.is_empty() }
+  claim if life.is_departure_final or life.age >= species.lifespan { result.is_empty() }
 
   if seconds <= 0 { return [] }
   last = life.ticked(species, seconds - 1)
@@ -60,7 +60,7 @@ pub spec fn told(life: Life, species: Species, laid_at: Int, seconds: Int) -> [E
 
 // Everything that happens in a life's next second.
 pub spec fn next_events(life: Life, species: Species) -> [Event] {
-  if life.age >= species.lifespan { return [] }
+  if life.is_departure_final or life.age >= species.lifespan { return [] }
 
   after = life.ticked(species, 1)
   turns_between(species, life, after)

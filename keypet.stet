@@ -61,14 +61,16 @@ internal spec fn Status.describes(self, state: Life, species: Species, form: For
     and @is_starving == (state.stage != :egg and state.hunger >= species.appetite.starving_at)
     and @is_asleep == state.is_asleep
     and @is_ill == state.is_ill
-    and @has_departed == (state.age >= species.lifespan)
+    and @has_departed == (state.is_departure_final or state.age >= species.lifespan)
 }
 
 pub fn lay_egg(species: Species, now: Time) -> Packed {
   // Every egg starts the same life, whatever the date.
-  claim unpack(species, result) == Pet { species_id: species.id, clock: now, life: Life {} }
+  claim unpack(species, result)
+    == Pet { species_id: species.id, clock: now, life: Life {} }.settled_by(species)
 
-  Pet { species_id: species.id, clock: now }.pack()
+  life = Life { is_departure_final: species.lifespan == 0 }
+  Pet { species_id: species.id, clock: now, life }.pack()
 }
 
 // Gives the acts in the order that they're listed, each at its time, and then catches up to `now`.
@@ -127,7 +129,7 @@ pub fn visit(species: Species, saved: [u8], acts: [Act], now: Time) -> Visit fai
 
   form = kept_form(species, visited.form_tag, visited.life.upbringing)
   Visit {
-    pet: visited.settled(form).pack(),
+    pet: visited.settled(species, form).pack(),
     status: status_of(visited.life, species, form),
     screen: screen.draw(visited.life, species, form),
     diary: entries,

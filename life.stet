@@ -32,9 +32,13 @@ pub data Life {
   is_asleep: Bool = false,
   is_digesting: Bool = false,
   is_ill: Bool = false,
+  is_departure_final: Bool = false,  // It was saved as departed, so no lifespan brings it back.
 }
 
-pub fn Life.has_departed(self, species: Species) -> Bool { @age >= species.lifespan }
+pub fn Life.has_departed(self, species: Species) -> Bool {
+  @is_departure_final or @age >= species.lifespan
+}
+
 pub fn Life.is_hungry(self, species: Species) -> Bool { @feels(species.appetite.hungry_at) }
 pub fn Life.is_starving(self, species: Species) -> Bool { @feels(species.appetite.starving_at) }
 
@@ -76,7 +80,9 @@ pub fn Life.jumped(self, species: Species, most: Int) -> Life {
 pub spec fn Life.ticked(self, species: Species, seconds: Int) -> Life {
   decreases max(seconds, 0)
 
-  claim result.age == max(@age, min(@age + seconds, species.lifespan))
+  claim result.age
+    == if @is_departure_final { @age } else { max(@age, min(@age + seconds, species.lifespan)) }
+  claim result.is_departure_final == @is_departure_final
 
   if seconds <= 0 or @has_departed(species) { return self }
   @drifted(species, @speeds(species), 1).reacted(species).ticked(species, seconds - 1)

@@ -1,8 +1,8 @@
 // A pet, its clock, and the 40 bytes that hold them. Numbers are stored lowest byte first.
 //
 //   offset  size
-//    0      1     the format, which is 1
-//    1      1     from the lowest bit: stage (2), messes (2), asleep, digesting, ill, and a 0
+//    0      1     the format, which is 2
+//    1      1     from the lowest bit: stage (2), messes (2), asleep, digesting, ill, departed
 //    2      1     care mistakes
 //    3      1     games
 //    4      4     age
@@ -11,13 +11,15 @@
 //                 growing, and has its form's tag in place of growth.
 //   34      2     the species' id
 //   36      4     the CRC-32 of all of the above
+//
+// Format 1 is the same, but it has 0 for the tag and for `departed`, however the pet is.
 
 import crc
 import ./forms { Tag, kept_form, tag_of }
 import ./life { Life, Stage }
 import ./species { Form, Level, Species, Upbringing }
 
-const format = 1
+const latest_format = 2
 const checksum_offset = 36
 
 pub const packed_size = 40
@@ -27,25 +29,40 @@ pub type Packed = [u8; packed_size]
 // A reading of the app's clock, in seconds. It may count from any moment, such as 1970 or power-on.
 pub type Time = Int where it >= 0
 
-pub data Pet { species_id: u16, clock: Time, life: Life = Life {}, form_tag: Tag? = none }
+pub type Format = u8 where 1 <= it <= latest_format
+
+pub data Pet {
+  species_id: u16,
+  clock: Time,
+  life: Life = Life {},
+  form_tag: Tag? = none,
+  format: Format = latest_format,  // An old save keeps its format until a visit settles it.
+}
 
 // Whether a pet is one that `unpack` could return for a species.
 pub spec fn Pet.can_be_saved(self, species: Species) -> Bool {
   @species_id == species.id
     and if @life.stage == :adult { @life.growth == 0 } else { @form_tag is none }
+    and not (@format == 1 and @life.is_departure_final)
 }
 
-// Returns the pet with its form on record, if it's an adult, so that no later table can change it.
-// An upbringing ends when the pet grows up, so it's enough to do this at the end of each visit.
-pub fn Pet.settled(self, form: Form) -> Pet {
-  Pet { ..self, form_tag: if @life.stage == :adult { tag_of(form.name) } else { none } }
+// Returns the pet with any adult form and any departure on record, so that no later table can
+// change them. Neither can change under one table, so it's enough to do this at the end of each
+// visit.
+pub fn Pet.settled(self, species: Species, form: Form) -> Pet {
+  Pet {
+    ..self,
+    life: Life { ..@life, is_departure_final: @life.has_departed(species) },
+    form_tag: if @life.stage == :adult { tag_of(form.name) } else { none },
+    format: latest_format,
+  }
 }
 
 pub spec fn Pet.form_in(self, species: Species) -> Form {
   kept_form(species, @form_tag, @life.upbringing)
 }
 
-pub spec fn Pet.settled_by(self, species: Species) -> Pet { @settled(@form_in(species)) }
+pub spec fn Pet.settled_by(self, species: Species) -> Pet { @settled(species, @form_in(species)) }
 
 pub type Unreadable = wrong_size(Size) | unknown_format(u8) | damaged | other_species(u16)
 
@@ -53,7 +70,7 @@ Unreadable is Shown {
   fn text(self) -> Text {
     match self {
       :wrong_size(size) => "a saved pet has {packed_size} bytes, and this has {size}"
-      :unknown_format(number) => "the saved pet is in format {number}, and only {format} is known"
+      :unknown_format(number) => "the saved pet is in format {number}, and only 1 and 2 are known"
       :damaged => "the saved pet is damaged"
       :other_species(id) => "the saved pet belongs to another species, whose id is {id}"
     }
@@ -63,13 +80,14 @@ Unreadable is Shown {
 pub fn Pet.pack(self) -> Packed {
   life = @life
   var bytes = [u8(0); packed_size]
-  bytes[0] = format
+  bytes[0] = @format
   bytes[1] = u8(
     Int(life.stage)
       + life.messes * 4
       + Int(life.is_asleep) * 16
       + Int(life.is_digesting) * 32
       + Int(life.is_ill) * 64
+      + Int(life.is_departure_final) * 128
   )
   bytes[2] = u8(life.upbringing.mistakes)
   bytes[3] = u8(life.upbringing.games)
@@ -92,11 +110,11 @@ pub fn unpack(species: Species, bytes: [u8]) -> Pet fails Unreadable {
 
   if bytes.size != packed_size { fail :wrong_size(bytes.size) }
   if bytes.load_le32(checksum_offset) != crc.crc32(0, bytes[..checksum_offset]) { fail :damaged }
-  if bytes[0] != format { fail :unknown_format(bytes[0]) }
+  format = Format.of(bytes[0]) else fail :unknown_format(bytes[0])
 
   flags = Int(bytes[1])
   clock = bytes.load_le64(8)
-  if flags >= 128 or clock >= 1 << 63 { fail :damaged }
+  if (format == 1 and flags >= 128) or clock >= 1 << 63 { fail :damaged }
 
   species_id = bytes.load_le16(34)
   if species_id != species.id { fail :other_species(species_id) }
@@ -116,11 +134,12 @@ pub fn unpack(species: Species, bytes: [u8]) -> Pet fails Unreadable {
     messes: flags / 4 % 4,
     is_asleep: flags / 16 % 2 == 1,
     is_digesting: flags / 32 % 2 == 1,
-    is_ill: flags / 64 == 1,
+    is_ill: flags / 64 % 2 == 1,
+    is_departure_final: flags / 128 == 1,
   }
 
   form_tag = if stage == :adult { Tag.of(growth_or_tag) } else { none }
-  Pet { species_id, clock: Int(clock), life, form_tag }
+  Pet { species_id, clock: Int(clock), life, form_tag, format }
 }
 
 inline fn store_level(edit bytes: Packed, offset: Size, level: Level) {

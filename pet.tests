@@ -2,6 +2,7 @@ import codec
 import ./stock { pufflet }
 
 const sample: Pet = Pet {
+  format: 1,
   species_id: 1,
   clock: 0x11_2233_4455,
   life: Life {
@@ -29,19 +30,21 @@ fn forged(offset: Size, byte: u8) -> Packed {
 }
 
 // These bytes were made separately, from the layout at the top of pet.stet.
-test "the format, byte by byte" {
+test "format 1, byte by byte" {
   expect codec.hex(sample.pack())
     == "015e07090403020155443322110000000101a10202a20303a30404a40505a50606a601001cf26b55"
 }
 
-test "an adult's tag takes the place of its growth" {
-  adult = Pet { ..sample, life: Life { stage: :adult }, form_tag: 0xb1_b2b3 }
-  expect codec.hex(adult.pack()[28..31]) == "b3b2b1"
+test "format 2 adds a departure, and an adult's tag in place of its growth" {
+  life = Life { ..sample.life, stage: :adult, growth: 0, is_departure_final: true }
+  expect codec.hex(Pet { ..sample, format: 2, life, form_tag: 0xb1_b2b3 }.pack())
+    == "02df07090403020155443322110000000101a10202a20303a30404a4b3b2b10606a6010032585881"
 }
 
-test "unpacking undoes packing" (life: Life, clock: Time, form_tag: Tag?) {
-  var pet = Pet { species_id: pufflet.id, clock, life }
+test "unpacking undoes packing" (life: Life, clock: Time, form_tag: Tag?, format: Format) {
+  var pet = Pet { species_id: pufflet.id, clock, life, format }
   if life.stage == :adult { (pet.life.growth, pet.form_tag) = (0, form_tag) }
+  if format == 1 { pet.life.is_departure_final = false }
   expect unpack(pufflet, pet.pack()) == pet
 }
 
@@ -59,7 +62,8 @@ test "a refusal says what's wrong" {
   expect unpack(pufflet, sample.pack()[..39]) fails :wrong_size(39)
   expect unpack(pufflet, concat([sample.pack()[..], "x"])) fails :wrong_size(41)
   expect unpack(pufflet, [u8(0); 40]) fails :damaged
-  expect unpack(pufflet, forged(0, 2)) fails :unknown_format(2)
+  expect unpack(pufflet, forged(0, 0)) fails :unknown_format(0)
+  expect unpack(pufflet, forged(0, 3)) fails :unknown_format(3)
   expect unpack(pufflet, forged(1, 128)) fails :damaged
   expect unpack(pufflet, forged(15, 128)) fails :damaged
   expect unpack(pufflet, forged(34, 5)) fails :other_species(5)

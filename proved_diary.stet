@@ -21,7 +21,7 @@ pub spec fn Reading.of(life: Life, species: Species) -> Reading {
     messes: life.messes,
     is_asleep: life.is_asleep,
     is_ill: life.is_ill,
-    has_departed: life.age >= species.lifespan,
+    has_departed: life.is_departure_final or life.age >= species.lifespan,
     mistakes: life.upbringing.mistakes,
     games: life.upbringing.games,
   }

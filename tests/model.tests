@@ -33,6 +33,8 @@ fn plain_visit(edit pet: Pet, species: Species, acts: [Act], now: Time) -> List<
   }
 
   wait_until(edit pet, species, now, edit diary)
+  if pet.life.age >= species.lifespan { pet.life.is_departure_final = true }
+  pet.format = 2
   diary
 }
 
@@ -60,7 +62,7 @@ fn plain_status(life: Life, species: Species, form_name: Text?) -> Status {
     is_starving: life.stage != :egg and life.hunger >= species.appetite.starving_at,
     is_asleep: life.is_asleep,
     is_ill: life.is_ill,
-    has_departed: life.age >= species.lifespan,
+    has_departed: life.is_departure_final,
   }
 }
 
@@ -80,7 +82,7 @@ fn species_with_any_forms(edit rng: random.Rng) -> Species {
   species
 }
 
-test "visits match the plain pet, with unsorted acts, resets and changes of table" (seed: u64) {
+test "visits match the plain pet, with unsorted acts, resets, updates and old saves" (seed: u64) {
   var rng = random.new(seed)
   for _ in 0..10 {
     var species = species_with_any_forms(edit rng)
@@ -108,6 +110,12 @@ test "visits match the plain pet, with unsorted acts, resets and changes of tabl
 
       saved = seen.pet
       if rng.below(8) == 0 { species = species_with_any_forms(edit rng) }
+      if rng.below(16) == 0 {
+        // This is how the last version would have saved it.
+        (model.format, model.form_tag, model.life.is_departure_final) = (1, none, false)
+        (saved, form_name) = (model.pack(), none)
+      }
+
       if rng.below(8) == 0 {
         model.clock = rng.below(1000)
         saved = reset_clock(species, saved, model.clock)

@@ -68,6 +68,7 @@ pub fn any_life(edit rng: random.Rng) -> Life {
     is_asleep: rng.below(2) == 1,
     is_digesting: rng.below(2) == 1,
     is_ill: rng.below(4) == 0,
+    is_departure_final: rng.below(20) == 0,
   }
 }
 

@@ -17,7 +17,7 @@ pub fn tick_until(edit pet: Pet, species: Species, now: Time, edit diary: List<E
 // Returns the second's events, in the diary's order.
 pub fn tick(edit life: Life, species: Species) -> List<Event> {
   var events = List<Event>()
-  if life.age >= species.lifespan { return events }
+  if life.is_departure_final or life.age >= species.lifespan { return events }
 
   // The whole second goes by the condition that it began in.
   was = copy life
