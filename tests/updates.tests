@@ -1,7 +1,7 @@
 // Pets that meet a new table for their species, as they do after an app's update.
 
 import codec
-import ../keypet { Act, Care, Entry, Packed, Screen, lay_egg, reset_clock, visit }
+import ../keypet { Act, Care, Entry, Event, Packed, Screen, lay_egg, reset_clock, visit }
 import ../species { EarnedForm, Form, Species }
 import ../stock { pufflet }
 import ./samples { day, hour }
@@ -139,4 +139,36 @@ test "an old save takes its departure from the table of its next visit, with no 
 test "the egg of a species with no lifespan has departed for good, with no entry" {
   seen = visit(each(with_lifespan(0), pufflet), lay_egg(with_lifespan(0), 0), [], day)
   expect seen.status.has_departed and seen.status.age == 0 and seen.diary.is_empty()
+}
+
+const farewell: Entry = Entry { at: 400 * day, age: 400 * day, event: :departed }
+
+test "a pet that's as old as a new lifespan departs at once, and says so once" {
+  seen = visit(with_lifespan(each(0, 365, 400)), left_alone(400), [], 401 * day)
+  expect seen.status.has_departed and seen.diary == [farewell]
+
+  later = visit(each(pufflet, with_lifespan(365)), seen.pet, [], 402 * day)
+  expect later.status.has_departed and later.status.age == 400 * day and later.diary.is_empty()
+}
+
+test "that departure opens the diary, at the pet's latest time, even if the clock is behind" {
+  saved = reset_clock(with_lifespan(365), left_alone(400), 9 * day)
+  seen = visit(with_lifespan(365), saved, [Act { at: day, care: :feed }], 9 * day)
+  expect seen.diary
+    == [Event.departed, :clock_behind(8 * day), :refused(:feed, :departed)].map(event => Entry {
+      at: 9 * day,
+      age: 400 * day,
+      event,
+    })
+}
+
+test "a pet that's a second short of a new lifespan lives that second" {
+  saved = visit(pufflet, lay_egg(pufflet, 0), [], 400 * day - 1).pet
+  expect not visit(with_lifespan(400), saved, [], 400 * day - 1).status.has_departed
+  expect visit(with_lifespan(400), saved, [], 401 * day).diary == [farewell]
+}
+
+test "an old save that's past the lifespan may have departed long ago, so it gets no entry" {
+  seen = visit(with_lifespan(5), old_star(), [], 11 * day)
+  expect seen.status.has_departed and seen.status.age == 10 * day and seen.diary.is_empty()
 }
