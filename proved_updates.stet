@@ -57,3 +57,23 @@ pub proof fn no_update_brings_a_pet_back(
 pub spec fn is_silent(diary: [Entry]) -> Bool {
   every entry in diary { entry.event is :refused(_, :departed) | :clock_behind(_) }
 }
+
+pub spec fn departures(diary: [Entry]) -> Int { diary.count(entry => entry.event == :departed) }
+
+// Whatever the two tables are, a visit's diary has one departure if the pet was alive at the last
+// visit and isn't now, and otherwise it has none.
+pub proof fn a_departure_is_told_once(
+  species: Species,
+  start: Pet,
+  acts: [Act],
+  now: Time,
+  update: Species,
+  later_acts: [Act],
+  later: Time,
+) {
+  require start.can_be_saved(species), update.id == species.id
+
+  spec first = visit(species, start.pack(), acts, now)
+  spec next = visit(update, first.pet, later_acts, later)
+  claim departures(next.diary) == Int(next.status.has_departed and not first.status.has_departed)
+}
