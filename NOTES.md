@@ -7,7 +7,6 @@ SPEC.md is a brief, so these were decided here.
 - **Does a pet sleep by the time of day?** No, it sleeps when it's tired. Otherwise the hour at which its egg was laid would affect its adult form.
 - **Does rule 6 hold for every table?** It can't while rule 5 does. A pufflet with one second of patience writes 16 million entries in a year, in 400 MB. One that also naps every other second writes 47 million, in 0.8 s and 1.2 GB, so ten years in one visit could run an app out of memory. Such tables are accepted, and their diaries are kept whole. The alternatives are to refuse them, or to have one entry stand for a run of naps and calls.
 - **Should a new table be able to change a pet's past?** Today it can, against rules 2, 3 and 5, since the saved meters are judged by whichever table is passed.
-  - A shorter lifespan ends a life with no `departed` entry.
   - A new `hungry_at` or `starving_at` starts or ends hunger with no entry and no meal.
   - Less patience makes an earlier wait a care mistake at once, even if the pet is now asleep or content.
 
@@ -41,4 +40,5 @@ SPEC.md is a brief, so these were decided here.
 - A form is settled when the pet grows up, and is kept by name. If a table has no form of that name, the adult takes the one that it earns there, and keeps that, even if it has departed.
 - If several forms have an adult's name, it's drawn as the first of them that it has earned, or else the first.
 - A pet that has departed stays so under every table, at the age that it had.
+- A living pet that's already as old as a new lifespan departs at the start of the visit, at its own age and latest time, and that entry opens the diary.
 - A save in format 1 takes its form, and whether it has departed, from the table of its next visit, with no entry for an earlier departure. `reset_clock` leaves it in format 1.

@@ -15,7 +15,10 @@ import ./pet { Pet, unpack }
 import ./screen
 import ./species { Age, Form, Species, Upbringing }
 import ./story
-import ./timeline { after_acts, catch_up, is_past, perform, ticked_until, told_acts, told_until }
+import ./timeline {
+  after_acts, catch_up, is_past, open_diary, perform, ticked_until, told_acts, told_at_start,
+  told_until,
+}
 
 pub type Act = timeline.Act
 pub type Care = care.Care
@@ -92,10 +95,11 @@ pub fn visit(species: Species, saved: [u8], acts: [Act], now: Time) -> Visit fai
     succeeds and result.screen == screen.draw(ticked.life, species, ticked.form_in(species))
   }
 
-  // Its diary has exactly the entries that ticking would write.
+  // Its diary has exactly the entries that ticking would write, after any departure that's overdue.
   claim if unpack(species, saved) returns start {
     spec cared = after_acts(start, species, acts)
-    succeeds and result.diary == told_acts(start, species, acts) + told_until(cared, species, now)
+    spec ticked = told_acts(start, species, acts) + told_until(cared, species, now)
+    succeeds and result.diary == told_at_start(start, species) + ticked
   }
 
   // It doesn't cut an absence into pieces, except at its acts.
@@ -114,10 +118,12 @@ pub fn visit(species: Species, saved: [u8], acts: [Act], now: Time) -> Visit fai
   var visited = unpack(species, saved), entries = List<Entry>()
   room = likely_entries(visited, species, acts.size, now)
   entries.reserve(room)
+  open_diary(visited, species, edit entries)
   spec start = visited
   for index, act in acts {
     invariant visited == after_acts(start, species, acts[..index])
-    invariant entries == told_acts(start, species, acts[..index]), is_past(entries, visited)
+    invariant entries == told_at_start(start, species) + told_acts(start, species, acts[..index])
+    invariant is_past(entries, visited)
 
     perform(edit visited, species, act, edit entries)
   }

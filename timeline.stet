@@ -11,6 +11,15 @@ import ./species { Age, Species }
 
 pub data Act { at: Time, care: Care }
 
+// A pet that was saved alive departs at once if a new table's lifespan is already over. Format 1
+// doesn't say whether its pet was alive, and a departure mustn't be told twice.
+pub fn open_diary(pet: Pet, species: Species, edit diary: List<Entry>) {
+  claim diary == old diary + told_at_start(pet, species)
+
+  was_alive = pet.format != 1 and not pet.life.is_departure_final
+  if was_alive and pet.life.has_departed(species) { diary.push(entry_now(pet, :departed)) }
+}
+
 // Moves the pet forward to `now`. If it has already seen a later time, it stays as it is.
 pub fn catch_up(edit pet: Pet, species: Species, now: Time, edit diary: List<Entry>) {
   claim pet == ticked_until(old pet, species, now)
@@ -127,6 +136,11 @@ inline fn note_changes(edit diary: List<Entry>, species: Species, before: Life, 
   claim if is_past(old diary, pet) { is_past(diary, pet) }
 
   each_event(species, before, pet.life, event => diary.push(entry_now(pet, event)))
+}
+
+// The entry that opens a visit's diary, if there is one.
+pub spec fn told_at_start(pet: Pet, species: Species) -> [Entry] {
+  if pet.format == 1 or pet.life.is_departure_final { [] } else { farewell(pet, species) }
 }
 
 // The pet after ticking through each second until `now`, if there are any.

@@ -22,6 +22,13 @@ fn wait_until(edit pet: Pet, species: Species, now: Time, edit diary: List<Entry
 
 fn plain_visit(edit pet: Pet, species: Species, acts: [Act], now: Time) -> List<Entry> {
   var diary = List<Entry>()
+  if pet.life.age >= species.lifespan and not pet.life.is_departure_final {
+    pet.life.is_departure_final = true
+    if pet.format == 2 {
+      diary.push(Entry { at: pet.clock, age: pet.life.age, event: :departed })
+    }
+  }
+
   for act in acts {
     wait_until(edit pet, species, act.at, edit diary)
     event: Event = match plain_care.give(edit pet.life, species, act.care) {
@@ -33,7 +40,7 @@ fn plain_visit(edit pet: Pet, species: Species, acts: [Act], now: Time) -> List<
   }
 
   wait_until(edit pet, species, now, edit diary)
-  if pet.life.age >= species.lifespan { pet.life.is_departure_final = true }
+  if diary.any(entry => entry.event == :departed) { pet.life.is_departure_final = true }
   pet.format = 2
   diary
 }
@@ -87,6 +94,7 @@ test "visits match the plain pet, with unsorted acts, resets, updates and old sa
   for _ in 0..10 {
     var species = species_with_any_forms(edit rng)
     var model = Pet { species_id: species.id, clock: rng.below(1000) }
+    model.life.is_departure_final = species.lifespan == 0
     var saved = lay_egg(species, model.clock), form_name: Text? = none
     for _ in 0..20 {
       earliest = max(model.clock - 20, 0)

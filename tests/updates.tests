@@ -154,12 +154,8 @@ test "a pet that's as old as a new lifespan departs at once, and says so once" {
 test "that departure opens the diary, at the pet's latest time, even if the clock is behind" {
   saved = reset_clock(with_lifespan(365), left_alone(400), 9 * day)
   seen = visit(with_lifespan(365), saved, [Act { at: day, care: :feed }], 9 * day)
-  expect seen.diary
-    == [Event.departed, :clock_behind(8 * day), :refused(:feed, :departed)].map(event => Entry {
-      at: 9 * day,
-      age: 400 * day,
-      event,
-    })
+  events = [Event.departed, :clock_behind(8 * day), :refused(:feed, :departed)]
+  expect seen.diary == events.map(event => Entry { at: 9 * day, age: 400 * day, event })
 }
 
 test "a pet that's a second short of a new lifespan lives that second" {
