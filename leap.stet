@@ -39,7 +39,7 @@ pub inline fn Life.leap(
   laid_at: Int,
   edit diary: List<Entry>,
 ) -> Turns {
-  require most >= 1, @age + most <= species.lifespan, @can_leap(species)
+  require most >= 1, @can_live(species, most), @can_leap(species)
   require -@age <= laid_at <= Int.max_value() - (@age + most)
 
   claim old @age < @age <= old @age + most

@@ -39,6 +39,11 @@ pub fn Life.has_departed(self, species: Species) -> Bool {
   @is_departure_final or @age >= species.lifespan
 }
 
+// Whether the pet hasn't departed before the last of some more seconds.
+pub fn Life.can_live(self, species: Species, seconds: Age) -> Bool {
+  not @is_departure_final and @age + seconds <= species.lifespan
+}
+
 pub fn Life.is_hungry(self, species: Species) -> Bool { @feels(species.appetite.hungry_at) }
 pub fn Life.is_starving(self, species: Species) -> Bool { @feels(species.appetite.starving_at) }
 

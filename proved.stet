@@ -1,6 +1,6 @@
 // The rules in NOTES.md, as laws about the package's public calls. Nothing imports this file.
 
-part proved_diary, proved_updates, proofs/needs, proofs/orders, proofs/readings
+part proved_diary, proved_updates, proofs/needs, proofs/orders, proofs/readings, proofs/settlings
 
 import ./care { given, response }
 import ./diary { next_events, only_if, routine_between, stamped, told, turns_between }
@@ -9,7 +9,7 @@ import ./keypet { Act, Care, Entry, Event, Time, lay_egg, reset_clock, visit }
 import ./life { Life, Stage, ticks_add_up, told_adds_up }
 import ./pet { Pet, unpack }
 import ./species { Age, Species }
-import ./timeline { after_acts, ticked_until, told_act, told_acts, told_until }
+import ./timeline { after_acts, ticked_until, told_act, told_acts, told_at_start, told_until }
 
 // Time alone never undoes hunger or illness, or changes an adult's upbringing.
 proof fn time_only_moves_on(life: Life, species: Species, seconds: Int) {
@@ -21,6 +21,10 @@ proof fn time_only_moves_on(life: Life, species: Species, seconds: Int) {
   claim if life.stage == :adult {
     later.stage == :adult and later.upbringing == life.upbringing
   }
+
+  claim if later.stage == :adult {
+    later.growth == if life.stage == :adult { life.growth } else { 0 }
+  }
 }
 
 // Whether a diary says that the pet accepted an act.
@@ -31,7 +35,7 @@ pub spec fn took(diary: [Entry], care: Care) -> Bool {
 proof fn only_care_helps(start: Pet, species: Species, acts: [Act]) {
   spec later = after_acts(start, species, acts).life
   spec diary = told_acts(start, species, acts)
-  claim after_acts(start, species, acts).species_id == start.species_id
+  claim if start.can_be_saved(species) { after_acts(start, species, acts).can_be_saved(species) }
   claim if acts.all(act => act.care != :feed) { later.hunger >= start.life.hunger }
   claim if acts.all(act => act.care != :medicine) and start.life.is_ill { later.is_ill }
   claim if later.hunger < start.life.hunger { took(diary, :feed) }
@@ -51,7 +55,7 @@ proof fn only_care_helps(start: Pet, species: Species, acts: [Act]) {
 // Whatever the times are, only food undoes hunger, only medicine undoes illness, and an adult keeps
 // the upbringing that its form is chosen by.
 pub proof fn no_clock_undoes_anything(species: Species, start: Pet, acts: [Act], now: Time) {
-  require start.species_id == species.id
+  require start.can_be_saved(species)
 
   spec after = unpack(species, visit(species, start.pack(), acts, now).pet).life
   claim if acts.all(act => act.care != :feed) { after.hunger >= start.life.hunger }
@@ -63,12 +67,12 @@ pub proof fn no_clock_undoes_anything(species: Species, start: Pet, acts: [Act],
   cared = after_acts(start, species, acts)
   only_care_helps(start, species, acts)
   time_only_moves_on(cared.life, species, now - cared.clock)
-  pet.unpacking_undoes_packing(ticked_until(cared, species, now), species)
+  a_visit_is_saved(species, start, acts, now)
 }
 
 // Offering a remedy isn't enough. It only helps if the diary says that the pet took it.
 pub proof fn refused_remedies_undo_nothing(species: Species, start: Pet, acts: [Act], now: Time) {
-  require start.species_id == species.id
+  require start.can_be_saved(species)
 
   spec seen = visit(species, start.pack(), acts, now)
   spec after = unpack(species, seen.pet).life
@@ -78,35 +82,47 @@ pub proof fn refused_remedies_undo_nothing(species: Species, start: Pet, acts: [
   cared = after_acts(start, species, acts)
   only_care_helps(start, species, acts)
   time_only_moves_on(cared.life, species, now - cared.clock)
-  pet.unpacking_undoes_packing(start, species)
-  pet.unpacking_undoes_packing(ticked_until(cared, species, now), species)
+  a_visit_is_saved(species, start, acts, now)
 }
 
 // An act that the pet doesn't take leaves the same bytes as a look at that time.
 pub proof fn a_refused_act_is_only_a_look(species: Species, start: Pet, act: Act) {
-  require start.species_id == species.id
+  require start.can_be_saved(species)
 
   spec seen = visit(species, start.pack(), [act], act.at)
   claim took(seen.diary, act.care) or seen.pet == visit(species, start.pack(), [], act.at).pet
 
   pet.unpacking_undoes_packing(start, species)
   ready = ticked_until(start, species, act.at)
-  place = told_until(start, species, act.at).size
+  place = told_at_start(start, species).size + told_until(start, species, act.at).size
   prove seen.diary[place].event == response(ready.life, species, act.care)
   prove if not took(seen.diary, act.care) { after_acts(start, species, [act]) == ready }
   prove ticked_until(ready, species, act.at) == ready
 }
 
+// The first visit with a new table or an old save may settle a form or a departure. That's all that
+// it changes, and a pet that the table has laid or visited has nothing left to settle.
 pub proof fn an_earlier_time_changes_no_byte(species: Species, start: Pet, now: Time) {
-  require start.species_id == species.id, now <= start.clock
+  require start.can_be_saved(species), now <= start.clock
 
-  claim visit(species, start.pack(), [], now).pet == start.pack()
+  claim visit(species, start.pack(), [], now).pet == start.settled_by(species).pack()
 
   pet.unpacking_undoes_packing(start, species)
 }
 
+pub proof fn nothing_is_left_to_settle(species: Species, start: Pet, acts: [Act], now: Time) {
+  require start.can_be_saved(species)
+
+  spec egg = unpack(species, lay_egg(species, now))
+  spec visited = unpack(species, visit(species, start.pack(), acts, now).pet)
+  claim egg.settled_by(species) == egg and visited.settled_by(species) == visited
+
+  a_visit_is_saved(species, start, acts, now)
+  settling_twice_is_settling_once(after_visit(start, species, acts, now), species)
+}
+
 pub proof fn a_reset_changes_only_the_clock(species: Species, start: Pet, now: Time) {
-  require start.species_id == species.id
+  require start.can_be_saved(species)
 
   claim reset_clock(species, start.pack(), now) == Pet { ..start, clock: now }.pack()
 
@@ -150,7 +166,7 @@ pub proof fn looking_changes_nothing(
   look: Time,
   now: Time,
 ) {
-  require start.species_id == species.id, done <= acts.size
+  require start.can_be_saved(species), done <= acts.size
   require look <= if done < acts.size { acts[done].at } else { now }
 
   spec halfway = visit(species, start.pack(), acts[..done], look).pet
@@ -159,14 +175,18 @@ pub proof fn looking_changes_nothing(
   claim split.pet == whole.pet and split.status == whole.status
 
   cared = after_acts(start, species, acts[..done])
-  only_care_helps(start, species, acts[..done])
-  pet.unpacking_undoes_packing(start, species)
-  pet.unpacking_undoes_packing(ticked_until(cared, species, look), species)
+  looked = ticked_until(cared, species, look)
+  a_visit_is_saved(species, start, acts[..done], look)
+  settling_is_absorbed(species, looked, acts[done..], now)
   if done < acts.size {
     acts_resume(start, species, acts, done, look)
   } else {
     a_look_is_absorbed(cared, species, look, now)
   }
+
+  prove after_visit(looked, species, acts[done..], now) == after_visit(start, species, acts, now)
+  a_status_is_of_the_saved_pet(species, start, acts, now)
+  a_status_is_of_the_saved_pet(species, looked.settled_by(species), acts[done..], now)
 }
 
 // Whether two lists have the same acts, with each one `delay` seconds later in the second.
@@ -201,14 +221,16 @@ pub proof fn the_date_changes_nothing(
   now: Time,
   delayed_now: Time,
 ) {
-  require one.species_id == species.id, other.species_id == species.id, one.life == other.life
+  require one.can_be_saved(species), other.can_be_saved(species)
+  require one.life == other.life, one.form_tag == other.form_tag
   require is_delayed(acts, delayed, other.clock - one.clock)
   require delayed_now - now == other.clock - one.clock
 
   claim visit(species, one.pack(), acts, now).status
     == visit(species, other.pack(), delayed, delayed_now).status
 
-  pet.unpacking_undoes_packing(one, species)
+  a_visit_is_saved(species, one, acts, now)
+  a_visit_is_saved(species, other, delayed, delayed_now)
   delay_is_kept(species, one, other, acts, delayed)
 }
 
@@ -228,8 +250,8 @@ pub proof fn birthdays_change_nothing(
   claim visit(species, lay_egg(species, laid_at), acts, now).status
     == visit(species, lay_egg(species, delayed_laid_at), delayed, delayed_now).status
 
-  one = Pet { species_id: species.id, clock: laid_at }
-  other = Pet { species_id: species.id, clock: delayed_laid_at }
+  one = Pet { species_id: species.id, clock: laid_at }.settled_by(species)
+  other = Pet { ..one, clock: delayed_laid_at }
   the_date_changes_nothing(species, one, other, acts, delayed, now, delayed_now)
 }
 
@@ -243,7 +265,7 @@ pub proof fn a_form_is_for_life(
   later_acts: [Act],
   later: Time,
 ) {
-  require start.species_id == species.id
+  require start.can_be_saved(species)
 
   spec first = visit(species, start.pack(), acts, now)
   spec reset = reset_clock(species, first.pet, reset_to)
@@ -252,9 +274,9 @@ pub proof fn a_form_is_for_life(
       and visit(species, reset, later_acts, later).status.form == first.status.form
   }
 
-  grown = ticked_until(after_acts(start, species, acts), species, now)
-  only_care_helps(start, species, acts)
-  pet.unpacking_undoes_packing(start, species)
+  grown = after_visit(start, species, acts, now).settled_by(species)
+  a_visit_is_saved(species, start, acts, now)
+  settling_twice_is_settling_once(after_visit(start, species, acts, now), species)
   a_reset_changes_only_the_clock(species, grown, reset_to)
   if grown.life.stage == :adult {
     an_adult_shows_its_form(species, grown, later_acts, later)
@@ -263,13 +285,9 @@ pub proof fn a_form_is_for_life(
 }
 
 proof fn an_adult_shows_its_form(species: Species, adult: Pet, acts: [Act], now: Time) {
-  require adult.species_id == species.id, adult.life.stage == :adult
+  require adult.can_be_saved(species), adult.life.stage == :adult
 
-  claim visit(species, adult.pack(), acts, now).status.form
-    == species.form_for(adult.life.upbringing).name
+  claim visit(species, adult.pack(), acts, now).status.form == adult.form_in(species).name
 
-  cared = after_acts(adult, species, acts)
-  only_care_helps(adult, species, acts)
-  time_only_moves_on(cared.life, species, now - cared.clock)
-  pet.unpacking_undoes_packing(adult, species)
+  a_visit_is_saved(species, adult, acts, now)
 }

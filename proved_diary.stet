@@ -58,7 +58,7 @@ pub spec fn Reading.is_true_of(self, life: Life, species: Species) -> Bool {
 // The diary accounts for a pet's stage, messes, sleep, illness and departure, and for each mistake
 // and game that its form is chosen by.
 pub proof fn the_diary_explains_the_pet(species: Species, start: Pet, acts: [Act], now: Time) {
-  require start.species_id == species.id
+  require start.can_be_saved(species)
 
   spec seen = visit(species, start.pack(), acts, now)
   spec reading = Reading.of(start.life, species).after(seen.diary)
@@ -68,9 +68,9 @@ pub proof fn the_diary_explains_the_pet(species: Species, start: Pet, acts: [Act
   cared = after_acts(start, species, acts)
   acts_are_read(start, species, acts)
   a_wait_is_read(first, told_acts(start, species, acts), cared, species, now)
-  only_care_helps(start, species, acts)
-  pet.unpacking_undoes_packing(start, species)
-  pet.unpacking_undoes_packing(ticked_until(cared, species, now), species)
+  ticked = told_acts(start, species, acts) + told_until(cared, species, now)
+  readings_add_up(first, told_at_start(start, species), ticked)
+  a_visit_is_saved(species, start, acts, now)
 }
 
 pub spec fn tells(diary: [Entry], event: Event) -> Bool { diary.any(entry => entry.event == event) }
@@ -78,7 +78,7 @@ pub spec fn tells(diary: [Entry], event: Event) -> Bool { diary.any(entry => ent
 // An egg refuses all care, so it mustn't ask for any. It's laid well and clean, and stays so
 // through any number of visits.
 pub proof fn an_egg_needs_nothing(species: Species, start: Pet, acts: [Act], now: Time) {
-  require start.species_id == species.id, not start.life.is_ill, start.life.messes == 0
+  require start.can_be_saved(species), not start.life.is_ill, start.life.messes == 0
 
   spec status = visit(species, start.pack(), acts, now).status
   claim if status.stage == :egg {
@@ -93,7 +93,7 @@ pub proof fn an_egg_needs_nothing(species: Species, start: Pet, acts: [Act], now
 
 // A pet that has become hungry or starving since it was last seen says so in its diary.
 pub proof fn hunger_is_never_a_surprise(species: Species, start: Pet, acts: [Act], now: Time) {
-  require start.species_id == species.id
+  require start.can_be_saved(species)
 
   spec was = visit(species, start.pack(), [], start.clock).status
   spec seen = visit(species, start.pack(), acts, now)
@@ -118,7 +118,7 @@ pub spec fn is_in_order(diary: [Entry], from: Pet, until: Pet) -> Bool {
 
 // This holds even if the acts are out of order, or the clock has been set back.
 pub proof fn the_diary_is_in_order(species: Species, start: Pet, acts: [Act], now: Time) {
-  require start.species_id == species.id
+  require start.can_be_saved(species)
 
   spec seen = visit(species, start.pack(), acts, now)
   claim is_in_order(seen.diary, start, unpack(species, seen.pet))
@@ -128,20 +128,19 @@ pub proof fn the_diary_is_in_order(species: Species, start: Pet, acts: [Act], no
   acts_are_in_order(start, species, acts)
   a_wait_is_in_order(cared, species, now)
   orders_add_up(told_acts(start, species, acts), told_until(cared, species, now), start, cared, end)
-  only_care_helps(start, species, acts)
-  pet.unpacking_undoes_packing(start, species)
-  pet.unpacking_undoes_packing(end, species)
+  ticked = told_acts(start, species, acts) + told_until(cared, species, now)
+  orders_add_up(told_at_start(start, species), ticked, start, start, end)
+  a_visit_is_saved(species, start, acts, now)
 }
 
 // Looking at a pet partway through an absence doesn't lose, repeat or move an entry.
 pub proof fn a_look_only_splits_the_diary(species: Species, start: Pet, look: Time, now: Time) {
-  require start.species_id == species.id, start.clock <= look <= now
+  require start.can_be_saved(species), start.clock <= look <= now
 
   spec first = visit(species, start.pack(), [], look)
   claim first.diary + visit(species, first.pet, [], now).diary
     == visit(species, start.pack(), [], now).diary
 
   told_adds_up(start.life, species, start.clock - start.life.age, look - start.clock, now - look)
-  pet.unpacking_undoes_packing(start, species)
-  pet.unpacking_undoes_packing(ticked_until(start, species, look), species)
+  a_visit_is_saved(species, start, [], look)
 }

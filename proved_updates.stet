@@ -24,7 +24,7 @@ pub proof fn no_update_changes_a_form(
   later_acts: [Act],
   later: Time,
 ) {
-  require start.species_id == species.id, update.id == species.id
+  require start.can_be_saved(species), update.id == species.id
 
   spec first = visit(species, start.pack(), acts, now)
   claim if first.status.form is some(name)
@@ -32,6 +32,10 @@ pub proof fn no_update_changes_a_form(
       and tells_apart(update, name) {
     visit(update, first.pet, later_acts, later).status.form == name
   }
+
+  saved = after_visit(start, species, acts, now).settled_by(species)
+  a_visit_is_saved(species, start, acts, now)
+  a_visit_is_saved(update, saved, later_acts, later)
 }
 
 // Once a visit has shown that a pet has departed, so does the next, at the same age and under any
@@ -52,6 +56,11 @@ pub proof fn no_update_brings_a_pet_back(
   claim if first.status.has_departed {
     next.status.has_departed and next.status.age == first.status.age and is_silent(next.diary)
   }
+
+  saved = after_visit(start, species, acts, now).settled_by(species)
+  a_visit_is_saved(species, start, acts, now)
+  a_visit_is_saved(update, saved, later_acts, later)
+  acts_keep_the_record(saved, update, later_acts)
 }
 
 pub spec fn is_silent(diary: [Entry]) -> Bool {
@@ -76,4 +85,11 @@ pub proof fn a_departure_is_told_once(
   spec first = visit(species, start.pack(), acts, now)
   spec next = visit(update, first.pet, later_acts, later)
   claim departures(next.diary) == Int(next.status.has_departed and not first.status.has_departed)
+
+  saved = after_visit(start, species, acts, now).settled_by(species)
+  a_visit_is_saved(species, start, acts, now)
+  a_visit_is_saved(update, saved, later_acts, later)
+  acts_keep_the_record(saved, update, later_acts)
+  acts_tell_of_departure(saved, update, later_acts)
+  a_wait_tells_of_departure(after_acts(saved, update, later_acts), update, later)
 }

@@ -64,7 +64,7 @@ pub fn catch_up(edit pet: Pet, species: Species, now: Time, edit diary: List<Ent
 }
 
 fn leap(edit pet: Pet, species: Species, most: Age, edit diary: List<Entry>) {
-  require most >= 1, pet.life.age + most <= species.lifespan, pet.clock <= Int.max_value() - most
+  require most >= 1, pet.life.can_live(species, most), pet.clock <= Int.max_value() - most
   require pet.life.can_leap(species)
 
   claim old pet.clock < pet.clock <= old pet.clock + most
@@ -115,7 +115,7 @@ inline fn insert_turns(edit diary: List<Entry>, pet: Pet, turns: Turns) {
 }
 
 fn jump(edit pet: Pet, species: Species, most: Age, edit diary: List<Entry>) {
-  require most >= 1, pet.life.age + most <= species.lifespan, pet.clock <= Int.max_value() - most
+  require most >= 1, pet.life.can_live(species, most), pet.clock <= Int.max_value() - most
 
   claim old pet.clock < pet.clock <= old pet.clock + most
   claim pet == ticked_until(old pet, species, pet.clock)

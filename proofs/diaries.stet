@@ -5,7 +5,7 @@
 part of life
 
 proof fn steady_second_has_its_routines_events(life: Life, species: Species, span: Age) {
-  require life.can_leap(species), span >= 1, life.age + span <= species.lifespan
+  require life.can_leap(species), span >= 1, life.can_live(species, span)
   require is_steady(life, species, span)
 
   spec routine = life.routine(species)
@@ -24,7 +24,7 @@ proof fn steady_second_has_its_routines_events(life: Life, species: Species, spa
 }
 
 proof fn no_turn_yet(life: Life, species: Species, span: Age) {
-  require life.can_leap(species), span >= 2, life.age + span <= species.lifespan
+  require life.can_leap(species), span >= 2, life.can_live(species, span)
   require is_steady(life, species, span)
 
   spec last = life.ticked(species, span - 1)
@@ -36,7 +36,7 @@ proof fn no_turn_yet(life: Life, species: Species, span: Age) {
 }
 
 proof fn steady_span_tells_its_routine(life: Life, species: Species, laid_at: Int, span: Age) {
-  require life.can_leap(species), span >= 1, life.age + span <= species.lifespan
+  require life.can_leap(species), span >= 1, life.can_live(species, span)
   require is_steady(life, species, span)
   decreases span
 
@@ -82,7 +82,7 @@ proof fn one_second_tells_its_changes(life: Life, species: Species) {
 }
 
 proof fn first_tick_changes_nothing(life: Life, species: Species, span: Age, after: Life) {
-  require span >= 2, life.age + span <= species.lifespan, is_quiet(life, species, span)
+  require span >= 2, life.can_live(species, span), is_quiet(life, species, span)
 
   spec next = jumped_by(life, species, 1)
   claim changes(species, life, next).is_empty()
@@ -92,7 +92,7 @@ proof fn first_tick_changes_nothing(life: Life, species: Species, span: Age, aft
 }
 
 proof fn quiet_span_tells_its_end(life: Life, species: Species, span: Age) {
-  require span >= 1, life.age + span <= species.lifespan, is_quiet(life, species, span)
+  require span >= 1, life.can_live(species, span), is_quiet(life, species, span)
   decreases span
 
   spec after = jumped_by(life, species, span)

@@ -38,7 +38,7 @@ spec fn jumped_by(life: Life, species: Species, span: Age) -> Life {
 }
 
 proof fn first_tick_is_quiet(life: Life, species: Species, span: Age) {
-  require span >= 2, life.age + span <= species.lifespan, is_quiet(life, species, span)
+  require span >= 2, life.can_live(species, span), is_quiet(life, species, span)
 
   spec next = jumped_by(life, species, 1)
   claim next.age == life.age + 1
@@ -52,7 +52,7 @@ proof fn first_tick_is_quiet(life: Life, species: Species, span: Age) {
 }
 
 proof fn quiet_span_is_ticks(life: Life, species: Species, span: Age) {
-  require span >= 1, life.age + span <= species.lifespan, is_quiet(life, species, span)
+  require span >= 1, life.can_live(species, span), is_quiet(life, species, span)
   decreases span
 
   claim life.ticked(species, span) == jumped_by(life, species, span)

@@ -58,7 +58,7 @@ proof fn one_second_is_a_tick(life: Life, species: Species) {
 proof fn landings_add_up(life: Life, species: Species, span: Age, beat: Beat) {
   spec routine = life.routine(species)
 
-  require life.can_leap(species), span >= 2, life.age + span <= species.lifespan
+  require life.can_leap(species), span >= 2, life.can_live(species, span)
   require is_steady(life, species, span), routine.allows(beat)
   require life.is_starving(species) or beat.is_asleep == life.is_asleep
 
@@ -80,7 +80,7 @@ proof fn landings_add_up(life: Life, species: Species, span: Age, beat: Beat) {
 }
 
 proof fn steady_span_is_ticks(life: Life, species: Species, span: Age) {
-  require life.can_leap(species), span >= 1, life.age + span <= species.lifespan
+  require life.can_leap(species), span >= 1, life.can_live(species, span)
   require is_steady(life, species, span)
   decreases span
 
@@ -116,7 +116,7 @@ proof fn no_nap_yet(routine: Routine, start: Rhythm, seconds: Int) {
 }
 
 proof fn longest_steady_span_must_stop(life: Life, species: Species, span: Age) {
-  require life.can_leap(species), span >= 1, life.age + span <= species.lifespan
+  require life.can_leap(species), span >= 1, life.can_live(species, span)
   require is_steady(life, species, span), not is_steady(life, species, span + 1)
 
   claim must_stop(species, life, life.ticked(species, span))

@@ -68,7 +68,7 @@ proof fn a_routine_is_read(
 }
 
 proof fn a_second_is_read(reading: Reading, life: Life, species: Species) {
-  require reading.is_true_of(life, species), life.age < species.lifespan
+  require reading.is_true_of(life, species), not life.has_departed(species)
 
   spec after = life.ticked(species, 1)
   spec age = life.age + 1
@@ -97,7 +97,7 @@ proof fn seconds_are_read(reading: Reading, start: Pet, species: Species, second
   ticks_add_up(start.life, species, seconds - 1, 1)
   earlier = told(start.life, species, laid_at, seconds - 1)
   last = start.life.ticked(species, seconds - 1)
-  if last.age < species.lifespan {
+  if not last.has_departed(species) {
     events = next_events(last, species)
     readings_add_up(reading, earlier, stamped(events, laid_at, last.age + 1))
     stamps_are_read(reading.after(earlier), events, laid_at, last.age + 1)
