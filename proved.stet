@@ -4,10 +4,11 @@ part proved_diary, proved_updates, proofs/needs, proofs/orders, proofs/readings,
 
 import ./care { given, response }
 import ./diary { next_events, only_if, routine_between, stamped, told, turns_between }
-import ./forms { tag_of }
+import ./forms { has_tag, tag_of }
 import ./keypet { Act, Care, Entry, Event, Time, lay_egg, reset_clock, visit }
 import ./life { Life, Stage, ticks_add_up, told_adds_up }
 import ./pet { Pet, unpack }
+import ./screen
 import ./species { Age, Species }
 import ./timeline { after_acts, ticked_until, told_act, told_acts, told_at_start, told_until }
 

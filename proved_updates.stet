@@ -93,3 +93,41 @@ pub proof fn a_departure_is_told_once(
   acts_tell_of_departure(saved, update, later_acts)
   a_wait_tells_of_departure(after_acts(saved, update, later_acts), update, later)
 }
+
+// A save in format 1 is judged by the table of its next visit. It's only told of a departure that
+// comes during that visit.
+pub proof fn an_old_departure_is_not_told(species: Species, start: Pet, acts: [Act], now: Time) {
+  require start.can_be_saved(species), start.format == 1
+
+  spec seen = visit(species, start.pack(), acts, now)
+  claim seen.status.has_departed == (seen.status.age >= species.lifespan)
+  claim departures(seen.diary)
+    == Int(seen.status.has_departed and start.life.age < species.lifespan)
+
+  a_visit_is_saved(species, start, acts, now)
+  acts_keep_the_record(start, species, acts)
+  acts_tell_of_departure(start, species, acts)
+  a_wait_tells_of_departure(after_acts(start, species, acts), species, now)
+}
+
+// Whether a pet has no form on record, or none that the table has, or the one that it earns there.
+pub spec fn goes_by_upbringing(pet: Pet, species: Species) -> Bool {
+  tag = pet.form_tag else return true
+  not has_tag(species, tag) or tag == tag_of(species.form_for(pet.life.upbringing).name)
+}
+
+// A pet that grows up in a visit, comes from an old save or has lost its form is named and drawn as
+// the form that it earns. That goes on for as long as the table stays, even if names or tags
+// repeat.
+pub proof fn a_new_form_is_the_earned_one(species: Species, start: Pet, acts: [Act], now: Time) {
+  require start.can_be_saved(species), goes_by_upbringing(start, species)
+
+  spec seen = visit(species, start.pack(), acts, now)
+  spec after = unpack(species, seen.pet)
+  spec earned = species.form_for(seen.status.upbringing)
+  claim if seen.status.stage == :adult { seen.status.form == earned.name }
+  claim seen.screen == screen.draw(after.life, species, earned)
+  claim goes_by_upbringing(after, species)
+
+  a_visit_is_saved(species, start, acts, now)
+}
