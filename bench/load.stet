@@ -83,5 +83,6 @@ fn glance(visit: Visit, story: Str) -> u64 {
 }
 
 fn checksum(visit: Visit, story: Str) -> u32 {
-  crc.crc32(crc.crc32(0, visit.pet), "{visit.diary}{story}")
+  // A pet's last four bytes are its own CRC, and with those, every pet's CRC would be the same.
+  crc.crc32(crc.crc32(0, visit.pet[..36]), "{visit.diary}{story}")
 }

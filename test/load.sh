@@ -1,9 +1,10 @@
 #!/bin/sh
 # Runs a million visits through an optimized build. The digest covers their bytes, statuses, screens,
-# entries and text, and was taken from the plain code before it was tuned.
+# entries and text. Apart from what format 2 adds to the bytes, they're what the plain code gave
+# before it was tuned.
 set -eu
 
-expected="1000000 visits, digest 1410321087801626638"
+expected="1000000 visits, digest 18043072937373476950"
 
 stet build bench/load.stet -o tmp/load
 found=$(tmp/load 1 check)
