@@ -56,13 +56,23 @@ demo/main.stet raises a pet, abandons it and nurses it back. Build it with `stet
 
 ## How a pet lives
 - **Appetite.** Hunger rises, more slowly in sleep. A meal takes some off, and becomes a mess a few hours later.
-- **Sleep.** The pet sleeps when it's exhausted and wakes when it's rested. Games and illness tire it, and it rests badly when it's starving.
+- **Sleep.** The pet sleeps when it's exhausted and wakes when it's rested. Games and illness tire it, and it rests badly when it's starving. The time of day plays no part.
 - **Health.** Messes and starvation breed germs until it falls ill. Then only medicine helps.
-- **Growth.** It goes from egg to baby, child and adult, more slowly while it's starving or ill.
+- **Growth.** It goes from egg to baby, child and adult, more slowly while it's starving or ill. Neglect doesn't kill it. It only departs at the end of its species' lifespan.
 - **Care.** The acts are `feed`, `play`, `clean`, `medicine`, `tuck_in` and `wake`. The pet may refuse one, and the diary says why. While it's awake and hungry, ill or dirty, it calls, and each time its patience runs out is a care mistake. The mistakes and games of its youth choose its adult form.
 - **The clock.** A time that's earlier than one that the pet has seen counts as that later time. The pet waits for the clock, and a backdated act happens in its present. An act that's dated after `now` takes the pet forward to that time, for good. A `Time` can't be negative, and an app that passes a negative one panics at the call.
 
 The pufflet grows up in about a week. Wake, clean and feed it 1, 6 and 12 hours into each day of its life, and it becomes a Starpuff if you play too and a Dozer if you don't. Two visits a day make a Scamp, and so do three that are eight hours apart or never wake it. Neglect makes a Grumble. To make your own species, copy its table from stock.stet. species.stet explains the numbers, and pet.stet has the layout of the bytes.
+
+## Updating a table
+A saved pet loads under any table with the same `id`, and a visit uses its table for all the time since the last one.
+- **A form is kept by name.** It's settled when the pet grows up, by the table in use then. The adult keeps it under any table that has a form of that name, wherever it's listed and whatever it takes to earn, and is drawn as that table draws it. If the table has no such name, the adult takes the form that its upbringing earns there, and keeps that one. So renaming a form drops it.
+- **A departure is final.** The pet stays departed under every table, at the age that it had. A living pet that's already as old as a new lifespan departs at the start of the visit, at its own age and latest time, and that entry opens the diary.
+- **An old save,** in format 1, takes its form and whether it has departed from the table of its next visit. If it's already as old as that lifespan, it gets no entry. `reset_clock` settles nothing, and leaves it in format 1. Eggs and visits are saved in format 2, which older versions can't read.
+
+There are two limits.
+- **Two names can't always be told apart.** A save holds a 24-bit tag of the name (forms.stet), and about one pair of names in 16 million has the same tag, such as "Puff 18873" and "Puff 24030". After an update, an adult may be taken for the other of such a pair. A pet that only meets one table never is.
+- **A new table judges the present meters by its own numbers.** It may start or end hunger with no entry and no meal, or find that patience has run out, even if the pet is now asleep or content.
 
 ## Speed
 bench/load.stet is a toy app that makes a million visits to 10,000 pufflets, after absences of an hour to a year, and reads each status, screen and diary text. It takes about 0.65 s and 0.8 MB.
@@ -76,15 +86,16 @@ These are whole visits to a pufflet, from bytes to bytes, as timed by bench/main
 | A year with 4,380 acts | 130 µs |
 | Its whole life of ten years | 21 µs |
 
-Time and memory go by the number of events. Each takes 25 bytes and about 20 ns, so a table in which something happens every second may be no faster than ticking, and can take over a gigabyte for a year. To bound the memory, cross such an absence in several visits. A neglected pet's naps and calls come at fixed intervals, and take about 1 ns each (leap.stet). The diary's text is copied from about 60 KB of constant tables.
+A year takes milliseconds at most if a table's events come minutes or hours apart. Busier tables are accepted too, and their diaries stay whole. Each event takes 25 bytes and about 20 ns, so a table in which something happens every second may be no faster than ticking, and can take over a gigabyte for a year. To bound the memory, cross such an absence in several visits. A neglected pet's naps and calls come at fixed intervals, and take about 1 ns each (leap.stet). The diary's text is copied from about 60 KB of constant tables.
 
 ## What's proved
-These hold for every species table, pet, list of acts and time from 0 up. Where two visits are compared, both use the same table. The claims are on the calls in keypet.stet, and in proved.stet and proved_diary.stet.
-- **Ticking.** A visit accepts every pet that can be unpacked, and leaves exactly the bytes that ticking through each second would. Each field of the status is true of those bytes, and the screen is drawn from them.
-- **The diary** has exactly the entries that ticking would write, each at its second. They're in order, even if the acts aren't. From the pet as it was and the diary alone, you can tell its stage, messes, mistakes and games, and whether it's asleep, ill or gone. If it has become hungry or starving, the diary says so. A look partway through an absence only splits the diary in two.
+These hold for every species table, pet, list of acts and time from 0 up. Where two visits are compared, both use the same table, except under Updates. The claims are on the calls in keypet.stet and forms.stet, and in proved.stet, proved_diary.stet and proved_updates.stet.
+- **Ticking.** A visit accepts every pet that can be unpacked, and leaves exactly the bytes that ticking through each second would, with any form and departure on record. Each field of the status is true of those bytes, and the screen is drawn from them.
+- **The diary** has exactly the entries that ticking would write, each at its second, after any departure that a new lifespan has made overdue. They're in order, even if the acts aren't. From the pet as it was and the diary alone, you can tell its stage, messes, mistakes and games, and whether it's asleep, ill or gone. If it has become hungry or starving, the diary says so. A look partway through an absence only splits the diary in two.
 - **Care.** Each act is accepted or refused as care_rules.stet says, and has just the effect that's given there. A refused act changes nothing. No visit makes an egg hungry, starving, ill or dirty.
-- **The adult form** is the first in the table that the upbringing earns, or else the default. Fewer mistakes or more games never give one from further down. Once a status has shown a form, no visit or `reset_clock` changes it. Eggs that are laid on different dates, and get the same care at the same ages, have the same status. Looking at the pet between two acts doesn't change the bytes or the status that it ends with.
-- **The clock.** Whatever it says, hunger only falls if the diary has an accepted meal, and an illness only ends if it has accepted medicine. A visit at an earlier time with no acts changes no byte, and `reset_clock` changes only the clock.
+- **The adult form** that a pet grows into is the first in the table that its upbringing earns, or else the default. While the table stays the same, it's named and drawn as that form, even if another has the same name or tag. Fewer mistakes or more games never give one from further down. Once a status has shown a form, no visit or `reset_clock` changes it. Eggs that are laid on different dates, and get the same care at the same ages, have the same status. Looking at the pet between two acts doesn't change the bytes or the status that it ends with.
+- **The clock.** Whatever it says, hunger only falls if the diary has an accepted meal, and an illness only ends if it has accepted medicine. A visit at an earlier time with no acts changes no byte, unless it's the first with a new table or an old save, which only settles the pet. `reset_clock` changes only the clock.
+- **Updates.** These compare a visit with the next, under any two tables. A form that has been shown is shown again if the new table has its name, and no other name with the same tag. If no form has its tag, the adult takes the one that it earns. A pet that has departed stays so, at the same age, and refuses all care. A diary has one `departed` entry if the pet was alive at the last visit and isn't now, and otherwise none. An old save gets the form that it earns, and no entry for an earlier departure.
 - **Saving.** Packing and unpacking undo each other. A saved pet with any one byte changed is refused as damaged, by `visit` and by `reset_clock`.
 - **Leaping.** A visit crosses time by leaps, except for an egg, or while a new table leaves fatigue or waiting past its limit. A leap only stops short of `now` or an act's time where the pet grows, gets hungry, starves, finishes digesting, has enough germs to be ill or departs, or for a nap if it isn't starving.
 - No call panics, short of running out of memory, and a visit always ends.
@@ -94,7 +105,8 @@ The proofs stop at what one second does to the meters. Their ticking is the pack
 ## What's only tested
 - That step. Whole visits are compared with a separate model that ticks, on random species, and so is a full year of a pufflet.
 - What the screen draws, and the diary's wording. They come from tables, and are compared with plain versions.
-- Where each number sits in the 40 bytes.
+- Where each number sits in the 40 bytes, and that two saves from the last version load.
+- That different names get different tags, on a few hundred of them. Which picture an adult gets after an update, if several forms have its name, is compared with the model.
 - That a year is quick. test/work.sh limits the counted work of six different years, from bytes to bytes. No limit on time is proved.
 
 Damage to more than one byte is left to the CRC-32, which is checked on every load and misses about one accident in four billion. It doesn't stop an owner from editing a pet.

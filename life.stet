@@ -56,8 +56,7 @@ pub fn Life.has_needs(self, species: Species) -> Bool {
 
 pub fn Life.is_calling(self, species: Species) -> Bool { @has_needs(species) and not @is_asleep }
 
-// Returns a tally with one more game or mistake. An adult's upbringing is over, and so its form is
-// settled.
+// Returns a tally with one more game or mistake. An adult's upbringing is over.
 pub fn Life.counted(self, tally: Tally) -> Tally {
   if @stage == :adult { tally } else { min(tally + 1, 255) }
 }
