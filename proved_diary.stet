@@ -127,6 +127,8 @@ pub proof fn the_diary_is_in_order(species: Species, start: Pet, acts: [Act], no
   end = ticked_until(cared, species, now)
   acts_are_in_order(start, species, acts)
   a_wait_is_in_order(cared, species, now)
+
+  // The wait begins where the acts end, and an overdue departure comes before both.
   orders_add_up(told_acts(start, species, acts), told_until(cared, species, now), start, cared, end)
   ticked = told_acts(start, species, acts) + told_until(cared, species, now)
   orders_add_up(told_at_start(start, species), ticked, start, start, end)

@@ -43,6 +43,8 @@ proof fn a_visit_is_saved(species: Species, start: Pet, acts: [Act], now: Time) 
   acts_keep_the_record(start, species, acts)
   time_only_moves_on(cared.life, species, now - cared.clock)
   pet.unpacking_undoes_packing(start, species)
+
+  // Ticking and settling leave a pet that can be saved, so it comes back whole.
   pet.unpacking_undoes_packing(saved, species)
 }
 
@@ -55,7 +57,6 @@ proof fn a_status_is_of_the_saved_pet(species: Species, start: Pet, acts: [Act],
   claim seen.status.describes(saved.life, species, saved.form_in(species))
 
   a_visit_is_saved(species, start, acts, now)
-  settling_twice_is_settling_once(after_visit(start, species, acts, now), species)
 }
 
 // A pet that's settled partway ends up as it would have anyway.
@@ -104,7 +105,6 @@ proof fn seconds_tell_of_departure(start: Pet, species: Species, seconds: Int) {
 
   if seconds == 0 { return }
   seconds_tell_of_departure(start, species, seconds - 1)
-  ticks_add_up(start.life, species, seconds - 1, 1)
   a_second_tells_of_departure(start.life.ticked(species, seconds - 1), species, laid_at)
 }
 
