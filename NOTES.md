@@ -1,28 +1,33 @@
 # Notes
 
 ## Open questions
-- **Should the egg of a species whose lifespan is 0 say that it has departed?** Rule 8 asks for an entry, but a pet that only meets one table has to keep the diary that it had, which was empty. So it has departed when it's laid, for good and with no entry. The alternative is to lay it alive, so that its first visit tells of it.
+- **What does a departed pet's status say of the night?** The ticket doesn't say. The rest of that status stays as it was in the pet's last second, so the night and its countdown do too. The alternative is to let them follow the clock.
+- **Does a pet that's exhausted in the very second of morning fall asleep?** Morning wakes "a sleeping pet", and this one was awake when the second began, so it starts a nap. The alternative is to keep it up for one more second.
 
 ## Rules that must always hold
-1. Jumping over any stretch of time leaves exactly the same bytes as ticking through it.
-2. The adult form depends only on the care that my pet received and the table that it grew up under, and not on the date or on how often I looked.
-3. Setting the clock back never undoes hunger or illness. Only food and medicine do.
+1. Jumping over any stretch of time leaves exactly the same bytes as ticking through it, with or without a bedtime.
+2. The adult form depends only on the care that my pet received and the table that it grew up under, and not on the date or on how often I looked. A bedtime counts as care, by the ages at which its nights fall.
+3. Setting the clock back never undoes hunger or illness, and nor does setting, moving or removing a bedtime. Only food and medicine do.
 4. A saved pet comes back exactly as it was, and damaged bytes are refused.
 5. The diary tells everything that happened, at the second that it happened.
-6. Catching up on a year takes milliseconds at most, for a table whose events come minutes or hours apart.
+6. Catching up on a year takes milliseconds at most, with or without a bedtime, for a table whose events come minutes or hours apart.
 7. No update changes my adult's form, so long as the table still has that form.
-8. A pet departs once, its diary says so, and it never comes back.
+8. A pet departs once, its diary says so, and it never comes back. The one exception is an egg whose lifespan is 0, which has departed when it's laid, with no entry.
+9. No second of my night ever counts toward a care mistake.
 
 Rules 3 and 5 don't cover the moment at which a new table judges the present meters by its own numbers.
 
 ## Other rules
 - A second goes by the pet's condition when it began. An act comes after whatever else happens in its second.
 - Acts happen in the order that they're listed, even if their times are out of order or later than `now`.
-- An egg only grows. It has no needs, and refuses all care, as does a pet that has departed.
+- An egg only grows. It has no needs, and refuses every act but setting or removing a bedtime. A pet that has departed refuses those too.
 - A species whose `hungry_at` or `starving_at` is 0 gets hungry or starves in the second that it hatches, and no meal ends that.
 - There's room for three messes, and a fourth is neither made nor told. A meal that's eaten during digestion adds no second mess.
 - A refused act changes nothing.
-- A pet's patience pauses while it sleeps, and is only restored when all of its needs are met.
+- A pet's patience pauses while it sleeps and at night, and is only restored when all of its needs are met. Neither morning nor a change of bedtime restores it.
+- If a new table finds at night that patience has run out, the call waits for the first second of day.
+- A backdated bedtime takes effect in the pet's present, and its nights still fall at the clock time that it gives.
+- Removing a bedtime is accepted even if there's none.
 - In a diary's text, five or more naps, wakings and calls in a row are summed up in one line. It counts the wakings only if there's nothing else to count.
 - Mistakes and games are counted up to 255.
 - Setting the clock forward is the same as time passing, and can't be taken back, even if the pet departs.
