@@ -1,6 +1,6 @@
 // A keychain pet that catches up on the time that its app wasn't running.
 //
-// The app keeps 40 bytes. Each visit takes those bytes, the acts of care since the last visit and
+// The app keeps 48 bytes. Each visit takes those bytes, the acts of care since the last visit and
 // the time, and returns new bytes. Nothing here reads a clock or a file, or draws a random number.
 
 pub module

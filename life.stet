@@ -8,6 +8,7 @@
 
 part leap, routine, proofs/diaries, proofs/jumps, proofs/leaps, proofs/routines
 
+import ./bedtime { Nights }
 import ./diary { Entry, Event, next_events, only_if, routine_between, stamped, told, turns_between }
 import ./meter { Speed, fallen, pick, risen, seconds_to_cover, seconds_to_go, too_long }
 import ./species { Age, Level, Rate, Species, Tally, Upbringing }
@@ -33,6 +34,7 @@ pub data Life {
   is_digesting: Bool = false,
   is_ill: Bool = false,
   is_departure_final: Bool = false,  // It was saved as departed, so no lifespan brings it back.
+  nights: Nights? = none,
 }
 
 pub fn Life.has_departed(self, species: Species) -> Bool {

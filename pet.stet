@@ -1,7 +1,7 @@
-// A pet, its clock, and the 40 bytes that hold them. Numbers are stored lowest byte first.
+// A pet, its clock, and the 48 bytes that hold them. Numbers are stored lowest byte first.
 //
 //   offset  size
-//    0      1     the format, which is 2
+//    0      1     the format, which is 3
 //    1      1     from the lowest bit: stage (2), messes (2), asleep, digesting, ill, departed
 //    2      1     care mistakes
 //    3      1     games
@@ -10,40 +10,46 @@
 //   16      6 x 3 hunger, fatigue, digestion, germs, growth and waiting. An adult has stopped
 //                 growing, and has its form's tag in place of growth.
 //   34      2     the species' id
-//   36      4     the CRC-32 of all of the above
+//   36      4     the age at which its nights fall, less any whole days, or 0 if it has no bedtime
+//   40      2     the length of a night, or 0 if it has no bedtime
+//   42      2     1 if it comes from format 1 and hasn't been visited since, and otherwise 0
+//   44      4     the CRC-32 of all of the above
 //
-// Format 1 is the same, but it has 0 for the tag and for `departed`, however the pet is.
+// Formats 1 and 2 are only read. They have 40 bytes, with the CRC-32 right after the species' id.
+// Format 1 has 0 for the tag and for `departed`, however the pet is.
 
 import crc
+import ./bedtime { NightLength, Nights, day }
 import ./forms { Tag, kept_form, tag_of }
 import ./life { Life, Stage }
 import ./species { Form, Level, Species, Upbringing }
 
-const latest_format = 2
-const checksum_offset = 36
+const latest_format = 3
+const checksum_offset = 44
+const old_size = 40
 
-pub const packed_size = 40
+pub const packed_size = 48
 
 pub type Packed = [u8; packed_size]
 
 // A reading of the app's clock, in seconds. It may count from any moment, such as 1970 or power-on.
 pub type Time = Int where it >= 0
 
-pub type Format = u8 where 1 <= it <= latest_format
+type Format = u8 where 1 <= it <= latest_format
 
 pub data Pet {
   species_id: u16,
   clock: Time,
   life: Life = Life {},
   form_tag: Tag? = none,
-  format: Format = latest_format,  // An old save keeps its format until a visit settles it.
+  is_unsettled: Bool = false,  // It comes from format 1, and no visit has settled it yet.
 }
 
 // Whether a pet is one that `unpack` could return for a species.
 pub spec fn Pet.can_be_saved(self, species: Species) -> Bool {
   @species_id == species.id
     and if @life.stage == :adult { @life.growth == 0 } else { @form_tag is none }
-    and not (@format == 1 and @life.is_departure_final)
+    and not (@is_unsettled and @life.is_departure_final)
 }
 
 // Returns the pet with any adult form and any departure on record, so that no later table can
@@ -54,7 +60,7 @@ pub fn Pet.settled(self, species: Species, form: Form) -> Pet {
     ..self,
     life: Life { ..@life, is_departure_final: @life.has_departed(species) },
     form_tag: if @life.stage == :adult { tag_of(form.name) } else { none },
-    format: latest_format,
+    is_unsettled: false,
   }
 }
 
@@ -69,8 +75,10 @@ pub type Unreadable = wrong_size(Size) | unknown_format(u8) | damaged | other_sp
 Unreadable is Shown {
   fn text(self) -> Text {
     match self {
-      :wrong_size(size) => "a saved pet has {packed_size} bytes, and this has {size}"
-      :unknown_format(number) => "the saved pet is in format {number}, and only 1 and 2 are known"
+      :wrong_size(size) => {
+        "a saved pet has {packed_size} bytes, or {old_size} if it's old, and this has {size}"
+      }
+      :unknown_format(number) => "the saved pet is in format {number}, and only 1 to 3 are known"
       :damaged => "the saved pet is damaged"
       :other_species(id) => "the saved pet belongs to another species, whose id is {id}"
     }
@@ -80,7 +88,7 @@ Unreadable is Shown {
 pub fn Pet.pack(self) -> Packed {
   life = @life
   var bytes = [u8(0); packed_size]
-  bytes[0] = @format
+  bytes[0] = latest_format
   bytes[1] = u8(
     Int(life.stage)
       + life.messes * 4
@@ -100,6 +108,12 @@ pub fn Pet.pack(self) -> Packed {
   store_level(edit bytes, 28, @form_tag else life.growth)
   store_level(edit bytes, 31, life.waiting)
   bytes.store_le16(34, @species_id)
+  if life.nights is some(nights) {
+    bytes.store_le32(36, u32(nights.first_nightfall))
+    bytes.store_le16(40, u16(nights.length))
+  }
+
+  bytes.store_le16(42, u16(Int(@is_unsettled)))
   bytes.store_le32(checksum_offset, crc.crc32(0, bytes[..checksum_offset]))
   bytes
 }
@@ -108,13 +122,20 @@ pub fn Pet.pack(self) -> Packed {
 pub fn unpack(species: Species, bytes: [u8]) -> Pet fails Unreadable {
   claim if succeeds { result.can_be_saved(species) }
 
-  if bytes.size != packed_size { fail :wrong_size(bytes.size) }
-  if bytes.load_le32(checksum_offset) != crc.crc32(0, bytes[..checksum_offset]) { fail :damaged }
+  if bytes.size != packed_size and bytes.size != old_size { fail :wrong_size(bytes.size) }
+  if bytes.load_le32(bytes.size - 4) != crc.crc32(0, bytes[..bytes.size - 4]) { fail :damaged }
   format = Format.of(bytes[0]) else fail :unknown_format(bytes[0])
+  if (format == latest_format) != (bytes.size == packed_size) { fail :damaged }
+
+  var nights: Nights? = none, is_unsettled = format == 1
+  if format == latest_format {
+    if bytes.load_le16(42) > 1 { fail :damaged }
+    (nights, is_unsettled) = (load_nights(bytes), bytes.load_le16(42) == 1)
+  }
 
   flags = Int(bytes[1])
   clock = bytes.load_le64(8)
-  if (format == 1 and flags >= 128) or clock >= 1 << 63 { fail :damaged }
+  if (is_unsettled and flags >= 128) or clock >= 1 << 63 { fail :damaged }
 
   species_id = bytes.load_le16(34)
   if species_id != species.id { fail :other_species(species_id) }
@@ -136,10 +157,22 @@ pub fn unpack(species: Species, bytes: [u8]) -> Pet fails Unreadable {
     is_digesting: flags / 32 % 2 == 1,
     is_ill: flags / 64 % 2 == 1,
     is_departure_final: flags / 128 == 1,
+    nights,
   }
 
   form_tag = if stage == :adult { Tag.of(growth_or_tag) } else { none }
-  Pet { species_id, clock: Int(clock), life, form_tag, format }
+  Pet { species_id, clock: Int(clock), life, form_tag, is_unsettled }
+}
+
+inline fn load_nights(bytes: [u8]) -> Nights? fails Unreadable {
+  require bytes.size == packed_size
+
+  first_nightfall = bytes.load_le32(36)
+  if first_nightfall == 0 and bytes.load_le16(40) == 0 { return none }
+
+  length = NightLength.of(bytes.load_le16(40)) else fail :damaged
+  if first_nightfall >= day { fail :damaged }
+  Nights { first_nightfall, length }
 }
 
 inline fn store_level(edit bytes: Packed, offset: Size, level: Level) {
@@ -162,7 +195,18 @@ pub proof fn unpacking_undoes_packing(pet: Pet, species: Species) {
 }
 
 pub proof fn packing_undoes_unpacking(species: Species, bytes: [u8]) {
-  claim if unpack(species, bytes) returns found { found.pack() == bytes }
+  claim if bytes.size == packed_size and unpack(species, bytes) returns found {
+    found.pack() == bytes
+  }
+}
+
+// An old save keeps every number that it has, and gets no bedtime.
+pub proof fn an_old_save_loses_nothing(species: Species, bytes: [u8]) {
+  claim if bytes.size != packed_size and unpack(species, bytes) returns found {
+    found.pack()[1..36] == bytes[1..36]
+      and found.life.nights is none
+      and found.is_unsettled == (bytes[0] == 1)
+  }
 }
 
 pub proof fn a_changed_byte_is_refused(pet: Pet, species: Species, offset: Size, byte: u8) {
@@ -174,4 +218,21 @@ pub proof fn a_changed_byte_is_refused(pet: Pet, species: Species, offset: Size,
   body = saved[..checksum_offset]
   prove saved.load_le32(checksum_offset) == crc.crc32(0, body)
   if offset < checksum_offset { crc.crc32_shows_change(0, body, offset, byte) }
+}
+
+pub proof fn a_changed_byte_is_refused_in_any_format(
+  saved: [u8],
+  species: Species,
+  offset: Size,
+  byte: u8,
+) {
+  require offset < saved.size, byte != saved[offset]
+
+  claim if unpack(species, saved) returns _ {
+    unpack(species, saved.with_item_at(offset, byte)) fails :damaged
+  }
+
+  if offset < saved.size - 4 {
+    crc.crc32_shows_change(0, saved[..saved.size - 4], offset, byte)
+  }
 }

@@ -2,7 +2,7 @@ import codec
 import ./stock { pufflet }
 
 const sample: Pet = Pet {
-  format: 1,
+  is_unsettled: true,
   species_id: 1,
   clock: 0x11_2233_4455,
   life: Life {
@@ -21,37 +21,63 @@ const sample: Pet = Pet {
   },
 }
 
-// Returns the sample's bytes with one of them changed, and a checksum to match.
-fn forged(offset: Size, byte: u8) -> Packed {
-  var bytes = sample.pack()
-  bytes[offset] = byte
-  bytes.store_le32(36, crc.crc32(0, bytes[..36]))
-  bytes
+const adult: Pet = Pet {
+  ..sample,
+  life: Life { ..sample.life, stage: :adult, growth: 0, is_departure_final: true },
+  form_tag: 0xb1_b2b3,
+  is_unsettled: false,
+}
+
+const sleeper: Pet = Pet {
+  ..adult,
+  life: Life { ..adult.life, nights: Nights { first_nightfall: 0x01_4142, length: 0x7e90 } },
 }
 
 // These bytes were made separately, from the layout at the top of pet.stet.
-test "format 1, byte by byte" {
-  expect codec.hex(sample.pack())
-    == "015e07090403020155443322110000000101a10202a20303a30404a40505a50606a601001cf26b55"
+fn in_format(number: Int) -> List<u8> {
+  hex = match number {
+    1 => "015e07090403020155443322110000000101a10202a20303a30404a40505a50606a601001cf26b55"
+    2 => "02df07090403020155443322110000000101a10202a20303a30404a4b3b2b10606a6010032585881"
+    else => "03df07090403020155443322110000000101a10202a20303a30404a4b3b2b10606a60100"
+      + "42410100907e000065cb3455"
+  }
+
+  codec.from_hex(hex) else panic("the test's save is in hex")
 }
+
+// Returns a save with some of its bytes changed, and a checksum to match.
+fn forged(saved: [u8], offset: Size, changes: [u8]) -> List<u8> {
+  var bytes = copy saved
+  bytes[offset..offset + changes.size].copy_from(changes)
+  bytes.store_le32(bytes.size - 4, crc.crc32(0, bytes[..bytes.size - 4]))
+  bytes
+}
+
+test "format 1, byte by byte" { expect unpack(pufflet, in_format(1)) == sample }
 
 test "format 2 adds a departure, and an adult's tag in place of its growth" {
-  life = Life { ..sample.life, stage: :adult, growth: 0, is_departure_final: true }
-  expect codec.hex(Pet { ..sample, format: 2, life, form_tag: 0xb1_b2b3 }.pack())
-    == "02df07090403020155443322110000000101a10202a20303a30404a4b3b2b10606a6010032585881"
+  expect unpack(pufflet, in_format(2)) == adult
 }
 
-test "unpacking undoes packing" (life: Life, clock: Time, form_tag: Tag?, format: Format) {
-  var pet = Pet { species_id: pufflet.id, clock, life, format }
+test "format 3 adds a bedtime, and says whether a pet from format 1 is still unsettled" {
+  expect sleeper.pack() == in_format(3) and unpack(pufflet, in_format(3)) == sleeper
+  expect codec.hex(sample.pack())
+    == "035e07090403020155443322110000000101a10202a20303a30404a40505a50606a60100"
+      + "00000000000001005a2e5c62"
+}
+
+test "unpacking undoes packing" (life: Life, clock: Time, form_tag: Tag?, is_unsettled: Bool) {
+  var pet = Pet { species_id: pufflet.id, clock, life, is_unsettled }
   if life.stage == :adult { (pet.life.growth, pet.form_tag) = (0, form_tag) }
-  if format == 1 { pet.life.is_departure_final = false }
+  if is_unsettled { pet.life.is_departure_final = false }
   expect unpack(pufflet, pet.pack()) == pet
 }
 
 test "any change to one byte is refused" {
-  for offset in 0..packed_size {
+  saved = in_format(each(1..=3))
+  for offset in 0..saved.size {
     for flipped in 1..=255 {
-      var bytes = sample.pack()
+      var bytes = copy saved
       bytes[offset] ^= u8(flipped)
       expect unpack(pufflet, bytes) fails :damaged
     }
@@ -59,13 +85,28 @@ test "any change to one byte is refused" {
 }
 
 test "a refusal says what's wrong" {
-  expect unpack(pufflet, sample.pack()[..39]) fails :wrong_size(39)
-  expect unpack(pufflet, concat([sample.pack()[..], "x"])) fails :wrong_size(41)
-  expect unpack(pufflet, [u8(0); 40]) fails :damaged
-  expect unpack(pufflet, forged(0, 0)) fails :unknown_format(0)
-  expect unpack(pufflet, forged(0, 3)) fails :unknown_format(3)
-  expect unpack(pufflet, forged(1, 128)) fails :damaged
-  expect unpack(pufflet, forged(15, 128)) fails :damaged
-  expect unpack(pufflet, forged(34, 5)) fails :other_species(5)
-  expect "{Unreadable.wrong_size(39)}" == "a saved pet has 40 bytes, and this has 39"
+  saved = each(in_format(1), copy sample.pack()[..])
+  expect unpack(pufflet, saved[..saved.size - 1]) fails Unreadable.wrong_size(saved.size - 1)
+  expect unpack(pufflet, concat([saved, "x"])) fails Unreadable.wrong_size(saved.size + 1)
+  expect unpack(pufflet, List.filled(saved.size, u8(0))) fails :damaged
+  expect unpack(pufflet, forged(saved, 0, [0])) fails :unknown_format(0)
+  expect unpack(pufflet, forged(saved, 0, [4])) fails :unknown_format(4)
+  expect unpack(pufflet, forged(saved, 1, [128])) fails :damaged
+  expect unpack(pufflet, forged(saved, 15, [128])) fails :damaged
+  expect unpack(pufflet, forged(saved, 34, [5])) fails :other_species(5)
+  expect "{Unreadable.wrong_size(39)}"
+    == "a saved pet has 48 bytes, or 40 if it's old, and this has 39"
+}
+
+test "a save is damaged if its size doesn't suit its format" {
+  expect unpack(pufflet, in_format(3)[..40]) fails :damaged
+  expect unpack(pufflet, forged(in_format(2), 0, [3])) fails :damaged
+  expect unpack(pufflet, forged(sample.pack(), 0, [each(1, 2)])) fails :damaged
+}
+
+test "a save is damaged if its new fields are out of range" {
+  saved = in_format(3)
+  expect unpack(pufflet, forged(saved, 36, u32(day).le_bytes())) fails :damaged
+  expect unpack(pufflet, forged(saved, 40, u16(each(0, 3599, 43_201)).le_bytes())) fails :damaged
+  expect unpack(pufflet, forged(sample.pack(), each(42, 43), [2])) fails :damaged
 }

@@ -97,7 +97,7 @@ pub proof fn a_departure_is_told_once(
 // A save in format 1 is judged by the table of its next visit. It's only told of a departure that
 // comes during that visit.
 pub proof fn an_old_departure_is_not_told(species: Species, start: Pet, acts: [Act], now: Time) {
-  require start.can_be_saved(species), start.format == 1
+  require start.can_be_saved(species), start.is_unsettled
 
   spec seen = visit(species, start.pack(), acts, now)
   claim seen.status.has_departed == (seen.status.age >= species.lifespan)

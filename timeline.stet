@@ -16,7 +16,7 @@ pub data Act { at: Time, care: Care }
 pub fn open_diary(pet: Pet, species: Species, edit diary: List<Entry>) {
   claim diary == old diary + told_at_start(pet, species)
 
-  was_alive = pet.format != 1 and not pet.life.is_departure_final
+  was_alive = not pet.is_unsettled and not pet.life.is_departure_final
   if was_alive and pet.life.has_departed(species) { diary.push(entry_now(pet, :departed)) }
 }
 
@@ -140,7 +140,7 @@ inline fn note_changes(edit diary: List<Entry>, species: Species, before: Life, 
 
 // The entry that opens a visit's diary, if there is one.
 pub spec fn told_at_start(pet: Pet, species: Species) -> [Entry] {
-  if pet.format == 1 or pet.life.is_departure_final { [] } else { farewell(pet, species) }
+  if pet.is_unsettled or pet.life.is_departure_final { [] } else { farewell(pet, species) }
 }
 
 // The pet after ticking through each second until `now`, if there are any.

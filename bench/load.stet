@@ -83,6 +83,7 @@ fn glance(visit: Visit, story: Str) -> u64 {
 }
 
 fn checksum(visit: Visit, story: Str) -> u32 {
-  // A pet's last four bytes are its own CRC, and with those, every pet's CRC would be the same.
-  crc.crc32(crc.crc32(0, visit.pet[..36]), "{visit.diary}{story}")
+  // These are the bytes that format 2 had, so that the digest can be compared with that version's.
+  // Its own CRC is left out, since with that, every pet's CRC would be the same.
+  crc.crc32(crc.crc32(crc.crc32(0, [2]), visit.pet[1..36]), "{visit.diary}{story}")
 }

@@ -1,6 +1,6 @@
 #!/bin/sh
 # Runs a million visits through an optimized build. The digest covers their bytes, statuses, screens,
-# entries and text. Apart from what format 2 adds to the bytes, they're what the plain code gave
+# entries and text. Apart from what later formats add to the bytes, they're what the plain code gave
 # before it was tuned.
 set -eu
 

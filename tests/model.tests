@@ -24,7 +24,7 @@ fn plain_visit(edit pet: Pet, species: Species, acts: [Act], now: Time) -> List<
   var diary = List<Entry>()
   if pet.life.age >= species.lifespan and not pet.life.is_departure_final {
     pet.life.is_departure_final = true
-    if pet.format == 2 {
+    if not pet.is_unsettled {
       diary.push(Entry { at: pet.clock, age: pet.life.age, event: :departed })
     }
   }
@@ -41,7 +41,7 @@ fn plain_visit(edit pet: Pet, species: Species, acts: [Act], now: Time) -> List<
 
   wait_until(edit pet, species, now, edit diary)
   if diary.any(entry => entry.event == :departed) { pet.life.is_departure_final = true }
-  pet.format = 2
+  pet.is_unsettled = false
   diary
 }
 
@@ -119,8 +119,8 @@ test "visits match the plain pet, with unsorted acts, resets, updates and old sa
       saved = seen.pet
       if rng.below(8) == 0 { species = species_with_any_forms(edit rng) }
       if rng.below(16) == 0 {
-        // This is how the last version would have saved it.
-        (model.format, model.form_tag, model.life.is_departure_final) = (1, none, false)
+        // This is how it would be after a save in format 1.
+        (model.is_unsettled, model.form_tag, model.life.is_departure_final) = (true, none, false)
         (saved, form_name) = (model.pack(), none)
       }
 

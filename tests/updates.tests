@@ -2,6 +2,7 @@
 
 import codec
 import ../keypet { Act, Care, Entry, Event, Packed, Screen, lay_egg, reset_clock, visit }
+import ../pet { unpack }
 import ../species { EarnedForm, Form, Species }
 import ../stock { pufflet }
 import ./samples { day, hour }
@@ -88,7 +89,9 @@ test "an old save takes its form from the table of its next visit" {
 }
 
 test "resetting the clock neither settles a form nor changes one" {
-  expect reset_clock(pufflet, old_star(), 10 * day) == old_star()
+  reset = reset_clock(pufflet, old_star(), 10 * day)
+  expect unpack(pufflet, reset) == unpack(pufflet, old_star())
+  expect visit(with_more_games, reset, [], 10 * day).status.form == "Dozer"
   expect_a_starpuff(pufflet, reset_clock(without_starpuff, star(), 10 * day))
 }
 
@@ -132,7 +135,7 @@ test "an old save takes its departure from the table of its next visit, with no 
   expect_no_return(seen.pet)
 
   reset = reset_clock(pufflet, old_departed(), 3651 * day)
-  expect reset == old_departed()
+  expect unpack(pufflet, reset) == unpack(pufflet, old_departed())
   expect not visit(with_lifespan(7300), reset, [], 3652 * day).status.has_departed
 }
 
