@@ -9,3 +9,15 @@ pub type NightLength = Int where 3600 <= it <= 12 * 3600
 
 // A bedtime as a life keeps it. It goes by the pet's age, so resetting the clock doesn't move it.
 pub data Nights { first_nightfall: Age, length: NightLength } where first_nightfall < day
+
+// A night includes its nightfall, and ends just before its morning.
+pub fn Nights.covers(self, age: Age) -> Bool { @seconds_since_nightfall(age) < @length }
+
+// Returns the seconds until the next nightfall or morning, whichever comes first.
+pub fn Nights.seconds_to_change(self, age: Age) -> Age {
+  claim 1 <= result < day
+
+  (if @covers(age) { @length } else { day }) - @seconds_since_nightfall(age)
+}
+
+fn Nights.seconds_since_nightfall(self, age: Age) -> Int { (age + day - @first_nightfall) % day }

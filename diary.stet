@@ -86,7 +86,8 @@ spec fn hunger_reaches(threshold: Int, before: Life, after: Life) -> Bool {
 // The call and the nap between two moments that are one second apart.
 pub spec fn routine_between(species: Species, before: Life, after: Life) -> [Event] {
   waited = before.waiting + Int(before.is_calling(species))
-  only_if(before.stage != :egg and waited >= species.patience_seconds, :called_in_vain)
+  can_call = before.stage != :egg and not before.is_night()
+  only_if(can_call and waited >= species.patience_seconds, :called_in_vain)
     + only_if(after.is_asleep and not before.is_asleep, :fell_asleep)
     + only_if(before.is_asleep and not after.is_asleep, :woke)
 }

@@ -105,9 +105,11 @@ pub fn visit(species: Species, saved: [u8], acts: [Act], now: Time) -> Visit fai
   // It doesn't cut an absence into pieces, except at its acts.
   claim before catch_up(_, _, until, _) { until == now or acts.any(act => act.at == until) }
 
-  // It takes the slower jumps only for an egg, or for a meter that a new table left past its limit.
+  // It takes the slower jumps only for an egg, a pet with a bedtime, or a meter that a new table
+  // left past its limit.
   claim before Life.jumped(state, _, _) {
     state.stage == :egg
+      or state.nights is not none
       or state.waiting >= species.patience_seconds
       or state.fatigue > species.sleep.exhausted_at
   }

@@ -25,9 +25,13 @@ pub spec fn listed(turns: Turns) -> [Event] {
     + only_if(turns / 32 == 1, turn_events[5])
 }
 
-// An egg has no routine, and a meter is only past its limit after a change to the table.
+// An egg has no routine, and a bedtime breaks one up twice a day. A meter is only past its limit
+// after a change to the table.
 pub fn Life.can_leap(self, species: Species) -> Bool {
-  @stage != :egg and @waiting < species.patience_seconds and @fatigue <= species.sleep.exhausted_at
+  @stage != :egg
+    and @nights is none
+    and @waiting < species.patience_seconds
+    and @fatigue <= species.sleep.exhausted_at
 }
 
 // Leaps to the next turn, or by `most` seconds if that's sooner. It adds each nap and call on the

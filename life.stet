@@ -56,7 +56,11 @@ pub fn Life.has_needs(self, species: Species) -> Bool {
   @stage != :egg and (@is_hungry(species) or @is_ill or @messes > 0)
 }
 
-pub fn Life.is_calling(self, species: Species) -> Bool { @has_needs(species) and not @is_asleep }
+pub fn Life.is_night(self) -> Bool { @nights is some(nights) and nights.covers(@age) }
+
+pub fn Life.is_calling(self, species: Species) -> Bool {
+  @has_needs(species) and not @is_asleep and not @is_night()
+}
 
 // Returns a tally with one more game or mistake. An adult's upbringing is over.
 pub fn Life.counted(self, tally: Tally) -> Tally {
@@ -79,7 +83,7 @@ pub fn Life.jumped(self, species: Species, most: Int) -> Life {
   span = @seconds_to_threshold(species, speeds, min(most, species.lifespan - @age))
   proof quiet_span_is_ticks(self, species, span)
   proof quiet_span_tells_its_end(self, species, span)
-  @drifted(species, speeds, span).reacted(species)
+  @drifted(species, speeds, span).reacted(species, @is_night())
 }
 
 // The life after some seconds, taken one at a time with no search for thresholds.
@@ -91,7 +95,7 @@ pub spec fn Life.ticked(self, species: Species, seconds: Int) -> Life {
   claim result.is_departure_final == @is_departure_final
 
   if seconds <= 0 or @has_departed(species) { return self }
-  @drifted(species, @speeds(species), 1).reacted(species).ticked(species, seconds - 1)
+  @drifted(species, @speeds(species), 1).reacted(species, @is_night()).ticked(species, seconds - 1)
 }
 
 // How fast each meter moves. Fatigue falls while the pet is asleep, and rises while it's awake.
@@ -137,7 +141,8 @@ fn Life.full_size(self, species: Species) -> Level {
   }
 }
 
-// Returns the seconds until any meter reaches a threshold, or `most` if that's sooner.
+// Returns the seconds until any meter reaches a threshold, or `most` if that's sooner. For a pet
+// that has hatched, each nightfall and morning is a threshold too.
 fn Life.seconds_to_threshold(self, species: Species, speeds: Speeds, most: Age) -> Age {
   require most >= 1
 
@@ -152,8 +157,13 @@ fn Life.seconds_to_threshold(self, species: Species, speeds: Speeds, most: Age) 
 
   if @stage == :egg { return span }
 
-  to_sleep_change = if @is_asleep { @fatigue } else { sleep.exhausted_at - @fatigue }
-  span = seconds_to_cover(to_sleep_change, speeds.fatigue, span)
+  if @nights is some(nights) { span = min(span, nights.seconds_to_change(@age)) }
+
+  is_night = @is_night()
+  if not (@is_asleep and is_night) {
+    to_sleep_change = if @is_asleep { @fatigue } else { sleep.exhausted_at - @fatigue }
+    span = seconds_to_cover(to_sleep_change, speeds.fatigue, span)
+  }
 
   if not @is_starving(species) {
     threshold = if @is_hungry(species) { appetite.starving_at } else { appetite.hungry_at }
@@ -168,6 +178,7 @@ fn Life.seconds_to_threshold(self, species: Species, speeds: Speeds, most: Age) 
     span = seconds_to_cover(health.ill_at - @germs, speeds.infection, span)
   }
 
+  if is_night { return span }
   seconds_to_cover(species.patience_seconds - @waiting, speeds.waiting, span)
 }
 
@@ -198,18 +209,22 @@ fn Life.drifted(self, species: Species, speeds: Speeds, seconds: Age) -> Life {
 
 // Reacts to every threshold that has been reached. The reactions are all decided from the meters as
 // they stand, so it doesn't matter which of two comes first when they fall in the same second.
-fn Life.reacted(self, species: Species) -> Life {
+// `was_night` says whether that second began at night.
+fn Life.reacted(self, species: Species, was_night: Bool) -> Life {
   var life = self
   if @stage != :adult and @growth >= @full_size(species) {
     life.stage = next_stage(@stage)
     life.growth = 0
   }
 
-  if @stage == :egg { return life }
+  if @stage == :egg {
+    if life.stage != :egg and @is_night() { life.is_asleep = true }
+    return life
+  }
 
-  life.is_asleep = if @is_asleep { @fatigue > 0 } else { @fatigue >= species.sleep.exhausted_at }
+  life.is_asleep = @sleeps_next(species, was_night)
   if @germs >= species.health.ill_at { life.is_ill = true }
-  if @waiting >= species.patience_seconds {
+  if not was_night and @waiting >= species.patience_seconds {
     life.waiting = 0
     life.upbringing.mistakes = @counted(@upbringing.mistakes)
   }
@@ -221,6 +236,13 @@ fn Life.reacted(self, species: Species) -> Life {
   }
 
   life
+}
+
+// Whether a hatched pet is asleep after the second that has just ended.
+fn Life.sleeps_next(self, species: Species, was_night: Bool) -> Bool {
+  if @is_night() and not was_night { return true }
+  if not @is_asleep { return @fatigue >= species.sleep.exhausted_at }
+  if was_night { @is_night() } else { @fatigue > 0 }
 }
 
 table next_stage(stage: Stage) -> Stage {

@@ -8,6 +8,9 @@ import ./timeline
 
 const baby: Life = Life { stage: :baby }
 const starving: Life = Life { stage: :baby, hunger: pufflet.appetite.starving_at }
+const nights: Nights = Nights { first_nightfall: 10 * hour, length: 9 * hour }
+const at_dusk: Life = Life { ..baby, age: 10 * hour - 1, nights }
+const at_dawn: Life = Life { ..baby, age: 19 * hour - 1, nights }
 
 fn later(start: Life, seconds: Int, species: Species = pufflet) -> Life {
   var alone = Pet { species_id: species.id, clock: 0, life: start }, entries = List<Entry>()
@@ -90,6 +93,46 @@ test "an adult's mistakes aren't counted" {
   expect later(Life { stage: :adult }, 30 * day).upbringing == Upbringing {}
 }
 
+test "a fresh pet falls asleep at nightfall, and sleeps until morning though it's rested" {
+  expect later(at_dusk, each(1, 2, 9 * hour)).is_asleep
+  expect not later(at_dusk, 9 * hour + 1).is_asleep
+}
+
+test "a nap that would end at nightfall goes on" {
+  napper = Life { ..at_dusk, is_asleep: true, fatigue: 1 }
+  expect later(napper, 1).is_asleep and not later(Life { ..napper, nights: none }, 1).is_asleep
+}
+
+test "morning wakes a tired sleeper, but not a pet that's only exhausted then" {
+  tired = Life { ..at_dawn, fatigue: pufflet.sleep.exhausted_at - 1 }
+  expect not later(Life { ..tired, is_asleep: true }, 1).is_asleep
+  expect later(tired, 1).is_asleep
+}
+
+test "an egg doesn't sleep, but falls asleep if it hatches at night" {
+  for (age, is_night) in [(10 * hour - 1, false), (10 * hour, true), (19 * hour, false)] {
+    egg = Life { age: age - 300, nights }
+    expect not later(egg, 299).is_asleep and later(egg, 300).is_asleep == is_night
+  }
+}
+
+test "patience can run out at nightfall, and then pauses until morning" {
+  needy = Life { ..at_dusk, messes: 1, waiting: pufflet.patience_seconds - 1 }
+  expect later(needy, 1).upbringing.mistakes == 1
+
+  woken = Life { ..needy, age: 10 * hour }
+  morning = later(woken, 9 * hour)
+  expect not morning.is_asleep and morning.waiting == woken.waiting
+  expect morning.upbringing.mistakes == 0 and later(morning, 1).upbringing.mistakes == 1
+}
+
+test "patience that a new table has ended isn't a mistake until the night is over" {
+  overdue = Life { ..at_dusk, age: 10 * hour, messes: 1, waiting: pufflet.patience_seconds }
+  expect overdue.jumped(pufflet, hour).age == 11 * hour
+  expect later(overdue, 9 * hour).upbringing.mistakes == 0
+  expect later(overdue, 9 * hour + 1).upbringing.mistakes == 1
+}
+
 // Jumps of one second would give the right bytes too, so only this test notices a slow search.
 test "a year takes one jump for each second in which something happens" {
   var life = Life {}, jumps = 0
@@ -102,6 +145,20 @@ test "a year takes one jump for each second in which something happens" {
   timeline.catch_up(edit alone, pufflet, 365 * day, edit entries)
   eventful = Set.of(entries.map(entry => entry.age) + [365 * day])
   expect jumps == eventful.size and jumps < 2000
+}
+
+test "a bedtime only adds a jump for each nightfall and morning" {
+  var life = Life { nights }, stops = Set<Int>()
+  while life.age < 365 * day {
+    life = life.jumped(pufflet, 365 * day - life.age)
+    stops.add(life.age)
+  }
+
+  var alone = Pet { species_id: pufflet.id, clock: 0, life: Life { nights } }
+  var entries = List<Entry>()
+  timeline.catch_up(edit alone, pufflet, 365 * day, edit entries)
+  changes = List.filled_by(2 * 365, index => index / 2 * day + [10, 19][index % 2] * hour)
+  expect stops == Set.of(entries.map(entry => Int(entry.age)) + changes + [365 * day])
 }
 
 test "a neglected pufflet's year takes one leap for each of its turns" {

@@ -44,7 +44,8 @@ pub fn draw(life: Life, species: Species, form: Form) -> Screen {
   if life.has_departed(species) { return farewell }
 
   needs = Int(life.is_hungry(species)) + 2 * Int(life.is_ill)
-  is_calling = Int(needs + life.messes > 0) & Int(life.stage != :egg) & Int(not life.is_asleep)
+  can_call = Int(life.stage != :egg) & Int(not life.is_asleep) & Int(not life.is_night())
+  is_calling = Int(needs + life.messes > 0) & can_call
   var screen = Screen { rows: [0; height] }
   screen.rows[..8].copy_from(icon_rows[needs + 4 * is_calling + 8 * Int(life.is_asleep)])
 

@@ -1,4 +1,5 @@
 import random
+import ./bedtime { Nights }
 import ./life { Stage }
 import ./stock { pufflet }
 import ./tests/samples { any_life, hasty_species }
@@ -18,6 +19,13 @@ test "each icon shows its own need" {
   expect lit_icons(Life { ..baby, is_ill: true }) == [1, 2]
   expect lit_icons(Life { ..baby, messes: 1 }) == [2]
   expect lit_icons(Life { ..hungry, is_asleep: true }) == [0, 3]
+}
+
+test "a pet that's awake at night shows its needs, but doesn't call" {
+  nights = Nights { first_nightfall: 10, length: 3600 }
+  wretch = Life { stage: :baby, hunger: pufflet.appetite.hungry_at, is_ill: true, nights }
+  expect lit_icons(Life { ..wretch, age: each(10, 3609) }) == [0, 1]
+  expect lit_icons(Life { ..wretch, age: each(9, 3610) }) == [0, 1, 2]
 }
 
 test "a pet is drawn whole, and never steps in a mess" {

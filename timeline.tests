@@ -1,8 +1,11 @@
 import random
+import ./bedtime { Nights }
 import ./life { Life }
 import ./stock { pufflet }
 import ./tests/jumping
-import ./tests/samples { any_life, day, extreme_level, extreme_species, hasty_species, hour }
+import ./tests/samples {
+  any_life, any_life_with_nights, day, extreme_level, extreme_species, hasty_species, hour,
+}
 import ./tests/ticking
 
 fn hatchling(clock: Time) -> Pet {
@@ -10,10 +13,12 @@ fn hatchling(clock: Time) -> Pet {
 }
 
 test "a jump leaves the same bytes and diary as ticking" (seed: u64) {
+  has_nights = each(false, true)
   var rng = random.new(seed)
   for _ in 0..50 {
     species = hasty_species(edit rng)
-    var jumped = Pet { species_id: species.id, clock: rng.below(1000), life: any_life(edit rng) }
+    life = if has_nights { any_life_with_nights(edit rng) } else { any_life(edit rng) }
+    var jumped = Pet { species_id: species.id, clock: rng.below(1000), life }
     var ticked = copy jumped, diary = List<Entry>(), expected = List<Entry>()
     for _ in 0..8 {
       now = jumped.clock + rng.below(200)
@@ -84,7 +89,8 @@ test "a pet departs once, however late the clock is" {
 
 test "a pufflet's year, with a visit each month, is the same jumped or ticked" {
   set_time_limit(120s)
-  var jumped = Pet { species_id: pufflet.id, clock: 0 }, ticked = copy jumped
+  nights: Nights? = each(none, some(Nights { first_nightfall: 10 * hour, length: 9 * hour }))
+  var jumped = Pet { species_id: pufflet.id, clock: 0, life: Life { nights } }, ticked = copy jumped
   var diary = List<Entry>(), expected = List<Entry>()
   for month in 1..=12 {
     now = month * 365 * day / 12

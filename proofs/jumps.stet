@@ -34,7 +34,7 @@ spec fn is_quiet(life: Life, species: Species, span: Int) -> Bool {
 
 spec fn jumped_by(life: Life, species: Species, span: Age) -> Life {
   if life.age + span > species.lifespan { return life }
-  life.drifted(species, life.speeds(species), span).reacted(species)
+  life.drifted(species, life.speeds(species), span).reacted(species, life.is_night())
 }
 
 proof fn first_tick_is_quiet(life: Life, species: Species, span: Age) {

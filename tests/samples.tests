@@ -1,6 +1,7 @@
 // Inputs that several tests share.
 
 import random
+import ../bedtime { NightLength, Nights }
 import ../life { Life, Stage }
 import ../species { Appetite, Growth, Health, Level, Sleep, Species, Upbringing }
 import ../stock { pufflet }
@@ -70,6 +71,17 @@ pub fn any_life(edit rng: random.Rng) -> Life {
     is_ill: rng.below(4) == 0,
     is_departure_final: rng.below(20) == 0,
   }
+}
+
+// Returns such a life with a bedtime, whose nightfall or morning comes within minutes.
+pub fn any_life_with_nights(edit rng: random.Rng) -> Life {
+  length = any_night_length(edit rng)
+  first_nightfall = (rng.below(300) - rng.below(2) * length).floor_mod(day)
+  Life { ..any_life(edit rng), nights: Nights { first_nightfall, length } }
+}
+
+pub fn any_night_length(edit rng: random.Rng) -> NightLength {
+  [hour, 12 * hour, rng.between(hour, 12 * hour)][rng.below(3)]
 }
 
 // Returns a species whose numbers are often at the ends of their ranges.

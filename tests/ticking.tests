@@ -31,6 +31,7 @@ pub fn tick(edit life: Life, species: Species) -> List<Event> {
   } else if life.stage != :egg {
     if life.hunger >= species.appetite.hungry_at { events.push(:got_hungry) }
     if starves(life, species) { events.push(:began_starving) }
+    if is_night(life) { set_asleep(edit life, true, edit events) }
   }
 
   if life.age == species.lifespan { events.push(:departed) }
@@ -93,6 +94,8 @@ fn sicken(edit life: Life, was: Life, species: Species, edit events: List<Event>
 }
 
 fn call(edit life: Life, was: Life, species: Species, edit events: List<Event>) {
+  if is_night(was) { return }
+
   is_needy = was.hunger >= species.appetite.hungry_at or was.is_ill or was.messes > 0
   if is_needy and not was.is_asleep { raise(edit life.waiting, 1, species.patience_seconds) }
   if life.waiting < species.patience_seconds { return }
@@ -104,21 +107,36 @@ fn call(edit life: Life, was: Life, species: Species, edit events: List<Event>) 
 
 fn tire(edit life: Life, was: Life, species: Species, edit events: List<Event>) {
   sleep = species.sleep
+  is_nightfall = is_night(life) and not is_night(was)
+  is_morning = is_night(was) and not is_night(life)
   if was.is_asleep {
     rate = if starves(was, species) { sleep.starving_resting_rate } else { sleep.resting_rate }
     lower(edit life.fatigue, rate)
-    if life.fatigue == 0 {
-      life.is_asleep = false
-      events.push(:woke)
+    if is_morning or (life.fatigue == 0 and not is_night(life)) {
+      set_asleep(edit life, false, edit events)
     }
   } else {
     rate = if was.is_ill { sleep.ill_tiring_rate } else { sleep.tiring_rate }
     raise(edit life.fatigue, rate, sleep.exhausted_at)
-    if life.fatigue >= sleep.exhausted_at {
-      life.is_asleep = true
-      events.push(:fell_asleep)
+    if is_nightfall or life.fatigue >= sleep.exhausted_at {
+      set_asleep(edit life, true, edit events)
     }
   }
+}
+
+fn set_asleep(edit life: Life, is_asleep: Bool, edit events: List<Event>) {
+  if is_asleep != life.is_asleep {
+    events.push(if is_asleep { :fell_asleep } else { :woke })
+  }
+
+  life.is_asleep = is_asleep
+}
+
+pub fn is_night(life: Life) -> Bool {
+  nights = life.nights else return false
+  today = life.age / 86_400 * 86_400 + nights.first_nightfall
+  nightfall = if today <= life.age { today } else { today - 86_400 }
+  life.age < nightfall + nights.length
 }
 
 fn starves(life: Life, species: Species) -> Bool { life.hunger >= species.appetite.starving_at }
