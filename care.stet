@@ -2,12 +2,38 @@
 
 part care_rules
 
-import ./diary { Event }
+import ./bedtime { Bedtime, Nights, day }
+import ./diary { Event, only_if }
 import ./life { Life }
 import ./meter { pick }
+import ./pet { Time }
 import ./species { Species, Upbringing }
 
-pub type Care = feed | play | clean | medicine | tuck_in | wake
+pub type Care =
+  | feed
+  | play
+  | clean
+  | medicine
+  | tuck_in
+  | wake
+  | set_bedtime(Bedtime)
+  | remove_bedtime
+
+// The acts that have nothing to do with a bedtime.
+pub const everyday_care: [Care; 6] = [:feed, :play, :clean, :medicine, :tuck_in, :wake]
+
+pub table number_of(care: Care) -> Int {
+  :feed           => 0
+  :play           => 1
+  :clean          => 2
+  :medicine       => 3
+  :tuck_in        => 4
+  :wake           => 5
+  :set_bedtime(_) => 6
+  :remove_bedtime => 7
+}
+
+pub inline fn Care.is_about_bedtime(self) -> Bool { self is :set_bedtime(_) | :remove_bedtime }
 
 pub type Refusal =
   | unhatched
@@ -25,14 +51,20 @@ pub type Refusal =
 //
 // Neither the act nor the answer can be predicted, so the answer is looked up, and every act's
 // effect is worked out and then kept or dropped.
-pub inline fn give(edit life: Life, species: Species, care: Care) -> Event {
+pub inline fn give(edit life: Life, species: Species, care: Care, now: Time) -> Event {
   claim result == response(old life, species, care)
-  claim life == given(old life, species, care)
+  claim life == given(old life, species, care, now)
 
   // An act that isn't accepted changes nothing.
   claim result == :accepted(care) or life == old life
 
   if life.has_departed(species) { return :refused(care, :departed) }
+  if care.is_about_bedtime() {
+    nights = if care is :set_bedtime(bedtime) { bedtime.nights_for(life.age, now) } else { none }
+    change_nights(edit life, nights)
+    return :accepted(care)
+  }
+
   if life.stage == :egg { return :refused(care, :unhatched) }
 
   mood = Mood {
@@ -41,9 +73,10 @@ pub inline fn give(edit life: Life, species: Species, care: Care) -> Event {
     is_ill: life.is_ill,
     is_drowsy: life.fatigue >= species.sleep.drowsy_at,
     is_dirty: life.messes > 0,
+    is_night: life.is_night(),
   }
 
-  answer = answers[Int(care) * 32 + mood.number()]
+  answer = answers[number_of(care) * 64 + mood.number()]
 
   life.hunger = max(life.hunger - pick(answer.eats, species.appetite.meal, 0), 0)
   life.is_digesting = life.is_digesting | answer.eats
@@ -63,8 +96,23 @@ pub inline fn give(edit life: Life, species: Species, care: Care) -> Event {
   answer.event
 }
 
+// A change that turns day into night is a nightfall, and one that turns night into day is a
+// morning.
+inline fn change_nights(edit life: Life, nights: Nights?) {
+  was_night = life.is_night()
+  life.nights = nights
+  if life.stage != :egg and life.is_night() != was_night { life.is_asleep = not was_night }
+}
+
 // All that a hatched pet's answer depends on.
-data Mood { is_asleep: Bool, is_peckish: Bool, is_ill: Bool, is_drowsy: Bool, is_dirty: Bool }
+data Mood {
+  is_asleep: Bool,
+  is_peckish: Bool,
+  is_ill: Bool,
+  is_drowsy: Bool,
+  is_dirty: Bool,
+  is_night: Bool,
+}
 
 inline fn Mood.number(self) -> Int {
   Int(@is_asleep)
@@ -72,6 +120,7 @@ inline fn Mood.number(self) -> Int {
     + 4 * Int(@is_ill)
     + 8 * Int(@is_drowsy)
     + 16 * Int(@is_dirty)
+    + 32 * Int(@is_night)
 }
 
 fn Mood.numbered(number: Int) -> Mood {
@@ -81,6 +130,7 @@ fn Mood.numbered(number: Int) -> Mood {
     is_ill: (number & 4) != 0,
     is_drowsy: (number & 8) != 0,
     is_dirty: (number & 16) != 0,
+    is_night: (number & 32) != 0,
   }
 }
 
@@ -90,7 +140,7 @@ fn Mood.refusal(self, care: Care) -> Refusal? {
     :feed if not @is_peckish => :full
     :play if @is_ill => :ill
     :play if @is_drowsy => :tired
-    :tuck_in if not @is_drowsy => :not_tired
+    :tuck_in if not @is_drowsy and not @is_night => :not_tired
     :clean if not @is_dirty => :already_clean
     :medicine if not @is_ill => :not_ill
     :wake if not @is_asleep => :awake
@@ -121,10 +171,11 @@ fn Mood.answer(self, care: Care) -> Answer {
     :medicine => Answer { ..accepted, is_cured: true }
     :tuck_in => Answer { ..accepted, is_asleep: true }
     :wake => Answer { ..accepted, is_asleep: false }
+    :set_bedtime(_) | :remove_bedtime => accepted
   }
 }
 
-// The answer to each act in each of the 32 moods.
-const answers: List<Answer> = List.filled_by(Care.all.size * 32, index => {
-  Mood.numbered(index % 32).answer(Care.all[index / 32])
+// The answer to each everyday act in each of the 64 moods.
+const answers: List<Answer> = List.filled_by(everyday_care.size * 64, index => {
+  Mood.numbered(index % 64).answer(everyday_care[index / 64])
 })

@@ -1,20 +1,21 @@
 import random
 import ./stock { pufflet }
 import ./tests/plain_care
-import ./tests/samples { any_life, hasty_species, hour }
+import ./tests/samples { any_life, any_life_with_nights, any_care, hasty_species, hour }
 
 const baby: Life = Life { stage: :baby }
 const sleeper: Life = Life { stage: :baby, is_asleep: true, hunger: 90_000, fatigue: 120_000 }
+const nightfall_at_0: Care = :set_bedtime(Bedtime(0, 9 * hour))
 
 fn accepted(start: Life, care: Care) -> Life {
   var life = start
-  expect give(edit life, pufflet, care) == :accepted(care)
+  expect give(edit life, pufflet, care, life.age) == :accepted(care)
   life
 }
 
 fn refused(start: Life, care: Care) -> Refusal? {
   var life = copy start
-  :refused(act, reason) = give(edit life, pufflet, care) else return none
+  :refused(act, reason) = give(edit life, pufflet, care, life.age) else return none
   expect act == care and life == start
   reason
 }
@@ -40,7 +41,7 @@ test "a drowsy pet can be woken and tucked in again" {
 }
 
 test "a refusal gives its reason and changes nothing" {
-  expect refused(Life {}, each(Care.all)) == :unhatched
+  expect refused(Life {}, each(everyday_care)) == :unhatched
   expect refused(Life { ..sleeper, age: pufflet.lifespan }, :wake) == :departed
   for care in [Care.feed, :play, :tuck_in] { expect refused(sleeper, care) == :asleep }
   expect refused(Life { ..baby, hunger: pufflet.appetite.peckish_at - 1 }, :feed) == :full
@@ -50,6 +51,25 @@ test "a refusal gives its reason and changes nothing" {
   expect refused(baby, :clean) == :already_clean
   expect refused(baby, :medicine) == :not_ill
   expect refused(baby, :wake) == :awake
+}
+
+test "at night a pet can be tucked in though it isn't drowsy, and can still play" {
+  woken = accepted(accepted(baby, nightfall_at_0), :wake)
+  expect accepted(woken, :tuck_in).is_asleep and accepted(woken, :play).upbringing.games == 1
+}
+
+test "any living pet accepts a change of bedtime, and one that has departed refuses it" {
+  care = each(nightfall_at_0, :remove_bedtime)
+  expect not accepted(Life {}, care).is_asleep and accepted(sleeper, care).is_asleep
+  expect refused(Life { ..baby, age: pufflet.lifespan }, care) == :departed
+}
+
+test "a bedtime that leaves it day, or leaves it night, changes nothing else" {
+  // A new table can leave a wait that has no need behind it.
+  waiter = Life { ..baby, age: each(0, 9 * hour), waiting: 50, is_asleep: each(false, true) }
+  start = Life { ..waiter, nights: Nights { first_nightfall: 0, length: 8 * hour } }
+  expect accepted(start, nightfall_at_0)
+    == Life { ..waiter, nights: accepted(baby, nightfall_at_0).nights }
 }
 
 test "only the games before adulthood are counted" {
@@ -67,15 +87,16 @@ test "every act does what the plain version does" (seed: u64) {
   var rng = random.new(seed)
   for _ in 0..50 {
     species = hasty_species(edit rng)
-    start = any_life(edit rng)
-    for care in Care.all {
+    start = if rng.below(2) == 0 { any_life(edit rng) } else { any_life_with_nights(edit rng) }
+    now = rng.below(1 << 40)
+    for care in everyday_care[..] + [:remove_bedtime, any_care(edit rng, now)] {
       var life = copy start, expected = copy start
-      event: Event = match plain_care.give(edit expected, species, care) {
+      event: Event = match plain_care.give(edit expected, species, care, now) {
         some(reason) => :refused(care, reason)
         none => :accepted(care)
       }
 
-      expect give(edit life, species, care) == event and life == expected
+      expect give(edit life, species, care, now) == event and life == expected
     }
   }
 }

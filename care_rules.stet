@@ -6,6 +6,7 @@ part of care
 // Why a pet would refuse an act, if it would.
 pub spec fn objection(life: Life, species: Species, care: Care) -> Refusal? {
   if life.is_departure_final or life.age >= species.lifespan { return :departed }
+  if care is :set_bedtime(_) | :remove_bedtime { return none }
   if life.stage == :egg { return :unhatched }
 
   match care {
@@ -13,7 +14,7 @@ pub spec fn objection(life: Life, species: Species, care: Care) -> Refusal? {
     :feed if life.hunger < species.appetite.peckish_at => :full
     :play if life.is_ill => :ill
     :play if life.fatigue >= species.sleep.drowsy_at => :tired
-    :tuck_in if life.fatigue < species.sleep.drowsy_at => :not_tired
+    :tuck_in if life.fatigue < species.sleep.drowsy_at and not life.is_night() => :not_tired
     :clean if life.messes == 0 => :already_clean
     :medicine if not life.is_ill => :not_ill
     :wake if not life.is_asleep => :awake
@@ -29,16 +30,27 @@ pub spec fn response(life: Life, species: Species, care: Care) -> Event {
   }
 }
 
-// The life after an act.
-pub spec fn given(life: Life, species: Species, care: Care) -> Life {
+// What the diary says right after that. Tucking in and waking speak for themselves.
+pub spec fn sequel(life: Life, species: Species, care: Care, now: Time) -> [Event] {
+  if care is :tuck_in | :wake { return [] }
+
+  after = given(life, species, care, now)
+  only_if(after.is_asleep and not life.is_asleep, :fell_asleep)
+    + only_if(life.is_asleep and not after.is_asleep, :woke)
+}
+
+// The life after an act, which is given when the clock reads `now`.
+pub spec fn given(life: Life, species: Species, care: Care, now: Time) -> Life {
   if objection(life, species, care) is not none { return life }
 
-  after = effect(life, species, care)
+  after = effect(life, species, care, now)
+  if care is :set_bedtime(_) | :remove_bedtime { return after }
+
   is_content = after.hunger < species.appetite.hungry_at and not after.is_ill and after.messes == 0
   if is_content { Life { ..after, waiting: 0 } } else { after }
 }
 
-spec fn effect(life: Life, species: Species, care: Care) -> Life {
+spec fn effect(life: Life, species: Species, care: Care, now: Time) -> Life {
   Species { appetite, sleep, .. } = species
   match care {
     :feed => Life { ..life, hunger: max(life.hunger - appetite.meal, 0), is_digesting: true }
@@ -51,5 +63,19 @@ spec fn effect(life: Life, species: Species, care: Care) -> Life {
     :medicine => Life { ..life, is_ill: false, germs: 0 }
     :tuck_in => Life { ..life, is_asleep: true }
     :wake => Life { ..life, is_asleep: false }
+    :set_bedtime(bedtime) => {
+      laid_at = now - life.age
+      first_nightfall = ((bedtime.nightfall - laid_at) % day + day) % day
+      with_nights(life, Nights { first_nightfall, length: bedtime.length })
+    }
+    :remove_bedtime => with_nights(life, none)
   }
+}
+
+spec fn with_nights(life: Life, nights: Nights?) -> Life {
+  after = Life { ..life, nights }
+  if life.stage == :egg { return after }
+  if after.is_night() and not life.is_night() { return Life { ..after, is_asleep: true } }
+  if life.is_night() and not after.is_night() { return Life { ..after, is_asleep: false } }
+  after
 }

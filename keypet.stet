@@ -7,6 +7,7 @@ pub module
 
 must not panic
 
+import ./bedtime
 import ./care
 import ./diary
 import ./forms { kept_form }
@@ -21,16 +22,21 @@ import ./timeline {
 }
 
 pub type Act = timeline.Act
+pub type Bedtime = bedtime.Bedtime
 pub type Care = care.Care
 pub type Entry = diary.Entry
 pub type Event = diary.Event
 pub type Messes = life.Messes
+pub type NightLength = bedtime.NightLength
 pub type Packed = pet.Packed
 pub type Refusal = care.Refusal
 pub type Screen = screen.Screen
 pub type Stage = life.Stage
 pub type Time = pet.Time
 pub type Unreadable = pet.Unreadable
+
+// The acts that have nothing to do with a bedtime, for an app's menu.
+pub const everyday_care: [Care; 6] = care.everyday_care
 
 pub data Visit { pet: Packed, status: Status, screen: Screen, diary: List<Entry> }
 

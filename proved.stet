@@ -2,7 +2,8 @@
 
 part proved_diary, proved_updates, proofs/needs, proofs/orders, proofs/readings, proofs/settlings
 
-import ./care { given, response }
+import ./bedtime { day }
+import ./care { given, response, sequel }
 import ./diary { next_events, only_if, routine_between, stamped, told, turns_between }
 import ./forms { has_tag, tag_of }
 import ./keypet { Act, Care, Entry, Event, Time, lay_egg, reset_clock, visit }
@@ -193,8 +194,17 @@ pub proof fn looking_changes_nothing(
 // Whether two lists have the same acts, with each one `delay` seconds later in the second.
 pub spec fn is_delayed(acts: [Act], delayed: [Act], delay: Int) -> Bool {
   acts.size == delayed.size and every i in 0..acts.size {
-    delayed[i].care == acts[i].care and delayed[i].at == acts[i].at + delay
+    is_same_care(acts[i].care, delayed[i].care, delay) and delayed[i].at == acts[i].at + delay
   }
+}
+
+// Two bedtimes are the same care if their nights fall at the same ages.
+spec fn is_same_care(care: Care, delayed: Care, delay: Int) -> Bool {
+  if care is :set_bedtime(one) and delayed is :set_bedtime(other) {
+    return one.length == other.length and (one.nightfall + delay - other.nightfall) % day == 0
+  }
+
+  care == delayed
 }
 
 proof fn delay_is_kept(species: Species, one: Pet, other: Pet, acts: [Act], delayed: [Act]) {

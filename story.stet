@@ -2,7 +2,8 @@
 //
 // Each event's line is written out when the package is built, so only its age is left to fill in.
 
-import ./care { Care, Refusal }
+import ./bedtime { Bedtime }
+import ./care { Care, Refusal, everyday_care, number_of }
 import ./diary { Entry, Event }
 import ./life { Stage }
 import ./line { Line }
@@ -112,18 +113,21 @@ const called: Phrase<16> = Phrase<16>("called for you ")
 const woke: Phrase<8> = Phrase<8>("woke up ")
 const full_stop: Phrase<2> = Phrase<2>(".\n")
 
+// One act of each kind. A line doesn't say which bedtime was set, so any will do.
+const every_act: List<Care> = everyday_care[..] + [:set_bedtime(Bedtime(0, 3600)), :remove_bedtime]
+
 const first_grew = 9
 const first_accepted = first_grew + Stage.all.size
-const first_refused = first_accepted + Care.all.size
+const first_refused = first_accepted + every_act.size
 
 // Returns the place of an event in `every_event`. A `match` would become an indirect jump, which is
 // mispredicted more often than these branches.
 inline fn line_number(event: Event) -> Int {
   if event is :refused(act, reason) {
-    return first_refused + Int(act) * Refusal.all.size + Int(reason)
+    return first_refused + number_of(act) * Refusal.all.size + Int(reason)
   }
 
-  if event is :accepted(act) { return first_accepted + Int(act) }
+  if event is :accepted(act) { return first_accepted + number_of(act) }
   if event is :grew(stage) { return first_grew + Int(stage) }
   simple_line_number(event)
 }
@@ -146,8 +150,8 @@ fn every_event() -> List<Event> {
   var events: List<Event> = [:got_hungry, :began_starving, :made_mess, :fell_ill, :called_in_vain]
   events.extend([:fell_asleep, :woke, :departed, :clock_behind(1)])
   for stage in Stage.all { events.push(:grew(stage)) }
-  for act in Care.all { events.push(:accepted(act)) }
-  for act in Care.all {
+  for act in every_act { events.push(:accepted(act)) }
+  for act in every_act {
     for reason in Refusal.all { events.push(:refused(act, reason)) }
   }
 
@@ -172,21 +176,25 @@ table sentence(event: Event) -> Text {
 }
 
 table thanks(act: Care) -> Str {
-  :feed     => "You fed me. Yum!"
-  :play     => "We played a game!"
-  :clean    => "You cleaned up after me."
-  :medicine => "You gave me medicine. Yuck, but I feel better."
-  :tuck_in  => "You tucked me in."
-  :wake     => "You woke me up."
+  :feed           => "You fed me. Yum!"
+  :play           => "We played a game!"
+  :clean          => "You cleaned up after me."
+  :medicine       => "You gave me medicine. Yuck, but I feel better."
+  :tuck_in        => "You tucked me in."
+  :wake           => "You woke me up."
+  :set_bedtime(_) => "You set my bedtime."
+  :remove_bedtime => "You took away my bedtime."
 }
 
 table attempt(act: Care) -> Str {
-  :feed     => "feed me"
-  :play     => "play with me"
-  :clean    => "clean up"
-  :medicine => "give me medicine"
-  :tuck_in  => "tuck me in"
-  :wake     => "wake me"
+  :feed           => "feed me"
+  :play           => "play with me"
+  :clean          => "clean up"
+  :medicine       => "give me medicine"
+  :tuck_in        => "tuck me in"
+  :wake           => "wake me"
+  :set_bedtime(_) => "set my bedtime"
+  :remove_bedtime => "take away my bedtime"
 }
 
 table excuse(reason: Refusal) -> Str {

@@ -163,13 +163,17 @@ pub fn perform(edit pet: Pet, species: Species, act: Act, edit diary: List<Entry
   }
 
   catch_up(edit pet, species, act.at, edit diary)
-  event = care.give(edit pet.life, species, act.care)
+  was_asleep = pet.life.is_asleep
+  event = care.give(edit pet.life, species, act.care, pet.clock)
   diary.push(entry_now(pet, event))
+  if act.care.is_about_bedtime() and pet.life.is_asleep != was_asleep {
+    diary.push(entry_now(pet, if was_asleep { :woke } else { :fell_asleep }))
+  }
 }
 
 spec fn after_act(pet: Pet, species: Species, act: Act) -> Pet {
   ready = ticked_until(pet, species, act.at)
-  Pet { ..ready, life: care.given(ready.life, species, act.care) }
+  Pet { ..ready, life: care.given(ready.life, species, act.care, ready.clock) }
 }
 
 // The pet after ticking up to each act in turn, and being given it.
@@ -181,7 +185,9 @@ pub spec fn after_acts(pet: Pet, species: Species, acts: [Act]) -> Pet {
 pub spec fn told_act(pet: Pet, species: Species, act: Act) -> [Entry] {
   ready = ticked_until(pet, species, act.at)
   event = care.response(ready.life, species, act.care)
-  told_until(pet, species, act.at) + [Entry { at: ready.clock, age: ready.life.age, event }]
+  told_until(pet, species, act.at)
+    + [Entry { at: ready.clock, age: ready.life.age, event }]
+    + entries_now(ready, care.sequel(ready.life, species, act.care, ready.clock))
 }
 
 // The entries that ticking writes up to each act in turn, each followed by the pet's response.

@@ -1,5 +1,6 @@
 import random
 import ./bedtime { Nights }
+import ./care { everyday_care }
 import ./life { Life }
 import ./stock { pufflet }
 import ./tests/jumping
@@ -27,9 +28,9 @@ test "a jump leaves the same bytes and diary as ticking" (seed: u64) {
       expect jumped.pack() == ticked.pack()
       expect diary == expected
 
-      act = Care.all[rng.below(Care.all.size)]
-      _ = care.give(edit jumped.life, species, act)
-      _ = care.give(edit ticked.life, species, act)
+      act = everyday_care[rng.below(everyday_care.size)]
+      _ = care.give(edit jumped.life, species, act, now)
+      _ = care.give(edit ticked.life, species, act, now)
     }
   }
 }
@@ -99,8 +100,8 @@ test "a pufflet's year, with a visit each month, is the same jumped or ticked" {
     expect jumped.pack() == ticked.pack() and diary == expected
 
     for act in [Care.wake, :medicine, :clean, :feed, :feed, :play] {
-      _ = care.give(edit jumped.life, pufflet, act)
-      _ = care.give(edit ticked.life, pufflet, act)
+      _ = care.give(edit jumped.life, pufflet, act, now)
+      _ = care.give(edit ticked.life, pufflet, act, now)
     }
   }
 }
@@ -112,7 +113,7 @@ fn expect_leaps_match_jumps(edit pet: Pet, species: Species, now: Time, act: Car
   jumping.jump_until(edit jumped, species, now, edit expected)
   expect pet == jumped and diary == expected
 
-  _ = care.give(edit pet.life, species, act)
+  _ = care.give(edit pet.life, species, act, now)
 }
 
 test "leaping matches jumping through a pufflet's whole life" (seed: u64) {
@@ -121,7 +122,7 @@ test "leaping matches jumping through a pufflet's whole life" (seed: u64) {
     // Whole hours make thresholds fall in the same second.
     absence = [rng.below(12) * hour, rng.below(12 * hour), rng.below(14 * day)][rng.below(3)]
     now = pet.clock + if rng.below(30) == 0 { rng.below(365 * day) } else { absence }
-    expect_leaps_match_jumps(edit pet, pufflet, now, Care.all[rng.below(Care.all.size)])
+    expect_leaps_match_jumps(edit pet, pufflet, now, everyday_care[rng.below(everyday_care.size)])
   }
 }
 
@@ -144,7 +145,7 @@ test "leaping matches jumping at the limits of the table, the meters and the clo
     var pet = Pet { species_id: species.id, clock, life }
     for _ in 0..6 {
       now = pet.clock + min(rng.below(300 * shortest), Int.max_value() - pet.clock)
-      expect_leaps_match_jumps(edit pet, species, now, Care.all[rng.below(Care.all.size)])
+      expect_leaps_match_jumps(edit pet, species, now, everyday_care[rng.below(everyday_care.size)])
     }
   }
 }

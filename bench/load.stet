@@ -7,7 +7,7 @@
 // of text, so that two builds can be compared.
 
 import crc
-import keypet { Act, Care, Visit }
+import keypet { Act, Visit, everyday_care }
 import random
 import keypet/stock { pufflet }
 
@@ -65,7 +65,7 @@ fn choose_acts(edit rng: random.Rng, from: keypet.Time, until: keypet.Time, edit
   share = (until - from) / max(count, 1)
   for index in 0..count {
     at = from + index * share + rng.below(share + 1)
-    acts.push(Act { at, care: Care.all[rng.below(Care.all.size)] })
+    acts.push(Act { at, care: everyday_care[rng.below(everyday_care.size)] })
   }
 }
 

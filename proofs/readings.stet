@@ -117,11 +117,12 @@ proof fn a_wait_is_read(first: Reading, diary: [Entry], start: Pet, species: Spe
   }
 }
 
-proof fn a_response_is_read(reading: Reading, life: Life, species: Species, act: Care) {
+proof fn a_response_is_read(reading: Reading, life: Life, species: Species, act: Care, now: Time) {
   require reading.is_true_of(life, species)
 
   claim reading.learn(response(life, species, act), life.age)
-    .is_true_of(given(life, species, act), species)
+    .learn_all(sequel(life, species, act, now), life.age)
+    .is_true_of(given(life, species, act, now), species)
 }
 
 proof fn acts_are_read(start: Pet, species: Species, acts: [Act]) {
@@ -137,7 +138,8 @@ proof fn acts_are_read(start: Pet, species: Species, acts: [Act]) {
     a_wait_is_read(first, diary, before, species, last.at)
     ready = first.after(diary + told_until(before, species, last.at))
 
-    // The act's own entry comes last.
-    a_response_is_read(ready, ticked_until(before, species, last.at).life, species, last.care)
+    // The act's own entries come last.
+    cared_for = ticked_until(before, species, last.at)
+    a_response_is_read(ready, cared_for.life, species, last.care, cared_for.clock)
   }
 }

@@ -3,13 +3,13 @@
 
 import random
 import ../forms { tag_of }
-import ../keypet { Act, Care, Entry, Event, Status, Time, lay_egg, reset_clock, visit }
+import ../keypet { Act, Entry, Event, Status, Time, everyday_care, lay_egg, reset_clock, visit }
 import ../life { Life }
 import ../pet { Pet }
 import ../screen
 import ../species { EarnedForm, Form, Species }
 import ./plain_care
-import ./samples { hasty_species }
+import ./samples { any_care, hasty_species }
 import ./ticking
 
 fn wait_until(edit pet: Pet, species: Species, now: Time, edit diary: List<Entry>) {
@@ -31,12 +31,17 @@ fn plain_visit(edit pet: Pet, species: Species, acts: [Act], now: Time) -> List<
 
   for act in acts {
     wait_until(edit pet, species, act.at, edit diary)
-    event: Event = match plain_care.give(edit pet.life, species, act.care) {
+    was_asleep = pet.life.is_asleep
+    event: Event = match plain_care.give(edit pet.life, species, act.care, pet.clock) {
       some(reason) => :refused(act.care, reason)
       none => :accepted(act.care)
     }
 
     diary.push(Entry { at: pet.clock, age: pet.life.age, event })
+    if act.care is not :tuck_in | :wake and pet.life.is_asleep != was_asleep {
+      sequel: Event = if pet.life.is_asleep { :fell_asleep } else { :woke }
+      diary.push(Entry { at: pet.clock, age: pet.life.age, event: sequel })
+    }
   }
 
   wait_until(edit pet, species, now, edit diary)
@@ -90,6 +95,7 @@ fn species_with_any_forms(edit rng: random.Rng) -> Species {
 }
 
 test "visits match the plain pet, with unsorted acts, resets, updates and old saves" (seed: u64) {
+  has_bedtimes = each(false, true)
   var rng = random.new(seed)
   for _ in 0..10 {
     var species = species_with_any_forms(edit rng)
@@ -100,7 +106,9 @@ test "visits match the plain pet, with unsorted acts, resets, updates and old sa
       earliest = max(model.clock - 20, 0)
       now = earliest + rng.below(120)
       acts = List.filled_by(rng.below(6), _ => {
-        Act { at: earliest + rng.below(80), care: Care.all[rng.below(Care.all.size)] }
+        at = earliest + rng.below(80)
+        care = if has_bedtimes { any_care(edit rng, at) } else { everyday_care[rng.below(6)] }
+        Act { at, care }
       })
 
       seen = visit(species, saved, acts, now)

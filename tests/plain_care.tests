@@ -1,11 +1,13 @@
 // The plain version of care.stet, which branches on the act and the pet's condition.
 
+import ../bedtime { Nights }
 import ../care { Care, Refusal }
 import ../life { Life }
 import ../species { Species }
+import ./ticking { is_night }
 
 // Gives an act of care, which takes no time. Returns why the pet refused it, if it did.
-pub fn give(edit life: Life, species: Species, care: Care) -> Refusal? {
+pub fn give(edit life: Life, species: Species, care: Care, now: Int) -> Refusal? {
   if refusal(life, species, care) is some(reason) { return reason }
 
   match care {
@@ -24,15 +26,34 @@ pub fn give(edit life: Life, species: Species, care: Care) -> Refusal? {
     }
     :tuck_in => life.is_asleep = true
     :wake => life.is_asleep = false
+    :set_bedtime(bedtime) => {
+      to_nightfall = (Int(bedtime.nightfall) - now).floor_mod(86_400)
+      first_nightfall = (life.age + to_nightfall) % 86_400
+      set_nights(edit life, Nights { first_nightfall, length: bedtime.length })
+      return none
+    }
+    :remove_bedtime => {
+      set_nights(edit life, none)
+      return none
+    }
   }
 
   if not life.has_needs(species) { life.waiting = 0 }
   none
 }
 
+fn set_nights(edit life: Life, nights: Nights?) {
+  was_night = is_night(life)
+  life.nights = nights
+  if life.stage == :egg { return }
+
+  if is_night(life) and not was_night { life.is_asleep = true }
+  if was_night and not is_night(life) { life.is_asleep = false }
+}
+
 fn refusal(life: Life, species: Species, care: Care) -> Refusal? {
   if life.has_departed(species) { return :departed }
-  if life.stage == :egg { return :unhatched }
+  if life.stage == :egg and care is not :set_bedtime(_) | :remove_bedtime { return :unhatched }
 
   is_drowsy = life.fatigue >= species.sleep.drowsy_at
   match care {
@@ -40,7 +61,7 @@ fn refusal(life: Life, species: Species, care: Care) -> Refusal? {
     :feed if life.hunger < species.appetite.peckish_at => :full
     :play if life.is_ill => :ill
     :play if is_drowsy => :tired
-    :tuck_in if not is_drowsy => :not_tired
+    :tuck_in if not is_drowsy and not is_night(life) => :not_tired
     :clean if life.messes == 0 => :already_clean
     :medicine if not life.is_ill => :not_ill
     :wake if not life.is_asleep => :awake

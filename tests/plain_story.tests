@@ -66,21 +66,25 @@ table sentence(event: Event) -> Text {
 }
 
 table thanks(act: Care) -> Str {
-  :feed     => "You fed me. Yum!"
-  :play     => "We played a game!"
-  :clean    => "You cleaned up after me."
-  :medicine => "You gave me medicine. Yuck, but I feel better."
-  :tuck_in  => "You tucked me in."
-  :wake     => "You woke me up."
+  :feed           => "You fed me. Yum!"
+  :play           => "We played a game!"
+  :clean          => "You cleaned up after me."
+  :medicine       => "You gave me medicine. Yuck, but I feel better."
+  :tuck_in        => "You tucked me in."
+  :wake           => "You woke me up."
+  :set_bedtime(_) => "You set my bedtime."
+  :remove_bedtime => "You took away my bedtime."
 }
 
 table attempt(act: Care) -> Str {
-  :feed     => "feed me"
-  :play     => "play with me"
-  :clean    => "clean up"
-  :medicine => "give me medicine"
-  :tuck_in  => "tuck me in"
-  :wake     => "wake me"
+  :feed           => "feed me"
+  :play           => "play with me"
+  :clean          => "clean up"
+  :medicine       => "give me medicine"
+  :tuck_in        => "tuck me in"
+  :wake           => "wake me"
+  :set_bedtime(_) => "set my bedtime"
+  :remove_bedtime => "take away my bedtime"
 }
 
 table excuse(reason: Refusal) -> Str {

@@ -1,7 +1,8 @@
 // Inputs that several tests share.
 
 import random
-import ../bedtime { NightLength, Nights }
+import ../bedtime { Bedtime, NightLength, Nights }
+import ../care { Care, everyday_care }
 import ../life { Life, Stage }
 import ../species { Appetite, Growth, Health, Level, Sleep, Species, Upbringing }
 import ../stock { pufflet }
@@ -80,7 +81,18 @@ pub fn any_life_with_nights(edit rng: random.Rng) -> Life {
   Life { ..any_life(edit rng), nights: Nights { first_nightfall, length } }
 }
 
-pub fn any_night_length(edit rng: random.Rng) -> NightLength {
+// Returns any act. If it sets a bedtime, nightfall or morning is within a minute or so of `now`.
+pub fn any_care(edit rng: random.Rng, now: Int) -> Care {
+  length = any_night_length(edit rng)
+  nightfall = now + rng.between(-30, 90) - rng.below(2) * length + rng.between(-2, 2) * day
+  match rng.below(9) {
+    0 | 1 => :set_bedtime(Bedtime(nightfall, length))
+    2 => :remove_bedtime
+    else => everyday_care[rng.below(everyday_care.size)]
+  }
+}
+
+fn any_night_length(edit rng: random.Rng) -> NightLength {
   [hour, 12 * hour, rng.between(hour, 12 * hour)][rng.below(3)]
 }
 

@@ -2,7 +2,7 @@
 
 import random
 import sim
-import ../keypet { Act, Care, Entry, Time, diary_text, lay_egg, reset_clock, visit }
+import ../keypet { Act, Care, Entry, Time, diary_text, everyday_care, lay_egg, reset_clock, visit }
 import ../species { Appetite, Growth, Species }
 import ../stock { pufflet }
 import ./samples { day, hasty_species, hour }
@@ -29,7 +29,7 @@ fn any_acts(edit rng: random.Rng, from: Time) -> List<Act> {
   var acts = List<Act>(), at = from
   for _ in 0..rng.below(60) {
     at += rng.below(20)
-    acts.push(Act { at, care: Care.all[rng.below(Care.all.size)] })
+    acts.push(Act { at, care: everyday_care[rng.below(everyday_care.size)] })
   }
 
   acts
