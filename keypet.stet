@@ -7,7 +7,7 @@ pub module
 
 must not panic
 
-import ./bedtime
+import ./bedtime { Nights, day }
 import ./care
 import ./diary
 import ./forms { kept_form }
@@ -52,6 +52,13 @@ pub data Status {
   is_asleep: Bool,
   is_ill: Bool,
   has_departed: Bool,
+  is_night: Bool,
+  bedtime: BedtimeStatus?,
+}
+
+pub data BedtimeStatus {
+  length: NightLength,
+  seconds_to_change: Int,  // Until morning if it's night, and otherwise until nightfall. Never 0.
 }
 
 // Whether every field is true of a life. This mustn't use the helpers that `status_of` does.
@@ -61,7 +68,13 @@ internal spec fn Status.describes(self, state: Life, species: Species, form: For
     none => state.stage != :adult
   }
 
+  is_night_right = match state.nights {
+    some(nights) => @bedtime is some(shown) and shown.describes(nights, state.age, @is_night)
+    none => @bedtime is none and not @is_night
+  }
+
   is_form_right
+    and is_night_right
     and @age == state.age
     and @stage == state.stage
     and @upbringing == state.upbringing
@@ -71,6 +84,14 @@ internal spec fn Status.describes(self, state: Life, species: Species, form: For
     and @is_asleep == state.is_asleep
     and @is_ill == state.is_ill
     and @has_departed == (state.is_departure_final or state.age >= species.lifespan)
+}
+
+// Whether the change that it counts down to is the first after some age, and is of the right kind.
+internal spec fn BedtimeStatus.describes(self, nights: Nights, age: Age, is_night: Bool) -> Bool {
+  nightfall = age + @seconds_to_change - if is_night { @length } else { 0 }
+  @length == nights.length
+    and (nightfall - nights.first_nightfall) % day == 0
+    and 1 <= @seconds_to_change <= if is_night { @length } else { day - @length }
 }
 
 pub fn lay_egg(species: Species, now: Time) -> Packed {
@@ -180,5 +201,12 @@ fn status_of(state: Life, species: Species, form: Form) -> Status {
     is_asleep: state.is_asleep,
     is_ill: state.is_ill,
     has_departed: state.has_departed(species),
+    is_night: state.is_night(),
+    bedtime: state.nights.map(nights => {
+      BedtimeStatus {
+        length: nights.length,
+        seconds_to_change: nights.seconds_to_change(state.age),
+      }
+    }),
   }
 }

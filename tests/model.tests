@@ -3,7 +3,9 @@
 
 import random
 import ../forms { tag_of }
-import ../keypet { Act, Entry, Event, Status, Time, everyday_care, lay_egg, reset_clock, visit }
+import ../keypet {
+  Act, BedtimeStatus, Entry, Event, Status, Time, everyday_care, lay_egg, reset_clock, visit,
+}
 import ../life { Life }
 import ../pet { Pet }
 import ../screen
@@ -75,7 +77,17 @@ fn plain_status(life: Life, species: Species, form_name: Text?) -> Status {
     is_asleep: life.is_asleep,
     is_ill: life.is_ill,
     has_departed: life.is_departure_final,
+    is_night: ticking.is_night(life),
+    bedtime: plain_bedtime(life),
   }
+}
+
+fn plain_bedtime(life: Life) -> BedtimeStatus? {
+  nights = try life.nights
+  var nightfall = nights.first_nightfall - 86_400
+  while nightfall + nights.length <= life.age { nightfall += 86_400 }
+  change = if life.age < nightfall { nightfall } else { nightfall + nights.length }
+  BedtimeStatus { length: nights.length, seconds_to_change: change - life.age }
 }
 
 // Its forms are in no order and may share a name, and a short life can earn any of them.

@@ -1,0 +1,200 @@
+// Pets whose owners set a bedtime. Time 0 is midnight at the start of day 0.
+
+import ../keypet {
+  Act, Bedtime, BedtimeStatus, Care, Event, Visit, diary_text, lay_egg, reset_clock, visit,
+}
+import ../species { Species }
+import ../stock { pufflet }
+import ./samples { day, hour }
+
+const usual: Care = :set_bedtime(Bedtime(79_200, 9 * hour))
+
+fn time(days: Int, hours: Int, minutes: Int = 0) -> Int { days * day + hours * hour + minutes * 60 }
+
+fn acts_at(at: Int, cares: [Care]) -> List<Act> { cares.map(care => Act { at, care }) }
+
+// Visits a pet that's laid at noon on day 0, and is given a bedtime at once.
+fn raised(acts: [Act], now: Int, bedtime: Care = usual) -> Visit {
+  visit(pufflet, lay_egg(pufflet, time(0, 12)), acts_at(time(0, 12), [bedtime]) + acts, now)
+}
+
+fn events_from(seen: Visit, start: Int) -> List<(Int, Event)> {
+  seen.diary.filter(entry => entry.at >= start).map(entry => (entry.at, entry.event))
+}
+
+fn nine_hours(seconds_to_change: Int) -> BedtimeStatus {
+  BedtimeStatus { length: 9 * hour, seconds_to_change }
+}
+
+test "a pet that's left alone sleeps each night, and only calls by day" {
+  seen = raised([], time(2, 8))
+  expect events_from(seen, 0) == [
+    (time(0, 12), :accepted(usual)),
+    (time(0, 12, 5), :grew(:baby)),
+    (time(0, 17, 5), :got_hungry),
+    (time(0, 21, 5), :called_in_vain),
+    (time(0, 22), :fell_asleep),
+    (time(1, 7), :woke),
+    (time(1, 10, 5), :called_in_vain),
+    (time(1, 12, 50), :began_starving),
+    (time(1, 14, 5), :called_in_vain),
+    (time(1, 18, 5), :called_in_vain),
+    (time(1, 22), :fell_asleep),
+    (time(2, 7), :woke),
+    (time(2, 7, 5), :called_in_vain),
+  ]
+
+  expect seen.status.upbringing.mistakes == 5 and not seen.status.is_night
+  expect seen.status.bedtime == nine_hours(50_400)
+  expect raised([], time(2, 8), :set_bedtime(Bedtime(time(500, 22), 9 * hour))).pet == seen.pet
+}
+
+test "three visits a day raise a Starpuff at any hour of laying, but only with a bedtime" {
+  laid_at = time(0, each(0..24))
+  var acts = List<Act>()
+  for days in 0..10 {
+    for hours in [8, 13, 19] {
+      at = time(days, hours)
+      if at > laid_at { acts.extend(acts_at(at, [:clean, :feed, :play])) }
+    }
+  }
+
+  egg = lay_egg(pufflet, laid_at)
+  seen = visit(pufflet, egg, acts_at(laid_at, [usual]) + acts, 10 * day)
+  expect seen.status.form == "Starpuff"
+  expect seen.status.upbringing.mistakes == 0 and seen.status.upbringing.games == 21
+  expect not seen.diary.any(entry => entry.event == :refused(:feed, :asleep))
+  expect visit(pufflet, egg, acts, 10 * day).status.form != "Starpuff"
+}
+
+test "an egg that's laid at night is awake until it hatches" {
+  laid_at = time(0, 23)
+  egg = visit(pufflet, lay_egg(pufflet, laid_at), acts_at(laid_at, [usual]), laid_at)
+  expect egg.status.is_night and not egg.status.is_asleep
+  expect egg.status.bedtime == nine_hours(28_800)
+  expect events_from(egg, 0) == [(laid_at, :accepted(usual))]
+  expect events_from(visit(pufflet, egg.pet, [], time(1, 7)), 0)
+    == [(time(0, 23, 5), :grew(:baby)), (time(0, 23, 5), :fell_asleep), (time(1, 7), :woke)]
+}
+
+test "a pet can be woken for a meal at night, and tucked in again" {
+  at = time(0, 23)
+  expect events_from(raised(acts_at(at, [:feed, :wake, :feed, :tuck_in]), time(1, 8)), at) == [
+    (at, :refused(:feed, :asleep)),
+    (at, :accepted(:wake)),
+    (at, :accepted(:feed)),
+    (at, :accepted(:tuck_in)),
+    (time(1, 3), :made_mess),
+    (time(1, 7), :woke),
+    (time(1, 7, 50), :got_hungry),
+  ]
+}
+
+test "a pet that's woken at night stays up without calling, until it's exhausted" {
+  waking = acts_at(time(0, 23), [:wake])
+  late = raised(waking, time(1, 3))
+  icons = late.screen.rows[..8]
+  expect not late.status.is_asleep and icons.any(row => row >> 24 != 0)
+  expect icons.all(row => row & 0xff_ffff == 0)
+
+  seen = raised(waking, time(1, 12))
+  expect events_from(seen, time(1, 0))
+    == [(time(1, 6, 50), :began_starving), (time(1, 9, 5), :fell_asleep)]
+  expect seen.status.upbringing.mistakes == 1
+}
+
+test "a change of bedtime is a nightfall or a morning only if it changes whether it's night" {
+  later: Care = :set_bedtime(Bedtime(time(1, 2), 8 * hour))
+  acts = [
+    Act { at: time(0, 23), care: usual },
+    Act { at: time(0, 23, 30), care: :wake },
+    Act { at: time(0, 23, 40), care: usual },
+    Act { at: time(0, 23, 50), care: :tuck_in },
+    Act { at: time(1, 1), care: later },
+  ]
+
+  seen = visit(pufflet, lay_egg(pufflet, time(0, 12)), acts, time(1, 11))
+  expect seen.status.upbringing.mistakes == 1
+  expect events_from(seen, time(0, 22)) == [
+    (time(0, 23), :accepted(usual)),
+    (time(0, 23), :fell_asleep),
+    (time(0, 23, 30), :accepted(:wake)),
+    (time(0, 23, 40), :accepted(usual)),
+    (time(0, 23, 50), :accepted(:tuck_in)),
+    (time(1, 1), :accepted(later)),
+    (time(1, 1), :woke),
+    (time(1, 2), :fell_asleep),
+    (time(1, 10), :woke),
+  ]
+}
+
+test "removing the bedtime at night is a morning" {
+  seen = raised(acts_at(time(0, 23), [:remove_bedtime]), time(1, 6, 30))
+  expect seen.status.bedtime is none and not seen.status.is_night
+  expect events_from(seen, time(0, 23)) == [
+    (time(0, 23), :accepted(:remove_bedtime)),
+    (time(0, 23), :woke),
+    (time(1, 2, 5), :called_in_vain),
+    (time(1, 6, 5), :called_in_vain),
+  ]
+}
+
+test "after the clock is reset, nightfall is as far off as it was" {
+  reset = reset_clock(pufflet, raised([], time(0, 20)).pet, 0)
+  expect events_from(visit(pufflet, reset, [], 43_200), 0)
+    == [(3900, :called_in_vain), (7200, :fell_asleep), (39_600, :woke)]
+}
+
+test "a night includes nightfall and not morning, and the countdown is never 0" {
+  for (now, is_night, seconds) in [
+    (time(0, 22) - 1, false, 1),
+    (time(0, 22), true, 9 * hour),
+    (time(1, 7) - 1, true, 1),
+    (time(1, 7), false, 15 * hour),
+  ] {
+    status = raised([], now).status
+    expect status.is_night == is_night and status.is_asleep == is_night
+    expect status.bedtime == nine_hours(seconds)
+  }
+}
+
+test "setting the same bedtime again changes no byte, even in the second of nightfall" {
+  now = each(time(0, 13), time(0, 22), time(1, 1), time(1, 7))
+  acts = acts_at(now, each([], [Care.wake]))
+  expect raised(acts + acts_at(now, [usual]), now).pet == raised(acts, now).pet
+}
+
+test "a backdated bedtime erases no mistake, and its nights fall at the time that it gives" {
+  saved = visit(pufflet, lay_egg(pufflet, time(0, 12)), [], time(1, 3)).pet
+  status = visit(pufflet, saved, acts_at(time(0, 12), [usual]), time(1, 3)).status
+  expect status.upbringing.mistakes == 2 and status.is_hungry and status.is_asleep
+  expect status.bedtime == nine_hours(4 * hour)
+}
+
+test "a bedtime survives a new table" {
+  update = Species { ..pufflet, patience_seconds: 60 }
+  seen = visit(update, raised([], time(0, 23)).pet, [], time(1, 7))
+  expect events_from(seen, 0) == [(time(1, 7), :woke)]
+  expect seen.status.bedtime == nine_hours(15 * hour)
+}
+
+test "a pet that has departed refuses a change, and its night stands still" {
+  gone = raised([], 3651 * day)
+  seen = visit(pufflet, gone.pet, acts_at(time(3651, 1), [:remove_bedtime]), time(3651, 1))
+  expect events_from(seen, 0) == [(time(3651, 1), :refused(:remove_bedtime, :departed))]
+  expect seen.status == gone.status and seen.status.bedtime == nine_hours(10 * hour)
+}
+
+test "the story of a bedtime" {
+  seen = raised(acts_at(time(0, 23), [:remove_bedtime]), time(0, 23))
+  expect diary_text(seen.diary) == """
+       0d 00h00  You set my bedtime.
+       0d 00h05  I hatched!
+       0d 05h05  My tummy is rumbling.
+       0d 09h05  I called and called, but nobody came.
+       0d 10h00  I fell asleep.
+       0d 11h00  You took away my bedtime.
+       0d 11h00  I woke up.
+
+    """
+}
