@@ -1,6 +1,6 @@
 // Times whole visits, from bytes to bytes, with the screen and the diary.
 
-import keypet { Act, Care }
+import keypet { Act, Bedtime, Care }
 import extra/timing
 import keypet/stock { pufflet }
 
@@ -14,11 +14,13 @@ fn main() {
     for care in [Care.wake, :clean, :feed, :play] { acts.push(Act { at, care }) }
   }
 
+  bedtime = Act { at: 0, care: :set_bedtime(Bedtime(10 * hour, 9 * hour)) }
   eggs = timing.inputs([keypet.lay_egg(pufflet, 0)])
   report = timing.run((edit bench) => {
     bench.time("one second", eggs, egg => keypet.visit(pufflet, egg, [], 1))
     bench.time("a year alone", eggs, egg => keypet.visit(pufflet, egg, [], year))
     bench.time("a year of care", eggs, egg => keypet.visit(pufflet, egg, acts, year))
+    bench.time("a year with a bedtime", eggs, egg => keypet.visit(pufflet, egg, [bedtime], year))
     bench.time("a whole life", eggs, egg => keypet.visit(pufflet, egg, [], Int.max_value()))
   })
 

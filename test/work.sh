@@ -18,3 +18,6 @@ expect_at_most year_of_care 1200000
 expect_at_most year_as_an_egg 2000
 expect_at_most year_without_hunger 145000
 expect_at_most year_with_a_new_table 37000
+expect_at_most year_with_a_bedtime 1400000
+expect_at_most year_as_an_egg_with_a_bedtime 2300
+expect_at_most year_of_rested_nights 1400000

@@ -1,6 +1,6 @@
 // Whole visits whose work test/work.sh limits. Each returns the size of its diary.
 
-import ../keypet { Act, Care, lay_egg, visit }
+import ../keypet { Act, Bedtime, Care, lay_egg, visit }
 import ../species { Appetite, Growth, Sleep, Species }
 import ../stock { pufflet }
 import ./samples { day, hour }
@@ -23,9 +23,9 @@ fn year_of_care() -> Int {
   first_year(pufflet, acts)
 }
 
-fn year_as_an_egg() -> Int {
-  first_year(Species { ..pufflet, growth: Growth { ..pufflet.growth, thriving_rate: 0 } }, [])
-}
+const stone: Species = Species { ..pufflet, growth: Growth { ..pufflet.growth, thriving_rate: 0 } }
+
+fn year_as_an_egg() -> Int { first_year(stone, []) }
 
 // A pet that never starves has to stop at each nap.
 fn year_without_hunger() -> Int {
@@ -40,7 +40,20 @@ fn year_with_a_new_table() -> Int {
   visit(Species { ..pufflet, sleep }, saved, [], year).diary.size
 }
 
+const bedtime: Act = Act { at: 0, care: :set_bedtime(Bedtime(10 * hour, 9 * hour)) }
+
+fn year_with_a_bedtime() -> Int { first_year(pufflet, [bedtime]) }
+fn year_as_an_egg_with_a_bedtime() -> Int { first_year(stone, [bedtime]) }
+
+// A pet that never tires is fully rested for the whole of each night.
+fn year_of_rested_nights() -> Int {
+  sleep = Sleep { ..pufflet.sleep, tiring_rate: 0, ill_tiring_rate: 0 }
+  first_year(Species { ..pufflet, sleep }, [bedtime])
+}
+
 test "the measured years are as eventful as their limits suppose" {
   expect year_alone() == 1830 and year_before_an_act() == 1831 and year_of_care() == 7268
   expect year_as_an_egg() == 0 and year_without_hunger() == 651 and year_with_a_new_table() == 1972
+  expect year_with_a_bedtime() == 1832 and year_as_an_egg_with_a_bedtime() == 1
+  expect year_of_rested_nights() == 2104
 }
