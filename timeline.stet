@@ -162,7 +162,9 @@ pub fn perform(edit pet: Pet, species: Species, act: Act, edit diary: List<Entry
     diary == old diary + told_act(old pet, species, act) and is_past(diary, pet)
   }
 
-  catch_up(edit pet, species, act.at, edit diary)
+  // Acts often come several to a second, and then there's nothing to catch up on.
+  if act.at != pet.clock { catch_up(edit pet, species, act.at, edit diary) }
+
   was_asleep = pet.life.is_asleep
   event = care.give(edit pet.life, species, act.care, pet.clock)
   diary.push(entry_now(pet, event))
