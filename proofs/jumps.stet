@@ -1,7 +1,8 @@
 // Why a jump lands where ticking does.
 //
-// A span is quiet if no meter reaches a threshold before its last second. Ticking once into a quiet
-// span changes no speed and sets off no reaction, and what's left of the span is quiet too.
+// A span is quiet if no threshold, nightfall or morning comes before its last second. Ticking once
+// into a quiet span changes no speed and sets off no reaction, and what's left of the span is quiet
+// too.
 
 part of life
 
@@ -16,6 +17,8 @@ spec fn is_quiet(life: Life, species: Species, span: Int) -> Bool {
 
   if life.stage == :egg { return true }
 
+  if life.nights is some(nights) and nights.seconds_to_change(life.age) <= early { return false }
+
   appetite = species.appetite
   hunger = life.hunger + speeds.hunger * early
   to_sleep_change = if life.is_asleep {
@@ -24,12 +27,12 @@ spec fn is_quiet(life: Life, species: Species, span: Int) -> Bool {
     species.sleep.exhausted_at - life.fatigue
   }
 
-  speeds.fatigue * early < to_sleep_change
+  ((life.is_asleep and life.is_night()) or speeds.fatigue * early < to_sleep_change)
     and (life.is_hungry(species) or hunger < appetite.hungry_at)
     and (life.is_starving(species) or hunger < appetite.starving_at)
     and (not life.is_digesting or life.digestion + early < appetite.digestion_seconds)
     and (life.is_ill or life.germs + speeds.infection * early < species.health.ill_at)
-    and life.waiting + speeds.waiting * early < species.patience_seconds
+    and (life.is_night() or life.waiting + speeds.waiting * early < species.patience_seconds)
 }
 
 spec fn jumped_by(life: Life, species: Species, span: Age) -> Life {

@@ -2,9 +2,11 @@
 
 part of proved
 
-// Whether a life is still an egg only if it was one before, and then has only aged and grown.
+// Whether a life is still an egg only if it was one before, and then has only aged and grown,
+// apart from any change of bedtime.
 spec fn has_only_grown(before: Life, after: Life) -> Bool {
-  after.stage != :egg or after == Life { ..before, age: after.age, growth: after.growth }
+  after.stage != :egg
+    or after == Life { ..before, age: after.age, growth: after.growth, nights: after.nights }
 }
 
 proof fn an_egg_only_grows(life: Life, species: Species, seconds: Int) {

@@ -56,7 +56,8 @@ proof fn a_routine_is_read(
   age: Int,
 ) {
   spec waited = before.waiting + Int(before.is_calling(species))
-  spec called = before.stage != :egg and waited >= species.patience_seconds
+  spec called =
+    before.stage != :egg and not before.is_night() and waited >= species.patience_seconds
   claim reading.learn_all(routine_between(species, before, after), age) == Reading {
     ..if called { reading.learn(:called_in_vain, age) } else { reading },
     is_asleep: if after.is_asleep != before.is_asleep {
