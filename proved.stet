@@ -1,8 +1,9 @@
 // The rules in NOTES.md, as laws about the package's public calls. Nothing imports this file.
 
-part proved_diary, proved_updates, proofs/needs, proofs/orders, proofs/readings, proofs/settlings
+part proved_bedtime, proved_diary, proved_updates
+part proofs/needs, proofs/nights, proofs/orders, proofs/readings, proofs/settlings
 
-import ./bedtime { day }
+import ./bedtime { Bedtime, NightLength, day }
 import ./care { given, response, sequel }
 import ./diary { next_events, only_if, routine_between, stamped, told, turns_between }
 import ./forms { has_tag, tag_of }
