@@ -152,7 +152,7 @@ pub fn visit(species: Species, saved: [u8], acts: [Act], now: Time) -> Visit fai
   for index, act in acts {
     invariant visited == after_acts(start, species, acts[..index])
     invariant entries == told_at_start(start, species) + told_acts(start, species, acts[..index])
-    invariant is_past(entries, visited)
+    invariant is_past(entries, visited)  // `perform` only promises its entries for such a diary.
 
     perform(edit visited, species, act, edit entries)
   }

@@ -113,8 +113,5 @@ pub proof fn a_pet_sleeps_through_the_night(species: Species, start: Pet, now: T
   a_visit_is_saved(species, start, [], now)
   a_status_shows_the_night(species, start, [], start.clock)
   prove after_visit(start, species, [], start.clock) == start
-  prove was.age == start.life.age
-  end = start.life.ticked(species, now - start.clock)
-  prove status.age == end.age and status.is_asleep == end.is_asleep
   seconds_of_sleep(start.life, species, now - start.clock)
 }

@@ -71,6 +71,11 @@ pub proof fn the_diary_explains_the_pet(species: Species, start: Pet, acts: [Act
   ticked = told_acts(start, species, acts) + told_until(cared, species, now)
   readings_add_up(first, told_at_start(start, species), ticked)
   a_visit_is_saved(species, start, acts, now)
+
+  // The reader already knows of an overdue departure, so only the rest of the diary matters.
+  prove first.after(told_at_start(start, species)) == first
+  prove seen.diary == told_at_start(start, species) + ticked
+  prove reading == first.after(ticked)
 }
 
 pub spec fn tells(diary: [Entry], event: Event) -> Bool { diary.any(entry => entry.event == event) }
