@@ -171,3 +171,15 @@ test "an old save that's past the lifespan may have departed long ago, so it get
   seen = visit(with_lifespan(5), old_star(), [], 11 * day)
   expect seen.status.has_departed and seen.status.age == 10 * day and seen.diary.is_empty()
 }
+
+test "a save in format 2 keeps its form and its departure, and has no bedtime" {
+  grown =
+    old_save("02170014002f0d00002f0d0000000000347f0130750000000080700098b2653c0f000100c1e1b507")
+  expect_a_starpuff(with_more_games, grown)
+  expect visit(pufflet, grown, [], 10 * day).status.bedtime is none
+  expect reset_clock(pufflet, grown, 10 * day) == star()
+
+  expect_no_return(
+    old_save("02c34e000003cc128054cd120000000080f403bcf60100000040fa012ed697042900010007c04340")
+  )
+}
