@@ -1,5 +1,5 @@
 # keypet
-A keychain pet that catches up on the time that its app wasn't running. The pet is 40 bytes. Pass them in with a species table, the acts of care and the time, and you get back new bytes, a 32 by 24 screen and a diary. It works out when the next meter will reach a threshold and jumps there, so a year takes under 3 microseconds, and it lands exactly where ticking through every second would.
+A keychain pet that catches up on the time that its app wasn't running. The pet is 48 bytes. Pass them in with a species table, the acts of care and the time, and you get back new bytes, a 32 by 24 screen and a diary. It works out when the next meter will reach a threshold and jumps there, so a year takes under 3 microseconds, or about 60 with a bedtime, and it lands exactly where ticking through every second would.
 
 ## Using it
 Add the package with `stet add PATH/TO/keypet toys/keypet`.
@@ -54,59 +54,94 @@ For a display of your own, `screen.rows` is 24 words with the leftmost pixel in 
 
 demo/main.stet raises a pet, abandons it and nurses it back. Build it with `stet build demo/main.stet -o tmp/demo`, and run `tmp/demo`.
 
+## Setting a bedtime
+Left alone, a pufflet's day is 27 hours, so it drifts around its owner's. A bedtime makes it sleep when they do. `Bedtime(nightfall, length)` takes the clock's time of any one nightfall, past or future, and a length in seconds. Nights repeat every 24 hours.
+
+The package knows nothing of time zones. For a clock that counts from 1970, subtract the owner's offset from UTC:
+
+```stet
+import system
+import toys/keypet { Act, Bedtime }
+import toys/keypet/stock { pufflet }
+import zone
+
+fn launch(saved: [u8]) -> keypet.Visit {
+  moment = Clock.now()
+  now = max(moment.seconds(), 0)
+
+  // Night falls at 22:00 local time, and lasts 9 hours.
+  offset = zone.local(system.time_zone()).offset_at(moment).seconds
+  bedtime = Bedtime(22 * 3600 - offset, 9 * 3600)
+  keypet.visit(pufflet, saved, [Act { at: now, care: :set_bedtime(bedtime) }], now)
+}
+```
+
+**Set it again when the offset changes,** as it does with daylight saving or travel. Set it again after `reset_clock` too, which keeps the next nightfall or morning as far off as it was. Setting the same bedtime changes nothing, so it's simplest to do it at every launch. `:remove_bedtime` removes it, and a new egg has none.
+- **The length** is from 1 to 12 hours. An app that passes another panics at the call, so test an owner's input with `keypet.NightLength.of(seconds)`.
+- **Any living pet accepts both acts,** even an egg or a sleeper. One that turns day into night is a nightfall, and one that turns night into day is a morning. The diary tells of any falling asleep or waking right after the act.
+- **At nightfall** a hatched pet falls asleep, and so does one that hatches at night. It doesn't wake by itself until morning, and then it does, however tired it is. A night includes nightfall, and ends just before morning.
+- **At night** it never calls, and its patience pauses. You can wake it and care for it. It stays up until it's exhausted, night falls again or you tuck it in, which it accepts at night even if it isn't drowsy.
+- **The status** has `is_night`. If there's a bedtime, `status.bedtime` has its `length`, and the `seconds_to_change` until the next nightfall or morning. These stand still once the pet has departed.
+
+`:set_bedtime` holds a value, so there's no longer a `Care.all`, `Care.from_name` or `care.name`. `keypet.everyday_care` lists the six acts that `Care.all` did.
+
 ## How a pet lives
 - **Appetite.** Hunger rises, more slowly in sleep. A meal takes some off, and becomes a mess a few hours later.
-- **Sleep.** The pet sleeps when it's exhausted and wakes when it's rested. Games and illness tire it, and it rests badly when it's starving. The time of day plays no part.
+- **Sleep.** The pet sleeps when it's exhausted and wakes when it's rested. Games and illness tire it, and it rests badly when it's starving. The time of day plays no part, unless it has a bedtime.
 - **Health.** Messes and starvation breed germs until it falls ill. Then only medicine helps.
 - **Growth.** It goes from egg to baby, child and adult, more slowly while it's starving or ill. Neglect doesn't kill it. It only departs at the end of its species' lifespan.
-- **Care.** The acts are `feed`, `play`, `clean`, `medicine`, `tuck_in` and `wake`. The pet may refuse one, and the diary says why. While it's awake and hungry, ill or dirty, it calls, and each time its patience runs out is a care mistake. The mistakes and games of its youth choose its adult form.
+- **Care.** The acts are `feed`, `play`, `clean`, `medicine`, `tuck_in` and `wake`, and the two for a bedtime. The pet may refuse one, and the diary says why. While it's awake by day and hungry, ill or dirty, it calls, and each time its patience runs out is a care mistake. The mistakes and games of its youth choose its adult form.
 - **The clock.** A time that's earlier than one that the pet has seen counts as that later time. The pet waits for the clock, and a backdated act happens in its present. An act that's dated after `now` takes the pet forward to that time, for good. A `Time` can't be negative, and an app that passes a negative one panics at the call.
 
-The pufflet grows up in about a week. Wake, clean and feed it 1, 6 and 12 hours into each day of its life, and it becomes a Starpuff if you play too and a Dozer if you don't. Two visits a day make a Scamp, and so do three that are eight hours apart or never wake it. Neglect makes a Grumble. To make your own species, copy its table from stock.stet. species.stet explains the numbers, and pet.stet has the layout of the bytes.
+The pufflet grows up in about a week. Wake, clean and feed it 1, 6 and 12 hours into each day of its life, and it becomes a Starpuff if you play too and a Dozer if you don't. Two visits a day make a Scamp, and so do three that are eight hours apart or never wake it. Neglect makes a Grumble. With a bedtime of 22:00 for 9 hours, cleaning, feeding and playing at 8:00, 13:00 and 19:00 make a Starpuff, at whichever hour the egg is laid. To make your own species, copy its table from stock.stet. species.stet explains the numbers, and pet.stet has the layout of the bytes.
 
 ## Updating a table
 A saved pet loads under any table with the same `id`, and a visit uses its table for all the time since the last one.
 - **A form is kept by name.** It's settled when the pet grows up, by the table in use then. The adult keeps it under any table that has a form of that name, wherever it's listed and whatever it takes to earn, and is drawn as that table draws it. If the table has no such name, the adult takes the form that its upbringing earns there, and keeps that one. So renaming a form drops it.
 - **A departure is final.** The pet stays departed under every table, at the age that it had. A living pet that's already as old as a new lifespan departs at the start of the visit, at its own age and latest time, and that entry opens the diary.
-- **An old save,** in format 1, takes its form and whether it has departed from the table of its next visit. If it's already as old as that lifespan, it gets no entry. `reset_clock` settles nothing, and leaves it in format 1. Eggs and visits are saved in format 2, which older versions can't read.
+- **A bedtime is kept** under every table.
+- **An old save** has 40 bytes, and loads with no bedtime. Every call returns 48 bytes in format 3, which older versions can't read. A save in format 1 takes its form and whether it has departed from the table of its next visit. If it's already as old as that lifespan, it gets no entry. `reset_clock` settles nothing, and leaves that to the next visit.
 
 There are two limits.
 - **Two names can't always be told apart.** A save holds a 24-bit tag of the name (forms.stet), and about one pair of names in 16 million has the same tag, such as "Puff 18873" and "Puff 24030". After an update, an adult may be taken for the other of such a pair. A pet that only meets one table never is.
-- **A new table judges the present meters by its own numbers.** It may start or end hunger with no entry and no meal, or find that patience has run out, even if the pet is now asleep or content.
+- **A new table judges the present meters by its own numbers.** It may start or end hunger with no entry and no meal, or find that patience has run out, even if the pet is now asleep or content. At night, that call waits for the first second of day.
 
 ## Speed
-bench/load.stet is a toy app that makes a million visits to 10,000 pufflets, after absences of an hour to a year, and reads each status, screen and diary text. It takes about 0.65 s and 0.8 MB.
+bench/load.stet is a toy app that makes a million visits to 10,000 pufflets, after absences of an hour to a year, and reads each status, screen and diary text. It takes about 0.7 s and 0.8 MB.
 
 These are whole visits to a pufflet, from bytes to bytes, as timed by bench/main.stet.
 
 | Visit | Time |
 |-|-|
-| One second | 0.08 µs |
+| One second | 0.09 µs |
 | A year alone | 2.4 µs |
 | A year with 4,380 acts | 130 µs |
+| A year alone, with a bedtime | 62 µs |
 | Its whole life of ten years | 21 µs |
 
-A year takes milliseconds at most if a table's events come minutes or hours apart. Busier tables are accepted too, and their diaries stay whole. Each event takes 25 bytes and about 20 ns, so a table in which something happens every second may be no faster than ticking, and can take over a gigabyte for a year. To bound the memory, cross such an absence in several visits. A neglected pet's naps and calls come at fixed intervals, and take about 1 ns each (leap.stet). The diary's text is copied from about 60 KB of constant tables.
+A year takes milliseconds at most if a table's events come minutes or hours apart. Busier tables are accepted too, and their diaries stay whole. Each event takes 25 bytes and about 20 ns, so a table in which something happens every second may be no faster than ticking, and can take over a gigabyte for a year. To bound the memory, cross such an absence in several visits. A neglected pet's naps and calls come at fixed intervals, and take about 1 ns each (leap.stet). A pet with a bedtime stops at each event, nightfall and morning, for about 30 ns. The diary's text is copied from about 60 KB of constant tables.
 
 ## What's proved
-These hold for every species table, pet, list of acts and time from 0 up. Where two visits are compared, both use the same table, except under Updates. The claims are on the calls in keypet.stet and forms.stet, and in proved.stet, proved_diary.stet and proved_updates.stet.
+These hold for every species table, pet, list of acts and time from 0 up. Where two visits are compared, both use the same table, except under Updates. The claims are on the calls in keypet.stet and forms.stet, and in proved.stet, proved_bedtime.stet, proved_diary.stet and proved_updates.stet.
 - **Ticking.** A visit accepts every pet that can be unpacked, and leaves exactly the bytes that ticking through each second would, with any form and departure on record. Each field of the status is true of those bytes, and the screen is drawn from them.
 - **The diary** has exactly the entries that ticking would write, each at its second, after any departure that a new lifespan has made overdue. They're in order, even if the acts aren't. From the pet as it was and the diary alone, you can tell its stage, messes, mistakes and games, and whether it's asleep, ill or gone. If it has become hungry or starving, the diary says so. A look partway through an absence only splits the diary in two.
 - **Care.** Each act is accepted or refused as care_rules.stet says, and has just the effect that's given there. A refused act changes nothing. No visit makes an egg hungry, starving, ill or dirty.
-- **The adult form** that a pet grows into is the first in the table that its upbringing earns, or else the default. While the table stays the same, it's named and drawn as that form, even if another has the same name or tag. Fewer mistakes or more games never give one from further down. Once a status has shown a form, no visit or `reset_clock` changes it. Eggs that are laid on different dates, and get the same care at the same ages, have the same status. Looking at the pet between two acts doesn't change the bytes or the status that it ends with.
-- **The clock.** Whatever it says, hunger only falls if the diary has an accepted meal, and an illness only ends if it has accepted medicine. A visit at an earlier time with no acts changes no byte, unless it's the first with a new table or an old save, which only settles the pet. `reset_clock` changes only the clock.
-- **Updates.** These compare a visit with the next, under any two tables. A form that has been shown is shown again if the new table has its name, and no other name with the same tag. If no form has its tag, the adult takes the one that it earns. A pet that has departed stays so, at the same age, and refuses all care. A diary has one `departed` entry if the pet was alive at the last visit and isn't now, and otherwise none. An old save gets the form that it earns, and no entry for an earlier departure.
-- **Saving.** Packing and unpacking undo each other. A saved pet with any one byte changed is refused as damaged, by `visit` and by `reset_clock`.
-- **Leaping.** A visit crosses time by leaps, except for an egg, or while a new table leaves fatigue or waiting past its limit. A leap only stops short of `now` or an act's time where the pet grows, gets hungry, starves, finishes digesting, has enough germs to be ill or departs, or for a nap if it isn't starving.
+- **The adult form** that a pet grows into is the first in the table that its upbringing earns, or else the default. While the table stays the same, it's named and drawn as that form, even if another has the same name or tag. Fewer mistakes or more games never give one from further down. Once a status has shown a form, no visit or `reset_clock` changes it. Eggs that are laid on different dates, and get the same care and the same nights at the same ages, have the same status. Looking at the pet between two acts doesn't change the bytes or the status that it ends with.
+- **The clock.** Whatever it says, hunger only falls if the diary has an accepted meal, and an illness only ends if it has accepted medicine. A visit at an earlier time with no acts changes no byte, unless it's the first with a new table or an old save, which only settles the pet and brings its format up to date. `reset_clock` changes only the clock.
+- **Bedtime.** Once it's set, and through a later visit under any table, it's night for a living pet just when the clock is within one of its nights. From any moment of a night up to its morning, with any care that doesn't change the bedtime, the pet uses up no patience, makes no mistake and has no call in its diary. A hatched pet that's left alone by day is asleep from the next nightfall, and awake at its morning. Setting, moving or removing a bedtime changes nothing but the nights and whether the pet is asleep.
+- **Updates.** These compare a visit with the next, under any two tables. A form that has been shown is shown again if the new table has its name, and no other name with the same tag. If no form has its tag, the adult takes the one that it earns. A pet that has departed stays so, at the same age, and refuses all care. A diary has one `departed` entry if the pet was alive at the last visit and isn't now, and otherwise none. A save in format 1 gets the form that it earns, and no entry for an earlier departure.
+- **Saving.** Packing and unpacking undo each other. A save in an older format keeps every number, and has no bedtime. A save in any format with any one byte changed is refused as damaged, by `visit` and by `reset_clock`.
+- **Leaping.** A visit crosses time by leaps, except for an egg or a pet with a bedtime, or while a new table leaves fatigue or waiting past its limit. A leap only stops short of `now` or an act's time where the pet grows, gets hungry, starves, finishes digesting, has enough germs to be ill or departs, or for a nap if it isn't starving.
 - No call panics, short of running out of memory, and a visit always ends.
 
 The proofs stop at what one second does to the meters. Their ticking is the package's own step in life.stet, so they would share a mistake in it.
 
 ## What's only tested
-- That step. Whole visits are compared with a separate model that ticks, on random species, and so is a full year of a pufflet.
+- That step. Whole visits are compared with a separate model that ticks, on random species, and so is a full year of a pufflet, with and without a bedtime. That covers hatching at night, and how long a pet stays up if it's woken then.
+- That a pet with no bedtime lives as it did before there were any. test/load.sh compares a million visits with the earlier versions' digest.
 - What the screen draws, and the diary's wording. They come from tables, and are compared with plain versions.
-- Where each number sits in the 40 bytes, and that two saves from the last version load.
+- Where each number sits in the bytes, and that saves from both earlier versions load.
 - That different names get different tags, on a few hundred of them. Which picture an adult gets after an update, if several forms have its name, is compared with the model.
-- That a year is quick. test/work.sh limits the counted work of six different years, from bytes to bytes. No limit on time is proved.
+- That a year is quick. test/work.sh limits the counted work of nine different years, from bytes to bytes. No limit on time is proved.
 
 Damage to more than one byte is left to the CRC-32, which is checked on every load and misses about one accident in four billion. It doesn't stop an owner from editing a pet.
