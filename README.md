@@ -76,7 +76,7 @@ fn launch(saved: [u8]) -> keypet.Visit {
 }
 ```
 
-**Set it again when the offset changes,** as it does with daylight saving or travel. Set it again after `reset_clock` too, which keeps the next nightfall or morning as far off as it was. Setting the same bedtime changes nothing, so it's simplest to do it at every launch. `:remove_bedtime` removes it, and a new egg has none.
+**Set it again when the offset changes,** as it does with daylight saving or travel. Set it again after `reset_clock` too, which keeps the next nightfall or morning as far off as it was. Setting the same bedtime leaves the pet as it is, so it's simplest to do it at every launch. `:remove_bedtime` removes it, and a new egg has none.
 - **The length** is from 1 to 12 hours. An app that passes another panics at the call, so test an owner's input with `keypet.NightLength.of(seconds)`.
 - **Any living pet accepts both acts,** even an egg or a sleeper. One that turns day into night is a nightfall, and one that turns night into day is a morning. The diary tells of any falling asleep or waking right after the act.
 - **At nightfall** a hatched pet falls asleep, and so does one that hatches at night. It doesn't wake by itself until morning, and then it does, however tired it is. A night includes nightfall, and ends just before morning.
