@@ -1,11 +1,10 @@
 # Notes
 
 ## Open questions
-- **What does a departed pet's status say of the night?** The ticket doesn't say. The rest of that status stays as it was in the pet's last second, so the night and its countdown do too. The alternative is to let them follow the clock.
-- **Does a pet that's exhausted in the very second of morning fall asleep?** Morning wakes "a sleeping pet", and this one was awake when the second began, so it starts a nap. The alternative is to keep it up for one more second.
+- **Should a pet forgive me if it has grown up since it called?** The ticket makes no exception, but an adult's form is chosen by its count of mistakes. If the count fell after that, the form would depend on whether I had looked before the act, against rule 2, or would change after I'd seen it. So growing up ends the chance: the mistake stays, and there's no entry. The alternative is to forgive and keep the form, which leaves an adult whose count doesn't explain its form.
 
 ## Rules that must always hold
-1. Jumping over any stretch of time leaves exactly the same bytes as ticking through it, with or without a bedtime.
+1. Jumping over any stretch of time leaves exactly the same bytes and diary as ticking through it, with or without a bedtime.
 2. The adult form depends only on the care that my pet received and the table that it grew up under, and not on the date or on how often I looked. A bedtime counts as care, by the ages at which its nights fall.
 3. Setting the clock back never undoes hunger or illness, and nor does setting, moving or removing a bedtime. Only food and medicine do.
 4. A saved pet comes back exactly as it was, and damaged bytes are refused.
@@ -14,6 +13,7 @@
 7. No update changes my adult's form, so long as the table still has that form.
 8. A pet departs once, its diary says so, and it never comes back. The one exception is an egg whose lifespan is 0, which has departed when it's laid, with no entry.
 9. No second of my night ever counts toward a care mistake.
+10. The count of mistakes falls only where the diary says that I'm forgiven, and then by exactly one.
 
 Rules 3 and 5 don't cover the moment at which a new table judges the present meters by its own numbers.
 
@@ -26,6 +26,11 @@ Rules 3 and 5 don't cover the moment at which a new table judges the present met
 - A refused act changes nothing.
 - A pet's patience pauses while it sleeps and at night, and is only restored when all of its needs are met. Neither morning nor a change of bedtime restores it.
 - If a new table finds at night that patience has run out, the call waits for the first second of day.
+- A pet forgives its latest call in vain, once, if an accepted act meets the last of its needs before it has called for more than another 3,600 seconds. That hour pauses whenever patience does. It doesn't forgive if it's an adult, or if the count is 255.
+- A pet can forgive in its sleep or at night, as when I clean up its last mess then.
+- A need that a new table ends wasn't met by an act, so it brings no forgiveness. The rest of the hour is kept for the pet's next need.
+- An awake pet that's exhausted in the very second of morning starts a nap.
+- A departed pet's night and countdown stand still, like the rest of its status.
 - A backdated bedtime takes effect in the pet's present, and its nights still fall at the clock time that it gives.
 - Removing a bedtime is accepted even if there's none.
 - In a diary's text, five or more naps, wakings and calls in a row are summed up in one line. It counts the wakings only if there's nothing else to count.
