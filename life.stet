@@ -15,6 +15,10 @@ import ./species { Age, Level, Rate, Species, Tally, Upbringing }
 
 pub const max_messes = 3
 
+// A call in vain can still be forgiven after exactly an hour, so the chance lasts a second more.
+pub const full_grace = 3600 + 1
+
+pub type Grace = Int where 0 <= it <= full_grace
 pub type Messes = Int where 0 <= it <= max_messes
 pub type Stage = egg | baby | child | adult
 
@@ -27,6 +31,7 @@ pub data Life {
   germs: Level = 0,
   growth: Level = 0,
   waiting: Level = 0,  // Seconds of calling, since its needs were last met or its patience ran out.
+  grace: Grace = 0,    // Seconds of calling until it's too late to forgive its latest call in vain.
   upbringing: Upbringing = Upbringing {},
   stage: Stage = :egg,
   messes: Messes = 0,

@@ -1,7 +1,7 @@
 // A pet, its clock, and the 48 bytes that hold them. Numbers are stored lowest byte first.
 //
 //   offset  size
-//    0      1     the format, which is 3
+//    0      1     the format, which is 4
 //    1      1     from the lowest bit: stage (2), messes (2), asleep, digesting, ill, departed
 //    2      1     care mistakes
 //    3      1     games
@@ -12,19 +12,21 @@
 //   34      2     the species' id
 //   36      4     the age at which its nights fall, less any whole days, or 0 if it has no bedtime
 //   40      2     the length of a night, or 0 if it has no bedtime
-//   42      2     1 if it comes from format 1 and hasn't been visited since, and otherwise 0
+//   42      2     from the lowest bit: whether it comes from format 1 and hasn't been visited
+//                 since, and its grace (15)
 //   44      4     the CRC-32 of all of the above
 //
-// Formats 1 and 2 are only read. They have 40 bytes, with the CRC-32 right after the species' id.
-// Format 1 has 0 for the tag and for `departed`, however the pet is.
+// Earlier formats are only read. Format 3 has 0 for the grace. Formats 1 and 2 have 40 bytes, with
+// the CRC-32 right after the species' id. Format 1 has 0 for the tag and for `departed`, however
+// the pet is.
 
 import crc
 import ./bedtime { NightLength, Nights, day }
 import ./forms { Tag, kept_form, tag_of }
-import ./life { Life, Stage }
+import ./life { Grace, Life, Stage }
 import ./species { Form, Level, Species, Upbringing }
 
-const latest_format = 3
+const latest_format = 4
 const checksum_offset = 44
 const old_size = 40
 
@@ -78,7 +80,7 @@ Unreadable is Shown {
       :wrong_size(size) => {
         "a saved pet has {packed_size} bytes, or {old_size} if it's old, and this has {size}"
       }
-      :unknown_format(number) => "the saved pet is in format {number}, and only 1 to 3 are known"
+      :unknown_format(number) => "the saved pet is in format {number}, and only 1 to 4 are known"
       :damaged => "the saved pet is damaged"
       :other_species(id) => "the saved pet belongs to another species, whose id is {id}"
     }
@@ -113,7 +115,7 @@ pub fn Pet.pack(self) -> Packed {
     bytes.store_le16(40, u16(nights.length))
   }
 
-  bytes.store_le16(42, u16(Int(@is_unsettled)))
+  bytes.store_le16(42, u16(Int(@is_unsettled) + life.grace * 2))
   bytes.store_le32(checksum_offset, crc.crc32(0, bytes[..checksum_offset]))
   bytes
 }
@@ -125,12 +127,13 @@ pub fn unpack(species: Species, bytes: [u8]) -> Pet fails Unreadable {
   if bytes.size != packed_size and bytes.size != old_size { fail :wrong_size(bytes.size) }
   if bytes.load_le32(bytes.size - 4) != crc.crc32(0, bytes[..bytes.size - 4]) { fail :damaged }
   format = Format.of(bytes[0]) else fail :unknown_format(bytes[0])
-  if (format == latest_format) != (bytes.size == packed_size) { fail :damaged }
+  if (format >= 3) != (bytes.size == packed_size) { fail :damaged }
 
-  var nights: Nights? = none, is_unsettled = format == 1
-  if format == latest_format {
-    if bytes.load_le16(42) > 1 { fail :damaged }
-    (nights, is_unsettled) = (load_nights(bytes), bytes.load_le16(42) == 1)
+  var nights: Nights? = none, is_unsettled = format == 1, grace: Grace = 0
+  if format >= 3 {
+    grace = Grace.of(bytes.load_le16(42) / 2) else fail :damaged
+    if format == 3 and grace > 0 { fail :damaged }
+    (nights, is_unsettled) = (load_nights(bytes), bytes.load_le16(42) % 2 == 1)
   }
 
   flags = Int(bytes[1])
@@ -150,6 +153,7 @@ pub fn unpack(species: Species, bytes: [u8]) -> Pet fails Unreadable {
     germs: load_level(bytes, 25),
     growth: if stage == :adult { 0 } else { growth_or_tag },
     waiting: load_level(bytes, 31),
+    grace,
     upbringing: Upbringing { mistakes: bytes[2], games: bytes[3] },
     stage,
     messes: flags / 4 % 4,
@@ -195,17 +199,20 @@ pub proof fn unpacking_undoes_packing(pet: Pet, species: Species) {
 }
 
 pub proof fn packing_undoes_unpacking(species: Species, bytes: [u8]) {
-  claim if bytes.size == packed_size and unpack(species, bytes) returns found {
+  claim if unpack(species, bytes) returns found and bytes[0] == latest_format {
     found.pack() == bytes
   }
 }
 
-// An old save keeps every number that it has, and gets no bedtime.
+// An old save keeps every number that it has, and has nothing to forgive. One of 40 bytes gets no
+// bedtime.
 pub proof fn an_old_save_loses_nothing(species: Species, bytes: [u8]) {
+  claim if unpack(species, bytes) returns found and bytes[0] != latest_format {
+    found.pack()[1..bytes.size - 4] == bytes[1..bytes.size - 4] and found.life.grace == 0
+  }
+
   claim if bytes.size != packed_size and unpack(species, bytes) returns found {
-    found.pack()[1..36] == bytes[1..36]
-      and found.life.nights is none
-      and found.is_unsettled == (bytes[0] == 1)
+    found.life.nights is none and found.is_unsettled == (bytes[0] == 1)
   }
 }
 

@@ -33,13 +33,17 @@ const sleeper: Pet = Pet {
   life: Life { ..adult.life, nights: Nights { first_nightfall: 0x01_4142, length: 0x7e90 } },
 }
 
+const forgiver: Pet = Pet { ..sleeper, life: Life { ..sleeper.life, grace: 3601 } }
+
 // These bytes were made separately, from the layout at the top of pet.stet.
 fn in_format(number: Int) -> List<u8> {
   hex = match number {
     1 => "015e07090403020155443322110000000101a10202a20303a30404a40505a50606a601001cf26b55"
     2 => "02df07090403020155443322110000000101a10202a20303a30404a4b3b2b10606a6010032585881"
-    else => "03df07090403020155443322110000000101a10202a20303a30404a4b3b2b10606a60100"
+    3 => "03df07090403020155443322110000000101a10202a20303a30404a4b3b2b10606a60100"
       + "42410100907e000065cb3455"
+    else => "04df07090403020155443322110000000101a10202a20303a30404a4b3b2b10606a60100"
+      + "42410100907e221c24785f30"
   }
 
   codec.from_hex(hex) else panic("the test's save is in hex")
@@ -60,10 +64,15 @@ test "format 2 adds a departure, and an adult's tag in place of its growth" {
 }
 
 test "format 3 adds a bedtime, and says whether a pet from format 1 is still unsettled" {
-  expect sleeper.pack() == in_format(3) and unpack(pufflet, in_format(3)) == sleeper
+  expect unpack(pufflet, in_format(3)) == sleeper
+  expect unpack(pufflet, forged(sample.pack(), 0, [3])) == sample
+}
+
+test "format 4 adds the time that's left to be forgiven" {
+  expect forgiver.pack() == in_format(4) and unpack(pufflet, in_format(4)) == forgiver
   expect codec.hex(sample.pack())
-    == "035e07090403020155443322110000000101a10202a20303a30404a40505a50606a60100"
-      + "00000000000001005a2e5c62"
+    == "045e07090403020155443322110000000101a10202a20303a30404a40505a50606a60100"
+      + "0000000000000100748784b4"
 }
 
 test "unpacking undoes packing" (life: Life, clock: Time, form_tag: Tag?, is_unsettled: Bool) {
@@ -74,7 +83,7 @@ test "unpacking undoes packing" (life: Life, clock: Time, form_tag: Tag?, is_uns
 }
 
 test "any change to one byte is refused" {
-  saved = in_format(each(1..=3))
+  saved = in_format(each(1..=4))
   for offset in 0..saved.size {
     for flipped in 1..=255 {
       var bytes = copy saved
@@ -90,7 +99,7 @@ test "a refusal says what's wrong" {
   expect unpack(pufflet, concat([saved, "x"])) fails Unreadable.wrong_size(saved.size + 1)
   expect unpack(pufflet, List.filled(saved.size, u8(0))) fails :damaged
   expect unpack(pufflet, forged(saved, 0, [0])) fails :unknown_format(0)
-  expect unpack(pufflet, forged(saved, 0, [4])) fails :unknown_format(4)
+  expect unpack(pufflet, forged(saved, 0, [5])) fails :unknown_format(5)
   expect unpack(pufflet, forged(saved, 1, [128])) fails :damaged
   expect unpack(pufflet, forged(saved, 15, [128])) fails :damaged
   expect unpack(pufflet, forged(saved, 34, [5])) fails :other_species(5)
@@ -99,14 +108,15 @@ test "a refusal says what's wrong" {
 }
 
 test "a save is damaged if its size doesn't suit its format" {
-  expect unpack(pufflet, in_format(3)[..40]) fails :damaged
-  expect unpack(pufflet, forged(in_format(2), 0, [3])) fails :damaged
+  expect unpack(pufflet, in_format(each(3, 4))[..40]) fails :damaged
+  expect unpack(pufflet, forged(in_format(2), 0, [each(3, 4)])) fails :damaged
   expect unpack(pufflet, forged(sample.pack(), 0, [each(1, 2)])) fails :damaged
 }
 
 test "a save is damaged if its new fields are out of range" {
-  saved = in_format(3)
+  saved = in_format(each(3, 4))
   expect unpack(pufflet, forged(saved, 36, u32(day).le_bytes())) fails :damaged
   expect unpack(pufflet, forged(saved, 40, u16(each(0, 3599, 43_201)).le_bytes())) fails :damaged
-  expect unpack(pufflet, forged(sample.pack(), each(42, 43), [2])) fails :damaged
+  expect unpack(pufflet, forged(saved, 42, u16(each(2 * 3602, 65_534)).le_bytes())) fails :damaged
+  expect unpack(pufflet, forged(in_format(3), each(42, 43), [2])) fails :damaged
 }
