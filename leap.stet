@@ -72,6 +72,9 @@ pub inline fn Life.leap(
   turns = @drift_to_turn(species, span)
 
   (rhythm, calls) = routine.follow(start, @age, @age + span, laid_at, edit diary)
+
+  // Grace falls as waiting rises, and both start again at each call.
+  @grace = max(pick(calls > 0, full_grace, @grace + @waiting) - rhythm.waiting, 0)
   (@is_asleep, @fatigue, @waiting) = (rhythm.is_asleep, rhythm.fatigue, rhythm.waiting)
   @age += span
   if not was_adult {

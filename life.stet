@@ -209,6 +209,7 @@ fn Life.drifted(self, species: Species, speeds: Speeds, seconds: Age) -> Life {
     },
     growth: risen(@growth, speeds.growth, seconds, @full_size(species)),
     waiting: risen(@waiting, speeds.waiting, seconds, species.patience_seconds),
+    grace: fallen(@grace, speeds.waiting, seconds),
   }
 }
 
@@ -231,6 +232,7 @@ fn Life.reacted(self, species: Species, was_night: Bool) -> Life {
   if @germs >= species.health.ill_at { life.is_ill = true }
   if not was_night and @waiting >= species.patience_seconds {
     life.waiting = 0
+    life.grace = full_grace
     life.upbringing.mistakes = @counted(@upbringing.mistakes)
   }
 

@@ -89,6 +89,19 @@ test "every four hours of calling is a mistake, and sleep doesn't count" {
   expect later(baby, 24 * hour).waiting == hour
 }
 
+test "each call in vain starts an hour of grace, which lasts through its 3,600th second" {
+  call = each(9, 13) * hour
+  expect later(baby, call - 1).grace == 0
+  expect later(baby, call + hour).grace == 1 and later(baby, call + hour + 1).grace == 0
+}
+
+test "grace pauses in sleep and at night" {
+  needy = Life { ..baby, messes: 1, grace: 100 }
+  expect later(needy, 60).grace == 40
+  expect later(Life { ..needy, is_asleep: true, fatigue: 100_000 }, hour).grace == 100
+  expect later(Life { ..needy, age: 10 * hour, nights }, 9 * hour).grace == 100
+}
+
 test "an adult's mistakes aren't counted" {
   expect later(Life { stage: :adult }, 30 * day).upbringing == Upbringing {}
 }

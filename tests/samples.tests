@@ -64,6 +64,7 @@ pub fn any_life(edit rng: random.Rng) -> Life {
     germs: rng.below(100),
     growth: rng.below(100),
     waiting: rng.below(30),
+    grace: [0, rng.below(30), rng.below(3602)][rng.below(3)],
     upbringing: Upbringing { mistakes: rng.below(256), games: rng.below(256) },
     stage: Stage.all[rng.below(4)],
     messes: rng.below(4),

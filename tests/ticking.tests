@@ -97,10 +97,15 @@ fn call(edit life: Life, was: Life, species: Species, edit events: List<Event>) 
   if is_night(was) { return }
 
   is_needy = was.hunger >= species.appetite.hungry_at or was.is_ill or was.messes > 0
-  if is_needy and not was.is_asleep { raise(edit life.waiting, 1, species.patience_seconds) }
+  if is_needy and not was.is_asleep {
+    raise(edit life.waiting, 1, species.patience_seconds)
+    if life.grace > 0 { life.grace -= 1 }
+  }
+
   if life.waiting < species.patience_seconds { return }
 
   life.waiting = 0
+  life.grace = 3601  // It's too late after an hour and a second.
   if was.stage != :adult and was.upbringing.mistakes < 255 { life.upbringing.mistakes += 1 }
   events.push(:called_in_vain)
 }
