@@ -77,6 +77,7 @@ pub inline fn give(edit life: Life, species: Species, care: Care, now: Time) -> 
   }
 
   answer = answers[number_of(care) * 64 + mood.number()]
+  could_forgive = life.can_forgive() and life.has_needs(species)
 
   life.hunger = max(life.hunger - pick(answer.eats, species.appetite.meal, 0), 0)
   life.is_digesting = life.is_digesting | answer.eats
@@ -92,7 +93,13 @@ pub inline fn give(edit life: Life, species: Species, care: Care, now: Time) -> 
   life.is_asleep = answer.is_asleep
 
   needs = Int(life.is_hungry(species)) + Int(life.is_ill) + life.messes
-  life.waiting = pick(needs + Int(answer.refuses) == 0, 0, life.waiting)
+  is_content = needs + Int(answer.refuses) == 0
+  life.waiting = pick(is_content, 0, life.waiting)
+  if could_forgive and is_content {
+    life.upbringing.mistakes -= 1
+    life.grace = 0
+  }
+
   answer.event
 }
 

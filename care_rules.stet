@@ -37,6 +37,21 @@ pub spec fn sequel(life: Life, species: Species, care: Care, now: Time) -> [Even
   after = given(life, species, care, now)
   only_if(after.is_asleep and not life.is_asleep, :fell_asleep)
     + only_if(life.is_asleep and not after.is_asleep, :woke)
+    + only_if(forgives(life, species, care, now), :forgave)
+}
+
+// Whether an act meets the last of a young pet's needs, in time to take back a mistake.
+spec fn forgives(life: Life, species: Species, care: Care, now: Time) -> Bool {
+  objection(life, species, care) is none
+    and not is_content(life, species)
+    and is_content(effect(life, species, care, now), species)
+    and life.grace > 0
+    and life.stage != :adult
+    and 1 <= life.upbringing.mistakes <= 254
+}
+
+spec fn is_content(life: Life, species: Species) -> Bool {
+  life.hunger < species.appetite.hungry_at and not life.is_ill and life.messes == 0
 }
 
 // The life after an act, which is given when the clock reads `now`.
@@ -46,8 +61,12 @@ pub spec fn given(life: Life, species: Species, care: Care, now: Time) -> Life {
   after = effect(life, species, care, now)
   if care is :set_bedtime(_) | :remove_bedtime { return after }
 
-  is_content = after.hunger < species.appetite.hungry_at and not after.is_ill and after.messes == 0
-  if is_content { Life { ..after, waiting: 0 } } else { after }
+  if forgives(life, species, care, now) {
+    upbringing = Upbringing { ..after.upbringing, mistakes: life.upbringing.mistakes - 1 }
+    return Life { ..after, waiting: 0, grace: 0, upbringing }
+  }
+
+  if is_content(after, species) { Life { ..after, waiting: 0 } } else { after }
 }
 
 spec fn effect(life: Life, species: Species, care: Care, now: Time) -> Life {

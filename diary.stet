@@ -19,6 +19,7 @@ pub type Event =
   | accepted(Care)
   | refused(Care, Refusal)
   | clock_behind(Int)  // The app's clock was this many seconds behind the pet's.
+  | forgave  // The act just before took the latest call in vain off the count of mistakes.
 
 pub data Entry { at: Time, age: Age, event: Event }
 

@@ -72,6 +72,12 @@ pub fn Life.counted(self, tally: Tally) -> Tally {
   if @stage == :adult { tally } else { min(tally + 1, 255) }
 }
 
+// Whether its latest call in vain can still be taken off the count. An adult's upbringing is over,
+// and a count of 255 may stand for more.
+pub fn Life.can_forgive(self) -> Bool {
+  @stage != :adult and @grace > 0 and 0 < @upbringing.mistakes < 255
+}
+
 // Jumps to the next threshold or the end of the lifespan, or by `most` seconds if that's sooner.
 pub fn Life.jumped(self, species: Species, most: Int) -> Life {
   require most >= 1, not @has_departed(species)

@@ -116,7 +116,7 @@ const full_stop: Phrase<2> = Phrase<2>(".\n")
 // One act of each kind. A line doesn't say which bedtime was set, so any will do.
 const every_act: List<Care> = everyday_care[..] + [:set_bedtime(Bedtime(0, 3600)), :remove_bedtime]
 
-const first_grew = 9
+const first_grew = 10
 const first_accepted = first_grew + Stage.all.size
 const first_refused = first_accepted + every_act.size
 
@@ -141,14 +141,15 @@ table simple_line_number(event: Event) -> Int {
   :fell_asleep    => 5
   :woke           => 6
   :departed       => 7
-  else            => 8
+  :forgave        => 8
+  else            => 9
 }
 
 const lines: List<Line<80>> = every_event().map(event => Line<80>("{sentence(event)}\n"))
 
 fn every_event() -> List<Event> {
   var events: List<Event> = [:got_hungry, :began_starving, :made_mess, :fell_ill, :called_in_vain]
-  events.extend([:fell_asleep, :woke, :departed, :clock_behind(1)])
+  events.extend([:fell_asleep, :woke, :departed, :forgave, :clock_behind(1)])
   for stage in Stage.all { events.push(:grew(stage)) }
   for act in every_act { events.push(:accepted(act)) }
   for act in every_act {
@@ -173,6 +174,7 @@ table sentence(event: Event) -> Text {
   :accepted(act)              => thanks(act)
   :refused(act, reason)       => "You tried to {attempt(act)}, but {excuse(reason)}."
   :clock_behind(_)            => "Your clock went backward. I'm not fooled."
+  :forgave                    => "You came in the end. I forgive you."
 }
 
 table thanks(act: Care) -> Str {

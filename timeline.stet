@@ -165,12 +165,14 @@ pub fn perform(edit pet: Pet, species: Species, act: Act, edit diary: List<Entry
   // Acts often come several to a second, and then there's nothing to catch up on.
   if act.at != pet.clock { catch_up(edit pet, species, act.at, edit diary) }
 
-  was_asleep = pet.life.is_asleep
+  (was_asleep, mistakes) = (pet.life.is_asleep, pet.life.upbringing.mistakes)
   event = care.give(edit pet.life, species, act.care, pet.clock)
   diary.push(entry_now(pet, event))
   if act.care.is_about_bedtime() and pet.life.is_asleep != was_asleep {
     diary.push(entry_now(pet, if was_asleep { :woke } else { :fell_asleep }))
   }
+
+  if pet.life.upbringing.mistakes < mistakes { diary.push(entry_now(pet, :forgave)) }
 }
 
 spec fn after_act(pet: Pet, species: Species, act: Act) -> Pet {

@@ -68,10 +68,11 @@ test "a clock that's set back changes nothing, and no second is lived twice" {
 
 test "a backdated meal is eaten now, and doesn't erase a mistake" {
   var pet = hatchling(0), diary = List<Entry>()
-  catch_up(edit pet, pufflet, 10 * hour, edit diary)
-  perform(edit pet, pufflet, Act { at: 3 * hour, care: :feed }, edit diary)
-  expect diary.last() == Entry { at: 10 * hour, age: 10 * hour, event: :accepted(:feed) }
-  expect pet.life.upbringing.mistakes == 1 and pet.life.hunger == 4 * 2 * hour
+  now = 10 * hour + 1  // It called in vain at 9 hours, so this is just too late to be forgiven.
+  catch_up(edit pet, pufflet, now, edit diary)
+  perform(edit pet, pufflet, Act { at: each(3, 9) * hour, care: :feed }, edit diary)
+  expect diary.last() == Entry { at: now, age: now, event: :accepted(:feed) }
+  expect pet.life.upbringing.mistakes == 1 and pet.life.hunger == 4 * (2 * hour + 1)
 }
 
 test "an act comes after whatever else happens in its second" {

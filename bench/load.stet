@@ -4,7 +4,8 @@
 //
 // A pass is a million visits. A visit's acts are spread over the time since the last one, or with
 // `together` they all come at its end. With `check`, the digest covers every entry and every byte
-// of text, so that two builds can be compared.
+// of text, so that two builds can be compared. A second digest then leaves out each pet's visits
+// from the first in which it forgives, so that it can be compared with versions that never did.
 
 import crc
 import keypet { Act, Visit, everyday_care }
@@ -19,7 +20,7 @@ const launch = 1_800_000_000
 const pet_count = 10_000
 const visits_each = 100
 
-data Saved { bytes: keypet.Packed, seen_at: keypet.Time }
+data Saved { bytes: keypet.Packed, seen_at: keypet.Time, has_forgiven: Bool = false }
 
 fn main() {
   words = Env.args()
@@ -28,6 +29,7 @@ fn main() {
   is_checking = words.any(word => word == "check")
 
   var rng = random.new(1), acts = List<Act>(), digest: u64 = 0
+  var early_visits = 0, early_digest: u64 = 0
   for _ in 0..passes {
     var pets = List.filled_by(pet_count, _ => {
       laid_at = launch + rng.below(12 * month)
@@ -41,13 +43,24 @@ fn main() {
         visit = keypet.visit(pufflet, pet.bytes, acts, now)
         story = keypet.diary_text(visit.diary)
         digest = digest *% 31 +% glance(visit, story)
-        if is_checking { digest +%= checksum(visit, story) }
-        pet = Saved { bytes: visit.pet, seen_at: now }
+        (pet.bytes, pet.seen_at) = (visit.pet, now)
+        if not is_checking { continue }
+
+        sum = checksum(visit, story)
+        digest +%= sum
+        if visit.diary.any(entry => entry.event == :forgave) { pet.has_forgiven = true }
+        if not pet.has_forgiven {
+          early_visits += 1
+          early_digest = early_digest *% 31 +% glance(visit, story) +% sum
+        }
       }
     }
   }
 
   Console.print("{passes * pet_count * visits_each} visits, digest {digest}")
+  if is_checking {
+    Console.print("{early_visits} before any forgiving, digest {early_digest}")
+  }
 }
 
 fn absence(edit rng: random.Rng) -> Int {

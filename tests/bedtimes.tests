@@ -1,25 +1,17 @@
 // Pets whose owners set a bedtime. Time 0 is midnight at the start of day 0.
 
 import ../keypet {
-  Act, Bedtime, BedtimeStatus, Care, Event, Visit, diary_text, lay_egg, reset_clock, visit,
+  Act, Bedtime, BedtimeStatus, Care, Visit, diary_text, lay_egg, reset_clock, visit,
 }
 import ../species { Species }
 import ../stock { pufflet }
-import ./samples { day, hour }
+import ./samples { acts_at, day, events_from, hour, time }
 
 const usual: Care = :set_bedtime(Bedtime(79_200, 9 * hour))
-
-fn time(days: Int, hours: Int, minutes: Int = 0) -> Int { days * day + hours * hour + minutes * 60 }
-
-fn acts_at(at: Int, cares: [Care]) -> List<Act> { cares.map(care => Act { at, care }) }
 
 // Visits a pet that's laid at noon on day 0, and is given a bedtime at once.
 fn raised(acts: [Act], now: Int, bedtime: Care = usual) -> Visit {
   visit(pufflet, lay_egg(pufflet, time(0, 12)), acts_at(time(0, 12), [bedtime]) + acts, now)
-}
-
-fn events_from(seen: Visit, start: Int) -> List<(Int, Event)> {
-  seen.diary.filter(entry => entry.at >= start).map(entry => (entry.at, entry.event))
 }
 
 fn nine_hours(seconds_to_change: Int) -> BedtimeStatus {
@@ -83,6 +75,7 @@ test "a pet can be woken for a meal at night, and tucked in again" {
     (at, :refused(:feed, :asleep)),
     (at, :accepted(:wake)),
     (at, :accepted(:feed)),
+    (at, :forgave),
     (at, :accepted(:tuck_in)),
     (time(1, 3), :made_mess),
     (time(1, 7), :woke),

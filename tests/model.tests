@@ -33,7 +33,7 @@ fn plain_visit(edit pet: Pet, species: Species, acts: [Act], now: Time) -> List<
 
   for act in acts {
     wait_until(edit pet, species, act.at, edit diary)
-    was_asleep = pet.life.is_asleep
+    (was_asleep, had_grace) = (pet.life.is_asleep, pet.life.grace > 0)
     event: Event = match plain_care.give(edit pet.life, species, act.care, pet.clock) {
       some(reason) => :refused(act.care, reason)
       none => :accepted(act.care)
@@ -43,6 +43,10 @@ fn plain_visit(edit pet: Pet, species: Species, acts: [Act], now: Time) -> List<
     if act.care is not :tuck_in | :wake and pet.life.is_asleep != was_asleep {
       sequel: Event = if pet.life.is_asleep { :fell_asleep } else { :woke }
       diary.push(Entry { at: pet.clock, age: pet.life.age, event: sequel })
+    }
+
+    if had_grace and pet.life.grace == 0 {
+      diary.push(Entry { at: pet.clock, age: pet.life.age, event: :forgave })
     }
   }
 

@@ -10,6 +10,7 @@ import ./ticking { is_night }
 pub fn give(edit life: Life, species: Species, care: Care, now: Int) -> Refusal? {
   if refusal(life, species, care) is some(reason) { return reason }
 
+  had_needs = life.has_needs(species)
   match care {
     :feed => {
       life.hunger = max(life.hunger - species.appetite.meal, 0)
@@ -38,8 +39,18 @@ pub fn give(edit life: Life, species: Species, care: Care, now: Int) -> Refusal?
     }
   }
 
-  if not life.has_needs(species) { life.waiting = 0 }
+  if life.has_needs(species) { return none }
+
+  life.waiting = 0
+  if had_needs { forgive(edit life) }
   none
+}
+
+fn forgive(edit life: Life) {
+  if life.grace == 0 or life.stage == :adult or life.upbringing.mistakes is 0 | 255 { return }
+
+  life.upbringing.mistakes -= 1
+  life.grace = 0
 }
 
 fn set_nights(edit life: Life, nights: Nights?) {

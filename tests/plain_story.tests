@@ -63,6 +63,7 @@ table sentence(event: Event) -> Text {
   :accepted(act)              => thanks(act)
   :refused(act, reason)       => "You tried to {attempt(act)}, but {excuse(reason)}."
   :clock_behind(_)            => "Your clock went backward. I'm not fooled."
+  :forgave                    => "You came in the end. I forgive you."
 }
 
 table thanks(act: Care) -> Str {

@@ -42,8 +42,12 @@ test "each of the pufflet's forms can be raised" {
   expect form_after([]) == "Grumble"
 }
 
-test "three visits a day aren't enough if they're evenly spaced, or never wake the pet" {
-  expect form_after(routine([1, 9, 17], each(0, 1))) == "Scamp"
+test "three evenly spaced visits a day are enough, since each comes in time to be forgiven" {
+  expect form_after(routine([1, 9, 17], 0)) == "Dozer"
+  expect form_after(routine([1, 9, 17], 1)) == "Starpuff"
+}
+
+test "three visits a day aren't enough if they never wake the pet" {
   expect form_after(routine([1, 6, 12], 1).filter(act => act.care != :wake)) == "Scamp"
 }
 

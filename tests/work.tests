@@ -52,7 +52,7 @@ fn year_of_rested_nights() -> Int {
 }
 
 test "the measured years are as eventful as their limits suppose" {
-  expect year_alone() == 1830 and year_before_an_act() == 1831 and year_of_care() == 7268
+  expect year_alone() == 1830 and year_before_an_act() == 1831 and year_of_care() == 7276
   expect year_as_an_egg() == 0 and year_without_hunger() == 651 and year_with_a_new_table() == 1972
   expect year_with_a_bedtime() == 1832 and year_as_an_egg_with_a_bedtime() == 1
   expect year_of_rested_nights() == 2104
