@@ -5,7 +5,7 @@ import codec
 import ../keypet {
   Act, Bedtime, Care, Event, Packed, Visit, diary_text, lay_egg, reset_clock, visit,
 }
-import ../species { Species }
+import ../species { Appetite, EarnedForm, Growth, Species }
 import ../stock { pufflet }
 import ./samples { acts_at, day, events_from, hour, time }
 
@@ -93,4 +93,67 @@ test "school days raise a Starpuff" {
 
   expect times_of(:grew(:adult), seen) == [time(7, 12, 5)] and seen.status.form == "Starpuff"
   expect mistakes(seen) == 0 and seen.status.upbringing.games == 21
+}
+
+test "a second need that's met within the hour isn't forgiven too" {
+  // Its meal becomes a mess a minute later, and it still has the first of its two mistakes.
+  species = Species { ..pufflet, appetite: Appetite { ..pufflet.appetite, digestion_seconds: 60 } }
+  at = time(1, 1, 35)
+  seen = raised(acts_at(at, [:feed, :feed]) + acts_at(at + 120, [:clean]), at + 120, species)
+  expect times_of(:accepted(:clean), seen) == [at + 120]
+  expect times_of(:forgave, seen) == [at] and mistakes(seen) == 1
+}
+
+test "a sleeper forgives if its last mess is cleaned up, but not for a meal that it refuses" {
+  // It makes a mess at 18:30, and calls in vain as it falls asleep at 22:30.
+  bedtime = acts_at(time(0, 12), [:set_bedtime(Bedtime(time(0, 22, 30), 9 * hour))])
+  slow = Species { ..pufflet, appetite: Appetite { ..pufflet.appetite, hungry_at: 4 * 18 * hour } }
+  at = time(1, 3)
+  acts = bedtime + acts_at(time(0, 14, 30), [:feed]) + acts_at(at, [:feed, :clean])
+  seen = raised(acts, at, slow)
+  expect events_from(seen, at)
+    == [(at, :refused(:feed, :asleep)), (at, :accepted(:clean)), (at, :forgave)]
+  expect seen.status.is_asleep and mistakes(seen) == 0
+}
+
+test "the 254th mistake is forgiven, and no later one" {
+  calls = each(254, 255, 256)
+  at = time(0, 17, 5) + calls * 10
+  seen = raised(acts_at(at, [:feed]), at, Species { ..pufflet, patience_seconds: 10 })
+  expect times_of(:called_in_vain, seen).size == calls
+  expect times_of(:forgave, seen).size == Int(calls == 254)
+  expect mistakes(seen) == if calls == 254 { 253 } else { 255 }
+}
+
+test "a new table keeps the chance, and doesn't change the hour" {
+  update = Species { ..pufflet, patience_seconds: each(2, 9) * hour }
+  saved = left_until(time(0, 21, 20))
+  expect mistakes(fed(saved, time(0, 22, 5), update)) == 0
+  expect mistakes(fed(saved, time(0, 22, 5) + 1, update)) == 1
+}
+
+test "a need that a new table ends isn't forgiven, and the rest of the hour is kept" {
+  // At 21:20 it has 45 minutes left, and under this table it isn't hungry until 22:05.
+  appetite = Appetite { ..pufflet.appetite, hungry_at: 4 * 10 * hour }
+  (update, at) = (Species { ..pufflet, appetite }, time(0, 21, 20))
+  played = visit(update, left_until(at), acts_at(at, [:play]), at)
+  expect events_from(played, 0) == [(at, :accepted(:play))]
+  expect mistakes(fed(played.pet, time(0, 22, 50), update)) == 0
+  expect mistakes(fed(played.pet, time(0, 22, 50) + 1, update)) == 1
+}
+
+test "growing up ends the chance, so the form doesn't depend on a look" {
+  // It grows up at 21:20, and one mistake costs it the only form that there is to earn.
+  species = Species {
+    ..pufflet,
+    growth: Growth { ..pufflet.growth, baby_size: 4 * 9 * hour, child_size: 4 * 15 * 60 },
+    earned_forms: [EarnedForm { ..pufflet.earned_forms[1], most_mistakes: 0 }],
+  }
+
+  grows_at = time(0, 21, 20)
+  expect raised(acts_at(grows_at - 1, [:feed]), day, species).status.form == "Dozer"
+
+  looked = raised([], each(time(0, 12), grows_at), species)
+  seen = fed(looked.pet, each(grows_at, time(0, 21, 35)), species)
+  expect seen.status.form == "Grumble" and mistakes(seen) == 1 and times_of(:forgave, seen) == []
 }
