@@ -6,8 +6,8 @@ pub spec fn leaves_the_bedtime(acts: [Act]) -> Bool {
   every act in acts { act.care is not :set_bedtime(_) | :remove_bedtime }
 }
 
-// From any moment of a night up to its morning, a pet uses up no patience, doesn't call in vain and
-// makes no mistake, whatever the table is and whatever other care it gets.
+// From any moment of a night up to its morning, a pet uses up no patience or grace, doesn't call in
+// vain and makes no mistake, whatever the table is and whatever other care it gets. It may forgive.
 pub proof fn no_second_of_night_counts(species: Species, start: Pet, acts: [Act], now: Time) {
   require start.can_be_saved(species), leaves_the_bedtime(acts)
 
@@ -17,7 +17,8 @@ pub proof fn no_second_of_night_counts(species: Species, start: Pet, acts: [Act]
       and was.bedtime is some(night)
       and seen.status.age <= was.age + night.seconds_to_change {
     unpack(species, seen.pet).life.waiting <= start.life.waiting
-      and seen.status.upbringing.mistakes == was.upbringing.mistakes
+      and (unpack(species, seen.pet).life.grace == start.life.grace or forgivings(seen.diary) > 0)
+      and seen.status.upbringing.mistakes == was.upbringing.mistakes - forgivings(seen.diary)
       and not tells(seen.diary, :called_in_vain)
   }
 

@@ -45,6 +45,7 @@ spec fn Reading.learn(self, event: Event, age: Int) -> Reading {
     :called_in_vain if @stage != :adult or age == @grew_up_at => {
       Reading { ..self, mistakes: min(@mistakes + 1, 255) }
     }
+    :forgave => Reading { ..self, mistakes: @mistakes - 1 }
     :accepted(:play) if @stage != :adult => Reading { ..self, games: min(@games + 1, 255) }
     else => self
   }
@@ -79,6 +80,8 @@ pub proof fn the_diary_explains_the_pet(species: Species, start: Pet, acts: [Act
 }
 
 pub spec fn tells(diary: [Entry], event: Event) -> Bool { diary.any(entry => entry.event == event) }
+
+pub spec fn forgivings(diary: [Entry]) -> Int { diary.count(entry => entry.event == :forgave) }
 
 // An egg refuses all care, so it mustn't ask for any. It's laid well and clean, and stays so
 // through any number of visits.

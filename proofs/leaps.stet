@@ -36,14 +36,17 @@ fn turned(life: Life, species: Species, span: Age) -> Life {
 // The life after a steady span, at whose end its routine has reached `beat`.
 spec fn landed(life: Life, species: Species, span: Age, beat: Beat) -> Life {
   if life.age + span > species.lifespan or not life.routine(species).allows(beat) { return life }
+  if not beat.follows(life.rhythm()) { return life }
 
   mistakes = life.upbringing.mistakes + if life.stage == :adult { 0 } else { beat.calls }
+  grace = if beat.calls > 0 { full_grace } else { life.grace + life.waiting }
   Life {
     ..turned(life, species, span),
     age: life.age + span,
     is_asleep: beat.is_asleep,
     fatigue: beat.fatigue,
     waiting: beat.waiting,
+    grace: max(grace - beat.waiting, 0),
     upbringing: Upbringing { ..life.upbringing, mistakes: min(mistakes, 255) },
   }
 }
@@ -59,7 +62,7 @@ proof fn landings_add_up(life: Life, species: Species, span: Age, beat: Beat) {
   spec routine = life.routine(species)
 
   require life.can_leap(species), span >= 2, life.can_live(species, span)
-  require is_steady(life, species, span), routine.allows(beat)
+  require is_steady(life, species, span), routine.allows(beat), beat.follows(life.rhythm())
   require life.is_starving(species) or beat.is_asleep == life.is_asleep
 
   spec before = landed(life, species, span - 1, beat)

@@ -47,7 +47,8 @@ spec fn is_one_night(before: Life, after: Life) -> Bool {
 
 spec fn costs_nothing(diary: [Entry], before: Life, after: Life) -> Bool {
   after.waiting <= before.waiting
-    and after.upbringing.mistakes == before.upbringing.mistakes
+    and (after.grace == before.grace or forgivings(diary) > 0)
+    and after.upbringing.mistakes == before.upbringing.mistakes - forgivings(diary)
     and not tells(diary, :called_in_vain)
 }
 

@@ -15,6 +15,9 @@ spec fn Routine.allows(self, beat: Beat) -> Bool {
   0 <= beat.fatigue <= @exhausted_at and 0 <= beat.waiting < @patience and beat.calls >= 0
 }
 
+// Without care, a wait only gets shorter at a call.
+spec fn Beat.follows(self, start: Rhythm) -> Bool { @calls > 0 or @waiting >= start.waiting }
+
 spec fn Routine.tick(self, beat: Beat) -> Beat {
   if beat.is_asleep {
     rested = max(beat.fatigue - @resting, 0)
@@ -33,7 +36,7 @@ spec fn Routine.tick(self, beat: Beat) -> Beat {
 spec fn Routine.ticked(self, start: Rhythm, seconds: Int) -> Beat {
   decreases max(seconds, 0)
 
-  claim if @allows(beat_of(start, 0)) { @allows(result) }
+  claim if @allows(beat_of(start, 0)) { @allows(result) and result.follows(start) }
 
   if seconds <= 0 { beat_of(start, 0) } else { @tick(@ticked(start, seconds - 1)) }
 }
