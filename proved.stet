@@ -1,13 +1,13 @@
 // The rules in NOTES.md, as laws about the package's public calls. Nothing imports this file.
 
-part proved_bedtime, proved_diary, proved_updates
-part proofs/needs, proofs/nights, proofs/orders, proofs/readings, proofs/settlings
+part proved_bedtime, proved_diary, proved_forgiving, proved_updates
+part proofs/counts, proofs/needs, proofs/nights, proofs/orders, proofs/readings, proofs/settlings
 
 import ./bedtime { Bedtime, NightLength, day }
 import ./care { given, response, sequel }
 import ./diary { next_events, only_if, routine_between, stamped, told, turns_between }
 import ./forms { has_tag, tag_of }
-import ./keypet { Act, Care, Entry, Event, Time, lay_egg, reset_clock, visit }
+import ./keypet { Act, Care, Entry, Event, Status, Time, lay_egg, reset_clock, visit }
 import ./life { Life, Stage, ticks_add_up, told_adds_up }
 import ./pet { Pet, unpack }
 import ./screen
