@@ -91,16 +91,17 @@ fn launch(saved: [u8]) -> keypet.Visit {
 - **Health.** Messes and starvation breed germs until it falls ill. Then only medicine helps.
 - **Growth.** It goes from egg to baby, child and adult, more slowly while it's starving or ill. Neglect doesn't kill it. It only departs at the end of its species' lifespan.
 - **Care.** The acts are `feed`, `play`, `clean`, `medicine`, `tuck_in` and `wake`, and the two for a bedtime. The pet may refuse one, and the diary says why. While it's awake by day and hungry, ill or dirty, it calls, and each time its patience runs out is a care mistake. The mistakes and games of its youth choose its adult form.
+- **Forgiving.** If an accepted act meets the pet's last need before it has called for more than an hour after a call in vain, it takes that mistake off the count. Its diary gets a `forgave` entry right after the act's, so an app that matches on every `Event` needs an arm for that. The hour is the same for every species, pauses in sleep and at night, and starts anew at each call in vain. Only the latest call can be forgiven, and only once. A pet whose count is 255 doesn't forgive, and nor does an adult, even for a call that it made as a child, since its form has been chosen.
 - **The clock.** A time that's earlier than one that the pet has seen counts as that later time. The pet waits for the clock, and a backdated act happens in its present. An act that's dated after `now` takes the pet forward to that time, for good. A `Time` can't be negative, and an app that passes a negative one panics at the call.
 
-The pufflet grows up in about a week. Wake, clean and feed it 1, 6 and 12 hours into each day of its life, and it becomes a Starpuff if you play too and a Dozer if you don't. Two visits a day make a Scamp, and so do three that are eight hours apart or never wake it. Neglect makes a Grumble. With a bedtime of 22:00 for 9 hours, cleaning, feeding and playing at 8:00, 13:00 and 19:00 make a Starpuff, at whichever hour the egg is laid. To make your own species, copy its table from stock.stet. species.stet explains the numbers, and pet.stet has the layout of the bytes.
+The pufflet grows up in about a week. Wake, clean and feed it 1, 6 and 12 hours into each day of its life, and it becomes a Starpuff if you play too and a Dozer if you don't. Three visits that are eight hours apart do as well, since it forgives them. Two visits a day make a Scamp, and so do three that never wake it. Neglect makes a Grumble. With a bedtime of 22:00 for 9 hours, cleaning, feeding and playing at 8:00, 13:00 and 19:00 make a Starpuff, at whichever hour the egg is laid. So do 7:30, 16:00 and 21:00, for an egg that's laid at noon. To make your own species, copy its table from stock.stet. species.stet explains the numbers, and pet.stet has the layout of the bytes.
 
 ## Updating a table
 A saved pet loads under any table with the same `id`, and a visit uses its table for all the time since the last one.
 - **A form is kept by name.** It's settled when the pet grows up, by the table in use then. The adult keeps it under any table that has a form of that name, wherever it's listed and whatever it takes to earn, and is drawn as that table draws it. If the table has no such name, the adult takes the form that its upbringing earns there, and keeps that one. So renaming a form drops it.
 - **A departure is final.** The pet stays departed under every table, at the age that it had. A living pet that's already as old as a new lifespan departs at the start of the visit, at its own age and latest time, and that entry opens the diary.
-- **A bedtime is kept** under every table.
-- **An old save** has 40 bytes, and loads with no bedtime. Every call returns 48 bytes in format 3, which older versions can't read. A save in format 1 takes its form and whether it has departed from the table of its next visit. If it's already as old as that lifespan, it gets no entry. `reset_clock` settles nothing, and leaves that to the next visit.
+- **A bedtime is kept** under every table, and so is a chance to be forgiven. That chance survives `reset_clock` too.
+- **An old save** loads with nothing to forgive, and with no bedtime if it has 40 bytes. Every call returns 48 bytes in format 4, which older versions can't read. A save in format 1 takes its form and whether it has departed from the table of its next visit. If it's already as old as that lifespan, it gets no entry. `reset_clock` settles nothing, and leaves that to the next visit.
 
 There are two limits.
 - **Two names can't always be told apart.** A save holds a 24-bit tag of the name (forms.stet), and about one pair of names in 16 million has the same tag, such as "Puff 18873" and "Puff 24030". After an update, an adult may be taken for the other of such a pair. A pet that only meets one table never is.
@@ -122,15 +123,16 @@ These are whole visits to a pufflet, from bytes to bytes, as timed by bench/main
 A year takes milliseconds at most if a table's events come minutes or hours apart. Busier tables are accepted too, and their diaries stay whole. Each event takes 25 bytes and about 20 ns, so a table in which something happens every second may be no faster than ticking, and can take over a gigabyte for a year. To bound the memory, cross such an absence in several visits. A neglected pet's naps and calls come at fixed intervals, and take about 1 ns each (leap.stet). A pet with a bedtime stops at each event, nightfall and morning, for about 30 ns. The diary's text is copied from about 60 KB of constant tables.
 
 ## What's proved
-These hold for every species table, pet, list of acts and time from 0 up. Where two visits are compared, both use the same table, except under Updates. The claims are on the calls in keypet.stet and forms.stet, and in proved.stet, proved_bedtime.stet, proved_diary.stet and proved_updates.stet.
+These hold for every species table, pet, list of acts and time from 0 up. Where two visits are compared, both use the same table, except under Updates. The claims are on the calls in keypet.stet and forms.stet, and in proved.stet, proved_bedtime.stet, proved_diary.stet, proved_forgiving.stet and proved_updates.stet.
 - **Ticking.** A visit accepts every pet that can be unpacked, and leaves exactly the bytes that ticking through each second would, with any form and departure on record. Each field of the status is true of those bytes, and the screen is drawn from them.
 - **The diary** has exactly the entries that ticking would write, each at its second, after any departure that a new lifespan has made overdue. They're in order, even if the acts aren't. From the pet as it was and the diary alone, you can tell its stage, messes, mistakes and games, and whether it's asleep, ill or gone. If it has become hungry or starving, the diary says so. A look partway through an absence only splits the diary in two.
 - **Care.** Each act is accepted or refused as care_rules.stet says, and has just the effect that's given there. A refused act changes nothing. No visit makes an egg hungry, starving, ill or dirty.
 - **The adult form** that a pet grows into is the first in the table that its upbringing earns, or else the default. While the table stays the same, it's named and drawn as that form, even if another has the same name or tag. Fewer mistakes or more games never give one from further down. Once a status has shown a form, no visit or `reset_clock` changes it. Eggs that are laid on different dates, and get the same care and the same nights at the same ages, have the same status. Looking at the pet between two acts doesn't change the bytes or the status that it ends with.
 - **The clock.** Whatever it says, hunger only falls if the diary has an accepted meal, and an illness only ends if it has accepted medicine. A visit at an earlier time with no acts changes no byte, unless it's the first with a new table or an old save, which only settles the pet and brings its format up to date. `reset_clock` changes only the clock.
-- **Bedtime.** Once it's set, and through a later visit under any table, it's night for a living pet just when the clock is within one of its nights. From any moment of a night up to its morning, with any care that doesn't change the bedtime, the pet uses up no patience, makes no mistake and has no call in its diary. A hatched pet that's left alone by day is asleep from the next nightfall, and awake at its morning. Setting, moving or removing a bedtime changes nothing but the nights and whether the pet is asleep.
+- **Bedtime.** Once it's set, and through a later visit under any table, it's night for a living pet just when the clock is within one of its nights. From any moment of a night up to its morning, with any care that doesn't change the bedtime, the pet uses up no patience and none of its hour to forgive, makes no mistake and has no call in its diary. A hatched pet that's left alone by day is asleep from the next nightfall, and awake at its morning. Setting, moving or removing a bedtime changes nothing but the nights and whether the pet is asleep.
+- **Forgiving.** The count of mistakes falls by one for each `forgave` entry, and in no other way. A visit has no more of those than it has calls in vain, plus one if the pet came with a chance, and it can't take off a mistake from before the latest call. If a visit finds that a pet has called in vain, an act at that moment is followed by `forgave` just when it meets the last need, the pet has called for at most 3,600 seconds since, it isn't an adult and its count is under 255. An adult's count never changes.
 - **Updates.** These compare a visit with the next, under any two tables. A form that has been shown is shown again if the new table has its name, and no other name with the same tag. If no form has its tag, the adult takes the one that it earns. A pet that has departed stays so, at the same age, and refuses all care. A diary has one `departed` entry if the pet was alive at the last visit and isn't now, and otherwise none. A save in format 1 gets the form that it earns, and no entry for an earlier departure.
-- **Saving.** Packing and unpacking undo each other. A save in an older format keeps every number, and has no bedtime. A save in any format with any one byte changed is refused as damaged, by `visit` and by `reset_clock`.
+- **Saving.** Packing and unpacking undo each other. A save in an older format keeps every number and has nothing to forgive, and one of 40 bytes has no bedtime. A save in any format with any one byte changed is refused as damaged, by `visit` and by `reset_clock`.
 - **Leaping.** A visit crosses time by leaps, except for an egg or a pet with a bedtime, or while a new table leaves fatigue or waiting past its limit. A leap only stops short of `now` or an act's time where the pet grows, gets hungry, starves, finishes digesting, has enough germs to be ill or departs, or for a nap if it isn't starving.
 - No call panics, short of running out of memory, and a visit always ends.
 
@@ -138,9 +140,10 @@ The proofs stop at what one second does to the meters. Their ticking is the pack
 
 ## What's only tested
 - That step. Whole visits are compared with a separate model that ticks, on random species, and so is a full year of a pufflet, with and without a bedtime. That covers hatching at night, and how long a pet stays up if it's woken then.
-- That a pet with no bedtime lives as it did before there were any. test/load.sh compares a million visits with the earlier versions' digest.
+- That a pet with no bedtime, which has never forgiven, lives as it did in earlier versions. test/load.sh compares 956,481 such visits with their digest.
+- That the hour to forgive runs on rightly across a partial answer or a new table. The model covers that too.
 - What the screen draws, and the diary's wording. They come from tables, and are compared with plain versions.
-- Where each number sits in the bytes, and that saves from both earlier versions load.
+- Where each number sits in the bytes, and that saves from all three earlier versions load.
 - That different names get different tags, on a few hundred of them. Which picture an adult gets after an update, if several forms have its name, is compared with the model.
 - That a year is quick. test/work.sh limits the counted work of nine different years, from bytes to bytes. No limit on time is proved.
 
