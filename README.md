@@ -94,7 +94,7 @@ fn launch(saved: [u8]) -> keypet.Visit {
 - **Forgiving.** If an accepted act meets the pet's last need before it has called for more than an hour after a call in vain, it takes that mistake off the count. Its diary gets a `forgave` entry right after the act's, so an app that matches on every `Event` needs an arm for that. The hour is the same for every species, pauses in sleep and at night, and starts anew at each call in vain. Only the latest call can be forgiven, and only once. A pet whose count is 255 doesn't forgive, and nor does an adult, even for a call that it made as a child, since its form has been chosen.
 - **The clock.** A time that's earlier than one that the pet has seen counts as that later time. The pet waits for the clock, and a backdated act happens in its present. An act that's dated after `now` takes the pet forward to that time, for good. A `Time` can't be negative, and an app that passes a negative one panics at the call.
 
-The pufflet grows up in about a week. Wake, clean and feed it 1, 6 and 12 hours into each day of its life, and it becomes a Starpuff if you play too and a Dozer if you don't. Three visits that are eight hours apart do as well, since it forgives them. Two visits a day make a Scamp, and so do three that never wake it. Neglect makes a Grumble. With a bedtime of 22:00 for 9 hours, cleaning, feeding and playing at 8:00, 13:00 and 19:00 make a Starpuff, at whichever hour the egg is laid. So do 7:30, 16:00 and 21:00, for an egg that's laid at noon. To make your own species, copy its table from stock.stet. species.stet explains the numbers, and pet.stet has the layout of the bytes.
+The pufflet grows up in about a week. Wake, clean and feed it 1, 6 and 12 hours into each day of its life, and it becomes a Starpuff if you play too and a Dozer if you don't. Visits at 1, 9 and 17 hours give the same forms, since it forgives the calls that they answer. Two visits a day make a Scamp, and so do three that never wake it. Neglect makes a Grumble. With a bedtime of 22:00 for 9 hours, cleaning, feeding and playing at 8:00, 13:00 and 19:00 make a Starpuff, at whichever hour the egg is laid. So do 7:30, 16:00 and 21:00, for an egg that's laid at noon. To make your own species, copy its table from stock.stet. species.stet explains the numbers, and pet.stet has the layout of the bytes.
 
 ## Updating a table
 A saved pet loads under any table with the same `id`, and a visit uses its table for all the time since the last one.
@@ -130,7 +130,7 @@ These hold for every species table, pet, list of acts and time from 0 up. Where 
 - **The adult form** that a pet grows into is the first in the table that its upbringing earns, or else the default. While the table stays the same, it's named and drawn as that form, even if another has the same name or tag. Fewer mistakes or more games never give one from further down. Once a status has shown a form, no visit or `reset_clock` changes it. Eggs that are laid on different dates, and get the same care and the same nights at the same ages, have the same status. Looking at the pet between two acts doesn't change the bytes or the status that it ends with.
 - **The clock.** Whatever it says, hunger only falls if the diary has an accepted meal, and an illness only ends if it has accepted medicine. A visit at an earlier time with no acts changes no byte, unless it's the first with a new table or an old save, which only settles the pet and brings its format up to date. `reset_clock` changes only the clock.
 - **Bedtime.** Once it's set, and through a later visit under any table, it's night for a living pet just when the clock is within one of its nights. From any moment of a night up to its morning, with any care that doesn't change the bedtime, the pet uses up no patience and none of its hour to forgive, makes no mistake and has no call in its diary. A hatched pet that's left alone by day is asleep from the next nightfall, and awake at its morning. Setting, moving or removing a bedtime changes nothing but the nights and whether the pet is asleep.
-- **Forgiving.** The count of mistakes falls by one for each `forgave` entry, and in no other way. A visit has no more of those than it has calls in vain, plus one if the pet came with a chance, and it can't take off a mistake from before the latest call. If a visit finds that a pet has called in vain, an act at that moment is followed by `forgave` just when it meets the last need, the pet has called for at most 3,600 seconds since, it isn't an adult and its count is under 255. An adult's count never changes.
+- **Forgiving.** The count of mistakes falls by one for each `forgave` entry, and in no other way. A visit has no more of those than it has calls in vain, plus one if the pet came with a chance, and only then can it end with fewer mistakes than it began with, by one. If a visit with no acts finds that a pet has called in vain, an act at that moment is followed by `forgave` just when it meets the last need, the pet has called for at most 3,600 seconds since, it isn't an adult and its count is under 255. An adult's count never changes.
 - **Updates.** These compare a visit with the next, under any two tables. A form that has been shown is shown again if the new table has its name, and no other name with the same tag. If no form has its tag, the adult takes the one that it earns. A pet that has departed stays so, at the same age, and refuses all care. A diary has one `departed` entry if the pet was alive at the last visit and isn't now, and otherwise none. A save in format 1 gets the form that it earns, and no entry for an earlier departure.
 - **Saving.** Packing and unpacking undo each other. A save in an older format keeps every number and has nothing to forgive, and one of 40 bytes has no bedtime. A save in any format with any one byte changed is refused as damaged, by `visit` and by `reset_clock`.
 - **Leaping.** A visit crosses time by leaps, except for an egg or a pet with a bedtime, or while a new table leaves fatigue or waiting past its limit. A leap only stops short of `now` or an act's time where the pet grows, gets hungry, starves, finishes digesting, has enough germs to be ill or departs, or for a nap if it isn't starving.

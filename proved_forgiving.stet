@@ -19,7 +19,8 @@ pub proof fn only_forgiving_lowers_the_count(species: Species, start: Pet, acts:
   a_visit_keeps_count(species, start, acts, now)
 }
 
-// No care takes off a mistake from before the latest call, or forgives a call twice.
+// A visit takes off at most one of the mistakes that the pet came with, and only if it came with a
+// chance. Every other forgiving needs a call in vain of its own.
 pub proof fn older_mistakes_stay(species: Species, start: Pet, acts: [Act], now: Time) {
   require start.can_be_saved(species)
 
