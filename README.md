@@ -123,27 +123,29 @@ These are whole visits to a pufflet, from bytes to bytes, as timed by bench/main
 A year takes milliseconds at most if a table's events come minutes or hours apart. Busier tables are accepted too, and their diaries stay whole. Each event takes 25 bytes and about 20 ns, so a table in which something happens every second may be no faster than ticking, and can take over a gigabyte for a year. To bound the memory, cross such an absence in several visits. A neglected pet's naps and calls come at fixed intervals, and take about 1 ns each (leap.stet). A pet with a bedtime stops at each event, nightfall and morning, for about 30 ns. The diary's text is copied from about 60 KB of constant tables.
 
 ## What's proved
-These hold for every species table, pet, list of acts and time from 0 up. Where two visits are compared, both use the same table, except under Updates. The claims are on the calls in keypet.stet and forms.stet, and in proved.stet, proved_bedtime.stet, proved_diary.stet, proved_forgiving.stet and proved_updates.stet.
-- **Ticking.** A visit accepts every pet that can be unpacked, and leaves exactly the bytes that ticking through each second would, with any form and departure on record. Each field of the status is true of those bytes, and the screen is drawn from them.
-- **The diary** has exactly the entries that ticking would write, each at its second, after any departure that a new lifespan has made overdue. They're in order, even if the acts aren't. From the pet as it was and the diary alone, you can tell its stage, messes, mistakes and games, and whether it's asleep, ill or gone. If it has become hungry or starving, the diary says so. A look partway through an absence only splits the diary in two.
+These hold for every species table, pet, list of acts and time. "Ticking" means living through each second in turn, and "the diary" means its entries and not its text. The claims are in the files whose names begin with "proved", and on the calls in keypet.stet, pet.stet, forms.stet, species.stet and leap.stet.
+- **Ticking.** A visit accepts every save that can be read, and leaves exactly the bytes that ticking would, with any adult form and departure recorded in them. Each field of the status is true of those bytes, and the screen is drawn from them.
+- **The diary** has exactly the entries that ticking would write, each at its second. If a new lifespan is already over, the departure comes first. The entries are in order, even if the acts aren't. From the pet as it was and the diary alone, you can tell its stage, messes, mistakes and games, and whether it's asleep, ill or gone. If it has become hungry or starving, the diary says so. A look partway through an absence only splits the diary in two.
 - **Care.** Each act is accepted or refused as care_rules.stet says, and has just the effect that's given there. A refused act changes nothing. No visit makes an egg hungry, starving, ill or dirty.
-- **The adult form** that a pet grows into is the first in the table that its upbringing earns, or else the default. While the table stays the same, it's named and drawn as that form, even if another has the same name or tag. Fewer mistakes or more games never give one from further down. Once a status has shown a form, no visit or `reset_clock` changes it. Eggs that are laid on different dates, and get the same care and the same nights at the same ages, have the same status. Looking at the pet between two acts doesn't change the bytes or the status that it ends with.
-- **The clock.** Whatever it says, hunger only falls if the diary has an accepted meal, and an illness only ends if it has accepted medicine. A visit at an earlier time with no acts changes no byte, unless it's the first with a new table or an old save, which only settles the pet and brings its format up to date. `reset_clock` changes only the clock.
-- **Bedtime.** Once it's set, and through a later visit under any table, it's night for a living pet just when the clock is within one of its nights. From any moment of a night up to its morning, with any care that doesn't change the bedtime, the pet uses up no patience and none of its hour to forgive, makes no mistake and has no call in its diary. A hatched pet that's left alone by day is asleep from the next nightfall, and awake at its morning. Setting, moving or removing a bedtime changes nothing but the nights and whether the pet is asleep.
-- **Forgiving.** The count of mistakes falls by one for each `forgave` entry, and in no other way. A visit has no more of those than it has calls in vain, plus one if the pet came with a chance, and only then can it end with fewer mistakes than it began with, by one. If a visit with no acts finds that a pet has called in vain, an act at that moment is followed by `forgave` just when it meets the last need, the pet has called for at most 3,600 seconds since, it isn't an adult and its count is under 255. An adult's count never changes.
-- **Updates.** These compare a visit with the next, under any two tables. A form that has been shown is shown again if the new table has its name, and no other name with the same tag. If no form has its tag, the adult takes the one that it earns. A pet that has departed stays so, at the same age, and refuses all care. A diary has one `departed` entry if the pet was alive at the last visit and isn't now, and otherwise none. A save in format 1 gets the form that it earns, and no entry for an earlier departure.
-- **Saving.** Packing and unpacking undo each other. A save in an older format keeps every number and has nothing to forgive, and one of 40 bytes has no bedtime. A save in any format with any one byte changed is refused as damaged, by `visit` and by `reset_clock`.
-- **Leaping.** A visit crosses time by leaps, except for an egg or a pet with a bedtime, or while a new table leaves fatigue or waiting past its limit. A leap only stops short of `now` or an act's time where the pet grows, gets hungry, starves, finishes digesting, has enough germs to be ill or departs, or for a nap if it isn't starving.
-- No call panics, short of running out of memory, and a visit always ends.
+- **The adult form** is the first in the table that the pet's mistakes and games earn, or else the default. It's named and drawn as that form, even if another has the same name or tag. Fewer mistakes or more games never give one from further down. Once a status has shown a form, no visit or `reset_clock` changes it. Eggs that are laid on different dates, and get the same care and the same nights at the same ages, have the same status. Looking at the pet between two acts doesn't change the bytes or the status that it ends with.
+- **The clock.** Whatever it says, hunger only falls if the diary has an accepted meal, and an illness only ends if it has accepted medicine. A visit at an earlier time with no acts changes no byte, except to bring an old save up to date, or to record a form or a departure under a new table. `reset_clock` changes only the clock. For a save in an older format, that last rule is only tested.
+- **Bedtime.** Once it's set, it's night for a living pet just when the latest time that it has seen is within one of its nights. That holds under any table, until the bedtime is changed or you call `reset_clock`. After nightfall and until morning, the pet makes no mistake, has no call in its diary, and uses up none of its patience or its hour to forgive. A hatched pet that's left alone by day is asleep from the next nightfall, and awake at its morning. Setting, moving or removing a bedtime changes nothing but the nights and whether the pet is asleep.
+- **Forgiving.** The count of mistakes falls by one for each `forgave` entry, and in no other way. Each forgiving needs a call in vain of its own, and a visit takes off at most one of the mistakes that the pet came with. The first act after a call in vain brings forgiveness just when it meets the pet's last need, the pet has called for at most 3,600 seconds more, it isn't an adult and its count is under 255. For a later act, such as a second meal, the timing of the hour is only tested. An adult's count never changes.
+- **Updates.** A form that a visit has shown is shown again under a new table that has its name, and no other name with the same tag. If no form has its tag, the adult takes the one that it earns. A pet that a visit has shown as departed stays so, at the same age, and refuses all care. A diary has one `departed` entry if the pet was alive at the last visit and isn't now, and otherwise none. A save in format 1 has no record of either, so the table of its next visit decides its form and whether it's alive, and it gets no entry for an earlier departure.
+- **Saving.** A saved pet comes back exactly as it was. If a save in an older format loads, it keeps every number and has nothing to forgive, and one of 40 bytes has no bedtime. A save in any format with any one byte changed is refused as damaged, by `visit` and by `reset_clock`.
+- **Leaping.** A visit only stops on its way at an act, or where the pet grows, gets hungry, starves, finishes digesting, has enough germs to be ill or departs. Unless it's starving, it also stops where it falls asleep or wakes. This doesn't cover an egg, a pet with a bedtime, or one that a new table has left past exhaustion or out of patience.
+- **No call panics,** short of running out of memory, and a visit always ends. But an app panics as it makes a value that isn't allowed: a negative time, a night that isn't 1 to 12 hours long, or a table that breaks the rules in species.stet, such as one with no patience.
 
-The proofs stop at what one second does to the meters. Their ticking is the package's own step in life.stet, so they would share a mistake in it.
+The proofs have two gaps.
+- **One second's effect on the meters is only tested.** Ticking is the package's own step in life.stet, so the proofs would share a mistake in it. That includes how fast each meter moves, and that patience and the hour to forgive pause in a daytime nap.
+- **Rules that compare two moments assume one table,** unless they say otherwise. So a new table can start or end hunger with no meal and no entry. And if a table changes during an absence, a look before the change can decide the pet's form, or whether it departs.
 
 ## What's only tested
-- That step. Whole visits are compared with a separate model that ticks, on random species, and so is a full year of a pufflet, with and without a bedtime. That covers hatching at night, and how long a pet stays up if it's woken then.
+- One second's effect. Whole visits are compared with a separate model that ticks, on random species, and so is a full year of a pufflet, with and without a bedtime. That covers hatching at night, and how long a pet stays up if it's woken then.
 - That a pet with no bedtime, which has never forgiven, lives as it did in earlier versions. test/load.sh compares 956,481 such visits with their digest.
 - That the hour to forgive runs on rightly across a partial answer or a new table. The model covers that too.
 - What the screen draws, and the diary's wording. They come from tables, and are compared with plain versions.
-- Where each number sits in the bytes, and that saves from all three earlier versions load.
+- Where each number sits in the bytes, and that saves from all three earlier versions load. `reset_clock` is tested on those in formats 1 and 2.
 - That different names get different tags, on a few hundred of them. Which picture an adult gets after an update, if several forms have its name, is compared with the model.
 - That a year is quick. test/work.sh limits the counted work of nine different years, from bytes to bytes. No limit on time is proved.
 
