@@ -27,3 +27,21 @@ README.md or NOTES.md allows each of these, so they aren't bugs, but each could 
 6. **The diary blames a clock that never went back.** Two acts that are listed out of order give "Your clock went backward. I'm not fooled." When the clock really is behind, that line comes once for each act and once more, so README.md's `launch` tells it twice.
 7. **A table for a pet that never tires can fill the memory.** With its tiring rates, `drowsy_at` and `exhausted_at` all 0, it falls asleep or wakes every second, and a year takes 750 MB.
 8. **An update can swap an adult's form for one with the same tag.** A "Pü 1899" became a "Pü 11017", though the new table had both. It's one pair of names in 16 million.
+
+## 2027-01-07, at 15e6fb2
+A second review of the same code, looking where the first didn't. I found no new bug. The first review's wrong sentence about a Scamp is still in README.md.
+
+### What I tried
+- The screen and the diary's text for 21,000 visits to 700 pets, on the pufflet and on random tables, against a new drawing and telling in Python. Every pixel, age and count matched, up to a run of 118,650, and I read each of the 45 sentences that came up.
+- The same visits through a wrapper built for Python, JavaScript and WebAssembly, with clocks that cross 2^31 and 2^32. All three gave the same answers. A wrapper can't export `keypet.Unreadable` to Python, so it needs a failure of its own.
+- README.md's ways to raise a pufflet, with each visit up to 15 minutes early or late, and the 8:00, 13:00 and 19:00 routine for a whole life. Only one way is fragile (3 below).
+- Acts that are sent late, twice or in reverse, and updates that change a table's units or shorten a childhood.
+- A species copied from stock.stet into an app, and drawings that are empty, too large, or have CR LF or other characters.
+- `stet release`, the demo and both benchmarks. A year of events that are two minutes apart takes 6 ms, or 34 ms with a bedtime.
+
+### For the owner to decide
+None of these breaks a stated rule, but each could hurt a user. I saw them all. "Star's care" is waking, cleaning, feeding and playing at 1, 6 and 12 hours into each day, for a pufflet laid at 0. It makes a Starpuff.
+1. **An update can end a childhood at once, and settle a worse form for good.** Give Star's care for 4 days. Then go on under a table with both growth rates at 1 and the three sizes divided by 4, in which a new egg with that care is still a Starpuff. The pet grows up in the next second, as a Dozer with 11 games. Likewise, after `awake_rate`, `meal` and the hunger thresholds are divided by 4, a starving pet takes 9 meals to fill and not 3. README.md warns that a new table judges the present meters, but its examples are only hunger and patience. Should it tell makers to keep their units?
+2. **Care that's handed over late or newest first is lost, and `visit` succeeds.** Pass ten days of Star's care in reverse, and the pet is an ill child with 31 mistakes and no games. Or keep the order, but look at the pet with no acts at 13 hours each day, just before passing that day's acts: it's an ill child with 29 mistakes. An app that queues or syncs its acts could do either. The only warning is `clock_behind`. Acts that are sent twice also count twice, so 7 games became 14.
+3. **README.md's visits at 1, 9 and 17 hours only just make a Starpuff.** The pet is often too tired to play, and gets 16 games of the 15 that it needs. Come five minutes later each time, as someone who counts from the hatching would, and it's a Dozer with 14. With each visit off by up to a minute, 29 pets in 1,000 were Dozers.
+4. **A Starpuff's games can all be played in one second.** Play 15 times as it hatches, and then give Star's care with no games. It's a Starpuff, while a game on every day of its youth makes a Dozer.
