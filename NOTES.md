@@ -1,7 +1,7 @@
 # Notes
 
 ## Open questions
-- **Should a pet forgive me if it has grown up since it called?** The ticket makes no exception, but an adult's form is chosen by its count of mistakes. If the count fell after that, the form would depend on whether I had looked before the act, against rule 2, or would change after I'd seen it. So growing up ends the chance: the mistake stays, and there's no entry. The alternative is to forgive and keep the form, which leaves an adult whose count doesn't explain its form.
+None.
 
 ## Rules that must always hold
 1. Jumping over any stretch of time leaves exactly the same bytes and diary as ticking through it, with or without a bedtime.
@@ -14,6 +14,9 @@
 8. A pet departs once, its diary says so, and it never comes back. The one exception is an egg whose lifespan is 0, which has departed when it's laid, with no entry.
 9. No second of my night ever counts toward a care mistake.
 10. The count of mistakes falls only where the diary says that I'm forgiven, and then by exactly one.
+11. A visit with a limit never takes my pet further than that limit.
+12. A limit either refuses the visit or changes nothing in its answer.
+13. The diary tells of every act that changes my pet's bedtime.
 
 Rules 3 and 5 don't cover the moment at which a new table judges the present meters by its own numbers.
 
@@ -26,7 +29,7 @@ Rules 3 and 5 don't cover the moment at which a new table judges the present met
 - A refused act changes nothing.
 - A pet's patience pauses while it sleeps and at night, and is only restored when all of its needs are met. Neither morning nor a change of bedtime restores it.
 - If a new table finds at night that patience has run out, the call waits for the first second of day.
-- A pet forgives its latest call in vain, once, if an accepted act meets the last of its needs before it has called for more than another 3,600 seconds. That hour pauses whenever patience does. It doesn't forgive if it's an adult, or if the count is 255.
+- A pet forgives its latest call in vain, once, if an accepted act meets the last of its needs before it has called for more than another 3,600 seconds. That hour pauses whenever patience does. It doesn't forgive if it's an adult, even one that has grown up since the call, or if the count is 255.
 - A pet can forgive in its sleep or at night, as when I clean up its last mess then.
 - A need that a new table ends wasn't met by an act, so it brings no forgiveness. The rest of the hour is kept for the pet's next need.
 - An awake pet that's exhausted in the very second of morning starts a nap.
@@ -35,6 +38,7 @@ Rules 3 and 5 don't cover the moment at which a new table judges the present met
 - Removing a bedtime is accepted even if there's none.
 - In a diary's text, five or more naps, wakings and calls in a row are summed up in one line. It counts the wakings only if there's nothing else to count.
 - Mistakes and games are counted up to 255.
-- Setting the clock forward is the same as time passing, and can't be taken back, even if the pet departs.
+- Setting the clock forward is the same as time passing, and can't be taken back, even if the pet departs. Only a visit's limit stops it.
+- A limit is counted from the latest time in the save, and not from one act to the next. `reset_clock` has no limit, since it lets no time pass.
 - An adult that has departed also takes another form if the table has none of its name.
 - If several forms have an adult's name, it's drawn as the first of them that it has earned, or else the first.
