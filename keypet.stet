@@ -35,6 +35,19 @@ pub type Stage = life.Stage
 pub type Time = pet.Time
 pub type Unreadable = pet.Unreadable
 
+// The longest absence that an app believes, in seconds.
+pub type Limit = Int where it >= 0
+
+// A visit's furthest time was this many seconds past the latest time in the save.
+pub data TooFarAhead { seconds: Int }
+
+TooFarAhead is Shown {
+  fn text(self) -> Text {
+    ahead = @seconds.with_noun("second", "seconds")
+    "the visit is {ahead} ahead of the pet, which is over its limit"
+  }
+}
+
 // The acts that have nothing to do with a bedtime, for an app's menu.
 pub const everyday_care: [Care; 6] = care.everyday_care
 
@@ -169,6 +182,41 @@ pub fn visit(species: Species, saved: [u8], acts: [Act], now: Time) -> Visit fai
     screen: screen.draw(visited.life, species, form),
     diary: entries,
   }
+}
+
+// Visits as `visit` does, unless `now` or any act's time is more than `limit` seconds past the
+// latest time in the save. Then the whole visit is refused, so one wrong time can't end the pet.
+pub fn visit_within(species: Species, saved: [u8], acts: [Act], now: Time, limit: Limit) -> Visit
+    fails Unreadable | TooFarAhead {
+  claim if unpack(species, saved) fails problem { fails Unreadable(same) and same == problem }
+
+  // It refuses just the visits that have a time past the limit, and changes nothing in the others.
+  claim if unpack(species, saved) returns start {
+    if is_no_later(acts, now, start.clock + limit) {
+      succeeds and result == visit(species, saved, acts, now)
+    } else {
+      fails TooFarAhead { seconds } and is_furthest(acts, now, start.clock + seconds)
+    }
+  }
+
+  claim never panics
+  claim terminates
+
+  latest = unpack(species, saved).clock
+  var furthest = now
+  for act in acts { furthest = max(furthest, act.at) }
+  if furthest - latest > limit { fail TooFarAhead { seconds: furthest - latest } }
+
+  visit(species, saved, acts, now)
+}
+
+// Whether none of a visit's times is later than some time.
+spec fn is_no_later(acts: [Act], now: Time, time: Int) -> Bool {
+  now <= time and every act in acts { act.at <= time }
+}
+
+spec fn is_furthest(acts: [Act], now: Time, time: Int) -> Bool {
+  is_no_later(acts, now, time) and (now == time or any act in acts { act.at == time })
 }
 
 // Tells the pet that its latest moment is now called `now`, and lets no time pass. Use it when the
