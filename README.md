@@ -47,12 +47,41 @@ fn main() {
 |-|-|
 | `lay_egg(species, now)` | Returns the bytes of a new pet. |
 | `visit(species, saved, acts, now)` | Gives each act at its time, and catches up to `now`. Returns the `pet`, its `status`, its `screen` and its `diary`. It fails if the bytes are damaged or belong to another species. |
+| `visit_within(species, saved, acts, now, limit)` | The same, but it also fails if any time is more than `limit` seconds ahead of the pet. |
 | `reset_clock(species, saved, now)` | Renames the pet's latest moment as `now`, with no time passing. Use it when the app's clock has been corrected or restarted. |
 | `diary_text(entries)` | Tells a diary in English, by the pet's age. The entries themselves have the clock's time too. |
 
 For a display of your own, `screen.rows` is 24 words with the leftmost pixel in the highest bit. The icons along the top mean hungry, ill, calling and asleep.
 
 demo/main.stet raises a pet, abandons it and nurses it back. Build it with `stet build demo/main.stet -o tmp/demo`, and run `tmp/demo`.
+
+## Refusing a wrong time
+`visit` believes every time that it's given. So a time in milliseconds, a clock that's 20 years fast or one misdated act can end a pet for good. Only your app knows which absences it believes, so give the longest to `visit_within`, in seconds from 0 up.
+
+```stet
+import toys/keypet { Time, TooFarAhead }
+import toys/keypet/stock { pufflet }
+
+const limit = 400 * 86_400
+
+fn look(saved: [u8], now: Time, ask_owner: fn(Text) -> Bool) -> keypet.Visit {
+  keypet.visit_within(pufflet, saved, [], now, limit) catch TooFarAhead { seconds } {
+    if ask_owner("Have you really been away for {seconds / 86_400} days?") {
+      // Believe the clock. The pet lives through all of that time.
+      keypet.visit(pufflet, saved, [], now)
+    } else {
+      // Reset it. No time passes, and the pet goes on from `now`.
+      keypet.visit(pufflet, keypet.reset_clock(pufflet, saved, now), [], now)
+    }
+  }
+}
+```
+
+- **The whole visit is refused** if `now`, or any act's time, is more than the limit past the latest time in the save, even for a pet that has departed. Exactly the limit is accepted. No act is given, and the bytes that you have are still the pet.
+- **`TooFarAhead`** has the `seconds` by which the furthest time was past that latest time. Unreadable bytes fail with `Unreadable` instead, whatever the times. Any other visit gives just what `visit` does.
+- **If an act was misdated,** correct it or drop it before you go on. Resetting the clock doesn't mend it.
+- **If you reset to a clock that's fast,** reset again when that's put right, or the pet will wait for it.
+- **A wrong time within the limit still can't be taken back.** With the limit above, a clock that's a year fast gives the pet a year of neglect.
 
 ## Setting a bedtime
 Left alone, a pufflet's day is 27 hours, so it drifts around its owner's. A bedtime makes it sleep when they do. `Bedtime(nightfall, length)` takes the clock's time of any one nightfall, past or future, and a length in seconds. Nights repeat every 24 hours.
@@ -92,7 +121,7 @@ fn launch(saved: [u8]) -> keypet.Visit {
 - **Growth.** It goes from egg to baby, child and adult, more slowly while it's starving or ill. Neglect doesn't kill it. It only departs at the end of its species' lifespan.
 - **Care.** The acts are `feed`, `play`, `clean`, `medicine`, `tuck_in` and `wake`, and the two for a bedtime. The pet may refuse one, and the diary says why. While it's awake by day and hungry, ill or dirty, it calls, and each time its patience runs out is a care mistake. The mistakes and games of its youth choose its adult form.
 - **Forgiving.** If an accepted act meets the pet's last need before it has called for more than an hour after a call in vain, it takes that mistake off the count. Its diary gets a `forgave` entry right after the act's, so an app that matches on every `Event` needs an arm for that. The hour is the same for every species, pauses in sleep and at night, and starts anew at each call in vain. Only the latest call can be forgiven, and only once. A pet whose count is 255 doesn't forgive, and nor does an adult, even for a call that it made as a child, since its form has been chosen.
-- **The clock.** A time that's earlier than one that the pet has seen counts as that later time. The pet waits for the clock, and a backdated act happens in its present. An act that's dated after `now` takes the pet forward to that time, for good. A `Time` can't be negative, and an app that passes a negative one panics at the call.
+- **The clock.** A time that's earlier than one that the pet has seen counts as that later time. The pet waits for the clock, and a backdated act happens in its present. An act that's dated after `now` takes the pet forward to that time, for good, unless a limit refuses the visit. A `Time` or a `Limit` can't be negative, and an app that passes a negative one panics at the call.
 
 The pufflet grows up in about a week. Wake, clean and feed it 1, 6 and 12 hours into each day of its life, and it becomes a Starpuff if you play too and a Dozer if you don't. Visits at 1, 9 and 17 hours give the same forms, since it forgives the calls that they answer. Two visits a day make a Scamp, and so do three that never wake it. Neglect makes a Grumble. With a bedtime of 22:00 for 9 hours, cleaning, feeding and playing at 8:00, 13:00 and 19:00 make a Starpuff, at whichever hour the egg is laid. So do 7:30, 16:00 and 21:00, for an egg that's laid at noon. To make your own species, copy its table from stock.stet. species.stet explains the numbers, and pet.stet has the layout of the bytes.
 
@@ -129,12 +158,13 @@ These hold for every species table, pet, list of acts and time. "Ticking" means 
 - **Care.** Each act is accepted or refused as care_rules.stet says, and has just the effect that's given there. A refused act changes nothing. No visit makes an egg hungry, starving, ill or dirty.
 - **The adult form** is the first in the table that the pet's mistakes and games earn, or else the default. It's named and drawn as that form, even if another has the same name or tag. Fewer mistakes or more games never give one from further down. Once a status has shown a form, no visit or `reset_clock` changes it. Eggs that are laid on different dates, and get the same care and the same nights at the same ages, have the same status. Looking at the pet between two acts doesn't change the bytes or the status that it ends with.
 - **The clock.** Whatever it says, hunger only falls if the diary has an accepted meal, and an illness only ends if it has accepted medicine. A visit at an earlier time with no acts changes no byte, except to bring an old save up to date, or to record a form or a departure under a new table. `reset_clock` changes only the clock. For a save in an older format, that last rule is only tested.
+- **Limits.** `visit_within` never moves the pet's clock or its age by more than the limit. It refuses a save that can be read just when `now` or an act is further ahead than that, and says how far ahead the furthest was. Otherwise its answer is that of `visit`, and so is its refusal of unreadable bytes.
 - **Bedtime.** Once it's set, it's night for a living pet just when the latest time that it has seen is within one of its nights. That holds under any table, until the bedtime is changed or you call `reset_clock`. After nightfall and until morning, the pet makes no mistake, has no call in its diary, and uses up none of its patience or its hour to forgive. A hatched pet that's left alone by day is asleep from the next nightfall, and awake at its morning. Setting, moving or removing a bedtime changes nothing but the nights and whether the pet is asleep.
 - **Forgiving.** The count of mistakes falls by one for each `forgave` entry, and in no other way. Each forgiving needs a call in vain of its own, and a visit takes off at most one of the mistakes that the pet came with. The first act after a call in vain brings forgiveness just when it meets the pet's last need, the pet has called for at most 3,600 seconds more, it isn't an adult and its count is under 255. For a later act, such as a second meal, the timing of the hour is only tested. An adult's count never changes.
 - **Updates.** A form that a visit has shown is shown again under a new table that has its name, and no other name with the same tag. If no form has its tag, the adult takes the one that it earns. A pet that a visit has shown as departed stays so, at the same age, and refuses all care. A diary has one `departed` entry if the pet was alive at the last visit and isn't now, and otherwise none. A save in format 1 has no record of either, so the table of its next visit decides its form and whether it's alive, and it gets no entry for an earlier departure.
 - **Saving.** A saved pet comes back exactly as it was. If a save in an older format loads, it keeps every number and has nothing to forgive, and one of 40 bytes has no bedtime. A save in any format with any one byte changed is refused as damaged, by `visit` and by `reset_clock`.
 - **Leaping.** A visit only stops on its way at an act, or where the pet grows, gets hungry, starves, finishes digesting, has enough germs to be ill or departs. Unless it's starving, it also stops where it falls asleep or wakes. This doesn't cover an egg, a pet with a bedtime, or one that a new table has left past exhaustion or out of patience.
-- **No call panics,** short of running out of memory, and a visit always ends. But an app panics as it makes a value that isn't allowed: a negative time, a night that isn't 1 to 12 hours long, or a table that breaks the rules in species.stet, such as one with no patience.
+- **No call panics,** short of running out of memory, and a visit always ends. But an app panics as it makes a value that isn't allowed: a negative time or limit, a night that isn't 1 to 12 hours long, or a table that breaks the rules in species.stet, such as one with no patience.
 
 The proofs have two gaps.
 - **One second's effect on the meters is only tested.** Ticking is the package's own step in life.stet, so the proofs would share a mistake in it. That includes how fast each meter moves, and that patience and the hour to forgive pause in a daytime nap.

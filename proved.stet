@@ -7,7 +7,9 @@ import ./bedtime { Bedtime, NightLength, day }
 import ./care { given, response, sequel }
 import ./diary { next_events, only_if, routine_between, stamped, told, turns_between }
 import ./forms { has_tag, tag_of }
-import ./keypet { Act, Care, Entry, Event, Status, Time, lay_egg, reset_clock, visit }
+import ./keypet {
+  Act, Care, Entry, Event, Limit, Status, Time, lay_egg, reset_clock, visit, visit_within,
+}
 import ./life { Life, Stage, ticks_add_up, told_adds_up }
 import ./pet { Pet, unpack }
 import ./screen
@@ -130,6 +132,40 @@ pub proof fn a_reset_changes_only_the_clock(species: Species, start: Pet, now: T
   claim reset_clock(species, start.pack(), now) == Pet { ..start, clock: now }.pack()
 
   pet.unpacking_undoes_packing(start, species)
+}
+
+proof fn acts_stop_by(start: Pet, species: Species, acts: [Act], time: Int) {
+  require start.clock <= time, every act in acts { act.at <= time }
+
+  spec end = after_acts(start, species, acts)
+  claim end.clock <= time and end.life.age - start.life.age <= end.clock - start.clock
+
+  if acts.size > 0 { acts_stop_by(start, species, acts[..acts.size - 1], time) }
+}
+
+// Whatever its times are, and in whatever order, a visit with a limit moves neither the pet's clock
+// nor its age by more than that.
+pub proof fn no_visit_passes_its_limit(
+  species: Species,
+  start: Pet,
+  acts: [Act],
+  now: Time,
+  limit: Limit,
+) {
+  require start.can_be_saved(species)
+
+  // `visit` returns for any such pet, short of running out of memory.
+  claim if visit(species, start.pack(), acts, now) returns _
+      and visit_within(species, start.pack(), acts, now, limit) returns seen {
+    unpack(species, seen.pet).clock <= start.clock + limit
+      and unpack(species, seen.pet).life.age <= start.life.age + limit
+      and seen.status.age <= start.life.age + limit
+  }
+
+  a_visit_is_saved(species, start, acts, now)
+  if acts.all(act => act.at <= start.clock + limit) {
+    acts_stop_by(start, species, acts, start.clock + limit)
+  }
 }
 
 proof fn a_look_is_absorbed(start: Pet, species: Species, look: Time, later: Time) {
