@@ -117,7 +117,8 @@ pub fn lay_egg(species: Species, now: Time) -> Packed {
 }
 
 // Gives the acts in the order that they're listed, each at its time, and then catches up to `now`.
-// A time that's earlier than one that the pet has seen counts as that later time.
+// A time that's earlier than one that the pet has seen counts as that later time, so pass acts
+// oldest first, once each, and before any look at a later time.
 pub fn visit(species: Species, saved: [u8], acts: [Act], now: Time) -> Visit fails Unreadable {
   // Any pet that can be read is accepted, and gets exactly the bytes that ticking would give it.
   claim if unpack(species, saved) returns start {

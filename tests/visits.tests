@@ -3,9 +3,9 @@
 import random
 import sim
 import ../keypet { Act, Care, Entry, Time, diary_text, everyday_care, lay_egg, reset_clock, visit }
-import ../species { Appetite, Growth, Species }
+import ../species { Appetite, Growth, Species, Upbringing }
 import ../stock { pufflet }
-import ./samples { day, hasty_species, hour }
+import ./samples { day, events_from, hasty_species, hour }
 
 // Returns three weeks of looking after a pet at these hours of each day.
 fn routine(hours: [Int], games_each_time: Int) -> List<Act> {
@@ -33,6 +33,11 @@ fn any_acts(edit rng: random.Rng, from: Time) -> List<Act> {
   }
 
   acts
+}
+
+// Returns how far behind the pet each late time was.
+fn lateness(diary: [Entry]) -> List<Int> {
+  diary.filter_map(entry => if entry.event is :clock_behind(seconds) { seconds } else { none })
 }
 
 test "each of the pufflet's forms can be raised" {
@@ -170,6 +175,28 @@ test "acts that are out of order, or later than now, all happen" {
     (6 * hour, :accepted(:play)),
     (6 * hour, :clock_behind(hour)),
   ]
+}
+
+test "good care that's listed newest first comes too late, and the diary shows it" {
+  acts = routine([1, 6, 12], 1).filter(act => act.at < 10 * day and act.care != :medicine)
+  raised = visit(pufflet, lay_egg(pufflet, 0), acts, 10 * day)
+  expect raised.status.form == "Starpuff" and lateness(raised.diary) == []
+  expect raised.status.upbringing == Upbringing { mistakes: 0, games: 20 }
+
+  lost = visit(pufflet, lay_egg(pufflet, 0), acts.reversed(), 10 * day)
+  expect lost.status.stage == :child and lost.status.is_ill
+  expect lost.status.upbringing == Upbringing { mistakes: 31, games: 0 }
+  expect lateness(lost.diary) == acts.reversed()[4..].map(act => 9 * day + 12 * hour - act.at)
+}
+
+test "an act that's passed after a later look, or twice, is given in the pet's present" {
+  game = Act { at: 6 * hour, care: :play }
+  looked = visit(pufflet, lay_egg(pufflet, 0), [], 7 * hour).pet
+  expect events_from(visit(pufflet, looked, [game], 7 * hour), 0)
+    == [(7 * hour, :clock_behind(hour)), (7 * hour, :accepted(:play))]
+
+  twice = visit(pufflet, lay_egg(pufflet, 0), [game, game], 7 * hour)
+  expect twice.status.upbringing.games == 2 and lateness(twice.diary) == []
 }
 
 test "a pet that was left for a year can be nursed back" {
