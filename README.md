@@ -128,7 +128,24 @@ fn launch(saved: [u8]) -> keypet.Visit {
 - **Forgiving.** If an accepted act meets the pet's last need before it has called for more than an hour after a call in vain, it takes that mistake off the count. Its diary gets a `forgave` entry right after the act's, so an app that matches on every `Event` needs an arm for that. The hour is the same for every species, pauses in sleep and at night, and starts anew at each call in vain. Only the latest call can be forgiven, and only once. A pet whose count is 255 doesn't forgive, and nor does an adult, even for a call that it made as a child, since its form has been chosen.
 - **The clock.** A time that's earlier than one that the pet has seen counts as that later time. The pet waits for the clock, and a backdated act happens in its present. An act that's dated after `now` takes the pet forward to that time, for good, unless a limit refuses the visit. A `Time` or a `Limit` can't be negative, and an app that passes a negative one panics at the call.
 
-The pufflet grows up in about a week. Wake, clean and feed it 1, 6 and 12 hours into each day of its life, and it becomes a Starpuff if you play too and a Dozer if you don't. Visits at 1, 9 and 17 hours give the same forms, since it forgives the calls that they answer. Two visits a day make a Scamp, and so do three that never wake it. Neglect makes a Grumble. With a bedtime of 22:00 for 9 hours, cleaning, feeding and playing at 8:00, 13:00 and 19:00 make a Starpuff, at whichever hour the egg is laid. So do 7:30, 16:00 and 21:00, for an egg that's laid at noon. To make your own species, copy its table from stock.stet. species.stet explains the numbers, and pet.stet has the layout of the bytes.
+## Raising a pufflet
+A pufflet grows up in about a week, or in over three if it's neglected. Follow one of these recipes every day until then, with the acts in this order, whether or not it accepts them. Each visit can be up to 15 minutes early or late. With no bedtime, only the pet's age matters, so for an egg that's laid at another time, move the visits by as much.
+
+| Form | Egg laid at | Bedtime | Visits | Acts at each visit |
+|-|-|-|-|-|
+| Starpuff | 0:00 | none | 1:00, 6:00, 12:00 | wake, clean, feed, play |
+| Starpuff | 0:00 | none | 1:00, 9:00, 17:00 | wake, clean, feed, play |
+| Starpuff | any time | 22:00 for 9 hours | 8:00, 13:00, 19:00 | clean, feed, play |
+| Starpuff | 12:00 | 22:00 for 9 hours | 7:30, 16:00, 21:00 | clean, feed, play |
+| Dozer | 0:00 | none | 1:00, 6:00, 12:00 | wake, clean, feed |
+| Dozer | 0:00 | none | 1:00, 9:00, 17:00 | wake, clean, feed |
+| Scamp | 0:00 | none | 1:00, 12:00 | wake, clean, feed, play |
+| Scamp | 0:00 | none | 1:00, 4:00 | wake, clean, feed, play |
+| Scamp | 0:00 | none | 1:00, 6:00, 12:00 | clean, feed |
+| Scamp | 0:00 | none | 1:00, 6:00, 12:00 | clean, feed, play |
+| Grumble | any time | none | none | none |
+
+Set any bedtime as you lay the egg. To make your own species, copy its table from stock.stet. species.stet explains the numbers, and pet.stet has the layout of the bytes.
 
 ## Updating a table
 A saved pet loads under any table with the same `id`, and a visit uses its table for all the time since the last one.
