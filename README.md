@@ -129,23 +129,18 @@ fn launch(saved: [u8]) -> keypet.Visit {
 - **The clock.** A time that's earlier than one that the pet has seen counts as that later time. The pet waits for the clock, and a backdated act happens in its present. An act that's dated after `now` takes the pet forward to that time, for good, unless a limit refuses the visit. A `Time` or a `Limit` can't be negative, and an app that passes a negative one panics at the call.
 
 ## Raising a pufflet
-A pufflet grows up in about a week, or in over three if it's neglected. Follow one of these recipes every day until then, with the acts in this order, whether or not it accepts them. Each visit can be up to 15 minutes early or late. With no bedtime, only the pet's age matters, so for an egg that's laid at another time, move the visits by as much.
+A pufflet grows up in about a week, or in over three if it's neglected. Follow one of these recipes every day until then. Set any bedtime as you lay the egg, and offer the acts in this order, though it will refuse some. Each visit can be up to 15 minutes early or late. With no bedtime, only the pet's age matters, so for an egg that's laid at another time, move the visits by as much.
 
 | Form | Egg laid at | Bedtime | Visits | Acts at each visit |
 |-|-|-|-|-|
 | Starpuff | 0:00 | none | 1:00, 6:00, 12:00 | wake, clean, feed, play |
-| Starpuff | 0:00 | none | 1:00, 9:00, 17:00 | wake, clean, feed, play |
 | Starpuff | any time | 22:00 for 9 hours | 8:00, 13:00, 19:00 | clean, feed, play |
 | Starpuff | 12:00 | 22:00 for 9 hours | 7:30, 16:00, 21:00 | clean, feed, play |
 | Dozer | 0:00 | none | 1:00, 6:00, 12:00 | wake, clean, feed |
-| Dozer | 0:00 | none | 1:00, 9:00, 17:00 | wake, clean, feed |
 | Scamp | 0:00 | none | 1:00, 12:00 | wake, clean, feed, play |
-| Scamp | 0:00 | none | 1:00, 4:00 | wake, clean, feed, play |
-| Scamp | 0:00 | none | 1:00, 6:00, 12:00 | clean, feed |
-| Scamp | 0:00 | none | 1:00, 6:00, 12:00 | clean, feed, play |
 | Grumble | any time | none | none | none |
 
-Set any bedtime as you lay the egg. To make your own species, copy its table from stock.stet. species.stet explains the numbers, and pet.stet has the layout of the bytes.
+To make your own species, copy its table from stock.stet. species.stet explains the numbers, and pet.stet has the layout of the bytes.
 
 ## Updating a table
 A saved pet loads under any table with the same `id`, and a visit uses its table for all the time since the last one.
@@ -199,6 +194,7 @@ The proofs have two gaps.
 - What the screen draws, and the diary's wording. They come from tables, and are compared with plain versions.
 - Where each number sits in the bytes, and that saves from all three earlier versions load. `reset_clock` is tested on those in formats 1 and 2.
 - That different names get different tags, on a few hundred of them. Which picture an adult gets after an update, if several forms have its name, is compared with the model.
+- The pufflet's recipes, which the tests read from the table above. They try every mix of visits that are punctual, 15 minutes early and 15 minutes late, and search among others that are off by any number of seconds up to that.
 - That a year is quick. test/work.sh limits the counted work of nine different years, from bytes to bytes. No limit on time is proved.
 
 Damage to more than one byte is left to the CRC-32, which is checked on every load and misses about one accident in four billion. It doesn't stop an owner from editing a pet.

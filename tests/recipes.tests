@@ -138,12 +138,13 @@ fn raised(hours: [Int], minutes: Int, cares: [Care]) -> Status {
   visit(pufflet, lay_egg(pufflet, 0), acts, 30 * day).status
 }
 
-test "three visits a day that never wake it make a Scamp" {
-  expect raised([1, 6, 12], 0, [:clean, :feed]).form == "Scamp"
-}
+test "some routines that are close to a recipe give a worse form" {
+  never_woken = raised([1, 6, 12], 0, [:clean, :feed])
+  expect never_woken.form == "Grumble" and never_woken.upbringing.mistakes == 55
 
-test "two visits a day make a Scamp" { expect raised([1, 4], 0, full_care).form == "Scamp" }
+  mornings_only = raised([1, 4], 0, full_care)
+  expect mornings_only.form == "Grumble" and mornings_only.upbringing.mistakes == 64
 
-test "visits at 1, 9 and 17 hours make a Starpuff, even five minutes late" {
-  expect raised([1, 9, 17], 5, full_care).form == "Starpuff"
+  evenly_spaced = raised([1, 9, 17], 5, full_care)
+  expect evenly_spaced.form == "Dozer" and evenly_spaced.upbringing.games == 14
 }
