@@ -2,10 +2,12 @@
 
 import random
 import sim
-import ../keypet { Act, Care, Entry, Time, diary_text, everyday_care, lay_egg, reset_clock, visit }
+import ../keypet {
+  Act, Care, Entry, Event, Time, diary_text, everyday_care, lay_egg, reset_clock, visit,
+}
 import ../species { Appetite, Growth, Species, Upbringing }
 import ../stock { pufflet }
-import ./samples { day, events_from, hasty_species, hour }
+import ./samples { acts_at, day, events_from, hasty_species, hour }
 
 // Returns three weeks of looking after a pet at these hours of each day.
 fn routine(hours: [Int], games_each_time: Int) -> List<Act> {
@@ -251,4 +253,27 @@ test "the story of a year alone" {
       24d 06h50  From then until 364d 18h50, I slept 341 times and called for you 1,023 times.
 
     """
+}
+
+test "one change of the clock is told once, though each late time has an entry" {
+  looked = visit(pufflet, lay_egg(pufflet, 0), [], 7 * hour).pet
+  seen = visit(pufflet, looked, acts_at(6 * hour, [:feed, :play]), 6 * hour)
+  behind: Event = :clock_behind(hour)
+  expect seen.diary.map(entry => entry.event)
+    == [behind, :accepted(:feed), behind, :accepted(:play), behind]
+  expect diary_text(seen.diary) == """
+       0d 07h00  Your clock went backward. I'm not fooled.
+       0d 07h00  You fed me. Yum!
+       0d 07h00  We played a game!
+
+    """
+}
+
+test "a clock that goes back at two ages is told twice" {
+  acts = acts_at(7 * hour, [:feed]) + [6, 9, 8].map(hours => Act { at: hours * hour, care: :play })
+  text = diary_text(visit(pufflet, lay_egg(pufflet, 0), acts, 9 * hour).diary)
+  expect text.lines().filter(line => line.contains("clock")) == [
+    "   0d 07h00  Your clock went backward. I'm not fooled.",
+    "   0d 09h00  Your clock went backward. I'm not fooled.",
+  ]
 }
