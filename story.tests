@@ -65,6 +65,24 @@ test "care is never summed up" {
   expect text.count("We played") == 9
 }
 
+test "a late clock is told once for each age in turn, and no other line is lost" (seed: u64) {
+  var rng = random.new(seed)
+  entries = List.filled_by(rng.below(30), _ => {
+    events: [Event; 4] = [:clock_behind(1), :clock_behind(9), :accepted(:play), :woke]
+
+    // These ages are in no order, and some only differ in their seconds.
+    Entry { at: rng.below(3), age: [0, 1, 60][rng.below(3)], event: events[rng.below(4)] }
+  })
+
+  var ages = entries.filter(entry => entry.event is :clock_behind(_)).map(entry => entry.age)
+  ages.dedup()
+  text = tell(entries)
+  expect text.lines().filter(line => line.contains("clock")).map(line => Text(line))
+    == ages.map(age => "   0d 00h0{age / 60}  Your clock went backward. I'm not fooled.")
+  expect text.count("We played") == entries.count(entry => entry.event == :accepted(:play))
+  expect text == plain_story.tell(entries)
+}
+
 test "every event has the plain version's sentence" {
   entries = hourly(every_event())
   for index, entry in entries { expect line_number(entry.event) == index }

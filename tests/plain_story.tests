@@ -7,14 +7,20 @@ import ../species { Age }
 // A longer run of naps and unanswered calls is summed up in one line.
 const longest_routine_told = 4
 
-// Returns a line for each entry, beginning with the pet's age in days, hours and minutes.
+// Returns a line for each entry, beginning with the pet's age in days, hours and minutes. A late
+// clock gets none if the previous entry of that kind has the same age.
 pub fn tell(entries: [Entry]) -> Text {
-  var text = ""
+  var text = "", clock_ages = List<Age>()
   for run in entries.chunks_by(entry => is_routine(entry.event)) {
     if run.size > longest_routine_told and is_routine(run[0].event) {
       text.add("{age_text(run[0].age)}  {summary(run)}\n")
     } else {
-      for entry in run { text.add("{age_text(entry.age)}  {sentence(entry.event)}\n") }
+      for entry in run {
+        is_about_clock = entry.event is :clock_behind(_)
+        is_repeat = is_about_clock and clock_ages.last() == entry.age
+        if is_about_clock { clock_ages.push(entry.age) }
+        if not is_repeat { text.add("{age_text(entry.age)}  {sentence(entry.event)}\n") }
+      }
     }
   }
 
