@@ -49,7 +49,7 @@ fn main() {
 | `visit(species, saved, acts, now)` | Gives the acts in the order that they're listed, which should be oldest first, and catches up to `now`. Returns the `pet`, its `status`, its `screen` and its `diary`. It fails if the bytes are damaged or belong to another species. |
 | `visit_within(species, saved, acts, now, limit)` | The same, but it also fails if any time is more than `limit` seconds ahead of the pet. |
 | `reset_clock(species, saved, now)` | Renames the pet's latest moment as `now`, with no time passing. Use it when the app's clock has been corrected or restarted. |
-| `diary_text(entries)` | Tells a diary in English, by the pet's age. The entries themselves have the clock's time too. |
+| `diary_text(entries)` | Tells a diary in English, by the pet's age. The entries themselves have the clock's time too. A `clock_behind` entry gets no line if the previous one has the same age, to the second. |
 
 **Pass acts oldest first, once each, and before any look at a later time.** A look is a visit with no acts, and any other visit moves the pet on in the same way. A pet can't tell a late act from a clock that went back, so `visit` still succeeds if you don't, but care can be lost.
 - **An act that's dated before the latest time that the pet has seen comes too late.** It's given at that latest time, when the pet may refuse it, and the pet has gone without it until then. Ten days of a Starpuff's care, listed newest first, leave an ill child with 31 mistakes and no games.

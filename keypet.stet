@@ -228,7 +228,8 @@ pub fn reset_clock(species: Species, saved: [u8], now: Time) -> Packed fails Unr
   Pet { ..unpack(species, saved), clock: now }.pack()
 }
 
-// Tells a diary in English, a line to an entry, with long runs of naps and calls summed up.
+// Tells a diary in English, a line to an entry, with long runs of naps and calls summed up. A late
+// clock isn't told again at the same age.
 pub fn diary_text(entries: [Entry]) -> Text { story.tell(entries) }
 
 // Guesses the size of a diary's first year, so that it seldom has to grow. Most pets have an event

@@ -9,16 +9,18 @@ import ./life { Stage }
 import ./line { Line }
 import ./numbers { add_age, add_times }
 import ./phrase { Phrase }
+import ./species { Age }
 
 // A longer run of naps and unanswered calls is summed up in one line.
 const longest_routine_told = 4
 
-// Returns a line for each entry, beginning with the pet's age in days, hours and minutes.
+// Returns a line for each entry, beginning with the pet's age in days, hours and minutes. One
+// change of the clock can leave several entries at one age, and only the first of them gets a line.
 pub fn tell(entries: [Entry]) -> Text {
   if entries.is_empty() { return "" }
 
   // A long diary is mostly routine, so this is nearly always enough.
-  var text = List<Ascii>(), at: Size = 0
+  var text = List<Ascii>(), at: Size = 0, clock_told_at: Age? = none
   text.reserve((min(entries.size, 24) + 1) * 64)
   while at < entries.size {
     decreases entries.size - at
@@ -28,7 +30,10 @@ pub fn tell(entries: [Entry]) -> Text {
     if event is not :accepted(_) | :refused(_, _) and starts_with_long_routine(entries[at..]) {
       until.add_to(edit text, age)
       at += add_summary(edit text, entries[at..])
+    } else if event is :clock_behind(_) and clock_told_at == age {
+      at += 1
     } else {
+      if event is :clock_behind(_) { clock_told_at = age }
       lines[line_number(event)].add_to(edit text, age)
       at += 1
     }
