@@ -157,6 +157,47 @@ test "setting the same bedtime again changes no byte, even in the second of nigh
   expect raised(acts + acts_at(now, [usual]), now).pet == raised(acts, now).pet
 }
 
+test "the bedtime that a pet already has gets no entry, whichever nightfall it names" {
+  (saved, at) = (raised([], time(0, 13)).pet, time(0, 14))
+  seen = visit(pufflet, saved, acts_at(at, [:set_bedtime(Bedtime(time(5, 22), 9 * hour))]), at)
+  expect seen.diary == [] and seen.pet == visit(pufflet, saved, [], at).pet
+}
+
+test "a bedtime is told if it's the first, has another length, or moves the nights after a reset" {
+  (first, at) = (raised([], time(0, 13)), time(0, 14))
+  expect events_from(first, 0)[0] == (time(0, 12), :accepted(usual))
+
+  shorter: Care = :set_bedtime(Bedtime(79_200, 8 * hour))
+  expect events_from(visit(pufflet, first.pet, acts_at(at, [shorter]), at), 0)
+    == [(at, :accepted(shorter))]
+
+  reset = reset_clock(pufflet, first.pet, at)
+  expect events_from(visit(pufflet, reset, acts_at(at, [usual]), at), 0) == [(at, :accepted(usual))]
+}
+
+test "of several settings and removals, only those that change the bedtime are told" {
+  at = time(0, 14)
+  acts = acts_at(at, [:remove_bedtime, usual, usual, :remove_bedtime, :remove_bedtime])
+  expect diary_text(visit(pufflet, lay_egg(pufflet, time(0, 12)), acts, at).diary) == """
+       0d 00h05  I hatched!
+       0d 02h00  You set my bedtime.
+       0d 02h00  You took away my bedtime.
+
+    """
+}
+
+test "a late act that leaves the bedtime as it is still shows that it's late" {
+  (saved, at) = (raised([], time(0, 13)).pet, time(0, 13))
+  expect events_from(visit(pufflet, saved, acts_at(at - 60, [usual]), at), 0)
+    == [(at, :clock_behind(60))]
+}
+
+test "a pet that has departed refuses even the bedtime that it has, or the removal of none" {
+  (care, at) = (each(usual, :remove_bedtime), 3651 * day)
+  seen = raised(acts_at(at, [care]), at, care)
+  expect events_from(seen, at) == [(at, :refused(care, :departed))]
+}
+
 test "a backdated bedtime erases no mistake, and its nights fall at the time that it gives" {
   saved = visit(pufflet, lay_egg(pufflet, time(0, 12)), [], time(1, 3)).pet
   status = visit(pufflet, saved, acts_at(time(0, 12), [usual]), time(1, 3)).status
