@@ -57,6 +57,39 @@ pub proof fn a_bedtime_moves_no_meter(species: Species, start: Pet, act: Act) {
   prove after_visit(start, species, [act], act.at) == after_acts(start, species, [act])
 }
 
+// What a diary says of setting and removing a bedtime.
+pub spec fn bedtime_news(diary: [Entry]) -> [Event] {
+  diary.map(entry => entry.event).filter(event => {
+    event is :accepted(:set_bedtime(_)) | :accepted(:remove_bedtime)
+  })
+}
+
+// The acts that leave a pet with other nights than it had, as a diary would tell of them.
+pub spec fn bedtime_changes(start: Pet, species: Species, acts: [Act]) -> [Event] {
+  last = acts.last() else return []
+  earlier = acts[..acts.size - 1]
+  before = after_acts(start, species, earlier).life.nights
+  after = after_acts(start, species, acts).life.nights
+  bedtime_changes(start, species, earlier) + only_if(after != before, :accepted(last.care))
+}
+
+// The diary tells of every act that changes the bedtime, in order, and of no other bedtime.
+pub proof fn only_changes_of_bedtime_are_told(
+  species: Species,
+  start: Pet,
+  acts: [Act],
+  now: Time,
+) {
+  require start.can_be_saved(species)
+
+  claim bedtime_news(visit(species, start.pack(), acts, now).diary)
+    == bedtime_changes(start, species, acts)
+
+  pet.unpacking_undoes_packing(start, species)
+  acts_tell_of_bedtime(start, species, acts)
+  a_wait_has_no_bedtime_news(after_acts(start, species, acts), species, now)
+}
+
 // Once a bedtime is set, it's night for a living pet just when the clock is less than a night's
 // length past some nightfall. That lasts through later visits, under any table.
 pub proof fn nights_follow_the_clock(

@@ -1,4 +1,5 @@
-// Why a night costs nothing and is slept through: both hold for each of its seconds.
+// Why a night costs nothing and is slept through, and why only a change of bedtime is told: each
+// holds for one second and for one act.
 
 part of proved
 
@@ -113,4 +114,40 @@ proof fn seconds_of_sleep(life: Life, species: Species, seconds: Int) {
   seconds_of_sleep(life, species, seconds - 1)
   ticks_add_up(life, species, seconds - 1, 1)
   seconds_keep_the_nights(life, species, seconds - 1)
+}
+
+proof fn seconds_have_no_bedtime_news(life: Life, species: Species, laid_at: Int, seconds: Int) {
+  decreases max(seconds, 0)
+
+  claim every entry in told(life, species, laid_at, seconds) { entry.event is not :accepted(_) }
+
+  if seconds > 0 {
+    seconds_have_no_bedtime_news(life, species, laid_at, seconds - 1)
+  }
+}
+
+proof fn a_wait_has_no_bedtime_news(start: Pet, species: Species, now: Time) {
+  claim bedtime_news(told_until(start, species, now)) == []
+
+  seconds_have_no_bedtime_news(start.life, species, start.clock - start.life.age, now - start.clock)
+}
+
+proof fn an_act_tells_of_bedtime(start: Pet, species: Species, act: Act) {
+  spec ready = ticked_until(start, species, act.at)
+  spec after = given(ready.life, species, act.care, ready.clock)
+  claim bedtime_news(told_act(start, species, act))
+    == only_if(after.nights != start.life.nights, :accepted(act.care))
+
+  a_wait_has_no_bedtime_news(start, species, act.at)
+  seconds_keep_the_nights(start.life, species, act.at - start.clock)
+}
+
+proof fn acts_tell_of_bedtime(start: Pet, species: Species, acts: [Act]) {
+  claim bedtime_news(told_acts(start, species, acts)) == bedtime_changes(start, species, acts)
+
+  if acts.last() is some(last) {
+    earlier = acts[..acts.size - 1]
+    acts_tell_of_bedtime(start, species, earlier)
+    an_act_tells_of_bedtime(after_acts(start, species, earlier), species, last)
+  }
 }

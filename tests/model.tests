@@ -4,7 +4,7 @@
 import random
 import ../forms { tag_of }
 import ../keypet {
-  Act, BedtimeStatus, Entry, Event, Status, Time, everyday_care, lay_egg, reset_clock, visit,
+  Act, BedtimeStatus, Care, Entry, Event, Status, Time, everyday_care, lay_egg, reset_clock, visit,
 }
 import ../life { Life }
 import ../pet { Pet }
@@ -22,6 +22,14 @@ fn wait_until(edit pet: Pet, species: Species, now: Time, edit diary: List<Entry
   ticking.tick_until(edit pet, species, now, edit diary)
 }
 
+// Whether an act sets the bedtime that the pet has, or removes one that it doesn't have.
+fn is_already_so(pet: Pet, care: Care) -> Bool {
+  nights = pet.life.nights else return care == :remove_bedtime
+  :set_bedtime(bedtime) = care else return false
+  nightfall = pet.clock - pet.life.age + nights.first_nightfall
+  bedtime.length == nights.length and (nightfall - bedtime.nightfall) % 86_400 == 0
+}
+
 fn plain_visit(edit pet: Pet, species: Species, acts: [Act], now: Time) -> List<Entry> {
   var diary = List<Entry>()
   if pet.life.age >= species.lifespan and not pet.life.is_departure_final {
@@ -33,6 +41,8 @@ fn plain_visit(edit pet: Pet, species: Species, acts: [Act], now: Time) -> List<
 
   for act in acts {
     wait_until(edit pet, species, act.at, edit diary)
+    if not pet.life.has_departed(species) and is_already_so(pet, act.care) { continue }
+
     (was_asleep, had_grace) = (pet.life.is_asleep, pet.life.grace > 0)
     event: Event = match plain_care.give(edit pet.life, species, act.care, pet.clock) {
       some(reason) => :refused(act.care, reason)
@@ -118,13 +128,18 @@ test "visits match the plain pet, with unsorted acts, resets, updates and old sa
     var model = Pet { species_id: species.id, clock: rng.below(1000) }
     model.life.is_departure_final = species.lifespan == 0
     var saved = lay_egg(species, model.clock), form_name: Text? = none
+    var bedtime: Care = :remove_bedtime
     for _ in 0..20 {
       earliest = max(model.clock - 20, 0)
       now = earliest + rng.below(120)
       acts = List.filled_by(rng.below(6), _ => {
         at = earliest + rng.below(80)
         care = if has_bedtimes { any_care(edit rng, at) } else { everyday_care[rng.below(6)] }
-        Act { at, care }
+        if care is not :set_bedtime(_) { return Act { at, care } }
+
+        // An owner often sets the latest bedtime again.
+        if rng.below(3) > 0 { bedtime = care }
+        Act { at, care: bedtime }
       })
 
       seen = visit(species, saved, acts, now)
