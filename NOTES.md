@@ -35,7 +35,7 @@ Rules 3 and 5 don't cover the moment at which a new table judges the present met
 - An awake pet that's exhausted in the very second of morning starts a nap.
 - A departed pet's night and countdown stand still, like the rest of its status.
 - A backdated bedtime takes effect in the pet's present, and its nights still fall at the clock time that it gives.
-- Removing a bedtime is accepted even if there's none.
+- An act that leaves a living pet's bedtime as it is gets no entry of its own. If it's backdated, it still gets its `clock_behind`.
 - In a diary's text, five or more naps, wakings and calls in a row are summed up in one line. It counts the wakings only if there's nothing else to count. Any other entry ends the run, even a `clock_behind` that gets no line.
 - Mistakes and games are counted up to 255.
 - Setting the clock forward is the same as time passing, and can't be taken back, even if the pet departs. Only a visit's limit stops it.

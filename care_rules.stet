@@ -22,7 +22,15 @@ pub spec fn objection(life: Life, species: Species, care: Care) -> Refusal? {
   }
 }
 
-// What the diary says of an act.
+// Whether an act gives a living pet the bedtime that it already has, or removes one when it has
+// none. The diary leaves such an act out.
+pub spec fn keeps_the_bedtime(life: Life, species: Species, care: Care, now: Time) -> Bool {
+  care is :set_bedtime(_) | :remove_bedtime
+    and objection(life, species, care) is none
+    and effect(life, species, care, now).nights == life.nights
+}
+
+// What the diary says of any other act.
 pub spec fn response(life: Life, species: Species, care: Care) -> Event {
   match objection(life, species, care) {
     some(reason) => :refused(care, reason)

@@ -4,7 +4,7 @@ part proved_bedtime, proved_diary, proved_forgiving, proved_updates
 part proofs/counts, proofs/needs, proofs/nights, proofs/orders, proofs/readings, proofs/settlings
 
 import ./bedtime { Bedtime, NightLength, day }
-import ./care { given, response, sequel }
+import ./care { given, keeps_the_bedtime, response, sequel }
 import ./diary { next_events, only_if, routine_between, stamped, told, turns_between }
 import ./forms { has_tag, tag_of }
 import ./keypet {
@@ -90,7 +90,7 @@ pub proof fn refused_remedies_undo_nothing(species: Species, start: Pet, acts: [
   a_visit_is_saved(species, start, acts, now)
 }
 
-// An act that the pet doesn't take leaves the same bytes as a look at that time.
+// An act that the diary doesn't show as taken leaves the same bytes as a look at that time.
 pub proof fn a_refused_act_is_only_a_look(species: Species, start: Pet, act: Act) {
   require start.can_be_saved(species)
 
@@ -100,7 +100,8 @@ pub proof fn a_refused_act_is_only_a_look(species: Species, start: Pet, act: Act
   pet.unpacking_undoes_packing(start, species)
   ready = ticked_until(start, species, act.at)
   place = told_at_start(start, species).size + told_until(start, species, act.at).size
-  prove seen.diary[place].event == response(ready.life, species, act.care)
+  prove keeps_the_bedtime(ready.life, species, act.care, ready.clock)
+    or seen.diary[place].event == response(ready.life, species, act.care)
   prove if not took(seen.diary, act.care) { after_acts(start, species, [act]) == ready }
   prove ticked_until(ready, species, act.at) == ready
 }

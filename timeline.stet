@@ -166,7 +166,12 @@ pub fn perform(edit pet: Pet, species: Species, act: Act, edit diary: List<Entry
   if act.at != pet.clock { catch_up(edit pet, species, act.at, edit diary) }
 
   (was_asleep, mistakes) = (pet.life.is_asleep, pet.life.upbringing.mistakes)
+  nights = pet.life.nights
   event = care.give(edit pet.life, species, act.care, pet.clock)
+
+  // An app may set the same bedtime at every launch, and that isn't news.
+  if act.care.is_about_bedtime() and event is :accepted(_) and pet.life.nights == nights { return }
+
   diary.push(entry_now(pet, event))
   if act.care.is_about_bedtime() and pet.life.is_asleep != was_asleep {
     diary.push(entry_now(pet, if was_asleep { :woke } else { :fell_asleep }))
@@ -188,13 +193,17 @@ pub spec fn after_acts(pet: Pet, species: Species, acts: [Act]) -> Pet {
 
 pub spec fn told_act(pet: Pet, species: Species, act: Act) -> [Entry] {
   ready = ticked_until(pet, species, act.at)
+  if care.keeps_the_bedtime(ready.life, species, act.care, ready.clock) {
+    return told_until(pet, species, act.at)
+  }
+
   event = care.response(ready.life, species, act.care)
   told_until(pet, species, act.at)
     + [Entry { at: ready.clock, age: ready.life.age, event }]
     + entries_now(ready, care.sequel(ready.life, species, act.care, ready.clock))
 }
 
-// The entries that ticking writes up to each act in turn, each followed by the pet's response.
+// The entries that ticking writes up to each act in turn, each followed by any that the act gets.
 pub spec fn told_acts(pet: Pet, species: Species, acts: [Act]) -> [Entry] {
   last = acts.last() else return []
   earlier = acts[..acts.size - 1]

@@ -117,12 +117,15 @@ proof fn an_act_now_is_all_that_happens(species: Species, start: Pet, act: Act) 
   spec seen = visit(species, start.pack(), [act], act.at)
   spec after = given(start.life, species, act.care, act.at)
   spec event = response(start.life, species, act.care)
-  claim seen.diary
-    == [Entry { at: act.at, age: start.life.age, event }] + stamped(
-      sequel(start.life, species, act.care, act.at),
-      act.at - start.life.age,
-      start.life.age,
-    )
+  spec rest = sequel(start.life, species, act.care, act.at)
+  claim if keeps_the_bedtime(start.life, species, act.care, act.at) {
+    seen.diary == []
+  } else {
+    seen.diary
+      == [Entry { at: act.at, age: start.life.age, event }]
+        + stamped(rest, act.at - start.life.age, start.life.age)
+  }
+
   claim is_needy(seen.status) == (after.is_hungry(species) or after.is_ill or after.messes > 0)
 
   pet.unpacking_undoes_packing(start, species)

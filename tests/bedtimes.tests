@@ -112,7 +112,6 @@ test "a change of bedtime is a nightfall or a morning only if it changes whether
     (time(0, 23), :accepted(usual)),
     (time(0, 23), :fell_asleep),
     (time(0, 23, 30), :accepted(:wake)),
-    (time(0, 23, 40), :accepted(usual)),
     (time(0, 23, 50), :accepted(:tuck_in)),
     (time(1, 1), :accepted(later)),
     (time(1, 1), :woke),
