@@ -90,6 +90,47 @@ pub proof fn only_changes_of_bedtime_are_told(
   a_wait_has_no_bedtime_news(after_acts(start, species, acts), species, now)
 }
 
+// A living pet's second bedtime is told unless its nights fall at the same times as the first's,
+// and are as long.
+pub proof fn the_same_bedtime_is_not_told(
+  species: Species,
+  start: Pet,
+  first: Bedtime,
+  set_at: Time,
+  second: Bedtime,
+  now: Time,
+) {
+  require start.can_be_saved(species)
+
+  spec setting = Act { at: set_at, care: :set_bedtime(first) }
+  spec again = Act { at: now, care: :set_bedtime(second) }
+  spec seen = visit(species, visit(species, start.pack(), [setting], set_at).pet, [again], now)
+  claim seen.status.has_departed
+    or bedtime_news(seen.diary) == only_if(second != first, :accepted(again.care))
+
+  ready = ticked_until(start, species, set_at)
+  saved = after_visit(start, species, [setting], set_at).settled_by(species)
+  a_visit_is_saved(species, start, [setting], set_at)
+  a_visit_is_saved(species, saved, [again], now)
+  prove visit(species, start.pack(), [setting], set_at).pet == saved.pack()
+  prove after_acts(start, species, [setting]).life
+    == given(ready.life, species, setting.care, ready.clock)
+  prove after_visit(start, species, [setting], set_at) == after_acts(start, species, [setting])
+  only_changes_of_bedtime_are_told(species, saved, [again], now)
+  later = ticked_until(saved, species, now)
+  end = after_acts(saved, species, [again])
+  prove end.life == given(later.life, species, again.care, later.clock)
+  prove after_visit(saved, species, [again], now) == end
+  prove seen.status.has_departed == later.life.has_departed(species)
+  prove bedtime_changes(saved, species, [again])
+    == only_if(end.life.nights != saved.life.nights, :accepted(again.care))
+  if not later.life.has_departed(species) {
+    prove not ready.life.has_departed(species)
+    prove later.clock - later.life.age == ready.clock - ready.life.age
+    prove (end.life.nights == saved.life.nights) == (second == first)
+  }
+}
+
 // Once a bedtime is set, it's night for a living pet just when the clock is less than a night's
 // length past some nightfall. That lasts through later visits, under any table.
 pub proof fn nights_follow_the_clock(
