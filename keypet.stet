@@ -165,6 +165,8 @@ pub fn visit(species: Species, saved: [u8], acts: [Act], now: Time) -> Visit fai
   spec start = visited
   for index, act in acts {
     invariant visited == after_acts(start, species, acts[..index])
+
+    // The diary so far is the one that ticking through those acts would write.
     invariant entries == told_at_start(start, species) + told_acts(start, species, acts[..index])
     invariant is_past(entries, visited)  // `perform` only promises its entries for such a diary.
 
