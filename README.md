@@ -49,7 +49,7 @@ fn main() {
 | `visit(species, saved, acts, now)` | Gives the acts in the order that they're listed, which should be oldest first, and catches up to `now`. Returns the `pet`, its `status`, its `screen` and its `diary`. It fails if the bytes are damaged or belong to another species. |
 | `visit_within(species, saved, acts, now, limit)` | The same, but it also fails if any time is more than `limit` seconds ahead of the pet. |
 | `reset_clock(species, saved, now)` | Renames the pet's latest moment as `now`, with no time passing. Use it when the app's clock has been corrected or restarted. |
-| `diary_text(entries)` | Tells a diary in English, by the pet's age. The entries themselves have the clock's time too. A `clock_behind` entry gets no line if the previous one has the same age, to the second. |
+| `diary_text(entries)` | Tells a diary in English, by the pet's age. The entries themselves have the clock's time too. A `clock_behind` entry gets no line if the previous entry of that kind has the same age, to the second. |
 
 **Pass acts oldest first, once each, and before any look at a later time.** A look is a visit with no acts, and any other visit moves the pet on in the same way. A pet can't tell a late act from a clock that went back, so `visit` still succeeds if you don't, but care can be lost.
 - **An act that's dated before the latest time that the pet has seen comes too late.** It's given at that latest time, when the pet may refuse it, and the pet has gone without it until then. Ten days of a Starpuff's care, listed newest first, leave an ill child with 31 mistakes and no games.
@@ -176,8 +176,8 @@ These hold for every species table, pet, list of acts and time. "Ticking" means 
 - **Care.** Each act is accepted or refused as care_rules.stet says, and has just the effect that's given there. A refused act changes nothing. No visit makes an egg hungry, starving, ill or dirty.
 - **The adult form** is the first in the table that the pet's mistakes and games earn, or else the default. It's named and drawn as that form, even if another has the same name or tag. Fewer mistakes or more games never give one from further down. Once a status has shown a form, no visit or `reset_clock` changes it. Eggs that are laid on different dates, and get the same care and the same nights at the same ages, have the same status. Looking at the pet between two acts doesn't change the bytes or the status that it ends with.
 - **The clock.** Whatever it says, hunger only falls if the diary has an accepted meal, and an illness only ends if it has accepted medicine. A visit at an earlier time with no acts changes no byte, except to bring an old save up to date, or to record a form or a departure under a new table. `reset_clock` changes only the clock. For a save in an older format, that last rule is only tested.
-- **Limits.** `visit_within` never moves the pet's clock or its age by more than the limit. It refuses a save that can be read just when `now` or an act is further ahead than that, and says how far ahead the furthest was. Otherwise its answer is that of `visit`, and so is its refusal of unreadable bytes.
-- **Bedtime.** Once it's set, it's night for a living pet just when the latest time that it has seen is within one of its nights. That holds under any table, until the bedtime is changed or you call `reset_clock`. After nightfall and until morning, the pet makes no mistake, has no call in its diary, and uses up none of its patience or its hour to forgive. A hatched pet that's left alone by day is asleep from the next nightfall, and awake at its morning. Setting, moving or removing a bedtime changes nothing but the nights and whether the pet is asleep. The diary has an accepted setting or removal for each act that changes the pet's nights, in order, and for no other. If you set one bedtime and then another on your next visit, a living pet tells of the second just when its nights fall at other times or have another length.
+- **Limits.** `visit_within` never moves the pet's clock or its age by more than the limit. It refuses a save that can be read just when `now` or an act is further ahead than that, and says how far ahead the furthest was. Any other visit gets the answer that `visit` gives, and unreadable bytes get the same refusal.
+- **Bedtime.** Once it's set, it's night for a living pet just when the latest time that it has seen is within one of its nights. That holds under any table, until the bedtime is changed or you call `reset_clock`. After nightfall and until morning, the pet makes no mistake, has no call in its diary, and uses up none of its patience or its hour to forgive. A hatched pet that's left alone by day is asleep from the next nightfall, and awake at its morning. Setting, moving or removing a bedtime changes nothing but the nights and whether the pet is asleep. The diary has an accepted setting or removal for each act that changes the pet's nights, in order, and for no other. If one visit does nothing but set a bedtime, and so does the next, a living pet tells of the second just when its nights fall at other times or have another length.
 - **Forgiving.** The count of mistakes falls by one for each `forgave` entry, and in no other way. Each forgiving needs a call in vain of its own, and a visit takes off at most one of the mistakes that the pet came with. The first act after a call in vain brings forgiveness just when it meets the pet's last need, the pet has called for at most 3,600 seconds more, it isn't an adult and its count is under 255. For a later act, such as a second meal, the timing of the hour is only tested. An adult's count never changes.
 - **Updates.** A form that a visit has shown is shown again under a new table that has its name, and no other name with the same tag. If no form has its tag, the adult takes the one that it earns. A pet that a visit has shown as departed stays so, at the same age, and refuses all care. A diary has one `departed` entry if the pet was alive at the last visit and isn't now, and otherwise none. A save in format 1 has no record of either, so the table of its next visit decides its form and whether it's alive, and it gets no entry for an earlier departure.
 - **Saving.** A saved pet comes back exactly as it was. If a save in an older format loads, it keeps every number and has nothing to forgive, and one of 40 bytes has no bedtime. A save in any format with any one byte changed is refused as damaged, by `visit` and by `reset_clock`.
