@@ -204,6 +204,17 @@ test "a backdated bedtime erases no mistake, and its nights fall at the time tha
   expect status.bedtime == nine_hours(4 * hour)
 }
 
+test "a bedtime that's moved twice a day hides neglect" {
+  var acts = List<Act>()
+  for at in 0..30 * day by 11 * hour {
+    acts.push(Act { at, care: :set_bedtime(Bedtime(at, 12 * hour)) })
+  }
+
+  status = visit(pufflet, lay_egg(pufflet, 0), acts, 30 * day).status
+  expect status.is_starving and status.is_ill
+  expect status.form == "Dozer" and status.upbringing.mistakes == 0
+}
+
 test "a bedtime survives a new table" {
   update = Species { ..pufflet, patience_seconds: 60 }
   seen = visit(update, raised([], time(0, 23)).pet, [], time(1, 7))

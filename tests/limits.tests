@@ -2,6 +2,7 @@
 
 import random
 import ../keypet { Act, TooFarAhead, Unreadable, lay_egg, reset_clock, visit, visit_within }
+import ../species { Species }
 import ../stock { pufflet }
 import ./samples { acts_at, any_care, day, hasty_species, hour }
 
@@ -42,6 +43,25 @@ test "unreadable bytes are refused as unreadable, whatever the times" {
 
   saved[each(0..48)] ^= 1
   expect visit_within(pufflet, saved, [], now, day) fails Unreadable.damaged
+}
+
+test "another species' pet is refused as that, and not as too far ahead" {
+  other = Species { ..pufflet, id: 2 }
+  expect visit_within(
+    other,
+    lay_egg(pufflet, 0),
+    [],
+    172_800,
+    86_400,
+  ) fails Unreadable.other_species(1)
+}
+
+test "an act that's dated after now counts toward the limit, and takes the pet to its time" {
+  (egg, cleaning) = (lay_egg(pufflet, 0), acts_at(86_400, [:clean]))
+  seen = visit_within(pufflet, egg, cleaning, 3600, 86_400)
+  expect seen.diary.last_items(2).map(entry => (entry.at, entry.event))
+    == [(86_400, :refused(:clean, :already_clean)), (86_400, :clock_behind(82_800))]
+  expect visit_within(pufflet, egg, cleaning, 3600, 86_399) fails TooFarAhead { seconds: 86_400 }
 }
 
 test "a limit of 0 accepts the pet's present and its past" {

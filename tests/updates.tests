@@ -3,7 +3,7 @@
 import codec
 import ../keypet { Act, Care, Entry, Event, Packed, Screen, lay_egg, reset_clock, visit }
 import ../pet { unpack }
-import ../species { EarnedForm, Form, Species }
+import ../species { Appetite, EarnedForm, Form, Growth, Species, Upbringing }
 import ../stock { pufflet }
 import ./samples { day, hour }
 
@@ -182,4 +182,42 @@ test "a save in format 2 keeps its form and its departure, and has no bedtime" {
   expect_no_return(
     old_save("02c34e000003cc128054cd120000000080f403bcf60100000040fa012ed697042900010007c04340")
   )
+}
+
+test "a table with smaller units of growth makes a child grow up at once" {
+  child = visit(pufflet, lay_egg(pufflet, 0), star_care(0, 4), 345_600)
+  expect child.status.stage == :child
+  expect child.status.upbringing == Upbringing { mistakes: 0, games: 11 }
+
+  growth = Growth {
+    thriving_rate: 1,
+    ailing_rate: 1,
+    egg_size: 300,
+    baby_size: 172_800,
+    child_size: 432_000,
+  }
+
+  seen = visit(Species { ..pufflet, growth }, child.pet, [], 345_601)
+  expect seen.diary == [Entry { at: 345_601, age: 345_601, event: :grew(:adult) }]
+  expect seen.status.form == "Dozer"
+}
+
+test "a new table can end hunger with no entry, and still find that patience has run out" {
+  hungry = visit(pufflet, lay_egg(pufflet, 0), [], 28_800)
+  expect hungry.status.is_hungry and hungry.status.upbringing.mistakes == 0
+
+  appetite = Appetite { ..pufflet.appetite, hungry_at: 216_000 }
+  seen = visit(Species { ..pufflet, patience_seconds: 7200, appetite }, hungry.pet, [], 28_801)
+  expect not seen.status.is_hungry and seen.status.upbringing.mistakes == 1
+  expect seen.diary == [Entry { at: 28_801, age: 28_801, event: :called_in_vain }]
+}
+
+test "a look before an update can decide the form" {
+  var lenient = copy pufflet
+  lenient.earned_forms[2].most_mistakes = 255
+  unseen = visit(lenient, lay_egg(pufflet, 0), [], 31 * day).status
+  expect unseen.form == "Scamp" and unseen.upbringing.mistakes == 78
+
+  seen = visit(lenient, left_alone(30), [], 31 * day).status
+  expect seen.form == "Grumble" and seen.upbringing.mistakes == 78
 }

@@ -5,7 +5,7 @@ import sim
 import ../keypet {
   Act, Care, Entry, Event, Time, diary_text, everyday_care, lay_egg, reset_clock, visit,
 }
-import ../species { Appetite, Growth, Species, Upbringing }
+import ../species { Appetite, Growth, Sleep, Species, Upbringing }
 import ../stock { pufflet }
 import ./samples { acts_at, day, events_from, hasty_species, hour }
 
@@ -88,6 +88,31 @@ test "a species that's always starving has a contented egg, and tells of its hun
   baby = visit(glutton, egg.pet, [], 300)
   expect baby.status.is_hungry and baby.status.is_starving
   expect baby.diary.map(entry => entry.event) == [:grew(:baby), :got_hungry, :began_starving]
+}
+
+// The pufflet's table, but nothing tires it, and it's drowsy and exhausted at this fatigue.
+fn tireless(threshold: Int) -> Species {
+  sleep = Sleep {
+    ..pufflet.sleep,
+    tiring_rate: 0,
+    ill_tiring_rate: 0,
+    game: 0,
+    drowsy_at: threshold,
+    exhausted_at: threshold,
+  }
+
+  Species { ..pufflet, sleep }
+}
+
+test "a threshold of 0 is reached every second, even at a rate of 0" {
+  expect events_from(visit(tireless(0), lay_egg(tireless(0), 0), [], 304), 0)
+    == [(300, :grew(:baby)), (301, :fell_asleep), (302, :woke), (303, :fell_asleep), (304, :woke)]
+}
+
+test "a rate of 0 and a threshold above 0 switch a meter off" {
+  seen = visit(tireless(1), lay_egg(tireless(1), 0), [], 86_400)
+  expect not seen.diary.any(entry => entry.event == :fell_asleep)
+  expect seen.status.upbringing.mistakes == 4
 }
 
 test "the status changes in the very second that the diary gives" {
