@@ -1,7 +1,11 @@
 // The rules in NOTES.md, as laws about the package's public calls. Nothing imports this file.
+//
+// The lemmas behind them are in proofs/. A new law will probably need `a_visit_is_saved`, from
+// proofs/visits.stet.
 
 part proved_bedtime, proved_diary, proved_forgiving, proved_updates
-part proofs/counts, proofs/needs, proofs/nights, proofs/orders, proofs/readings, proofs/settlings
+part proofs/clocks, proofs/counts, proofs/needs, proofs/nights, proofs/orders, proofs/readings
+part proofs/settlings, proofs/visits
 
 import ./bedtime { Bedtime, NightLength, day }
 import ./care { given, keeps_the_bedtime, response, sequel }
@@ -16,45 +20,9 @@ import ./screen
 import ./species { Age, Species }
 import ./timeline { after_acts, ticked_until, told_act, told_acts, told_at_start, told_until }
 
-// Time alone never undoes hunger or illness, or changes an adult's upbringing.
-proof fn time_only_moves_on(life: Life, species: Species, seconds: Int) {
-  decreases max(seconds, 0)
-
-  spec later = life.ticked(species, seconds)
-  claim later.hunger >= life.hunger
-  claim if life.is_ill { later.is_ill }
-  claim if life.stage == :adult {
-    later.stage == :adult and later.upbringing == life.upbringing
-  }
-
-  claim if later.stage == :adult {
-    later.growth == if life.stage == :adult { life.growth } else { 0 }
-  }
-}
-
 // Whether a diary says that the pet accepted an act.
 pub spec fn took(diary: [Entry], care: Care) -> Bool {
   diary.any(entry => entry.event == :accepted(care))
-}
-
-proof fn only_care_helps(start: Pet, species: Species, acts: [Act]) {
-  spec later = after_acts(start, species, acts).life
-  spec diary = told_acts(start, species, acts)
-  claim if start.can_be_saved(species) { after_acts(start, species, acts).can_be_saved(species) }
-  claim if acts.all(act => act.care != :feed) { later.hunger >= start.life.hunger }
-  claim if acts.all(act => act.care != :medicine) and start.life.is_ill { later.is_ill }
-  claim if later.hunger < start.life.hunger { took(diary, :feed) }
-  claim if start.life.is_ill and not later.is_ill { took(diary, :medicine) }
-  claim if start.life.stage == :adult {
-    later.stage == :adult and later.upbringing == start.life.upbringing
-  }
-
-  if acts.last() is some(last) {
-    earlier = acts[..acts.size - 1]
-    only_care_helps(start, species, earlier)
-    before = after_acts(start, species, earlier)
-    time_only_moves_on(before.life, species, last.at - before.clock)
-  }
 }
 
 // Whatever the times are, only food undoes hunger, only medicine undoes illness, and an adult keeps
@@ -135,15 +103,6 @@ pub proof fn a_reset_changes_only_the_clock(species: Species, start: Pet, now: T
   pet.unpacking_undoes_packing(start, species)
 }
 
-proof fn acts_stop_by(start: Pet, species: Species, acts: [Act], time: Int) {
-  require start.clock <= time, every act in acts { act.at <= time }
-
-  spec end = after_acts(start, species, acts)
-  claim end.clock <= time and end.life.age - start.life.age <= end.clock - start.clock
-
-  if acts.size > 0 { acts_stop_by(start, species, acts[..acts.size - 1], time) }
-}
-
 // Whatever its times are, and in whatever order, a visit with a limit moves neither the pet's clock
 // nor its age by more than that.
 pub proof fn no_visit_passes_its_limit(
@@ -166,33 +125,6 @@ pub proof fn no_visit_passes_its_limit(
   a_visit_is_saved(species, start, acts, now)
   if acts.all(act => act.at <= start.clock + limit) {
     acts_stop_by(start, species, acts, start.clock + limit)
-  }
-}
-
-proof fn a_look_is_absorbed(start: Pet, species: Species, look: Time, later: Time) {
-  require look <= later
-
-  claim ticked_until(ticked_until(start, species, look), species, later)
-    == ticked_until(start, species, later)
-
-  if look > start.clock {
-    ticks_add_up(start.life, species, look - start.clock, later - look)
-  }
-}
-
-proof fn acts_resume(start: Pet, species: Species, acts: [Act], done: Size, look: Time) {
-  require done < acts.size, look <= acts[done].at
-  decreases acts.size
-
-  spec cared = after_acts(start, species, acts[..done])
-  claim after_acts(ticked_until(cared, species, look), species, acts[done..])
-    == after_acts(start, species, acts)
-
-  earlier = acts[..acts.size - 1]
-  if done == earlier.size {
-    a_look_is_absorbed(cared, species, look, acts[done].at)
-  } else {
-    acts_resume(start, species, earlier, done, look)
   }
 }
 
@@ -243,20 +175,6 @@ spec fn is_same_care(care: Care, delayed: Care, delay: Int) -> Bool {
   }
 
   care == delayed
-}
-
-proof fn delay_is_kept(species: Species, one: Pet, other: Pet, acts: [Act], delayed: [Act]) {
-  require one.life == other.life, is_delayed(acts, delayed, other.clock - one.clock)
-  decreases acts.size
-
-  spec one_after = after_acts(one, species, acts)
-  spec other_after = after_acts(other, species, delayed)
-  claim one_after.life == other_after.life
-  claim other_after.clock - one_after.clock == other.clock - one.clock
-
-  if acts.size > 0 {
-    delay_is_kept(species, one, other, acts[..acts.size - 1], delayed[..acts.size - 1])
-  }
 }
 
 // Two pets that start alike and get the same care, on any two dates, end with the same status,
@@ -331,12 +249,4 @@ pub proof fn a_form_is_for_life(
     an_adult_shows_its_form(species, grown, later_acts, later)
     an_adult_shows_its_form(species, Pet { ..grown, clock: reset_to }, later_acts, later)
   }
-}
-
-proof fn an_adult_shows_its_form(species: Species, adult: Pet, acts: [Act], now: Time) {
-  require adult.can_be_saved(species), adult.life.stage == :adult
-
-  claim visit(species, adult.pack(), acts, now).status.form == adult.form_in(species).name
-
-  a_visit_is_saved(species, adult, acts, now)
 }

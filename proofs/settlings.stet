@@ -2,61 +2,10 @@
 
 part of proved
 
-spec fn after_visit(start: Pet, species: Species, acts: [Act], now: Time) -> Pet {
-  ticked_until(after_acts(start, species, acts), species, now)
-}
-
-// Only settling changes what's on record, and only the clock moves for a pet that has departed.
-proof fn acts_keep_the_record(start: Pet, species: Species, acts: [Act]) {
-  spec end = after_acts(start, species, acts)
-  claim end == Pet { ..start, clock: end.clock, life: end.life }
-  claim end.life.is_departure_final == start.life.is_departure_final
-  claim if start.life.has_departed(species) {
-    end.life == start.life and is_silent(told_acts(start, species, acts))
-  }
-
-  if acts.size > 0 { acts_keep_the_record(start, species, acts[..acts.size - 1]) }
-}
-
 proof fn settling_twice_is_settling_once(start: Pet, species: Species) {
   spec settled = start.settled_by(species)
   claim if start.life.stage == :adult { settled.form_in(species) == start.form_in(species) }
   claim settled.settled_by(species) == settled
-}
-
-// What every law needs to know of the pet that a visit saves.
-proof fn a_visit_is_saved(species: Species, start: Pet, acts: [Act], now: Time) {
-  require start.can_be_saved(species)
-
-  spec end = after_visit(start, species, acts, now)
-  spec saved = end.settled_by(species)
-  claim unpack(species, start.pack()) == start
-  claim end.can_be_saved(species) and saved.can_be_saved(species)
-  claim unpack(species, saved.pack()) == saved
-  claim end.form_tag == start.form_tag
-  claim if start.life.stage == :adult {
-    end.life.stage == :adult and end.life.upbringing == start.life.upbringing
-  }
-
-  cared = after_acts(start, species, acts)
-  only_care_helps(start, species, acts)
-  acts_keep_the_record(start, species, acts)
-  time_only_moves_on(cared.life, species, now - cared.clock)
-  pet.unpacking_undoes_packing(start, species)
-
-  // Ticking and settling leave a pet that can be saved, so it comes back whole.
-  pet.unpacking_undoes_packing(saved, species)
-}
-
-proof fn a_status_is_of_the_saved_pet(species: Species, start: Pet, acts: [Act], now: Time) {
-  require start.can_be_saved(species)
-
-  spec seen = visit(species, start.pack(), acts, now)
-  spec saved = after_visit(start, species, acts, now).settled_by(species)
-  claim seen.pet == saved.pack()
-  claim seen.status.describes(saved.life, species, saved.form_in(species))
-
-  a_visit_is_saved(species, start, acts, now)
 }
 
 // A pet that's settled partway ends up as it would have anyway.
@@ -74,14 +23,6 @@ proof fn settling_is_absorbed(species: Species, start: Pet, acts: [Act], now: Ti
   acts_keep_the_record(settled, species, acts)
   clocks_agree(species, start, settled, acts)
   if not start.life.has_departed(species) { delay_is_kept(species, start, settled, acts, acts) }
-}
-
-proof fn clocks_agree(species: Species, one: Pet, other: Pet, acts: [Act]) {
-  require one.clock == other.clock
-
-  claim after_acts(one, species, acts).clock == after_acts(other, species, acts).clock
-
-  if acts.size > 0 { clocks_agree(species, one, other, acts[..acts.size - 1]) }
 }
 
 spec fn tells_of_departure(diary: [Entry], species: Species, before: Life, after: Life) -> Bool {
