@@ -170,7 +170,7 @@ These are whole visits to a pufflet, from bytes to bytes, as timed by bench/main
 A year takes milliseconds at most if a table's events come minutes or hours apart. Busier tables are accepted too, and their diaries stay whole. Each event takes 25 bytes and about 20 ns, so a table in which something happens every second may be no faster than ticking, and can take over a gigabyte for a year. To bound the memory, cross such an absence in several visits. A neglected pet's naps and calls come at fixed intervals, and take about 1 ns each (leap.stet). A pet with a bedtime stops at each event, nightfall and morning, for about 30 ns. The diary's text is copied from about 60 KB of constant tables.
 
 ## What's proved
-These hold for every species table, pet, list of acts and time. "Ticking" means living through each second in turn, and "the diary" means its entries and not its text. The claims are in the files whose names begin with "proved", and on the calls in keypet.stet, pet.stet, forms.stet, species.stet and leap.stet.
+These hold for every species table, pet, list of acts and time. "Ticking" means living through each second in turn, and "the diary" means its entries and not its text. The claims are in laws/, and on the calls in keypet.stet, pet.stet, forms.stet, species.stet and leap.stet.
 - **Ticking.** A visit accepts every save that can be read, and leaves exactly the bytes that ticking would, with any adult form and departure recorded in them. Each field of the status is true of those bytes, and the screen is drawn from them.
 - **The diary** has exactly the entries that ticking would write, each at its second. If a new lifespan is already over, the departure comes first. The entries are in order, even if the acts aren't. From the pet as it was and the diary alone, you can tell its stage, messes, mistakes and games, and whether it's asleep, ill or gone. If it has become hungry or starving, the diary says so. A look partway through an absence only splits the diary in two.
 - **Care.** Each act is accepted or refused as care_rules.stet says, and has just the effect that's given there. A refused act changes nothing. No visit makes an egg hungry, starving, ill or dirty.

@@ -1,0 +1,52 @@
+// Laws about what only an act of care can do.
+
+part of proved
+
+// Whatever the times are, only food undoes hunger, only medicine undoes illness, and an adult keeps
+// the upbringing that its form is chosen by.
+pub proof fn no_clock_undoes_anything(species: Species, start: Pet, acts: [Act], now: Time) {
+  require start.can_be_saved(species)
+
+  spec after = unpack(species, visit(species, start.pack(), acts, now).pet).life
+  claim if acts.all(act => act.care != :feed) { after.hunger >= start.life.hunger }
+  claim if acts.all(act => act.care != :medicine) and start.life.is_ill { after.is_ill }
+  claim if start.life.stage == :adult {
+    after.stage == :adult and after.upbringing == start.life.upbringing
+  }
+
+  cared = after_acts(start, species, acts)
+  only_care_helps(start, species, acts)
+  time_only_moves_on(cared.life, species, now - cared.clock)
+  a_visit_is_saved(species, start, acts, now)
+}
+
+// Offering a remedy isn't enough. It only helps if the diary says that the pet took it.
+pub proof fn refused_remedies_undo_nothing(species: Species, start: Pet, acts: [Act], now: Time) {
+  require start.can_be_saved(species)
+
+  spec seen = visit(species, start.pack(), acts, now)
+  spec after = unpack(species, seen.pet).life
+  claim if after.hunger < start.life.hunger { took(seen.diary, :feed) }
+  claim if start.life.is_ill and not after.is_ill { took(seen.diary, :medicine) }
+
+  cared = after_acts(start, species, acts)
+  only_care_helps(start, species, acts)
+  time_only_moves_on(cared.life, species, now - cared.clock)
+  a_visit_is_saved(species, start, acts, now)
+}
+
+// An act that the diary doesn't show as taken leaves the same bytes as a look at that time.
+pub proof fn a_refused_act_is_only_a_look(species: Species, start: Pet, act: Act) {
+  require start.can_be_saved(species)
+
+  spec seen = visit(species, start.pack(), [act], act.at)
+  claim took(seen.diary, act.care) or seen.pet == visit(species, start.pack(), [], act.at).pet
+
+  pet.unpacking_undoes_packing(start, species)
+  ready = ticked_until(start, species, act.at)
+  place = told_at_start(start, species).size + told_until(start, species, act.at).size
+  prove keeps_the_bedtime(ready.life, species, act.care, ready.clock)
+    or seen.diary[place].event == response(ready.life, species, act.care)
+  prove if not took(seen.diary, act.care) { after_acts(start, species, [act]) == ready }
+  prove ticked_until(ready, species, act.at) == ready
+}
