@@ -21,7 +21,8 @@ import ./screen
 import ./species { Age, Species }
 import ./timeline { after_acts, ticked_until, told_act, told_acts, told_at_start, told_until }
 
-// Whether a diary says that the pet accepted an act.
-pub spec fn took(diary: [Entry], care: Care) -> Bool {
-  diary.any(entry => entry.event == :accepted(care))
+pub spec fn tells(diary: [Entry], event: Event) -> Bool { diary.any(entry => entry.event == event) }
+
+pub spec fn times_told(diary: [Entry], event: Event) -> Int {
+  diary.count(entry => entry.event == event)
 }

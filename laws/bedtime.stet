@@ -17,8 +17,10 @@ pub proof fn no_second_of_night_counts(species: Species, start: Pet, acts: [Act]
       and was.bedtime is some(night)
       and seen.status.age <= was.age + night.seconds_to_change {
     unpack(species, seen.pet).life.waiting <= start.life.waiting
-      and (unpack(species, seen.pet).life.grace == start.life.grace or forgivings(seen.diary) > 0)
-      and seen.status.upbringing.mistakes == was.upbringing.mistakes - forgivings(seen.diary)
+      and (unpack(species, seen.pet).life.grace == start.life.grace
+        or times_told(seen.diary, :forgave) > 0)
+      and seen.status.upbringing.mistakes
+        == was.upbringing.mistakes - times_told(seen.diary, :forgave)
       and not tells(seen.diary, :called_in_vain)
   }
 

@@ -26,8 +26,8 @@ pub proof fn refused_remedies_undo_nothing(species: Species, start: Pet, acts: [
 
   spec seen = visit(species, start.pack(), acts, now)
   spec after = unpack(species, seen.pet).life
-  claim if after.hunger < start.life.hunger { took(seen.diary, :feed) }
-  claim if start.life.is_ill and not after.is_ill { took(seen.diary, :medicine) }
+  claim if after.hunger < start.life.hunger { tells(seen.diary, :accepted(:feed)) }
+  claim if start.life.is_ill and not after.is_ill { tells(seen.diary, :accepted(:medicine)) }
 
   cared = after_acts(start, species, acts)
   only_care_helps(start, species, acts)
@@ -40,13 +40,14 @@ pub proof fn a_refused_act_is_only_a_look(species: Species, start: Pet, act: Act
   require start.can_be_saved(species)
 
   spec seen = visit(species, start.pack(), [act], act.at)
-  claim took(seen.diary, act.care) or seen.pet == visit(species, start.pack(), [], act.at).pet
+  claim tells(seen.diary, :accepted(act.care))
+    or seen.pet == visit(species, start.pack(), [], act.at).pet
 
   pet.unpacking_undoes_packing(start, species)
   ready = ticked_until(start, species, act.at)
   place = told_at_start(start, species).size + told_until(start, species, act.at).size
   prove keeps_the_bedtime(ready.life, species, act.care, ready.clock)
     or seen.diary[place].event == response(ready.life, species, act.care)
-  prove if not took(seen.diary, act.care) { after_acts(start, species, [act]) == ready }
+  prove if not tells(seen.diary, :accepted(act.care)) { after_acts(start, species, [act]) == ready }
   prove ticked_until(ready, species, act.at) == ready
 }

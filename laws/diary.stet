@@ -79,8 +79,6 @@ pub proof fn the_diary_explains_the_pet(species: Species, start: Pet, acts: [Act
   prove reading == first.after(ticked)
 }
 
-pub spec fn tells(diary: [Entry], event: Event) -> Bool { diary.any(entry => entry.event == event) }
-
 // An egg refuses all care, so it mustn't ask for any. It's laid well and clean, and stays so
 // through any number of visits.
 pub proof fn an_egg_needs_nothing(species: Species, start: Pet, acts: [Act], now: Time) {

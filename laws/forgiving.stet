@@ -3,18 +3,14 @@
 
 part of proved
 
-pub spec fn forgivings(diary: [Entry]) -> Int { diary.count(entry => entry.event == :forgave) }
-
-pub spec fn calls(diary: [Entry]) -> Int { diary.count(entry => entry.event == :called_in_vain) }
-
 // A visit takes one mistake off for each time that its diary forgives. Each call in vain adds at
 // most one, and nothing else moves the count.
 pub proof fn only_forgiving_lowers_the_count(species: Species, start: Pet, acts: [Act], now: Time) {
   require start.can_be_saved(species)
 
   spec seen = visit(species, start.pack(), acts, now)
-  spec least = start.life.upbringing.mistakes - forgivings(seen.diary)
-  claim least <= seen.status.upbringing.mistakes <= least + calls(seen.diary)
+  spec least = start.life.upbringing.mistakes - times_told(seen.diary, :forgave)
+  claim least <= seen.status.upbringing.mistakes <= least + times_told(seen.diary, :called_in_vain)
 
   a_visit_keeps_count(species, start, acts, now)
 }
@@ -27,7 +23,7 @@ pub proof fn older_mistakes_stay(species: Species, start: Pet, acts: [Act], now:
   spec seen = visit(species, start.pack(), acts, now)
   spec chances = Int(start.life.grace > 0)
   claim seen.status.upbringing.mistakes >= start.life.upbringing.mistakes - chances
-  claim forgivings(seen.diary) <= chances + calls(seen.diary)
+  claim times_told(seen.diary, :forgave) <= chances + times_told(seen.diary, :called_in_vain)
 
   a_visit_keeps_count(species, start, acts, now)
 }
@@ -46,16 +42,16 @@ pub proof fn an_hour_late_is_in_time(species: Species, start: Pet, act: Act) {
     and unpack(species, found.pet).life.waiting <= 3600
     and found.status.stage != :adult
     and found.status.upbringing.mistakes < 255
-  claim if calls(found.diary) > 0 {
+  claim if times_told(found.diary, :called_in_vain) > 0 {
     if is_forgiven {
       seen.diary.map(entry => entry.event) == [:accepted(act.care), :forgave]
         and seen.diary.all(entry => entry.at == act.at)
     } else {
-      forgivings(seen.diary) == 0
+      times_told(seen.diary, :forgave) == 0
     }
   }
 
   saved = ticked_until(start, species, act.at).settled_by(species)
   a_look_finds_grace_in_step(species, start, act.at)
-  if calls(found.diary) > 0 { a_late_act_is_judged(species, saved, act) }
+  if times_told(found.diary, :called_in_vain) > 0 { a_late_act_is_judged(species, saved, act) }
 }

@@ -67,8 +67,6 @@ pub spec fn is_silent(diary: [Entry]) -> Bool {
   every entry in diary { entry.event is :refused(_, :departed) | :clock_behind(_) }
 }
 
-pub spec fn departures(diary: [Entry]) -> Int { diary.count(entry => entry.event == :departed) }
-
 // Whatever the two tables are, a visit's diary has one departure if the pet was alive at the last
 // visit and isn't now, and otherwise it has none.
 pub proof fn a_departure_is_told_once(
@@ -84,7 +82,8 @@ pub proof fn a_departure_is_told_once(
 
   spec first = visit(species, start.pack(), acts, now)
   spec next = visit(update, first.pet, later_acts, later)
-  claim departures(next.diary) == Int(next.status.has_departed and not first.status.has_departed)
+  claim times_told(next.diary, :departed)
+    == Int(next.status.has_departed and not first.status.has_departed)
 
   saved = after_visit(start, species, acts, now).settled_by(species)
   a_visit_is_saved(species, start, acts, now)
@@ -101,7 +100,7 @@ pub proof fn an_old_departure_is_not_told(species: Species, start: Pet, acts: [A
 
   spec seen = visit(species, start.pack(), acts, now)
   claim seen.status.has_departed == (seen.status.age >= species.lifespan)
-  claim departures(seen.diary)
+  claim times_told(seen.diary, :departed)
     == Int(seen.status.has_departed and start.life.age < species.lifespan)
 
   a_visit_is_saved(species, start, acts, now)

@@ -4,10 +4,11 @@ part of proved
 
 // Whether a diary's calls and forgivings account for the change in a life's mistakes and grace.
 spec fn keeps_count(diary: [Entry], before: Life, after: Life) -> Bool {
-  least = before.upbringing.mistakes - forgivings(diary)
-  least <= after.upbringing.mistakes <= least + calls(diary)
+  least = before.upbringing.mistakes - times_told(diary, :forgave)
+  least <= after.upbringing.mistakes <= least + times_told(diary, :called_in_vain)
     and lasting_mistakes(after) >= lasting_mistakes(before)
-    and forgivings(diary) + Int(after.grace > 0) <= Int(before.grace > 0) + calls(diary)
+    and times_told(diary, :forgave) + Int(after.grace > 0)
+      <= Int(before.grace > 0) + times_told(diary, :called_in_vain)
 }
 
 spec fn lasting_mistakes(life: Life) -> Int { life.upbringing.mistakes - Int(life.can_forgive()) }
@@ -80,13 +81,15 @@ spec fn is_after_a_call(life: Life) -> Bool {
 
 proof fn a_second_keeps_grace_in_step(life: Life, species: Species, laid_at: Int) {
   spec diary = stamped(next_events(life, species), laid_at, life.age + 1)
-  claim if is_after_a_call(life) or calls(diary) > 0 { is_after_a_call(life.ticked(species, 1)) }
+  claim if is_after_a_call(life) or times_told(diary, :called_in_vain) > 0 {
+    is_after_a_call(life.ticked(species, 1))
+  }
 }
 
 proof fn grace_follows_patience(life: Life, species: Species, laid_at: Int, seconds: Int) {
   decreases max(seconds, 0)
 
-  claim if calls(told(life, species, laid_at, seconds)) > 0 {
+  claim if times_told(told(life, species, laid_at, seconds), :called_in_vain) > 0 {
     is_after_a_call(life.ticked(species, seconds))
   }
 
@@ -103,7 +106,9 @@ proof fn a_look_finds_grace_in_step(species: Species, start: Pet, now: Time) {
   spec saved = ticked_until(start, species, now).settled_by(species)
   claim found.pet == saved.pack() and unpack(species, found.pet) == saved
   claim found.status.describes(saved.life, species, saved.form_in(species))
-  claim if calls(found.diary) > 0 { saved.clock == now and is_after_a_call(saved.life) }
+  claim if times_told(found.diary, :called_in_vain) > 0 {
+    saved.clock == now and is_after_a_call(saved.life)
+  }
 
   a_visit_is_saved(species, start, [], now)
   a_status_is_of_the_saved_pet(species, start, [], now)
@@ -148,7 +153,7 @@ proof fn a_late_act_is_judged(species: Species, start: Pet, act: Act) {
     seen.diary.map(entry => entry.event) == [:accepted(act.care), :forgave]
       and seen.diary.all(entry => entry.at == act.at)
   } else {
-    forgivings(seen.diary) == 0
+    times_told(seen.diary, :forgave) == 0
   }
 
   an_act_now_is_all_that_happens(species, start, act)

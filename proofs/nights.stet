@@ -48,8 +48,8 @@ spec fn is_one_night(before: Life, after: Life) -> Bool {
 
 spec fn costs_nothing(diary: [Entry], before: Life, after: Life) -> Bool {
   after.waiting <= before.waiting
-    and (after.grace == before.grace or forgivings(diary) > 0)
-    and after.upbringing.mistakes == before.upbringing.mistakes - forgivings(diary)
+    and (after.grace == before.grace or times_told(diary, :forgave) > 0)
+    and after.upbringing.mistakes == before.upbringing.mistakes - times_told(diary, :forgave)
     and not tells(diary, :called_in_vain)
 }
 

@@ -26,7 +26,8 @@ proof fn settling_is_absorbed(species: Species, start: Pet, acts: [Act], now: Ti
 }
 
 spec fn tells_of_departure(diary: [Entry], species: Species, before: Life, after: Life) -> Bool {
-  departures(diary) == Int(after.has_departed(species)) - Int(before.has_departed(species))
+  times_told(diary, :departed)
+    == Int(after.has_departed(species)) - Int(before.has_departed(species))
 }
 
 proof fn a_second_tells_of_departure(life: Life, species: Species, laid_at: Int) {

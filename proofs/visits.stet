@@ -71,8 +71,8 @@ proof fn only_care_helps(start: Pet, species: Species, acts: [Act]) {
   claim if start.can_be_saved(species) { after_acts(start, species, acts).can_be_saved(species) }
   claim if acts.all(act => act.care != :feed) { later.hunger >= start.life.hunger }
   claim if acts.all(act => act.care != :medicine) and start.life.is_ill { later.is_ill }
-  claim if later.hunger < start.life.hunger { took(diary, :feed) }
-  claim if start.life.is_ill and not later.is_ill { took(diary, :medicine) }
+  claim if later.hunger < start.life.hunger { tells(diary, :accepted(:feed)) }
+  claim if start.life.is_ill and not later.is_ill { tells(diary, :accepted(:medicine)) }
   claim if start.life.stage == :adult {
     later.stage == :adult and later.upbringing == start.life.upbringing
   }
