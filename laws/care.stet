@@ -2,32 +2,19 @@
 
 part of proved
 
-// Whatever the times are, only food undoes hunger, only medicine undoes illness, and an adult keeps
-// the upbringing that its form is chosen by.
-pub proof fn no_clock_undoes_anything(species: Species, start: Pet, acts: [Act], now: Time) {
-  require start.can_be_saved(species)
-
-  spec after = unpack(species, visit(species, start.pack(), acts, now).pet).life
-  claim if acts.all(act => act.care != :feed) { after.hunger >= start.life.hunger }
-  claim if acts.all(act => act.care != :medicine) and start.life.is_ill { after.is_ill }
-  claim if start.life.stage == :adult {
-    after.stage == :adult and after.upbringing == start.life.upbringing
-  }
-
-  cared = after_acts(start, species, acts)
-  only_care_helps(start, species, acts)
-  time_only_moves_on(cared.life, species, now - cared.clock)
-  a_visit_is_saved(species, start, acts, now)
+// Whether a remedy was among the acts, and the diary says that the pet accepted it.
+pub spec fn was_taken(remedy: Care, acts: [Act], diary: [Entry]) -> Bool {
+  acts.any(act => act.care == remedy) and tells(diary, :accepted(remedy))
 }
 
-// Offering a remedy isn't enough. It only helps if the diary says that the pet took it.
-pub proof fn refused_remedies_undo_nothing(species: Species, start: Pet, acts: [Act], now: Time) {
+// Whatever the times are, only food undoes hunger, and only medicine undoes illness.
+pub proof fn only_remedies_help(species: Species, start: Pet, acts: [Act], now: Time) {
   require start.can_be_saved(species)
 
   spec seen = visit(species, start.pack(), acts, now)
   spec after = unpack(species, seen.pet).life
-  claim if after.hunger < start.life.hunger { tells(seen.diary, :accepted(:feed)) }
-  claim if start.life.is_ill and not after.is_ill { tells(seen.diary, :accepted(:medicine)) }
+  claim if after.hunger < start.life.hunger { was_taken(:feed, acts, seen.diary) }
+  claim if start.life.is_ill and not after.is_ill { was_taken(:medicine, acts, seen.diary) }
 
   cared = after_acts(start, species, acts)
   only_care_helps(start, species, acts)

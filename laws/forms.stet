@@ -96,6 +96,18 @@ pub proof fn birthdays_change_nothing(
   the_date_changes_nothing(species, one, other, acts, delayed, now, delayed_now)
 }
 
+// Whatever the times and the acts are, an adult keeps the upbringing that its form is chosen by.
+pub proof fn an_adult_keeps_its_upbringing(species: Species, start: Pet, acts: [Act], now: Time) {
+  require start.can_be_saved(species)
+
+  spec after = unpack(species, visit(species, start.pack(), acts, now).pet).life
+  claim if start.life.stage == :adult {
+    after.stage == :adult and after.upbringing == start.life.upbringing
+  }
+
+  a_visit_is_saved(species, start, acts, now)
+}
+
 // Once a visit has shown a form, the next shows it too, whether or not the clock is reset between.
 pub proof fn a_form_is_for_life(
   species: Species,
