@@ -53,10 +53,8 @@ pub proof fn a_bedtime_moves_no_meter(species: Species, start: Pet, act: Act) {
 
   a_status_shows_the_night(species, start, [], act.at)
   a_status_shows_the_night(species, start, [act], act.at)
-  ready = ticked_until(start, species, act.at)
-  prove after_visit(start, species, [], act.at) == ready
-  prove after_acts(start, species, [act]).life == given(ready.life, species, act.care, ready.clock)
-  prove after_visit(start, species, [act], act.at) == after_acts(start, species, [act])
+  a_lone_act_is_saved(species, start, act)
+  prove after_visit(start, species, [], act.at) == ticked_until(start, species, act.at)
 }
 
 // What a diary says of setting and removing a bedtime.
@@ -114,18 +112,16 @@ pub proof fn the_same_bedtime_is_not_told(
   saved = after_visit(start, species, [setting], set_at).settled_by(species)
   a_visit_is_saved(species, start, [setting], set_at)
   a_visit_is_saved(species, saved, [again], now)
-  prove visit(species, start.pack(), [setting], set_at).pet == saved.pack()
-  prove after_acts(start, species, [setting]).life
-    == given(ready.life, species, setting.care, ready.clock)
-  prove after_visit(start, species, [setting], set_at) == after_acts(start, species, [setting])
+  a_lone_act_is_saved(species, start, setting)
+  a_lone_act_is_saved(species, saved, again)
   only_changes_of_bedtime_are_told(species, saved, [again], now)
   later = ticked_until(saved, species, now)
   end = after_acts(saved, species, [again])
-  prove end.life == given(later.life, species, again.care, later.clock)
-  prove after_visit(saved, species, [again], now) == end
   prove seen.status.has_departed == later.life.has_departed(species)
   prove bedtime_changes(saved, species, [again])
     == only_if(end.life.nights != saved.life.nights, :accepted(again.care))
+
+  // A living pet's clock and age move together, so both bedtimes are turned into ages alike.
   if not later.life.has_departed(species) {
     prove not ready.life.has_departed(species)
     prove later.clock - later.life.age == ready.clock - ready.life.age
@@ -154,19 +150,18 @@ pub proof fn nights_follow_the_clock(
 
   saved = after_visit(start, species, [setting], set_at).settled_by(species)
   a_visit_is_saved(species, start, [setting], set_at)
+  a_lone_act_is_saved(species, start, setting)
   a_visit_is_saved(update, saved, acts, now)
   acts_keep_the_nights(saved, update, acts)
   cared = after_acts(saved, update, acts)
   seconds_keep_the_nights(cared.life, update, now - cared.clock)
-  prove visit(species, start.pack(), [setting], set_at).pet == saved.pack()
   a_status_shows_the_night(update, saved, acts, now)
   acts_keep_the_record(saved, update, acts)
   end = after_visit(saved, update, acts, now)
   prove seen.status.has_departed == end.life.has_departed(update)
   ready = ticked_until(start, species, set_at)
-  prove after_acts(start, species, [setting]).life
-    == given(ready.life, species, setting.care, ready.clock)
-  prove after_visit(start, species, [setting], set_at) == after_acts(start, species, [setting])
+
+  // A living pet's clock and age move together, so nights that go by its age keep to the clock.
   if not end.life.has_departed(update) {
     prove not ready.life.has_departed(species)
     prove end.clock - end.life.age == ready.clock - ready.life.age

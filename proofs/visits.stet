@@ -41,6 +41,20 @@ proof fn a_status_is_of_the_saved_pet(species: Species, start: Pet, acts: [Act],
   a_visit_is_saved(species, start, acts, now)
 }
 
+// A visit that ends at its only act, as one that sets a bedtime does, saves the pet just as that
+// act leaves it. The prover doesn't see by itself that the wait after the act takes no time.
+proof fn a_lone_act_is_saved(species: Species, start: Pet, act: Act) {
+  require start.can_be_saved(species)
+
+  spec ready = ticked_until(start, species, act.at)
+  spec end = after_acts(start, species, [act])
+  claim end.life == given(ready.life, species, act.care, ready.clock)
+  claim after_visit(start, species, [act], act.at) == end
+  claim visit(species, start.pack(), [act], act.at).pet == end.settled_by(species).pack()
+
+  a_visit_is_saved(species, start, [act], act.at)
+}
+
 proof fn an_adult_shows_its_form(species: Species, adult: Pet, acts: [Act], now: Time) {
   require adult.can_be_saved(species), adult.life.stage == :adult
 
