@@ -1,5 +1,7 @@
 // Takes a pet through the times that its app reports, and writes its diary.
 
+part timeline_rules, proofs/timelines
+
 import ./care { Care }
 import ./diary { Entry, Event, each_event, only_if, routine_between, stamped, told, turns_between }
 import ./life {
@@ -18,6 +20,32 @@ pub fn open_diary(pet: Pet, species: Species, edit diary: List<Entry>) {
 
   was_alive = not pet.is_unsettled and not pet.life.is_departure_final
   if was_alive and pet.life.has_departed(species) { diary.push(entry_now(pet, :departed)) }
+}
+
+// An act that's dated before the pet's clock happens at the pet's clock, so it can't rewrite the
+// past.
+pub fn perform(edit pet: Pet, species: Species, act: Act, edit diary: List<Entry>) {
+  claim pet == after_act(old pet, species, act)
+  claim if is_past(old diary, old pet) {
+    diary == old diary + told_act(old pet, species, act) and is_past(diary, pet)
+  }
+
+  // Acts often come several to a second, and then there's nothing to catch up on.
+  if act.at != pet.clock { catch_up(edit pet, species, act.at, edit diary) }
+
+  (was_asleep, mistakes) = (pet.life.is_asleep, pet.life.upbringing.mistakes)
+  nights = pet.life.nights
+  event = care.give(edit pet.life, species, act.care, pet.clock)
+
+  // An app may set the same bedtime at every launch, and that isn't news.
+  if act.care.is_about_bedtime() and event is :accepted(_) and pet.life.nights == nights { return }
+
+  diary.push(entry_now(pet, event))
+  if act.care.is_about_bedtime() and pet.life.is_asleep != was_asleep {
+    diary.push(entry_now(pet, if was_asleep { :woke } else { :fell_asleep }))
+  }
+
+  if pet.life.upbringing.mistakes < mistakes { diary.push(entry_now(pet, :forgave)) }
 }
 
 // Moves the pet forward to `now`. If it has already seen a later time, it stays as it is.
@@ -136,113 +164,6 @@ inline fn note_changes(edit diary: List<Entry>, species: Species, before: Life, 
   claim if is_past(old diary, pet) { is_past(diary, pet) }
 
   each_event(species, before, pet.life, event => diary.push(entry_now(pet, event)))
-}
-
-// The entry that opens a visit's diary, if there is one.
-pub spec fn told_at_start(pet: Pet, species: Species) -> [Entry] {
-  if pet.is_unsettled or pet.life.is_departure_final { [] } else { farewell(pet, species) }
-}
-
-// The pet after ticking through each second until `now`, if there are any.
-pub spec fn ticked_until(pet: Pet, species: Species, now: Time) -> Pet {
-  Pet { ..pet, clock: max(pet.clock, now), life: pet.life.ticked(species, now - pet.clock) }
-}
-
-// The entries that ticking writes until `now`.
-pub spec fn told_until(pet: Pet, species: Species, now: Time) -> [Entry] {
-  if now < pet.clock { return [entry_now(pet, :clock_behind(pet.clock - now))] }
-  told(pet.life, species, pet.clock - pet.life.age, now - pet.clock)
-}
-
-// An act that's dated before the pet's clock happens at the pet's clock, so it can't rewrite the
-// past.
-pub fn perform(edit pet: Pet, species: Species, act: Act, edit diary: List<Entry>) {
-  claim pet == after_act(old pet, species, act)
-  claim if is_past(old diary, old pet) {
-    diary == old diary + told_act(old pet, species, act) and is_past(diary, pet)
-  }
-
-  // Acts often come several to a second, and then there's nothing to catch up on.
-  if act.at != pet.clock { catch_up(edit pet, species, act.at, edit diary) }
-
-  (was_asleep, mistakes) = (pet.life.is_asleep, pet.life.upbringing.mistakes)
-  nights = pet.life.nights
-  event = care.give(edit pet.life, species, act.care, pet.clock)
-
-  // An app may set the same bedtime at every launch, and that isn't news.
-  if act.care.is_about_bedtime() and event is :accepted(_) and pet.life.nights == nights { return }
-
-  diary.push(entry_now(pet, event))
-  if act.care.is_about_bedtime() and pet.life.is_asleep != was_asleep {
-    diary.push(entry_now(pet, if was_asleep { :woke } else { :fell_asleep }))
-  }
-
-  if pet.life.upbringing.mistakes < mistakes { diary.push(entry_now(pet, :forgave)) }
-}
-
-spec fn after_act(pet: Pet, species: Species, act: Act) -> Pet {
-  ready = ticked_until(pet, species, act.at)
-  Pet { ..ready, life: care.given(ready.life, species, act.care, ready.clock) }
-}
-
-// The pet after ticking up to each act in turn, and being given it.
-pub spec fn after_acts(pet: Pet, species: Species, acts: [Act]) -> Pet {
-  last = acts.last() else return pet
-  after_act(after_acts(pet, species, acts[..acts.size - 1]), species, last)
-}
-
-pub spec fn told_act(pet: Pet, species: Species, act: Act) -> [Entry] {
-  ready = ticked_until(pet, species, act.at)
-  if care.keeps_the_bedtime(ready.life, species, act.care, ready.clock) {
-    return told_until(pet, species, act.at)
-  }
-
-  event = care.response(ready.life, species, act.care)
-  told_until(pet, species, act.at)
-    + [Entry { at: ready.clock, age: ready.life.age, event }]
-    + entries_now(ready, care.sequel(ready.life, species, act.care, ready.clock))
-}
-
-// The entries that ticking writes up to each act in turn, each followed by any that the act gets.
-pub spec fn told_acts(pet: Pet, species: Species, acts: [Act]) -> [Entry] {
-  last = acts.last() else return []
-  earlier = acts[..acts.size - 1]
-  told_acts(pet, species, earlier) + told_act(after_acts(pet, species, earlier), species, last)
-}
-
-// Whether a diary ends no later than the pet's present.
-pub spec fn is_past(diary: [Entry], pet: Pet) -> Bool {
-  diary.size == 0 or diary[diary.size - 1].age <= pet.life.age
-}
-
-// Where the entries for one age begin, at the end of a diary.
-spec fn start_of_second(diary: [Entry], age: Int) -> Int {
-  claim 0 <= result <= diary.size
-
-  last = diary.last() else return 0
-  if last.age == age { start_of_second(diary[..diary.size - 1], age) } else { diary.size }
-}
-
-proof fn second_is_found(earlier: [Entry], ending: [Entry], age: Int) {
-  require earlier.size == 0 or earlier[earlier.size - 1].age < age
-  require every entry in ending { entry.age == age }
-  decreases ending.size
-
-  claim start_of_second(earlier + ending, age) == earlier.size
-
-  if ending.size > 0 { second_is_found(earlier, ending[..ending.size - 1], age) }
-}
-
-spec fn seconds_left(pet: Pet, species: Species, now: Time) -> Int {
-  min(now - pet.clock, species.lifespan - pet.life.age)
-}
-
-spec fn farewell(pet: Pet, species: Species) -> [Entry] {
-  entries_now(pet, only_if(pet.life.has_departed(species), :departed))
-}
-
-spec fn entries_now(pet: Pet, events: [Event]) -> [Entry] {
-  stamped(events, pet.clock - pet.life.age, pet.life.age)
 }
 
 fn entry_now(pet: Pet, event: Event) -> Entry { Entry { at: pet.clock, age: pet.life.age, event } }
