@@ -47,25 +47,36 @@ pub type Refusal =
   | not_ill
   | already_clean
 
-// Gives an act of care, which takes no time. Returns the event that says how the pet took it.
+// All that the diary says of an act, in order.
+pub data Reply {
+  // That the act was accepted or refused. An app may set the same bedtime at every launch, and that
+  // isn't news, so it gets none.
+  response: Event?,
+  sequel: Event? = none,  // That the pet forgave, or that a bedtime woke it or put it to sleep.
+}
+
+// Gives an act of care, which takes no time.
 //
 // Neither the act nor the answer can be predicted, so the answer is looked up, and every act's
 // effect is worked out and then kept or dropped.
-pub inline fn give(edit life: Life, species: Species, care: Care, now: Time) -> Event {
-  claim result == response(old life, species, care)
+pub inline fn give(edit life: Life, species: Species, care: Care, now: Time) -> Reply {
+  spec is_news = not keeps_the_bedtime(old life, species, care, now)
+  spec told_next = sequel(old life, species, care, now)
+  claim result.response == if is_news { response(old life, species, care) } else { none }
+  claim told_next == if result.sequel is some(event) { [event] } else { [] }
   claim life == given(old life, species, care, now)
 
   // An act that isn't accepted changes nothing.
-  claim result == :accepted(care) or life == old life
+  claim result.response == :accepted(care) or life == old life
 
-  if life.has_departed(species) { return :refused(care, :departed) }
+  if life.has_departed(species) { return Reply { response: :refused(care, :departed) } }
   if care.is_about_bedtime() {
     nights = if care is :set_bedtime(bedtime) { bedtime.nights_for(life.age, now) } else { none }
-    change_nights(edit life, nights)
-    return :accepted(care)
+    if nights == life.nights { return Reply { response: none } }
+    return Reply { response: :accepted(care), sequel: change_nights(edit life, nights) }
   }
 
-  if life.stage == :egg { return :refused(care, :unhatched) }
+  if life.stage == :egg { return Reply { response: :refused(care, :unhatched) } }
 
   mood = Mood {
     is_asleep: life.is_asleep,
@@ -98,17 +109,22 @@ pub inline fn give(edit life: Life, species: Species, care: Care, now: Time) -> 
   if could_forgive and is_content {
     life.upbringing.mistakes -= 1
     life.grace = 0
+    return Reply { response: answer.event, sequel: :forgave }
   }
 
-  answer.event
+  Reply { response: answer.event }
 }
 
 // A change that turns day into night is a nightfall, and one that turns night into day is a
-// morning.
-inline fn change_nights(edit life: Life, nights: Nights?) {
+// morning. Returns the event, if the pet falls asleep or wakes.
+inline fn change_nights(edit life: Life, nights: Nights?) -> Event? {
   was_night = life.is_night()
   life.nights = nights
-  if life.stage != :egg and life.is_night() != was_night { life.is_asleep = not was_night }
+  is_night = life.is_night()
+  if life.stage == :egg or is_night == was_night or is_night == life.is_asleep { return none }
+
+  life.is_asleep = is_night
+  if is_night { :fell_asleep } else { :woke }
 }
 
 // All that a hatched pet's answer depends on.

@@ -9,13 +9,13 @@ const nightfall_at_0: Care = :set_bedtime(Bedtime(0, 9 * hour))
 
 fn accepted(start: Life, care: Care) -> Life {
   var life = start
-  expect give(edit life, pufflet, care, life.age) == :accepted(care)
+  expect give(edit life, pufflet, care, life.age).response == :accepted(care)
   life
 }
 
 fn refused(start: Life, care: Care) -> Refusal? {
   var life = copy start
-  :refused(act, reason) = give(edit life, pufflet, care, life.age) else return none
+  :refused(act, reason) = try give(edit life, pufflet, care, life.age).response else return none
   expect act == care and life == start
   reason
 }
@@ -59,9 +59,18 @@ test "at night a pet can be tucked in though it isn't drowsy, and can still play
 }
 
 test "any living pet accepts a change of bedtime, and one that has departed refuses it" {
+  evenings = Nights { first_nightfall: 10 * hour, length: 9 * hour }
   care = each(nightfall_at_0, :remove_bedtime)
-  expect not accepted(Life {}, care).is_asleep and accepted(sleeper, care).is_asleep
+  nights: Nights? = if care == :remove_bedtime { evenings } else { none }
+  expect not accepted(Life { nights }, care).is_asleep
+  expect accepted(Life { ..sleeper, nights }, care).is_asleep
   expect refused(Life { ..baby, age: pufflet.lifespan }, care) == :departed
+}
+
+test "removing a bedtime when there's none changes nothing, and isn't news" {
+  start = each(Life {}, sleeper)
+  var life = copy start
+  expect give(edit life, pufflet, :remove_bedtime, 0) == Reply { response: none } and life == start
 }
 
 test "a bedtime that leaves it day, or leaves it night, changes nothing else" {
@@ -91,12 +100,10 @@ test "every act does what the plain version does" (seed: u64) {
     now = rng.below(1 << 40)
     for care in everyday_care[..] + [:remove_bedtime, any_care(edit rng, now)] {
       var life = copy start, expected = copy start
-      event: Event = match plain_care.give(edit expected, species, care, now) {
-        some(reason) => :refused(care, reason)
-        none => :accepted(care)
-      }
-
-      expect give(edit life, species, care, now) == event and life == expected
+      events = plain_care.give(edit expected, species, care, now)
+      reply = give(edit life, species, care, now)
+      expect reply == Reply { response: events.get(0), sequel: events.get(1) } and events.size <= 2
+      expect life == expected
     }
   }
 }

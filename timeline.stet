@@ -33,19 +33,9 @@ pub fn perform(edit pet: Pet, species: Species, act: Act, edit diary: List<Entry
   // Acts often come several to a second, and then there's nothing to catch up on.
   if act.at != pet.clock { catch_up(edit pet, species, act.at, edit diary) }
 
-  (was_asleep, mistakes) = (pet.life.is_asleep, pet.life.upbringing.mistakes)
-  nights = pet.life.nights
-  event = care.give(edit pet.life, species, act.care, pet.clock)
-
-  // An app may set the same bedtime at every launch, and that isn't news.
-  if act.care.is_about_bedtime() and event is :accepted(_) and pet.life.nights == nights { return }
-
-  diary.push(entry_now(pet, event))
-  if act.care.is_about_bedtime() and pet.life.is_asleep != was_asleep {
-    diary.push(entry_now(pet, if was_asleep { :woke } else { :fell_asleep }))
-  }
-
-  if pet.life.upbringing.mistakes < mistakes { diary.push(entry_now(pet, :forgave)) }
+  reply = care.give(edit pet.life, species, act.care, pet.clock)
+  if reply.response is some(event) { diary.push(entry_now(pet, event)) }
+  if reply.sequel is some(event) { diary.push(entry_now(pet, event)) }
 }
 
 // Moves the pet forward to `now`. If it has already seen a later time, it stays as it is.

@@ -22,14 +22,6 @@ fn wait_until(edit pet: Pet, species: Species, now: Time, edit diary: List<Entry
   ticking.tick_until(edit pet, species, now, edit diary)
 }
 
-// Whether an act sets the bedtime that the pet has, or removes one that it doesn't have.
-fn is_already_so(pet: Pet, care: Care) -> Bool {
-  nights = pet.life.nights else return care == :remove_bedtime
-  :set_bedtime(bedtime) = care else return false
-  nightfall = pet.clock - pet.life.age + nights.first_nightfall
-  bedtime.length == nights.length and (nightfall - bedtime.nightfall) % 86_400 == 0
-}
-
 fn plain_visit(edit pet: Pet, species: Species, acts: [Act], now: Time) -> List<Entry> {
   var diary = List<Entry>()
   if pet.life.age >= species.lifespan and not pet.life.is_departure_final {
@@ -41,22 +33,8 @@ fn plain_visit(edit pet: Pet, species: Species, acts: [Act], now: Time) -> List<
 
   for act in acts {
     wait_until(edit pet, species, act.at, edit diary)
-    if not pet.life.has_departed(species) and is_already_so(pet, act.care) { continue }
-
-    (was_asleep, had_grace) = (pet.life.is_asleep, pet.life.grace > 0)
-    event: Event = match plain_care.give(edit pet.life, species, act.care, pet.clock) {
-      some(reason) => :refused(act.care, reason)
-      none => :accepted(act.care)
-    }
-
-    diary.push(Entry { at: pet.clock, age: pet.life.age, event })
-    if act.care is not :tuck_in | :wake and pet.life.is_asleep != was_asleep {
-      sequel: Event = if pet.life.is_asleep { :fell_asleep } else { :woke }
-      diary.push(Entry { at: pet.clock, age: pet.life.age, event: sequel })
-    }
-
-    if had_grace and pet.life.grace == 0 {
-      diary.push(Entry { at: pet.clock, age: pet.life.age, event: :forgave })
+    for event in plain_care.give(edit pet.life, species, act.care, pet.clock) {
+      diary.push(Entry { at: pet.clock, age: pet.life.age, event })
     }
   }
 

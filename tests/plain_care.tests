@@ -2,14 +2,36 @@
 
 import ../bedtime { Nights }
 import ../care { Care, Refusal }
+import ../diary { Event }
 import ../life { Life }
 import ../species { Species }
 import ./ticking { is_night }
 
-// Gives an act of care, which takes no time. Returns why the pet refused it, if it did.
-pub fn give(edit life: Life, species: Species, care: Care, now: Int) -> Refusal? {
-  if refusal(life, species, care) is some(reason) { return reason }
+// Gives an act of care, which takes no time. Returns what the diary says of it.
+pub fn give(edit life: Life, species: Species, care: Care, now: Int) -> List<Event> {
+  if refusal(life, species, care) is some(reason) { return [:refused(care, reason)] }
+  if is_already_so(life, care, now) { return [] }
 
+  (was_asleep, had_grace) = (life.is_asleep, life.grace > 0)
+  accept(edit life, species, care, now)
+  var events: List<Event> = [:accepted(care)]
+  if care is not :tuck_in | :wake and life.is_asleep != was_asleep {
+    events.push(if life.is_asleep { :fell_asleep } else { :woke })
+  }
+
+  if had_grace and life.grace == 0 { events.push(:forgave) }
+  events
+}
+
+// Whether an act sets the bedtime that the pet has, or removes one that it doesn't have.
+fn is_already_so(life: Life, care: Care, now: Int) -> Bool {
+  nights = life.nights else return care == :remove_bedtime
+  :set_bedtime(bedtime) = care else return false
+  nightfall = now - life.age + nights.first_nightfall
+  bedtime.length == nights.length and (nightfall - bedtime.nightfall) % 86_400 == 0
+}
+
+fn accept(edit life: Life, species: Species, care: Care, now: Int) {
   had_needs = life.has_needs(species)
   match care {
     :feed => {
@@ -31,19 +53,18 @@ pub fn give(edit life: Life, species: Species, care: Care, now: Int) -> Refusal?
       to_nightfall = (Int(bedtime.nightfall) - now).floor_mod(86_400)
       first_nightfall = (life.age + to_nightfall) % 86_400
       set_nights(edit life, Nights { first_nightfall, length: bedtime.length })
-      return none
+      return
     }
     :remove_bedtime => {
       set_nights(edit life, none)
-      return none
+      return
     }
   }
 
-  if life.has_needs(species) { return none }
+  if life.has_needs(species) { return }
 
   life.waiting = 0
   if had_needs { forgive(edit life) }
-  none
 }
 
 fn forgive(edit life: Life) {
