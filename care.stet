@@ -22,7 +22,15 @@ pub type Care =
 // The acts that have nothing to do with a bedtime.
 pub const everyday_care: [Care; 6] = [:feed, :play, :clean, :medicine, :tuck_in, :wake]
 
+// One act of each kind. Any bedtime will do, since no table depends on which is set.
+pub const every_act: List<Care> =
+  everyday_care[..] + [:set_bedtime(Bedtime(0, 3600)), :remove_bedtime]
+
+// Returns an act's place in `every_act`. The tables of answers and of the diary's lines are built
+// in that order, and looked up by this.
 pub table number_of(care: Care) -> Int {
+  claim every_act[result] == care or (every_act[result], care) is (:set_bedtime(_), :set_bedtime(_))
+
   :feed           => 0
   :play           => 1
   :clean          => 2
@@ -87,7 +95,7 @@ pub inline fn give(edit life: Life, species: Species, care: Care, now: Time) -> 
     is_night: life.is_night(),
   }
 
-  answer = answers[number_of(care) * 64 + mood.number()]
+  answer = answers[number_of(care) * mood_count + mood.number()]
   could_forgive = life.can_forgive() and life.has_needs(species)
 
   life.hunger = max(life.hunger - pick(answer.eats, species.appetite.meal, 0), 0)
@@ -136,6 +144,8 @@ data Mood {
   is_dirty: Bool,
   is_night: Bool,
 }
+
+const mood_count = 64
 
 inline fn Mood.number(self) -> Int {
   Int(@is_asleep)
@@ -198,7 +208,7 @@ fn Mood.answer(self, care: Care) -> Answer {
   }
 }
 
-// The answer to each everyday act in each of the 64 moods.
-const answers: List<Answer> = List.filled_by(everyday_care.size * 64, index => {
-  Mood.numbered(index % 64).answer(everyday_care[index / 64])
+// The answer to each everyday act in each mood.
+const answers: List<Answer> = List.filled_by(everyday_care.size * mood_count, index => {
+  Mood.numbered(index % mood_count).answer(everyday_care[index / mood_count])
 })

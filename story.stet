@@ -2,8 +2,7 @@
 //
 // Each event's line is written out when the package is built, so only its age is left to fill in.
 
-import ./bedtime { Bedtime }
-import ./care { Care, Refusal, everyday_care, number_of }
+import ./care { Care, Refusal, every_act, number_of }
 import ./diary { Entry, Event }
 import ./life { Stage }
 import ./line { Line }
@@ -117,9 +116,6 @@ const and_also: Phrase<8> = Phrase<8>(" and ")
 const called: Phrase<16> = Phrase<16>("called for you ")
 const woke: Phrase<8> = Phrase<8>("woke up ")
 const full_stop: Phrase<2> = Phrase<2>(".\n")
-
-// One act of each kind. A line doesn't say which bedtime was set, so any will do.
-const every_act: List<Care> = everyday_care[..] + [:set_bedtime(Bedtime(0, 3600)), :remove_bedtime]
 
 const first_grew = 10
 const first_accepted = first_grew + Stage.all.size
