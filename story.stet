@@ -117,12 +117,27 @@ const called: Phrase<16> = Phrase<16>("called for you ")
 const woke: Phrase<8> = Phrase<8>("woke up ")
 const full_stop: Phrase<2> = Phrase<2>(".\n")
 
-const first_grew = 10
+// The lines come in four groups: remarks, growing, accepted acts and refused ones.
+const lines: List<Line<80>> = every_sentence().map(sentence => Line<80>("{sentence}\n"))
+const first_grew = Remark.all.size
 const first_accepted = first_grew + Stage.all.size
 const first_refused = first_accepted + every_act.size
 
-// Returns the place of an event in `every_event`. A `match` would become an indirect jump, which is
-// mispredicted more often than these branches.
+fn every_sentence() -> List<Text> {
+  var sentences = Remark.all.map(remark => Text(remark.sentence))
+  for stage in Stage.all { sentences.push(announcement(stage)) }
+  for act in every_act { sentences.push(thanks(act)) }
+  for act in every_act {
+    for reason in Refusal.all {
+      sentences.push("You tried to {attempt(act)}, but {excuse(reason)}.")
+    }
+  }
+
+  sentences
+}
+
+// Returns the place of an event's line in `lines`. A `match` would become an indirect jump, which
+// is mispredicted more often than these branches.
 inline fn line_number(event: Event) -> Int {
   if event is :refused(act, reason) {
     return first_refused + number_of(act) * Refusal.all.size + Int(reason)
@@ -130,52 +145,40 @@ inline fn line_number(event: Event) -> Int {
 
   if event is :accepted(act) { return first_accepted + number_of(act) }
   if event is :grew(stage) { return first_grew + Int(stage) }
-  simple_line_number(event)
+  Int(remark_on(event) else panic("every other event has a remark"))
 }
 
-table simple_line_number(event: Event) -> Int {
-  :got_hungry     => 0
-  :began_starving => 1
-  :made_mess      => 2
-  :fell_ill       => 3
-  :called_in_vain => 4
-  :fell_asleep    => 5
-  :woke           => 6
-  :departed       => 7
-  :forgave        => 8
-  else            => 9
+table remark_on(event: Event) -> Remark? {
+  :got_hungry                                => :hungry
+  :began_starving                            => :starving
+  :made_mess                                 => :mess
+  :fell_ill                                  => :ill
+  :called_in_vain                            => :called
+  :fell_asleep                               => :asleep
+  :woke                                      => :awake
+  :departed                                  => :goodbye
+  :clock_behind(_)                           => :late_clock
+  :forgave                                   => :forgiven
+  :grew(_) or :accepted(_) or :refused(_, _) => none
 }
 
-const lines: List<Line<80>> = every_event().map(event => Line<80>("{sentence(event)}\n"))
-
-fn every_event() -> List<Event> {
-  var events: List<Event> = [:got_hungry, :began_starving, :made_mess, :fell_ill, :called_in_vain]
-  events.extend([:fell_asleep, :woke, :departed, :forgave, :clock_behind(1)])
-  for stage in Stage.all { events.push(:grew(stage)) }
-  for act in every_act { events.push(:accepted(act)) }
-  for act in every_act {
-    for reason in Refusal.all { events.push(:refused(act, reason)) }
-  }
-
-  events
+table Remark | sentence: Str {
+  hungry     | "My tummy is rumbling."
+  starving   | "I'm starving."
+  mess       | "I made a mess. Sorry."
+  ill        | "I feel ill."
+  called     | "I called and called, but nobody came."
+  asleep     | "I fell asleep."
+  awake      | "I woke up."
+  goodbye    | "It's time for me to go. Goodbye."
+  late_clock | "Your clock went backward. I'm not fooled."
+  forgiven   | "You came in the end. I forgive you."
 }
 
-table sentence(event: Event) -> Text {
-  :grew(:egg) or :grew(:baby) => "I hatched!"
-  :grew(:child)               => "I'm not a baby any more."
-  :grew(:adult)               => "I'm all grown up!"
-  :got_hungry                 => "My tummy is rumbling."
-  :began_starving             => "I'm starving."
-  :made_mess                  => "I made a mess. Sorry."
-  :fell_ill                   => "I feel ill."
-  :called_in_vain             => "I called and called, but nobody came."
-  :fell_asleep                => "I fell asleep."
-  :woke                       => "I woke up."
-  :departed                   => "It's time for me to go. Goodbye."
-  :accepted(act)              => thanks(act)
-  :refused(act, reason)       => "You tried to {attempt(act)}, but {excuse(reason)}."
-  :clock_behind(_)            => "Your clock went backward. I'm not fooled."
-  :forgave                    => "You came in the end. I forgive you."
+table announcement(stage: Stage) -> Str {
+  :egg or :baby => "I hatched!"
+  :child        => "I'm not a baby any more."
+  :adult        => "I'm all grown up!"
 }
 
 table thanks(act: Care) -> Str {

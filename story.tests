@@ -1,6 +1,19 @@
 import random
 import ./tests/plain_story
 
+// An event for each line, in their order.
+fn every_event() -> List<Event> {
+  var events: List<Event> = [:got_hungry, :began_starving, :made_mess, :fell_ill, :called_in_vain]
+  events.extend([:fell_asleep, :woke, :departed, :clock_behind(1), :forgave])
+  for stage in Stage.all { events.push(:grew(stage)) }
+  for act in every_act { events.push(:accepted(act)) }
+  for act in every_act {
+    for reason in Refusal.all { events.push(:refused(act, reason)) }
+  }
+
+  events
+}
+
 fn hourly(events: [Event]) -> List<Entry> {
   List.filled_by(events.size, hours => Entry {
     at: 0,
@@ -85,6 +98,7 @@ test "a late clock is told once for each age in turn, and no other line is lost"
 
 test "every event has the plain version's sentence" {
   entries = hourly(every_event())
+  expect entries.size == lines.size
   for index, entry in entries { expect line_number(entry.event) == index }
   for entry in entries { expect tell([entry]) == plain_story.tell([entry]) }
 }
