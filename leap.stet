@@ -3,17 +3,25 @@
 
 part of life
 
-// A set of turns, with a bit for each of `turn_events`.
-pub type Turns = u8 where it < 64
+import arrays
 
-pub const turn_events: [Event; 6] = [
-  :grew(:child),
-  :grew(:adult),
-  :got_hungry,
-  :began_starving,
-  :made_mess,
-  :fell_ill,
-]
+// The turns that a diary tells of, in the order that it lists them within a second.
+pub table Turn   | event: Event {
+  grew_to_child  | :grew(:child)
+  grew_up        | :grew(:adult)
+  got_hungry     | :got_hungry
+  began_starving | :began_starving
+  made_mess      | :made_mess
+  fell_ill       | :fell_ill
+}
+
+// A set of turns, with a bit for each.
+pub type Turns = u8 where it < 1 << Turn.all.size
+
+inline fn Turn.bit(self) -> Int { 1 << Int(self) }
+
+// The event of each bit, from the lowest.
+pub const turn_events: [Event; Turn.all.size] = arrays.map(Turn.all, turn => turn.event)
 
 // The events in a set of turns, from its lowest bit.
 pub spec fn listed(turns: Turns) -> [Event] {
@@ -152,7 +160,7 @@ inline fn Life.drift_to_turn(edit self, species: Species, seconds: Age) -> Turns
   if @stage != :adult {
     @growth = risen(@growth, @growth_rate(species), seconds, @full_size(species))
     if @growth >= @full_size(species) {
-      turns = pick(@stage == :child, 2, 1)
+      turns = pick(@stage == :child, Turn.grew_up.bit(), Turn.grew_to_child.bit())
       @stage = next_stage(@stage)
       @growth = 0
     }
@@ -163,18 +171,18 @@ inline fn Life.drift_to_turn(edit self, species: Species, seconds: Age) -> Turns
     infected = risen(@germs, @infection_rate(species), seconds, health.ill_at)
     @germs = pick(@messes + Int(was_starving) == 0, fallen(@germs, recovery, seconds), infected)
     @is_ill = @germs >= health.ill_at
-    turns += 32 * Int(@is_ill)
+    turns += Turn.fell_ill.bit() * Int(@is_ill)
   }
 
   @hunger = risen(@hunger, @hunger_rate(species), seconds, appetite.starving_at)
-  turns += 4 * (Int(@is_hungry(species)) - Int(was_hungry))
-  turns += 8 * (Int(@is_starving(species)) - Int(was_starving))
+  turns += Turn.got_hungry.bit() * (Int(@is_hungry(species)) - Int(was_hungry))
+  turns += Turn.began_starving.bit() * (Int(@is_starving(species)) - Int(was_starving))
 
   digestion = @digestion + pick(@is_digesting, seconds, 0)
   if pick(@is_digesting, digestion, -1) < appetite.digestion_seconds {
     @digestion = digestion
   } else {
-    turns += 16 * Int(@messes < max_messes)
+    turns += Turn.made_mess.bit() * Int(@messes < max_messes)
     @messes = min(@messes + 1, max_messes)
     @is_digesting = false
     @digestion = 0
