@@ -1,24 +1,8 @@
-// A pet, its clock, and the 48 bytes that hold them. Numbers are stored lowest byte first.
+// A pet, its clock, and the 48 bytes that hold them.
 //
-//   offset  size
-//    0      1     the format, which is 4
-//    1      1     from the lowest bit: stage (2), messes (2), asleep, digesting, ill, departed
-//    2      1     care mistakes
-//    3      1     games
-//    4      4     age
-//    8      8     the latest time that the pet has seen
-//   16      6 x 3 hunger, fatigue, digestion, germs, growth and waiting. An adult has stopped
-//                 growing, and has its form's tag in place of growth.
-//   34      2     the species' id
-//   36      4     the age at which its nights fall, less any whole days, or 0 if it has no bedtime
-//   40      2     the length of a night, or 0 if it has no bedtime
-//   42      2     from the lowest bit: whether it comes from format 1 and hasn't been visited
-//                 since, and its grace (15)
-//   44      4     the CRC-32 of all of the above
-//
-// Earlier formats are only read. Format 3 has 0 for the grace. Formats 1 and 2 have 40 bytes, with
-// the CRC-32 right after the species' id. Format 1 has 0 for the tag and for `departed`, however
-// the pet is.
+// Saves are written in format 4, and earlier formats are only read. Format 3 has 0 for the grace.
+// Formats 1 and 2 have 40 bytes, with the CRC-32 right after the species' id. Format 1 has 0 for
+// the tag and for `departed_bit`, however the pet is.
 
 import crc
 import ./bedtime { NightLength, Nights, day }
@@ -27,10 +11,41 @@ import ./life { Grace, Life, Stage }
 import ./species { Form, Level, Species, Upbringing }
 
 const latest_format = 4
-const checksum_offset = 44
 const old_size = 40
 
 pub const packed_size = 48
+
+// Where each field begins. It runs up to the next one, with its lowest byte first. Pets that are
+// already saved depend on these places, so they mustn't change.
+const format_offset = 0
+const flags_offset = 1
+const mistakes_offset = 2
+const games_offset = 3
+const age_offset = 4
+const clock_offset = 8  // The latest time that the pet has seen.
+const hunger_offset = 16
+const fatigue_offset = 19
+const digestion_offset = 22
+const germs_offset = 25
+const growth_offset = 28  // An adult has stopped growing, and has its form's tag here.
+const waiting_offset = 31
+const species_offset = 34
+const nightfall_offset = 36  // This and the night's length are both 0 if there's no bedtime.
+const night_length_offset = 40
+const grace_offset = 42
+const checksum_offset = 44  // The CRC-32 of all of the above.
+
+// The lowest bit of each part of the flags. The stage and the messes have two bits each.
+const stage_bit = 1 << 0
+const messes_bit = 1 << 2
+const asleep_bit = 1 << 4
+const digesting_bit = 1 << 5
+const ill_bit = 1 << 6
+const departed_bit = 1 << 7
+
+// The grace shares its two bytes with one more flag.
+const unsettled_bit = 1 << 0
+const grace_bit = 1 << 1
 
 pub type Packed = [u8; packed_size]
 
@@ -90,32 +105,32 @@ Unreadable is Shown {
 pub fn Pet.pack(self) -> Packed {
   life = @life
   var bytes = [u8(0); packed_size]
-  bytes[0] = latest_format
-  bytes[1] = u8(
-    Int(life.stage)
-      + life.messes * 4
-      + Int(life.is_asleep) * 16
-      + Int(life.is_digesting) * 32
-      + Int(life.is_ill) * 64
-      + Int(life.is_departure_final) * 128
+  bytes[format_offset] = latest_format
+  bytes[flags_offset] = u8(
+    Int(life.stage) * stage_bit
+      + life.messes * messes_bit
+      + Int(life.is_asleep) * asleep_bit
+      + Int(life.is_digesting) * digesting_bit
+      + Int(life.is_ill) * ill_bit
+      + Int(life.is_departure_final) * departed_bit
   )
-  bytes[2] = u8(life.upbringing.mistakes)
-  bytes[3] = u8(life.upbringing.games)
-  bytes.store_le32(4, u32(life.age))
-  bytes.store_le64(8, u64(@clock))
-  store_level(edit bytes, 16, life.hunger)
-  store_level(edit bytes, 19, life.fatigue)
-  store_level(edit bytes, 22, life.digestion)
-  store_level(edit bytes, 25, life.germs)
-  store_level(edit bytes, 28, @form_tag else life.growth)
-  store_level(edit bytes, 31, life.waiting)
-  bytes.store_le16(34, @species_id)
+  bytes[mistakes_offset] = u8(life.upbringing.mistakes)
+  bytes[games_offset] = u8(life.upbringing.games)
+  bytes.store_le32(age_offset, u32(life.age))
+  bytes.store_le64(clock_offset, u64(@clock))
+  store_level(edit bytes, hunger_offset, life.hunger)
+  store_level(edit bytes, fatigue_offset, life.fatigue)
+  store_level(edit bytes, digestion_offset, life.digestion)
+  store_level(edit bytes, germs_offset, life.germs)
+  store_level(edit bytes, growth_offset, @form_tag else life.growth)
+  store_level(edit bytes, waiting_offset, life.waiting)
+  bytes.store_le16(species_offset, @species_id)
   if life.nights is some(nights) {
-    bytes.store_le32(36, u32(nights.first_nightfall))
-    bytes.store_le16(40, u16(nights.length))
+    bytes.store_le32(nightfall_offset, u32(nights.first_nightfall))
+    bytes.store_le16(night_length_offset, u16(nights.length))
   }
 
-  bytes.store_le16(42, u16(Int(@is_unsettled) + life.grace * 2))
+  bytes.store_le16(grace_offset, u16(Int(@is_unsettled) * unsettled_bit + life.grace * grace_bit))
   bytes.store_le32(checksum_offset, crc.crc32(0, bytes[..checksum_offset]))
   bytes
 }
@@ -126,41 +141,42 @@ pub fn unpack(species: Species, bytes: [u8]) -> Pet fails Unreadable {
 
   if bytes.size != packed_size and bytes.size != old_size { fail :wrong_size(bytes.size) }
   if bytes.load_le32(bytes.size - 4) != crc.crc32(0, bytes[..bytes.size - 4]) { fail :damaged }
-  format = Format.of(bytes[0]) else fail :unknown_format(bytes[0])
+  format = Format.of(bytes[format_offset]) else fail :unknown_format(bytes[format_offset])
   if (format >= 3) != (bytes.size == packed_size) { fail :damaged }
 
   var nights: Nights? = none, is_unsettled = format == 1, grace: Grace = 0
   if format >= 3 {
-    grace = Grace.of(bytes.load_le16(42) / 2) else fail :damaged
+    grace_and_flag = bytes.load_le16(grace_offset)
+    grace = Grace.of(grace_and_flag / grace_bit) else fail :damaged
     if format == 3 and grace > 0 { fail :damaged }
-    (nights, is_unsettled) = (load_nights(bytes), bytes.load_le16(42) % 2 == 1)
+    (nights, is_unsettled) = (load_nights(bytes), has_bit(grace_and_flag, unsettled_bit))
   }
 
-  flags = Int(bytes[1])
-  clock = bytes.load_le64(8)
-  if (is_unsettled and flags >= 128) or clock >= 1 << 63 { fail :damaged }
+  flags = Int(bytes[flags_offset])
+  clock = bytes.load_le64(clock_offset)
+  if (is_unsettled and has_bit(flags, departed_bit)) or clock >= 1 << 63 { fail :damaged }
 
-  species_id = bytes.load_le16(34)
+  species_id = bytes.load_le16(species_offset)
   if species_id != species.id { fail :other_species(species_id) }
 
-  stage = Stage.all[flags % 4]
-  growth_or_tag = load_level(bytes, 28)
+  stage = Stage.all[flags / stage_bit % 4]
+  growth_or_tag = load_level(bytes, growth_offset)
   life = Life {
-    age: bytes.load_le32(4),
-    hunger: load_level(bytes, 16),
-    fatigue: load_level(bytes, 19),
-    digestion: load_level(bytes, 22),
-    germs: load_level(bytes, 25),
+    age: bytes.load_le32(age_offset),
+    hunger: load_level(bytes, hunger_offset),
+    fatigue: load_level(bytes, fatigue_offset),
+    digestion: load_level(bytes, digestion_offset),
+    germs: load_level(bytes, germs_offset),
     growth: if stage == :adult { 0 } else { growth_or_tag },
-    waiting: load_level(bytes, 31),
+    waiting: load_level(bytes, waiting_offset),
     grace,
-    upbringing: Upbringing { mistakes: bytes[2], games: bytes[3] },
+    upbringing: Upbringing { mistakes: bytes[mistakes_offset], games: bytes[games_offset] },
     stage,
-    messes: flags / 4 % 4,
-    is_asleep: flags / 16 % 2 == 1,
-    is_digesting: flags / 32 % 2 == 1,
-    is_ill: flags / 64 % 2 == 1,
-    is_departure_final: flags / 128 == 1,
+    messes: flags / messes_bit % 4,
+    is_asleep: has_bit(flags, asleep_bit),
+    is_digesting: has_bit(flags, digesting_bit),
+    is_ill: has_bit(flags, ill_bit),
+    is_departure_final: has_bit(flags, departed_bit),
     nights,
   }
 
@@ -171,12 +187,18 @@ pub fn unpack(species: Species, bytes: [u8]) -> Pet fails Unreadable {
 inline fn load_nights(bytes: [u8]) -> Nights? fails Unreadable {
   require bytes.size == packed_size
 
-  first_nightfall = bytes.load_le32(36)
-  if first_nightfall == 0 and bytes.load_le16(40) == 0 { return none }
+  first_nightfall = bytes.load_le32(nightfall_offset)
+  if first_nightfall == 0 and bytes.load_le16(night_length_offset) == 0 { return none }
 
-  length = NightLength.of(bytes.load_le16(40)) else fail :damaged
+  length = NightLength.of(bytes.load_le16(night_length_offset)) else fail :damaged
   if first_nightfall >= day { fail :damaged }
   Nights { first_nightfall, length }
+}
+
+inline fn has_bit(number: Int, bit: Int) -> Bool {
+  require number >= 0, bit >= 1
+
+  number / bit % 2 == 1
 }
 
 inline fn store_level(edit bytes: Packed, offset: Size, level: Level) {
@@ -199,7 +221,7 @@ pub proof fn unpacking_undoes_packing(pet: Pet, species: Species) {
 }
 
 pub proof fn packing_undoes_unpacking(species: Species, bytes: [u8]) {
-  claim if unpack(species, bytes) returns found and bytes[0] == latest_format {
+  claim if unpack(species, bytes) returns found and bytes[format_offset] == latest_format {
     found.pack() == bytes
   }
 }
@@ -207,12 +229,12 @@ pub proof fn packing_undoes_unpacking(species: Species, bytes: [u8]) {
 // An old save keeps every number that it has, and has nothing to forgive. One of 40 bytes gets no
 // bedtime.
 pub proof fn an_old_save_loses_nothing(species: Species, bytes: [u8]) {
-  claim if unpack(species, bytes) returns found and bytes[0] != latest_format {
+  claim if unpack(species, bytes) returns found and bytes[format_offset] != latest_format {
     found.pack()[1..bytes.size - 4] == bytes[1..bytes.size - 4] and found.life.grace == 0
   }
 
   claim if bytes.size != packed_size and unpack(species, bytes) returns found {
-    found.life.nights is none and found.is_unsettled == (bytes[0] == 1)
+    found.life.nights is none and found.is_unsettled == (bytes[format_offset] == 1)
   }
 }
 
