@@ -67,9 +67,9 @@ pub fn Life.is_calling(self, species: Species) -> Bool {
   @has_needs(species) and not @is_asleep and not @is_night()
 }
 
-// Returns a tally with one more game or mistake. An adult's upbringing is over.
-pub fn Life.counted(self, tally: Tally) -> Tally {
-  if @stage == :adult { tally } else { min(tally + 1, 255) }
+// Returns the count of mistakes after one more call in vain. An adult's upbringing is over.
+fn Life.mistakes_after_call(self) -> Tally {
+  if @stage == :adult { @upbringing.mistakes } else { min(@upbringing.mistakes + 1, 255) }
 }
 
 // Whether its latest call in vain can still be taken off the count. An adult's upbringing is over,
@@ -239,7 +239,7 @@ fn Life.reacted(self, species: Species, was_night: Bool) -> Life {
   if not was_night and @waiting >= species.patience_seconds {
     life.waiting = 0
     life.grace = full_grace
-    life.upbringing.mistakes = @counted(@upbringing.mistakes)
+    life.upbringing.mistakes = @mistakes_after_call()
   }
 
   if @is_digesting and @digestion >= species.appetite.digestion_seconds {

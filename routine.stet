@@ -1,7 +1,7 @@
 // The naps and unanswered calls that fill most of a long absence.
 //
-// While a pet's needs stay the same, it goes to bed, wakes and calls at fixed intervals. So each of
-// those moments is found by an addition, and its fatigue and waiting are only worked out at the
+// While a pet's needs stay the same, it falls asleep, wakes and calls at fixed intervals. So each
+// of those moments is found by an addition, and its fatigue and waiting are only worked out at the
 // end.
 
 part of life
@@ -30,7 +30,7 @@ inline fn Routine.follow(
   claim diary == old diary + @told(start, laid_at, from, until - from)
 
   // The pet is awake from this age on, and has this fatigue then.
-  var morning: Age = from, fatigue: Level = start.fatigue
+  var woke_at: Age = from, fatigue: Level = start.fatigue
   if start.is_asleep {
     rest = @resting * (until - from)
     if rest < fatigue {
@@ -38,33 +38,32 @@ inline fn Routine.follow(
       return (Rhythm { ..start, fatigue: fatigue - rest }, 0)
     }
 
-    morning = from + seconds_to_go(fatigue, @resting)
-    proof stretch_asleep(self, start, laid_at, from, 0, morning - from)
+    woke_at = from + seconds_to_go(fatigue, @resting)
+    proof stretch_asleep(self, start, laid_at, from, 0, woke_at - from)
     fatigue = 0
-    note(edit diary, laid_at, morning, :woke)
+    note(edit diary, laid_at, woke_at, :woke)
   }
 
   // The next call is at this age, unless the pet sleeps first.
-  var call = morning + pick(@has_needs, @patience - start.waiting, too_long), calls = 0
-  if fatigue + @tiring * (until - morning) >= @exhausted_at {
-    day = seconds_to_go(@exhausted_at, @tiring)
-    night = seconds_to_go(@exhausted_at, @resting)
-    var bedtime = morning + seconds_to_go(@exhausted_at - fatigue, @tiring)
-    while bedtime <= until {
-      invariant from <= morning <= until, morning < bedtime <= until + too_long
-      invariant morning < call <= morning + too_long, 0 <= calls <= morning
-      invariant @ticked(start, morning - from) == @awake(start, fatigue, call - morning, calls)
+  var call = woke_at + pick(@has_needs, @patience - start.waiting, too_long), calls = 0
+  if fatigue + @tiring * (until - woke_at) >= @exhausted_at {
+    time_awake = seconds_to_go(@exhausted_at, @tiring)
+    nap_length = seconds_to_go(@exhausted_at, @resting)
+    var nap_at = woke_at + seconds_to_go(@exhausted_at - fatigue, @tiring)
+    while nap_at <= until {
+      invariant from <= woke_at <= until, woke_at < nap_at <= until + too_long
+      invariant woke_at < call <= woke_at + too_long, 0 <= calls <= woke_at
+      invariant @ticked(start, woke_at - from) == @awake(start, fatigue, call - woke_at, calls)
       invariant @has_needs or call >= too_long
-      invariant bedtime == morning + 1
-        or fatigue + @tiring * (bedtime - morning - 1) < @exhausted_at
-      invariant bedtime >= too_long or fatigue + @tiring * (bedtime - morning) >= @exhausted_at
-      invariant diary == old diary + @told(start, laid_at, from, morning - from)
+      invariant nap_at == woke_at + 1 or fatigue + @tiring * (nap_at - woke_at - 1) < @exhausted_at
+      invariant nap_at >= too_long or fatigue + @tiring * (nap_at - woke_at) >= @exhausted_at
+      invariant diary == old diary + @told(start, laid_at, from, woke_at - from)
 
       spec earlier_calls = calls
-      spec by_morning = diary
-      while call <= bedtime {
-        invariant morning < call <= bedtime + too_long, 0 <= calls < call, calls <= bedtime
-        invariant diary == by_morning + @calls_before(call, calls - earlier_calls, laid_at)
+      spec diary_at_waking = diary
+      while call <= nap_at {
+        invariant woke_at < call <= nap_at + too_long, 0 <= calls < call, calls <= nap_at
+        invariant diary == diary_at_waking + @calls_before(call, calls - earlier_calls, laid_at)
 
         note(edit diary, laid_at, call, :called_in_vain)
         call += @patience
@@ -76,36 +75,36 @@ inline fn Routine.follow(
         start,
         laid_at,
         from,
-        morning - from,
-        bedtime - morning,
+        woke_at - from,
+        nap_at - woke_at,
         calls - earlier_calls,
-        @waited(start, call - bedtime),
+        @waited(start, call - nap_at),
       )
-      note(edit diary, laid_at, bedtime, :fell_asleep)
-      if bedtime + night > until {
-        if until > bedtime {
-          proof stretch_asleep(self, start, laid_at, from, bedtime - from, until - bedtime)
+      note(edit diary, laid_at, nap_at, :fell_asleep)
+      if nap_at + nap_length > until {
+        if until > nap_at {
+          proof stretch_asleep(self, start, laid_at, from, nap_at - from, until - nap_at)
         }
 
-        waiting = pick(@has_needs, @patience - (call - bedtime), start.waiting)
-        fatigue = @exhausted_at - @resting * (until - bedtime)
+        waiting = pick(@has_needs, @patience - (call - nap_at), start.waiting)
+        fatigue = @exhausted_at - @resting * (until - nap_at)
         return (Rhythm { is_asleep: true, fatigue, waiting }, calls)
       }
 
-      proof stretch_asleep(self, start, laid_at, from, bedtime - from, night)
-      morning = bedtime + night
+      proof stretch_asleep(self, start, laid_at, from, nap_at - from, nap_length)
+      woke_at = nap_at + nap_length
       fatigue = 0
-      note(edit diary, laid_at, morning, :woke)
-      call += night
-      bedtime = morning + day
+      note(edit diary, laid_at, woke_at, :woke)
+      call += nap_length
+      nap_at = woke_at + time_awake
     }
   }
 
-  prove until == morning or fatigue + @tiring * (until - morning) < @exhausted_at
+  prove until == woke_at or fatigue + @tiring * (until - woke_at) < @exhausted_at
   spec earlier_calls = calls
-  spec by_morning = diary
+  spec diary_at_waking = diary
   while call <= until {
-    invariant diary == by_morning + @calls_before(call, calls - earlier_calls, laid_at)
+    invariant diary == diary_at_waking + @calls_before(call, calls - earlier_calls, laid_at)
 
     note(edit diary, laid_at, call, :called_in_vain)
     call += @patience
@@ -118,12 +117,12 @@ inline fn Routine.follow(
     start,
     laid_at,
     from,
-    morning - from,
-    until - morning,
+    woke_at - from,
+    until - woke_at,
     calls - earlier_calls,
     waiting,
   )
-  (Rhythm { is_asleep: false, fatigue: fatigue + @tiring * (until - morning), waiting }, calls)
+  (Rhythm { is_asleep: false, fatigue: fatigue + @tiring * (until - woke_at), waiting }, calls)
 }
 
 inline fn note(edit diary: List<Entry>, laid_at: Int, age: Age, event: Event) {

@@ -40,7 +40,7 @@ fn accept(edit life: Life, species: Species, care: Care, now: Int) {
     }
     :play => {
       life.fatigue = min(life.fatigue + species.sleep.game, species.sleep.exhausted_at)
-      life.upbringing.games = life.counted(life.upbringing.games)
+      if life.stage != :adult and life.upbringing.games < 255 { life.upbringing.games += 1 }
     }
     :clean => life.messes = 0
     :medicine => {
