@@ -111,8 +111,7 @@ pub inline fn give(edit life: Life, species: Species, care: Care, now: Time) -> 
   life.is_ill = life.is_ill & (not answer.is_cured)
   life.is_asleep = answer.is_asleep
 
-  needs = Int(life.is_hungry(species)) + Int(life.is_ill) + life.messes
-  is_content = needs + Int(answer.refuses) == 0
+  is_content = life.need_count(species) + Int(answer.refuses) == 0
   life.waiting = pick(is_content, 0, life.waiting)
   if could_forgive and is_content {
     life.upbringing.mistakes -= 1

@@ -110,7 +110,7 @@ inline fn Life.routine(self, species: Species) -> Routine {
     resting: pick(@is_starving(species), sleep.starving_resting_rate, sleep.resting_rate),
     exhausted_at: sleep.exhausted_at,
     patience: species.patience_seconds,
-    has_needs: Int(@is_hungry(species)) + Int(@is_ill) + @messes > 0,
+    has_needs: @need_count(species) > 0,
   }
 }
 

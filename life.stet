@@ -61,6 +61,14 @@ pub fn Life.has_needs(self, species: Species) -> Bool {
   @stage != :egg and (@is_hungry(species) or @is_ill or @messes > 0)
 }
 
+// Counts a hatched pet's needs with no branch, for code that can't predict them. A run of jumps
+// can, so it's quicker with `has_needs`, which stops at the first.
+pub inline fn Life.need_count(self, species: Species) -> Int {
+  claim @stage == :egg or (result > 0) == @has_needs(species)
+
+  Int(@is_hungry(species)) + Int(@is_ill) + @messes
+}
+
 pub fn Life.is_night(self) -> Bool { @nights is some(nights) and nights.covers(@age) }
 
 pub fn Life.is_calling(self, species: Species) -> Bool {

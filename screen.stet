@@ -43,11 +43,11 @@ table block(is_top_lit: Bool, is_bottom_lit: Bool) -> Str {
 pub fn draw(life: Life, species: Species, form: Form) -> Screen {
   if life.has_departed(species) { return farewell }
 
-  needs = Int(life.is_hungry(species)) + 2 * Int(life.is_ill)
   can_call = Int(life.stage != :egg) & Int(not life.is_asleep) & Int(not life.is_night())
-  is_calling = Int(needs + life.messes > 0) & can_call
+  is_calling = Int(life.need_count(species) > 0) & can_call
+  need_icons = Int(life.is_hungry(species)) + 2 * Int(life.is_ill)
   var screen = Screen { rows: [0; height] }
-  screen.rows[..8].copy_from(icon_rows[needs + 4 * is_calling + 8 * Int(life.is_asleep)])
+  screen.rows[..8].copy_from(icon_rows[need_icons + 4 * is_calling + 8 * Int(life.is_asleep)])
 
   sprite = sprite_of(life, species, form)
   picture = if life.is_asleep { sprite.asleep } else { sprite.awake }
