@@ -1,7 +1,8 @@
 import random
 import ./stock { pufflet }
 import ./tests/plain_care
-import ./tests/samples { any_life, any_life_with_nights, any_care, hasty_species, hour }
+import ./tests/helpers { hour }
+import ./tests/samples { any_care, any_life, any_life_with_nights, hasty_species }
 
 const baby: Life = Life { stage: :baby }
 const sleeper: Life = Life { stage: :baby, is_asleep: true, hunger: 90_000, fatigue: 120_000 }

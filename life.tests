@@ -2,7 +2,8 @@ import random
 import ./diary { Entry }
 import ./pet { Pet }
 import ./stock { pufflet }
-import ./tests/samples { any_life, day, hasty_species, hour }
+import ./tests/helpers { day, hour }
+import ./tests/samples { any_life, hasty_species }
 import ./tests/ticking
 import ./timeline
 

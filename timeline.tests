@@ -4,8 +4,9 @@ import ./care { everyday_care }
 import ./life { Life }
 import ./stock { pufflet }
 import ./tests/jumping
+import ./tests/helpers { day, hour }
 import ./tests/samples {
-  any_life, any_life_with_nights, day, extreme_level, extreme_species, hasty_species, hour,
+  any_life, any_life_with_nights, extreme_level, extreme_species, hasty_species,
 }
 import ./tests/ticking
 

@@ -5,7 +5,7 @@ import ../keypet {
 }
 import ../species { Species }
 import ../stock { pufflet }
-import ./samples { acts_at, day, events_from, hour, time }
+import ./helpers { acts_at, daily_care, day, events_from, hour, time, times_at }
 
 const usual: Care = :set_bedtime(Bedtime(79_200, 9 * hour))
 
@@ -43,14 +43,7 @@ test "a pet that's left alone sleeps each night, and only calls by day" {
 
 test "three visits a day raise a Starpuff at any hour of laying, but only with a bedtime" {
   laid_at = time(0, each(0..24))
-  var acts = List<Act>()
-  for days in 0..10 {
-    for hours in [8, 13, 19] {
-      at = time(days, hours)
-      if at > laid_at { acts.extend(acts_at(at, [:clean, :feed, :play])) }
-    }
-  }
-
+  acts = daily_care(laid_at + 1, 10 * day, times_at([8, 13, 19]), [:clean, :feed, :play])
   egg = lay_egg(pufflet, laid_at)
   seen = visit(pufflet, egg, acts_at(laid_at, [usual]) + acts, 10 * day)
   expect seen.status.form == "Starpuff"

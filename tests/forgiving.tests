@@ -7,7 +7,7 @@ import ../keypet {
 }
 import ../species { Appetite, EarnedForm, Growth, Species }
 import ../stock { pufflet }
-import ./samples { acts_at, day, events_from, hour, time }
+import ./helpers { acts_at, daily_care, day, events_from, hour, time }
 
 const usual_bedtime: Act = Act { at: time(0, 12), care: :set_bedtime(Bedtime(79_200, 9 * hour)) }
 
@@ -77,14 +77,9 @@ test "a save in format 3 has nothing to forgive" {
 }
 
 test "school days raise a Starpuff" {
-  var acts: List<Act> = [usual_bedtime]
-  for days in 0..10 {
-    for at in [time(days, 7, 30), time(days, 16), time(days, 21)] {
-      if at > time(0, 12) { acts.extend(acts_at(at, [:clean, :feed, :play])) }
-    }
-  }
-
-  seen = raised(acts, 10 * day)
+  times = [time(0, 7, 30), time(0, 16), time(0, 21)]
+  acts = daily_care(time(0, 12), 10 * day, times, [:clean, :feed, :play])
+  seen = raised([usual_bedtime] + acts, 10 * day)
   expect times_of(:called_in_vain, seen) == List.filled_by(9, days => time(days + 1, 15, 30))
   expect times_of(:forgave, seen) == List.filled_by(6, days => time(days + 1, 16))
   for index, entry in seen.diary {

@@ -4,7 +4,8 @@ import random
 import ../keypet { Act, TooFarAhead, Unreadable, lay_egg, reset_clock, visit, visit_within }
 import ../species { Species }
 import ../stock { pufflet }
-import ./samples { acts_at, any_care, day, hasty_species, hour }
+import ./helpers { acts_at, day, hour }
+import ./samples { any_care, hasty_species }
 
 const launch = 1_800_000_000
 

@@ -4,7 +4,7 @@
 import random
 import ../keypet { Act, Bedtime, Care, Packed, Status, Visit, lay_egg, visit }
 import ../stock { pufflet }
-import ./samples { acts_at, day, hour, time }
+import ./helpers { acts_at, daily_care, day, full_care, hour, time, times_at }
 
 const readme: [u8] = embed "../README.md"
 
@@ -126,25 +126,18 @@ test "a recipe gives its form with visits that are early or late by any seconds"
   }
 }
 
-const full_care: List<Care> = [:wake, :clean, :feed, :play]
-
-// Raises a pufflet that's laid at 0, with visits some minutes past these hours of each day.
-fn raised(hours: [Int], minutes: Int, cares: [Care]) -> Status {
-  var acts = List<Act>()
-  for days in 0..30 {
-    for hours_in in hours { acts.extend(acts_at(time(days, hours_in, minutes), cares)) }
-  }
-
-  visit(pufflet, lay_egg(pufflet, 0), acts, 30 * day).status
+// A pufflet that's laid at 0, after a month of these acts at these times of each day.
+fn after_a_month(times: [Int], cares: [Care]) -> Status {
+  visit(pufflet, lay_egg(pufflet, 0), daily_care(0, 30 * day, times, cares), 30 * day).status
 }
 
 test "some routines that are close to a recipe give a worse form" {
-  never_woken = raised([1, 6, 12], 0, [:clean, :feed])
+  never_woken = after_a_month(times_at([1, 6, 12]), [:clean, :feed])
   expect never_woken.form == "Grumble" and never_woken.upbringing.mistakes == 55
 
-  mornings_only = raised([1, 4], 0, full_care)
+  mornings_only = after_a_month(times_at([1, 4]), full_care)
   expect mornings_only.form == "Grumble" and mornings_only.upbringing.mistakes == 64
 
-  evenly_spaced = raised([1, 9, 17], 5, full_care)
+  evenly_spaced = after_a_month(times_at([1, 9, 17], 5), full_care)
   expect evenly_spaced.form == "Dozer" and evenly_spaced.upbringing.games == 14
 }

@@ -1,25 +1,12 @@
-// Inputs and helpers that several tests share.
+// Random species, lives and acts, for the tests that draw their inputs.
 
 import random
 import ../bedtime { Bedtime, NightLength, Nights }
 import ../care { Care, everyday_care }
-import ../keypet { Act, Event, Visit }
 import ../life { Life, Stage }
 import ../species { Appetite, Growth, Health, Level, Sleep, Species, Upbringing }
 import ../stock { pufflet }
-
-pub const hour = 3600
-pub const day = 24 * hour
-
-pub fn time(days: Int, hours: Int, minutes: Int = 0) -> Int {
-  days * day + hours * hour + minutes * 60
-}
-
-pub fn acts_at(at: Int, cares: [Care]) -> List<Act> { cares.map(care => Act { at, care }) }
-
-pub fn events_from(seen: Visit, start: Int) -> List<(Int, Event)> {
-  seen.diary.filter(entry => entry.at >= start).map(entry => (entry.at, entry.event))
-}
+import ./helpers { day, hour }
 
 // Returns a species that lives in minutes, so that its thresholds often fall in the same second.
 // Any of its rates and thresholds may be 0.

@@ -5,7 +5,7 @@ import ../keypet { Act, Care, Entry, Event, Packed, Screen, lay_egg, reset_clock
 import ../pet { unpack }
 import ../species { Appetite, EarnedForm, Form, Growth, Species, Upbringing }
 import ../stock { pufflet }
-import ./samples { day, hour }
+import ./helpers { day, star_care }
 
 const starpuff: EarnedForm = pufflet.earned_forms[0]
 
@@ -25,19 +25,6 @@ fn with_first_forms(forms: [EarnedForm]) -> Species {
 }
 
 fn with_lifespan(days: Int) -> Species { Species { ..pufflet, lifespan: days * day } }
-
-// The care that raises a Starpuff, between two days of its life.
-fn star_care(first_day: Int, end_day: Int) -> List<Act> {
-  var acts = List<Act>()
-  for days in first_day..end_day {
-    for hours in [1, 6, 12] {
-      at = days * day + hours * hour
-      for care in [Care.wake, :clean, :feed, :play] { acts.push(Act { at, care }) }
-    }
-  }
-
-  acts
-}
 
 fn star(species: Species = pufflet) -> Packed {
   visit(species, lay_egg(species, 0), star_care(0, 10), 10 * day).pet

@@ -7,21 +7,8 @@ import ../keypet {
 }
 import ../species { Appetite, Growth, Sleep, Species, Upbringing }
 import ../stock { pufflet }
-import ./samples { acts_at, day, events_from, hasty_species, hour }
-
-// Returns three weeks of looking after a pet at these hours of each day.
-fn routine(hours: [Int], games_each_time: Int) -> List<Act> {
-  var acts = List<Act>()
-  for days in 0..21 {
-    for hours_in in hours {
-      at = days * day + hours_in * hour
-      for care in [Care.wake, :medicine, :clean, :feed] { acts.push(Act { at, care }) }
-      for _ in 0..games_each_time { acts.push(Act { at, care: :play }) }
-    }
-  }
-
-  acts
-}
+import ./helpers { acts_at, day, events_from, hour, star_care, three_weeks_of_care }
+import ./samples { hasty_species }
 
 fn form_after(acts: [Act]) -> Text? {
   visit(pufflet, lay_egg(pufflet, 0), acts, 60 * day).status.form
@@ -43,24 +30,29 @@ fn lateness(diary: [Entry]) -> List<Int> {
 }
 
 test "each of the pufflet's forms can be raised" {
-  expect form_after(routine([1, 6, 12], 1)) == "Starpuff"
-  expect form_after(routine([1, 6, 12], 0)) == "Dozer"
-  expect form_after(routine([1, 12], 1)) == "Scamp"
+  expect form_after(three_weeks_of_care([1, 6, 12], 1)) == "Starpuff"
+  expect form_after(three_weeks_of_care([1, 6, 12], 0)) == "Dozer"
+  expect form_after(three_weeks_of_care([1, 12], 1)) == "Scamp"
   expect form_after([]) == "Grumble"
 }
 
 test "three evenly spaced visits a day are enough, since each comes in time to be forgiven" {
-  expect form_after(routine([1, 9, 17], 0)) == "Dozer"
-  expect form_after(routine([1, 9, 17], 1)) == "Starpuff"
+  expect form_after(three_weeks_of_care([1, 9, 17], 0)) == "Dozer"
+  expect form_after(three_weeks_of_care([1, 9, 17], 1)) == "Starpuff"
 }
 
 test "three visits a day aren't enough if they never wake the pet" {
-  expect form_after(routine([1, 6, 12], 1).filter(act => act.care != :wake)) == "Scamp"
+  expect form_after(three_weeks_of_care([1, 6, 12], 1).filter(act => act.care != :wake)) == "Scamp"
 }
 
 test "an adult is drawn as the form that its status names" {
   forms = pufflet.earned_forms.map(earned => earned.form) + [pufflet.default_form]
-  for acts in [routine([1, 6, 12], 1), routine([1, 6, 12], 0), routine([1, 12], 1), []] {
+  for acts in [
+    three_weeks_of_care([1, 6, 12], 1),
+    three_weeks_of_care([1, 6, 12], 0),
+    three_weeks_of_care([1, 12], 1),
+    [],
+  ] {
     // By now it's ill, so it stands in the middle.
     seen = visit(pufflet, lay_egg(pufflet, 0), acts, 60 * day + each(0, 12) * hour)
     named = forms.first_where(form => seen.status.form == form.name) else panic("it has a form")
@@ -70,7 +62,7 @@ test "an adult is drawn as the form that its status names" {
 }
 
 test "three visits a day keep a pufflet well" {
-  seen = visit(pufflet, lay_egg(pufflet, 0), routine([1, 6, 12], 1), 21 * day)
+  seen = visit(pufflet, lay_egg(pufflet, 0), three_weeks_of_care([1, 6, 12], 1), 21 * day)
   expect not seen.diary.any(entry => entry.event is :fell_ill | :began_starving)
 }
 
@@ -205,7 +197,7 @@ test "acts that are out of order, or later than now, all happen" {
 }
 
 test "good care that's listed newest first comes too late, and the diary shows it" {
-  acts = routine([1, 6, 12], 1).filter(act => act.at < 10 * day and act.care != :medicine)
+  acts = star_care(0, 10)
   raised = visit(pufflet, lay_egg(pufflet, 0), acts, 10 * day)
   expect raised.status.form == "Starpuff" and lateness(raised.diary) == []
   expect raised.status.upbringing == Upbringing { mistakes: 0, games: 20 }

@@ -3,7 +3,7 @@
 import ../keypet { Act, Bedtime, Care, lay_egg, visit }
 import ../species { Appetite, Growth, Sleep, Species }
 import ../stock { pufflet }
-import ./samples { day, hour }
+import ./helpers { daily_care, day, full_care, hour, times_at }
 
 const year = 365 * day
 
@@ -15,12 +15,7 @@ fn year_alone() -> Int { first_year(pufflet, []) }
 fn year_before_an_act() -> Int { first_year(pufflet, [Act { at: year, care: :medicine }]) }
 
 fn year_of_care() -> Int {
-  var acts = List<Act>()
-  for at in 0..year by 8 * hour {
-    for care in [Care.wake, :clean, :feed, :play] { acts.push(Act { at, care }) }
-  }
-
-  first_year(pufflet, acts)
+  first_year(pufflet, daily_care(0, year, times_at([0, 8, 16]), full_care))
 }
 
 const stone: Species = Species { ..pufflet, growth: Growth { ..pufflet.growth, thriving_rate: 0 } }
