@@ -1,5 +1,6 @@
 import codec
 import ./stock { pufflet }
+import ./tests/helpers { save_from }
 
 const sample: Pet = Pet {
   is_unsettled: true,
@@ -46,7 +47,7 @@ fn in_format(number: Int) -> List<u8> {
       + "42410100907e221c24785f30"
   }
 
-  codec.from_hex(hex) else panic("the test's save is in hex")
+  save_from(hex)
 }
 
 // Returns a save with some of its bytes changed, and a checksum to match.

@@ -1,25 +1,18 @@
-// Pets whose owners come a little late. Time 0 is midnight at the start of day 0. A pufflet that's
-// laid at noon and left alone gets hungry at 17:05, and calls in vain at 21:05.
+// Pets whose owners come a little late. A pufflet that's laid at noon and left alone gets hungry at
+// 17:05, and calls in vain at 21:05.
 
-import codec
-import ../keypet {
-  Act, Bedtime, Care, Event, Packed, Visit, diary_text, lay_egg, reset_clock, visit,
-}
+import ../keypet { Bedtime, Event, Packed, Visit, diary_text, reset_clock, visit }
 import ../species { Appetite, EarnedForm, Growth, Species }
 import ../stock { pufflet }
-import ./helpers { acts_at, daily_care, day, events_from, hour, time }
-
-const usual_bedtime: Act = Act { at: time(0, 12), care: :set_bedtime(Bedtime(79_200, 9 * hour)) }
-
-fn raised(acts: [Act], now: Int, species: Species = pufflet) -> Visit {
-  visit(species, lay_egg(species, time(0, 12)), acts, now)
+import ./helpers {
+  acts_at, daily_care, day, events_from, from_noon, hour, save_from, time, with_bedtime,
 }
 
 fn fed(saved: [u8], at: Int, species: Species = pufflet) -> Visit {
   visit(species, saved, acts_at(at, [:feed]), at)
 }
 
-fn left_until(now: Int) -> Packed { raised([], now).pet }
+fn left_until(now: Int) -> Packed { from_noon([], now).pet }
 fn mistakes(seen: Visit) -> Int { seen.status.upbringing.mistakes }
 
 fn times_of(event: Event, seen: Visit) -> List<Int> {
@@ -27,7 +20,7 @@ fn times_of(event: Event, seen: Visit) -> List<Int> {
 }
 
 test "a meal that's half an hour late is forgiven" {
-  before = raised([], time(0, 21, 34))
+  before = from_noon([], time(0, 21, 34))
   expect mistakes(before) == 1 and times_of(:called_in_vain, before) == [time(0, 21, 5)]
 
   at = time(0, 21, 35)
@@ -49,7 +42,7 @@ test "exactly an hour is in time, and a second more isn't" {
 }
 
 test "the hour pauses for the night" {
-  saved = raised([usual_bedtime], time(0, 12)).pet
+  saved = with_bedtime([], time(0, 12)).pet
   seen = fed(saved, time(1, 7, 5))
   expect times_of(:fell_asleep, seen) == [time(0, 22)] and times_of(:woke, seen) == [time(1, 7)]
   expect mistakes(seen) == 0 and mistakes(fed(saved, time(1, 7, 5) + 1)) == 1
@@ -57,7 +50,7 @@ test "the hour pauses for the night" {
 
 test "only the latest call is forgiven, once, when the last need is met" {
   at = time(1, 1, 35)
-  seen = raised(acts_at(at, [:feed, :feed, :play]), at)
+  seen = from_noon(acts_at(at, [:feed, :feed, :play]), at)
   expect times_of(:called_in_vain, seen) == [time(0, 21, 5), time(1, 1, 5)] and mistakes(seen) == 1
   expect events_from(seen, at)
     == [(at, :accepted(:feed)), (at, :accepted(:feed)), (at, :forgave), (at, :accepted(:play))]
@@ -71,7 +64,7 @@ test "the chance survives a reset of the clock" {
 test "a save in format 3 has nothing to forgive" {
   hex = "0301010040830000002c010000000000500802280401000000000000500802840300010000000000"
     + "000000004c8277c3"
-  saved = codec.from_hex(hex) else panic("the test's save is in hex")
+  saved = save_from(hex)
   seen = fed(saved, time(0, 21, 35))
   expect events_from(seen, 0) == [(time(0, 21, 35), :accepted(:feed))] and mistakes(seen) == 1
 }
@@ -79,7 +72,7 @@ test "a save in format 3 has nothing to forgive" {
 test "school days raise a Starpuff" {
   times = [time(0, 7, 30), time(0, 16), time(0, 21)]
   acts = daily_care(time(0, 12), 10 * day, times, [:clean, :feed, :play])
-  seen = raised([usual_bedtime] + acts, 10 * day)
+  seen = with_bedtime(acts, 10 * day)
   expect times_of(:called_in_vain, seen) == List.filled_by(9, days => time(days + 1, 15, 30))
   expect times_of(:forgave, seen) == List.filled_by(6, days => time(days + 1, 16))
   for index, entry in seen.diary {
@@ -94,7 +87,7 @@ test "a second need that's met within the hour isn't forgiven too" {
   // Its meal becomes a mess a minute later, and it still has the first of its two mistakes.
   species = Species { ..pufflet, appetite: Appetite { ..pufflet.appetite, digestion_seconds: 60 } }
   at = time(1, 1, 35)
-  seen = raised(acts_at(at, [:feed, :feed]) + acts_at(at + 120, [:clean]), at + 120, species)
+  seen = from_noon(acts_at(at, [:feed, :feed]) + acts_at(at + 120, [:clean]), at + 120, species)
   expect times_of(:accepted(:clean), seen) == [at + 120]
   expect times_of(:forgave, seen) == [at] and mistakes(seen) == 1
 }
@@ -105,7 +98,7 @@ test "a sleeper forgives if its last mess is cleaned up, but not for a meal that
   slow = Species { ..pufflet, appetite: Appetite { ..pufflet.appetite, hungry_at: 4 * 18 * hour } }
   at = time(1, 3)
   acts = bedtime + acts_at(time(0, 14, 30), [:feed]) + acts_at(at, [:feed, :clean])
-  seen = raised(acts, at, slow)
+  seen = from_noon(acts, at, slow)
   expect events_from(seen, at)
     == [(at, :refused(:feed, :asleep)), (at, :accepted(:clean)), (at, :forgave)]
   expect seen.status.is_asleep and mistakes(seen) == 0
@@ -114,7 +107,7 @@ test "a sleeper forgives if its last mess is cleaned up, but not for a meal that
 test "the 254th mistake is forgiven, and no later one" {
   calls = each(254, 255, 256)
   at = time(0, 17, 5) + calls * 10
-  seen = raised(acts_at(at, [:feed]), at, Species { ..pufflet, patience_seconds: 10 })
+  seen = from_noon(acts_at(at, [:feed]), at, Species { ..pufflet, patience_seconds: 10 })
   expect times_of(:called_in_vain, seen).size == calls
   expect times_of(:forgave, seen).size == Int(calls == 254)
   expect mistakes(seen) == if calls == 254 { 253 } else { 255 }
@@ -146,9 +139,9 @@ test "growing up ends the chance, so the form doesn't depend on a look" {
   }
 
   grows_at = time(0, 21, 20)
-  expect raised(acts_at(grows_at - 1, [:feed]), day, species).status.form == "Dozer"
+  expect from_noon(acts_at(grows_at - 1, [:feed]), day, species).status.form == "Dozer"
 
-  looked = raised([], each(time(0, 12), grows_at), species)
+  looked = from_noon([], each(time(0, 12), grows_at), species)
   seen = fed(looked.pet, each(grows_at, time(0, 21, 35)), species)
   expect seen.status.form == "Grumble" and mistakes(seen) == 1 and times_of(:forgave, seen) == []
 }

@@ -1,6 +1,9 @@
 // Times, acts and saves that several tests share. Time 0 is midnight at the start of day 0.
 
-import ../keypet { Act, Care, Event, Visit }
+import codec
+import ../keypet { Act, Bedtime, Care, Event, Visit, lay_egg, visit }
+import ../species { Species }
+import ../stock { pufflet }
 
 pub const hour = 3600
 pub const day = 24 * hour
@@ -42,6 +45,22 @@ pub fn three_weeks_of_care(visit_hours: [Int], games_each_time: Int) -> List<Act
   daily_care(0, 21 * day, times_at(visit_hours), cares)
 }
 
+pub const usual_bedtime: Care = :set_bedtime(Bedtime(time(0, 22), 9 * hour))
+
+// The first visit to a pet that's laid at noon on day 0.
+pub fn from_noon(acts: [Act], now: Int, species: Species = pufflet) -> Visit {
+  visit(species, lay_egg(species, time(0, 12)), acts, now)
+}
+
+// The same, but the pet is given a bedtime as it's laid.
+pub fn with_bedtime(acts: [Act], now: Int, bedtime: Care = usual_bedtime) -> Visit {
+  from_noon(acts_at(time(0, 12), [bedtime]) + acts, now)
+}
+
 pub fn events_from(seen: Visit, start: Int) -> List<(Int, Event)> {
   seen.diary.filter(entry => entry.at >= start).map(entry => (entry.at, entry.event))
+}
+
+pub fn save_from(hex: Str) -> List<u8> {
+  codec.from_hex(hex) else panic("the test's save is in hex")
 }

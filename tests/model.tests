@@ -4,7 +4,7 @@
 import random
 import ../forms { tag_of }
 import ../keypet {
-  Act, BedtimeStatus, Care, Entry, Event, Status, Time, everyday_care, lay_egg, reset_clock, visit,
+  Act, BedtimeStatus, Care, Entry, Status, Time, everyday_care, lay_egg, reset_clock, visit,
 }
 import ../life { Life }
 import ../pet { Pet }

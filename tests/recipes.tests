@@ -2,7 +2,7 @@
 // can't promise one that isn't tried.
 
 import random
-import ../keypet { Act, Bedtime, Care, Packed, Status, Visit, lay_egg, visit }
+import ../keypet { Bedtime, Care, Packed, Status, Visit, lay_egg, visit }
 import ../stock { pufflet }
 import ./helpers { acts_at, daily_care, day, full_care, hour, time, times_at }
 

@@ -1,11 +1,10 @@
 // Pets that meet a new table for their species, as they do after an app's update.
 
-import codec
-import ../keypet { Act, Care, Entry, Event, Packed, Screen, lay_egg, reset_clock, visit }
+import ../keypet { Act, Entry, Event, Packed, Screen, lay_egg, reset_clock, visit }
 import ../pet { unpack }
 import ../species { Appetite, EarnedForm, Form, Growth, Species, Upbringing }
 import ../stock { pufflet }
-import ./helpers { day, star_care }
+import ./helpers { day, save_from, star_care }
 
 const starpuff: EarnedForm = pufflet.earned_forms[0]
 
@@ -32,14 +31,12 @@ fn star(species: Species = pufflet) -> Packed {
 
 fn left_alone(days: Int) -> Packed { visit(pufflet, lay_egg(pufflet, 0), [], days * day).pet }
 
-fn old_save(hex: Str) -> List<u8> { codec.from_hex(hex) else panic("the test's save is in hex") }
-
 fn old_star() -> List<u8> {
-  old_save("01170014002f0d00002f0d0000000000347f013075000000008070000000003c0f0001001bf5e370")
+  save_from("01170014002f0d00002f0d0000000000347f013075000000008070000000003c0f0001001bf5e370")
 }
 
 fn old_departed() -> List<u8> {
-  old_save("01434e000003cc128054cd120000000080f403bcf60100000040fa01000000042900010082f36e12")
+  save_from("01434e000003cc128054cd120000000080f403bcf60100000040fa01000000042900010082f36e12")
 }
 
 fn screen_of(species: Species, saved: [u8]) -> Screen { visit(species, saved, [], 10 * day).screen }
@@ -161,13 +158,13 @@ test "an old save that's past the lifespan may have departed long ago, so it get
 
 test "a save in format 2 keeps its form and its departure, and has no bedtime" {
   grown =
-    old_save("02170014002f0d00002f0d0000000000347f0130750000000080700098b2653c0f000100c1e1b507")
+    save_from("02170014002f0d00002f0d0000000000347f0130750000000080700098b2653c0f000100c1e1b507")
   expect_a_starpuff(with_more_games, grown)
   expect visit(pufflet, grown, [], 10 * day).status.bedtime is none
   expect reset_clock(pufflet, grown, 10 * day) == star()
 
   expect_no_return(
-    old_save("02c34e000003cc128054cd120000000080f403bcf60100000040fa012ed697042900010007c04340")
+    save_from("02c34e000003cc128054cd120000000080f403bcf60100000040fa012ed697042900010007c04340")
   )
 }
 

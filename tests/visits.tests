@@ -198,9 +198,9 @@ test "acts that are out of order, or later than now, all happen" {
 
 test "good care that's listed newest first comes too late, and the diary shows it" {
   acts = star_care(0, 10)
-  raised = visit(pufflet, lay_egg(pufflet, 0), acts, 10 * day)
-  expect raised.status.form == "Starpuff" and lateness(raised.diary) == []
-  expect raised.status.upbringing == Upbringing { mistakes: 0, games: 20 }
+  in_order = visit(pufflet, lay_egg(pufflet, 0), acts, 10 * day)
+  expect in_order.status.form == "Starpuff" and lateness(in_order.diary) == []
+  expect in_order.status.upbringing == Upbringing { mistakes: 0, games: 20 }
 
   lost = visit(pufflet, lay_egg(pufflet, 0), acts.reversed(), 10 * day)
   expect lost.status.stage == :child and lost.status.is_ill

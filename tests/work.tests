@@ -1,6 +1,6 @@
 // Whole visits whose work test/work.sh limits. Each returns the size of its diary.
 
-import ../keypet { Act, Bedtime, Care, lay_egg, visit }
+import ../keypet { Act, Bedtime, lay_egg, visit }
 import ../species { Appetite, Growth, Sleep, Species }
 import ../stock { pufflet }
 import ./helpers { daily_care, day, full_care, hour, times_at }
