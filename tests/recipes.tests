@@ -1,10 +1,11 @@
 // The ways to raise a pufflet that README.md promises. They're read from its table, so that it
-// can't promise one that isn't tried.
+// can't promise one that isn't tried. The routines at the end are close to those, and aren't
+// promised.
 
 import random
-import ../keypet { Bedtime, Care, Packed, Status, Visit, lay_egg, visit }
+import ../keypet { Act, Bedtime, Care, Packed, Status, Visit, lay_egg, visit }
 import ../stock { pufflet }
-import ./helpers { acts_at, daily_care, day, full_care, hour, time, times_at }
+import ./helpers { acts_at, daily_care, day, full_care, hour, three_weeks_of_care, time, times_at }
 
 const readme: [u8] = embed "../README.md"
 
@@ -140,4 +141,29 @@ test "some routines that are close to a recipe give a worse form" {
 
   evenly_spaced = after_a_month(times_at([1, 9, 17], 5), full_care)
   expect evenly_spaced.form == "Dozer" and evenly_spaced.upbringing.games == 14
+}
+
+fn form_after(acts: [Act]) -> Text? {
+  visit(pufflet, lay_egg(pufflet, 0), acts, 60 * day).status.form
+}
+
+test "each form can be raised with medicine at every visit too" {
+  expect form_after(three_weeks_of_care([1, 6, 12], 1)) == "Starpuff"
+  expect form_after(three_weeks_of_care([1, 6, 12], 0)) == "Dozer"
+  expect form_after(three_weeks_of_care([1, 12], 1)) == "Scamp"
+  expect form_after([]) == "Grumble"
+}
+
+test "punctual visits at 1, 9 and 17 hours come in time to be forgiven, though they're no recipe" {
+  expect form_after(three_weeks_of_care([1, 9, 17], 0)) == "Dozer"
+  expect form_after(three_weeks_of_care([1, 9, 17], 1)) == "Starpuff"
+}
+
+test "three visits a day aren't enough if they never wake the pet" {
+  expect form_after(three_weeks_of_care([1, 6, 12], 1).filter(act => act.care != :wake)) == "Scamp"
+}
+
+test "three visits a day keep a pufflet well" {
+  seen = visit(pufflet, lay_egg(pufflet, 0), three_weeks_of_care([1, 6, 12], 1), 21 * day)
+  expect not seen.diary.any(entry => entry.event is :fell_ill | :began_starving)
 }

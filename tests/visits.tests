@@ -10,10 +10,6 @@ import ../stock { pufflet }
 import ./helpers { acts_at, day, events_from, hour, star_care, three_weeks_of_care }
 import ./samples { hasty_species }
 
-fn form_after(acts: [Act]) -> Text? {
-  visit(pufflet, lay_egg(pufflet, 0), acts, 60 * day).status.form
-}
-
 fn any_acts(edit rng: random.Rng, from: Time) -> List<Act> {
   var acts = List<Act>(), at = from
   for _ in 0..rng.below(60) {
@@ -27,22 +23,6 @@ fn any_acts(edit rng: random.Rng, from: Time) -> List<Act> {
 // Returns how far behind the pet each late time was.
 fn lateness(diary: [Entry]) -> List<Int> {
   diary.filter_map(entry => if entry.event is :clock_behind(seconds) { seconds } else { none })
-}
-
-test "each of the pufflet's forms can be raised" {
-  expect form_after(three_weeks_of_care([1, 6, 12], 1)) == "Starpuff"
-  expect form_after(three_weeks_of_care([1, 6, 12], 0)) == "Dozer"
-  expect form_after(three_weeks_of_care([1, 12], 1)) == "Scamp"
-  expect form_after([]) == "Grumble"
-}
-
-test "three evenly spaced visits a day are enough, since each comes in time to be forgiven" {
-  expect form_after(three_weeks_of_care([1, 9, 17], 0)) == "Dozer"
-  expect form_after(three_weeks_of_care([1, 9, 17], 1)) == "Starpuff"
-}
-
-test "three visits a day aren't enough if they never wake the pet" {
-  expect form_after(three_weeks_of_care([1, 6, 12], 1).filter(act => act.care != :wake)) == "Scamp"
 }
 
 test "an adult is drawn as the form that its status names" {
@@ -59,11 +39,6 @@ test "an adult is drawn as the form that its status names" {
     picture = if seen.status.is_asleep { named.sprite.asleep } else { named.sprite.awake }
     expect seen.screen.rows[8..].map(row => u16(row >> 8)) == picture
   }
-}
-
-test "three visits a day keep a pufflet well" {
-  seen = visit(pufflet, lay_egg(pufflet, 0), three_weeks_of_care([1, 6, 12], 1), 21 * day)
-  expect not seen.diary.any(entry => entry.event is :fell_ill | :began_starving)
 }
 
 test "a pet has no form until it's grown" {
