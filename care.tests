@@ -1,7 +1,7 @@
 import random
 import ./stock { pufflet }
-import ./tests/plain_care
 import ./tests/helpers { hour }
+import ./tests/plain_care
 import ./tests/samples { any_care, any_life, any_life_with_nights, hasty_species }
 
 const baby: Life = Life { stage: :baby }

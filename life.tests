@@ -3,8 +3,8 @@ import ./diary { Entry }
 import ./pet { Pet }
 import ./stock { pufflet }
 import ./tests/helpers { day, hour }
+import ./tests/plain_ticking
 import ./tests/samples { any_life, hasty_species }
-import ./tests/ticking
 import ./timeline
 
 const baby: Life = Life { stage: :baby }
@@ -27,7 +27,7 @@ test "a jump lands where ticking does, for any species and starting point" (seed
     var ticked = copy start
     for seconds in 0..200 {
       expect later(start, seconds, species) == ticked
-      _ = ticking.tick(edit ticked, species)
+      _ = plain_ticking.tick(edit ticked, species)
     }
   }
 }

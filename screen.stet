@@ -116,7 +116,7 @@ fn Screen.stamped(self, picture: [u16; 16], left: Column, floor: Int) -> Screen 
   Screen { rows }
 }
 
-const apple: Sprite = Sprite("""
+pub const apple: Sprite = Sprite("""
   ....#..
   ...#...
   .##.##.
@@ -126,7 +126,7 @@ const apple: Sprite = Sprite("""
   .##.##.
   """)
 
-const skull: Sprite = Sprite("""
+pub const skull: Sprite = Sprite("""
   .#####.
   #######
   #..#..#
@@ -135,7 +135,7 @@ const skull: Sprite = Sprite("""
   .#.#.#.
   """)
 
-const bell: Sprite = Sprite("""
+pub const bell: Sprite = Sprite("""
   ...#...
   ..###..
   .#####.
@@ -145,7 +145,7 @@ const bell: Sprite = Sprite("""
   ...#...
   """)
 
-const snore: Sprite = Sprite("""
+pub const snore: Sprite = Sprite("""
   ######
   ....#.
   ...#..
@@ -154,14 +154,14 @@ const snore: Sprite = Sprite("""
   ######
   """)
 
-const mess: Sprite = Sprite("""
+pub const mess: Sprite = Sprite("""
   ...#...
   ..###..
   .##.##.
   #######
   """)
 
-const ghost: Sprite = Sprite("""
+pub const ghost: Sprite = Sprite("""
   .....######.....
   ....#......#....
   .....######.....

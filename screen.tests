@@ -2,6 +2,7 @@ import random
 import ./bedtime { Nights }
 import ./life { Stage }
 import ./stock { pufflet }
+import ./tests/plain_screen
 import ./tests/samples { any_life, hasty_species }
 
 const starpuff: Form = pufflet.earned_forms[0].form
@@ -64,41 +65,12 @@ test "text has two rows of pixels in each line" {
   expect lines.size == 12 and lines[0] == "▀▄█" + " ".repeat(28) + "▄" and lines[11].is_blank()
 }
 
-// The plain version, which stamps each picture in turn.
-fn plain_draw(life: Life, species: Species, form: Form) -> Screen {
-  var screen = Screen { rows: [0; height] }
-  if life.has_departed(species) {
-    screen = screen.stamped(ghost.awake, 8, height - 5)
-    return screen
-  }
-
-  if life.is_hungry(species) { screen = screen.stamped(apple.awake, 0, icon_floor) }
-  if life.is_ill { screen = screen.stamped(skull.awake, 8, icon_floor) }
-  if life.is_calling(species) { screen = screen.stamped(bell.awake, 16, icon_floor) }
-  if life.is_asleep { screen = screen.stamped(snore.awake, 24, icon_floor) }
-  for index in 0..life.messes { screen = screen.stamped(mess.awake, 25, height - 5 * index) }
-
-  sprite = sprite_of(life, species, form)
-  screen = screen.stamped(
-    if life.is_asleep { sprite.asleep } else { sprite.awake },
-    plain_position(life),
-    height,
-  )
-  screen
-}
-
-fn plain_position(life: Life) -> Column {
-  if life.stage == :egg { return 8 + life.age % 2 }
-  if life.is_asleep or life.is_ill { return 8 }
-  2 * (life.age % 8 - 4).abs()
-}
-
 test "any pet is drawn as the plain version draws it" (seed: u64) {
   var rng = random.new(seed)
   for _ in 0..50 {
     species = hasty_species(edit rng)
     life = any_life(edit rng)
     form = species.adult_form(life.upbringing)
-    expect draw(life, species, form) == plain_draw(life, species, form)
+    expect draw(life, species, form) == plain_screen.draw(life, species, form)
   }
 }

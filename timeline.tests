@@ -3,12 +3,12 @@ import ./bedtime { Nights }
 import ./care { everyday_care }
 import ./life { Life }
 import ./stock { pufflet }
-import ./tests/jumping
 import ./tests/helpers { day, hour }
+import ./tests/plain_jumping
+import ./tests/plain_ticking
 import ./tests/samples {
   any_life, any_life_with_nights, extreme_level, extreme_species, hasty_species,
 }
-import ./tests/ticking
 
 fn hatchling(clock: Time) -> Pet {
   Pet { species_id: pufflet.id, clock, life: Life { stage: :baby } }
@@ -25,7 +25,7 @@ test "a jump leaves the same bytes and diary as ticking" (seed: u64) {
     for _ in 0..8 {
       now = jumped.clock + rng.below(200)
       catch_up(edit jumped, species, now, edit diary)
-      ticking.tick_until(edit ticked, species, now, edit expected)
+      plain_ticking.tick_until(edit ticked, species, now, edit expected)
       expect jumped.pack() == ticked.pack()
       expect diary == expected
 
@@ -98,7 +98,7 @@ test "a pufflet's year, with a visit each month, is the same jumped or ticked" {
   for month in 1..=12 {
     now = month * 365 * day / 12
     catch_up(edit jumped, pufflet, now, edit diary)
-    ticking.tick_until(edit ticked, pufflet, now, edit expected)
+    plain_ticking.tick_until(edit ticked, pufflet, now, edit expected)
     expect jumped.pack() == ticked.pack() and diary == expected
 
     for act in [Care.wake, :medicine, :clean, :feed, :feed, :play] {
@@ -112,7 +112,7 @@ test "a pufflet's year, with a visit each month, is the same jumped or ticked" {
 fn expect_leaps_match_jumps(edit pet: Pet, species: Species, now: Time, act: Care) {
   var jumped = copy pet, diary = List<Entry>(), expected = List<Entry>()
   catch_up(edit pet, species, now, edit diary)
-  jumping.jump_until(edit jumped, species, now, edit expected)
+  plain_jumping.jump_until(edit jumped, species, now, edit expected)
   expect pet == jumped and diary == expected
 
   _ = care.give(edit pet.life, species, act, now)

@@ -5,7 +5,7 @@ import ../care { Care, Refusal }
 import ../diary { Event }
 import ../life { Life }
 import ../species { Species }
-import ./ticking { is_night }
+import ./plain_ticking { is_night }
 
 // Gives an act of care, which takes no time. Returns what the diary says of it.
 pub fn give(edit life: Life, species: Species, care: Care, now: Int) -> List<Event> {

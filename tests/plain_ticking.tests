@@ -1,4 +1,5 @@
-// The plain version: a pet that lives one second at a time. It calls none of the package's code.
+// The plain version of life.stet, which lives one second at a time. It calls none of the package's
+// code.
 
 import ../diary { Entry, Event }
 import ../life { Life, Stage }
