@@ -3,7 +3,7 @@
 part timeline_rules, proofs/timelines
 
 import ./care { Care }
-import ./diary { Entry, Event, each_event, only_if, routine_between, stamped, told, turns_between }
+import ./diary { Entry, Event, each_event, only_if, routine_between, stamped, told }
 import ./life {
   Life, Turns, changes, listed, lowest_turn_is_first, nothing_is_told, ticks_add_up, told_adds_up,
   turn_events,
