@@ -3,8 +3,6 @@
 
 part of life
 
-import arrays
-
 // The turns that a diary tells of, in the order that it lists them within a second.
 pub table Turn   | event: Event {
   grew_to_child  | :grew(:child)
@@ -20,17 +18,14 @@ pub type Turns = u8 where it < 1 << Turn.all.size
 
 inline fn Turn.bit(self) -> Int { 1 << Int(self) }
 
-// The event of each bit, from the lowest.
-pub const turn_events: [Event; Turn.all.size] = arrays.map(Turn.all, turn => turn.event)
-
 // The events in a set of turns, from its lowest bit.
 pub spec fn listed(turns: Turns) -> [Event] {
-  only_if(turns % 2 == 1, turn_events[0])
-    + only_if(turns / 2 % 2 == 1, turn_events[1])
-    + only_if(turns / 4 % 2 == 1, turn_events[2])
-    + only_if(turns / 8 % 2 == 1, turn_events[3])
-    + only_if(turns / 16 % 2 == 1, turn_events[4])
-    + only_if(turns / 32 == 1, turn_events[5])
+  only_if(turns % 2 == 1, Turn.all[0].event)
+    + only_if(turns / 2 % 2 == 1, Turn.all[1].event)
+    + only_if(turns / 4 % 2 == 1, Turn.all[2].event)
+    + only_if(turns / 8 % 2 == 1, Turn.all[3].event)
+    + only_if(turns / 16 % 2 == 1, Turn.all[4].event)
+    + only_if(turns / 32 == 1, Turn.all[5].event)
 }
 
 // An egg has no routine, and a bedtime breaks one up twice a day. A meter is only past its limit

@@ -5,8 +5,8 @@ part timeline_rules, proofs/timelines
 import ./care { Care }
 import ./diary { Entry, Event, each_event, only_if, routine_between, stamped, told }
 import ./life {
-  Life, Turns, changes, listed, lowest_turn_is_first, nothing_is_told, ticks_add_up, told_adds_up,
-  turn_events,
+  Life, Turn, Turns, changes, listed, lowest_turn_is_first, nothing_is_told, ticks_add_up,
+  told_adds_up,
 }
 import ./pet { Pet, Time }
 import ./species { Age, Species }
@@ -125,7 +125,7 @@ inline fn insert_turns(edit diary: List<Entry>, pet: Pet, turns: Turns) {
     invariant diary[..place] + entries_now(pet, listed(left)) == ahead
 
     proof lowest_turn_is_first(left)
-    entry = entry_now(pet, turn_events[left.trailing_zeros()])
+    entry = entry_now(pet, Turn.all[left.trailing_zeros()].event)
     if place == diary.size { diary.push(entry) } else { diary.insert(place, entry) }
     place += 1
     left &= left - 1

@@ -53,7 +53,7 @@ proof fn steady_span_tells_its_routine(life: Life, species: Species, laid_at: In
 pub proof fn lowest_turn_is_first(turns: Turns) {
   require turns != 0
 
-  claim listed(turns) == [turn_events[turns.trailing_zeros()]] + listed(turns & (turns - 1))
+  claim listed(turns) == [Turn.all[turns.trailing_zeros()].event] + listed(turns & (turns - 1))
 }
 
 // The events that a jump finds by comparing its two ends.
